@@ -1,33 +1,69 @@
 // Who is calling, and which tables they may reach. A statement takes each table from one of these
 // functions, so a handler can only write what its caller's role allows.
 
+import error
 import json { Json }
 import keys
-import sql { Everyone, Row, Writable }
+import sql { Everyone, Row, Rows, Writable }
 import server/auth
-import server/http { Staff }
+import server/db { Tx }
+import server/http { SignedIn, Staff }
 import server/tables
+import server/verbs
+import ./fields { MemberId }
 
 // ## Callers
 
 pub type Role = member | secretary | chair
 pub Role is Json, Row
 
-// The library's rank for the administrator, who hands out the tokens and isn't on the committee.
+// The library's ranks. The administrator hands out the tokens, and isn't on the committee.
+const member_rank = 0
 pub const admin_rank = 1
 
-// The administrator's token is a setting.
+data TokenOwner is Row { id: Int }
+
+// The administrator's token is a setting. Every other is stored, as its hash.
 pub fn sign_in(request: http.SignInRequest, admin_token: keys.Key) -> auth.SignIn<Text> {
   proof = auth.verify_key("ADMIN_TOKEN", request.bearer(), admin_token) catch e {
     return auth.key_unavailable(e)
   }
 
-  auth.by_proof_lookup(proof, _ => :found("admin", admin_rank))
+  if proof is not none {
+    return auth.by_proof_lookup(proof, _ => :found("admin", admin_rank))
+  }
+
+  auth.by_hash(request.bearer(), hash => {
+    owner = Members.whole().find_by_token<TokenOwner>("token_hash", hash) else return :unknown
+    :found("{owner.id}", member_rank)
+  })
+}
+
+// Anyone on the committee, in any role.
+pub check Member { pub id: MemberId, pub role: Role }
+
+pub Member is verbs.Caller<Text> {
+  checks = ["member"]
+  fn admit(take by: SignedIn<Text>, _given: (), edit tx: Tx) -> Member { member_of(by, edit tx) }
+}
+
+// The role is read in the request's own transaction, so a change of role applies at once.
+fn member_of(by: SignedIn<Text>, edit tx: Tx) -> Member {
+  if by.role != member_rank {
+    fail error.forbidden("the administrator isn't on the committee")
+  }
+
+  id = MemberId(by.id.to_int() else panic("sign_in names a member by their id"))
+  role = tx.one<Role>("select role from {members()} where id = {id}")
+    else panic("a member's row is never deleted")
+  Member { id, role }
 }
 
 // ## Tables
+// The committee's business is open to all of its members, so these limit only who may write.
 
 pub type Members {}
 Members is tables.Shared { name = "member" }
 
+pub fn members() -> Rows<Members> { Members.rows().read_only() }
 pub fn members_for_admin(_: Staff<Text>) -> Writable<Members, Everyone> { Members.rows() }

@@ -1,6 +1,6 @@
 import keys
 import server/scenarios { anonymous }
-import ./scenes { admin, with_server }
+import ./scenes { admin, join, with_server, with_token }
 
 with scenarios
 with Keys, keys.KeyChecks = scenes.fake_keys()
@@ -11,5 +11,30 @@ test "the administrator adds members, who need a name and a role" {
     expect admin().post("/members", `{"name":" ","role":"chair"}`).status() == 400
     expect admin().post("/members", `{"name":"Bo","role":"admin"}`).status() == 400
     expect anonymous().post("/members", `{"name":"Bo","role":"chair"}`).status() == 401
+  })
+}
+
+test "only the administrator gives out roles and tokens" {
+  with_server(() => {
+    ann = join("Ann", "secretary")
+    expect ann.get("/me").body == `{"id":1,"name":"Ann","role":"secretary"}`
+    expect ann.post("/members", `{"name":"Bo","role":"chair"}`).status() == 403
+    expect ann.put("/members/1/role", `{"role":"chair"}`).status() == 403
+    expect ann.post("/members/1/token", "").status() == 403
+    expect ann.delete("/members/1/token").status() == 403
+    expect admin().put("/members/1/role", `{"role":"chair"}`).status() == 204
+    expect admin().put("/members/2/role", `{"role":"chair"}`).status() == 404
+    expect ann.get("/members").json_at("items") == `[{"id":1,"name":"Ann","role":"chair"}]`
+    expect admin().get("/me").status() == 403
+  })
+}
+
+test "a token stops working when it's replaced or revoked" {
+  with_server(() => {
+    ann = join("Ann", "member")
+    again = with_token("Ann", admin().post("/members/1/token", "").text_at("token"))
+    expect ann.get("/me").status() == 401 and again.get("/me").status() == 200
+    expect admin().delete("/members/1/token").status() == 204
+    expect again.get("/me").status() == 401
   })
 }
