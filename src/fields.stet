@@ -6,6 +6,15 @@ import server/owned
 pub type MemberId = distinct Int
 pub MemberId is Json, Row
 
+pub type MeetingId = distinct Int
+pub MeetingId is Json, Row
+
+pub type ItemId = distinct Int
+pub ItemId is Json, Row
+
+// How long a meeting or an item takes. The most is a day.
+pub type Minutes = Int where 1 <= it <= 1440
+
 pub type Title = Text
   where it.char_count() <= 200 and not it.is_blank(), "must have 1 to 200 characters"
 

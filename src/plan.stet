@@ -1,0 +1,133 @@
+// The committee's unfinished business, and where each item of it is placed. This is plain data, and
+// knows nothing of SQL or HTTP. The terms that its claims use are in rules.stet.
+import json { Json }
+import ./fields { ItemId, MeetingId, MemberId, Minutes }
+import ./rules
+
+pub data Meeting { starts_at: Moment, minutes: Minutes }
+
+pub fn Meeting.ends_at(self) -> Moment { @starts_at + 1m * @minutes }
+
+pub data Absence { starts_at: Moment, ends_at: Moment }
+
+// What an item asks of a meeting.
+pub data Needs {
+  minutes: Minutes,
+  presenter_id: MemberId,
+  deadline: Moment? = none,
+  prerequisites: List<ItemId> = [],
+}
+
+// A place on an agenda. Lower positions are discussed first, and there may be gaps between them.
+pub data Slot { meeting_id: MeetingId, position: Int }
+
+// An item has one slot at most, so it can't be on two agendas.
+pub data Item {
+  needs: Needs,
+  slot: Slot? = none,
+  not_before: Moment? = none,  // The start of the last meeting that it was placed on.
+}
+
+pub fn Item.is_on(self, meeting_id: MeetingId) -> Bool {
+  @slot is some(slot) and slot.meeting_id == meeting_id
+}
+
+pub type Plan {
+  pub readonly now: Moment,
+  // Those that have been neither canceled nor minuted. Some may have begun.
+  pub readonly meetings: Map<MeetingId, Meeting>,
+  pub readonly absences: Map<MemberId, List<Absence>>,
+  // Only the unfinished ones, so a prerequisite that isn't here has been dealt with.
+  pub readonly items: Map<ItemId, Item>,
+}
+
+pub fn Plan.new(
+  now: Moment,
+  take meetings: Map<MeetingId, Meeting>,
+  take absences: Map<MemberId, List<Absence>>,
+  take items: Map<ItemId, Item>,
+) -> Plan {
+  Plan { now, meetings, absences, items }
+}
+
+// ## Where an item is
+
+pub fn Plan.is_upcoming(self, meeting_id: MeetingId) -> Bool {
+  @meetings.get(meeting_id) is some(meeting) and meeting.starts_at > @now
+}
+
+// Whether its meeting has begun, and nobody has yet said what happened there.
+pub fn Plan.awaits_minutes(self, item: Item) -> Bool {
+  slot = item.slot else return false
+  @meetings.has(slot.meeting_id) and not @is_upcoming(slot.meeting_id)
+}
+
+// In the order of discussion.
+pub fn Plan.agenda(self, meeting_id: MeetingId) -> List<ItemId> {
+  claim every id: ItemId {
+    result.has(id) == (@items.get(id) is some(item) and rules.is_on(item, meeting_id))
+  }
+
+  @items.keys()
+    .filter(id => @items[id].is_on(meeting_id))
+    .sorted_by(id => @items[id].slot?.position else 0)
+}
+
+// The items that are on no future agenda.
+pub fn Plan.unplaced(self) -> List<ItemId> {
+  claim every id: ItemId {
+    result.has(id) == (@items.get(id) is some(item) and not rules.is_on_future_agenda(self, item))
+  }
+
+  @items.keys().filter(id => not (@items[id].slot is some(slot) and @is_upcoming(slot.meeting_id)))
+}
+
+pub fn Plan.booked_minutes(self, meeting_id: MeetingId) -> Int {
+  claim result == rules.booked_minutes(self, meeting_id)
+
+  @items.values().sum(item => if item.is_on(meeting_id) { Int(item.needs.minutes) } else { 0 })
+}
+
+// ## Whether an item fits
+
+pub type Obstacle =
+  | not_upcoming
+  | past_deadline
+  | presenter_away
+  | prerequisite_not_earlier
+  | no_time
+
+pub Obstacle is Json
+
+// Returns why an item that's on no agenda can't be added to the end of this one, if it can't.
+pub fn Plan.obstacle(self, needs: Needs, meeting_id: MeetingId) -> Obstacle? {
+  claim (result is none) == rules.can_take(self, meeting_id, needs)
+
+  if not @is_upcoming(meeting_id) { return :not_upcoming }
+  meeting = @meetings[meeting_id]
+  if is_too_late(meeting, needs) { return :past_deadline }
+  if @is_away(needs.presenter_id, meeting) { return :presenter_away }
+  if not @follows_prerequisites(needs, meeting_id, none) { return :prerequisite_not_earlier }
+  if @booked_minutes(meeting_id) + needs.minutes > meeting.minutes { return :no_time }
+  none
+}
+
+fn is_too_late(meeting: Meeting, needs: Needs) -> Bool {
+  needs.deadline is some(deadline) and meeting.starts_at > deadline
+}
+
+fn Plan.is_away(self, member_id: MemberId, meeting: Meeting) -> Bool {
+  absences = @absences.get(member_id) else return false
+  absences.any(away => away.starts_at < meeting.ends_at() and meeting.starts_at < away.ends_at)
+}
+
+// A position of none stands for the end of the agenda.
+fn Plan.follows_prerequisites(self, needs: Needs, meeting_id: MeetingId, position: Int?) -> Bool {
+  needs.prerequisites.all(id => {
+    prerequisite = @items.get(id) else return true
+    slot = prerequisite.slot else return false
+    if slot.meeting_id == meeting_id { return position is not some(own) or slot.position < own }
+    earlier = @meetings.get(slot.meeting_id) else return false
+    earlier.ends_at() <= @meetings[meeting_id].starts_at
+  })
+}
