@@ -1,5 +1,7 @@
 // The committee's unfinished business, and where each item of it is placed. This is plain data, and
 // knows nothing of SQL or HTTP. The terms that its claims use are in rules.stet.
+part refiling
+
 import json { Json }
 import ./fields { ItemId, MeetingId, MemberId, Minutes }
 import ./rules
@@ -34,12 +36,13 @@ pub fn Item.is_on(self, meeting_id: MeetingId) -> Bool {
 
 pub type Plan {
   pub readonly now: Moment,
-  // Those that have been neither canceled nor minuted. Some may have begun.
+  // Those that have been neither canceled nor minuted. Some may have begun. No two overlap.
   pub readonly meetings: Map<MeetingId, Meeting>,
   pub readonly absences: Map<MemberId, List<Absence>>,
   // Only the unfinished ones, so a prerequisite that isn't here has been dealt with.
   pub readonly items: Map<ItemId, Item>,
 }
+  claim every method { rules.only_moves_items(old self, self) }
 
 pub fn Plan.new(
   now: Moment,
@@ -128,6 +131,6 @@ fn Plan.follows_prerequisites(self, needs: Needs, meeting_id: MeetingId, positio
     slot = prerequisite.slot else return false
     if slot.meeting_id == meeting_id { return position is not some(own) or slot.position < own }
     earlier = @meetings.get(slot.meeting_id) else return false
-    earlier.ends_at() <= @meetings[meeting_id].starts_at
+    earlier.starts_at < @meetings[meeting_id].starts_at
   })
 }

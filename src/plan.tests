@@ -35,3 +35,63 @@ test "an item is on the unplaced list once its meeting has begun" {
   sample = plan_of([0, 1], [(0, needs(5)), (1, needs(5)), (none, needs(5))])
   expect agenda(sample, 1) == [2] and unplaced(sample) == [1, 3]
 }
+
+// ## Refiling
+// Where an item is at a meeting that the plan doesn't have, that meeting has been canceled.
+
+fn refiled(take sample: Plan) -> Plan {
+  sample.refile()
+  sample
+}
+
+test "a canceled meeting's items go to later meetings, in their order" {
+  after =
+    refiled(plan_of([1, 3, 4], [(2, needs(20)), (2, needs(30)), (2, needs(10)), (3, needs(30))]))
+  expect agenda(after, 1) == [] and agenda(after, 3) == [4, 1, 3] and agenda(after, 4) == [2]
+}
+
+test "the nearest deadline gets the time, and what would be late is unplaced" {
+  after =
+    refiled(plan_of([2, 3], [(1, needs(40)), (1, needs(40, by_day: 2)), (1, needs(40, by_day: 2))]))
+  expect agenda(after, 2) == [2] and agenda(after, 3) == [1] and unplaced(after) == [3]
+}
+
+test "a prerequisite shares the urgency of what waits for it" {
+  after = refiled(
+    plan_of([2, 3], [(1, needs(40)), (1, needs(30)), (2, needs(30, after: [2], by_day: 2))])
+  )
+  expect agenda(after, 2) == [2, 3] and agenda(after, 3) == [1]
+}
+
+test "an item is unplaced along with its prerequisite, however far down the chain" {
+  after =
+    refiled(plan_of([2, 3], [(3, needs(5, after: [2])), (2, needs(5, after: [3])), (1, needs(61))]))
+  expect unplaced(after) == [1, 2, 3]
+}
+
+test "an item that still fits keeps its place from a more urgent one" {
+  after = refiled(plan_of([2], [(2, needs(40)), (1, needs(40, by_day: 2))]))
+  expect agenda(after, 2) == [1] and unplaced(after) == [2]
+}
+
+test "the least urgent item leaves an overfull agenda" {
+  after = refiled(plan_of([1, 2], [(1, needs(30)), (1, needs(30)), (1, needs(30, by_day: 9))]))
+  expect agenda(after, 1) == [1, 3] and agenda(after, 2) == [2]
+}
+
+test "the time that an absent presenter frees saves another item from leaving" {
+  away = [Absence { starts_at: day(1), ends_at: day(2) }]
+  after =
+    refiled(plan_of([1, 2], [(1, needs(30, presenter: 2)), (1, needs(30)), (1, needs(30))], away))
+  expect agenda(after, 1) == [2, 3] and agenda(after, 2) == [1]
+}
+
+test "a meeting that has begun keeps its items, which count as placed earlier" {
+  after = refiled(plan_of([0, 1], [(0, needs(90)), (none, needs(5, after: [1]))]))
+  expect agenda(after, 0) == [1] and agenda(after, 1) == [2]
+}
+
+test "items that wait for each other are unplaced" {
+  after = refiled(plan_of([1], [(1, needs(5, after: [2])), (1, needs(5, after: [1]))]))
+  expect unplaced(after) == [1, 2]
+}

@@ -1,7 +1,7 @@
 // The brief's rules, as terms for the claims about a Plan. None of this runs, and it calls none of
 // the code that it judges.
-import ./fields { MeetingId, MemberId }
-import ./plan { Item, Meeting, Needs, Plan }
+import ./fields { ItemId, MeetingId, MemberId }
+import ./plan { Item, Meeting, Needs, Plan, Slot }
 
 pub spec fn is_on(item: Item, meeting_id: MeetingId) -> Bool {
   item.slot is some(slot) and slot.meeting_id == meeting_id
@@ -33,10 +33,10 @@ spec fn is_by_deadline(meeting: Meeting, needs: Needs) -> Bool {
   if needs.deadline is some(deadline) { meeting.starts_at <= deadline } else { true }
 }
 
-spec fn is_over_before(plan: Plan, item: Item, later: Meeting) -> Bool {
+spec fn is_at_earlier_meeting(plan: Plan, item: Item, later: Meeting) -> Bool {
   item.slot is some(slot)
     and plan.meetings.get(slot.meeting_id) is some(meeting)
-    and end_of(meeting) <= later.starts_at
+    and meeting.starts_at < later.starts_at
 }
 
 // Whether an item with these needs may be added to the end of the meeting's agenda.
@@ -48,7 +48,64 @@ pub spec fn can_take(plan: Plan, meeting_id: MeetingId, needs: Needs) -> Bool {
     and is_by_deadline(meeting, needs)
     and every id in needs.prerequisites {
       if plan.items.get(id) is some(first) {
-        is_on(first, meeting_id) or is_over_before(plan, first, meeting)
+        is_on(first, meeting_id) or is_at_earlier_meeting(plan, first, meeting)
       }
     }
+}
+
+spec fn comes_before(first: Item, slot: Slot) -> Bool {
+  first.slot is some(own) and own.meeting_id == slot.meeting_id and own.position < slot.position
+}
+
+// Whether the meeting is still on, and suits the item in everything but its length. An agenda is
+// left as it is once its meeting has begun.
+pub spec fn suits(plan: Plan, item: Item) -> Bool {
+  slot = item.slot else return true
+  meeting = plan.meetings.get(slot.meeting_id) else return false
+  if meeting.starts_at <= plan.now { return true }
+  is_available(plan, item.needs.presenter_id, meeting)
+    and is_by_deadline(meeting, item.needs)
+    and every id in item.needs.prerequisites {
+      if plan.items.get(id) is some(first) {
+        comes_before(first, slot) or is_at_earlier_meeting(plan, first, meeting)
+      }
+    }
+}
+
+pub spec fn has_enough_time(plan: Plan, meeting_id: MeetingId) -> Bool {
+  meeting = plan.meetings.get(meeting_id) else return true
+  meeting.starts_at <= plan.now or booked_minutes(plan, meeting_id) <= meeting.minutes
+}
+
+// Every future agenda can be got through as it stands, and no item is left at a meeting that's off.
+pub spec fn is_sound(plan: Plan) -> Bool {
+  (every _, item in plan.items { suits(plan, item) })
+    and every id, _ in plan.meetings { has_enough_time(plan, id) }
+}
+
+pub spec fn has_begun(plan: Plan, item: Item) -> Bool {
+  item.slot is some(slot)
+    and plan.meetings.get(slot.meeting_id) is some(meeting)
+    and meeting.starts_at <= plan.now
+}
+
+// No item is added, dropped or altered, and any that has a new place is on a future agenda. The
+// agenda of a meeting that has begun stays as it was.
+pub spec fn only_moves_items(before: Plan, after: Plan) -> Bool {
+  after.now == before.now
+    and identical(after.meetings, before.meetings)
+    and identical(after.absences, before.absences)
+    and every id: ItemId {
+      if before.items.get(id) is some(was) {
+        after.items.get(id) is some(item) and is_same_or_moved(before, was, item)
+      } else {
+        not after.items.has(id)
+      }
+    }
+}
+
+spec fn is_same_or_moved(plan: Plan, was: Item, item: Item) -> Bool {
+  item.needs == was.needs
+    and (item.slot == was.slot
+      or (not has_begun(plan, was) and (item.slot is none or is_on_future_agenda(plan, item))))
 }

@@ -1,0 +1,142 @@
+// Refiling takes items off the agendas where they no longer fit, and then puts each item that's on
+// none into the first meeting that can take it. An item that still fits is never displaced.
+part of plan
+
+pub fn Plan.refile(edit self) {
+  claim rules.is_sound(self)
+
+  order = @by_urgency()
+  while @find_misfit(order) is some(id) { @take_off(id) }
+
+  calendar = @calendar()
+  for id in order {
+    invariant rules.is_sound(self)
+
+    item = @items[id]
+    if item.slot is none and @first_fit(item, calendar) is some(meeting_id) {
+      @place(id, meeting_id)
+    }
+  }
+}
+
+// The meetings that are still to come, soonest first.
+pub fn Plan.calendar(self) -> List<MeetingId> {
+  @meetings.keys().filter(id => @is_upcoming(id)).sorted_by(id => @meetings[id].starts_at)
+}
+
+// Business only goes forward by itself, since its papers may not be ready any sooner.
+fn Plan.first_fit(self, item: Item, calendar: [MeetingId]) -> MeetingId? {
+  claim if result is some(id) { rules.can_take(self, id, item.needs) }
+
+  for id in calendar {
+    if item.not_before is some(start) and @meetings[id].starts_at < start { continue }
+    if @obstacle(item.needs, id) is none { return id }
+  }
+
+  none
+}
+
+// ## Which item goes first
+
+// Orders the items by deadline, and then as they stood on the agendas. Each one's prerequisites are
+// brought forward to just before it, so they share its urgency.
+fn Plan.by_urgency(self) -> List<ItemId> {
+  ranked = @items.keys().sorted_by(id => {
+    item = @items[id]
+    (
+      item.needs.deadline is none,
+      item.needs.deadline else @now,
+      item.not_before else @now,
+      item.slot?.position else 0,
+      Int(id),
+    )
+  })
+
+  var order = List<ItemId>(), seen = Set<ItemId>()
+  for id in ranked { @add_after_prerequisites(id, edit order, edit seen) }
+
+  order
+}
+
+fn Plan.add_after_prerequisites(
+  self,
+  id: ItemId,
+  edit order: List<ItemId>,
+  edit seen: Set<ItemId>,
+) {
+  item = @items.get(id) else return
+  if seen.has(id) { return }
+  seen.add(id)
+  for first in item.needs.prerequisites { @add_after_prerequisites(first, edit order, edit seen) }
+
+  order.push(id)
+}
+
+// ## Taking items off
+
+// Returns an item that can't stay where it is. A meeting's length is looked at last, since it may
+// have enough time once the other misfits have gone. Then its least urgent item gives way.
+fn Plan.find_misfit(self, order: [ItemId]) -> ItemId? {
+  claim (result is none) == rules.is_sound(self)
+  claim if result is some(id) { not rules.has_begun(self, @items[id]) }
+
+  for id, item in @items {
+    if not @suits(item) { return id }
+  }
+
+  for meeting_id, meeting in @meetings {
+    if meeting.starts_at > @now and @booked_minutes(meeting_id) > meeting.minutes {
+      at = order.find_last_where(id => @items[id].is_on(meeting_id))
+        else panic("an overfull agenda has an item")
+      return order[at]
+    }
+  }
+
+  none
+}
+
+fn Plan.suits(self, item: Item) -> Bool {
+  claim result == rules.suits(self, item)
+
+  slot = item.slot else return true
+  meeting = @meetings.get(slot.meeting_id) else return false
+  if meeting.starts_at <= @now { return true }
+  not is_too_late(meeting, item.needs)
+    and not @is_away(item.needs.presenter_id, meeting)
+    and @follows_prerequisites(item.needs, slot.meeting_id, slot.position)
+}
+
+fn Plan.take_off(edit self, id: ItemId) {
+  proved require @items.get(id) is some(item) and not rules.has_begun(self, item)
+
+  @items[id].slot = none
+}
+
+// ## Putting items on
+
+// Nothing else gives an item a slot.
+fn Plan.place(edit self, id: ItemId, meeting_id: MeetingId) {
+  proved require @items.get(id) is some(item)
+    and item.slot is none
+    and rules.can_take(self, meeting_id, item.needs)
+  claim if rules.is_sound(old self) { rules.is_sound(self) }
+
+  slot = Slot { meeting_id, position: @next_position(meeting_id) }
+  @items[id].slot = slot
+  @items[id].not_before = @meetings[meeting_id].starts_at
+}
+
+fn Plan.next_position(self, meeting_id: MeetingId) -> Int {
+  claim every _, item in @items {
+    if item.slot is some(slot) and slot.meeting_id == meeting_id { slot.position < result }
+  }
+
+  var next = 1
+  for _, item in @items {
+    if item.slot is some(slot) and slot.meeting_id == meeting_id {
+      next = max(next, slot.position + 1)
+    }
+  }
+
+  next
+}
