@@ -47,6 +47,20 @@ pub Member is verbs.Caller<Text> {
   fn admit(take by: SignedIn<Text>, _given: (), edit tx: Tx) -> Member { member_of(by, edit tx) }
 }
 
+// The chair or the secretary.
+pub check Officer { pub id: MemberId }
+
+pub Officer is verbs.Caller<Text> {
+  checks = ["member", "officer"]
+  fn admit(take by: SignedIn<Text>, _given: (), edit tx: Tx) -> Officer {
+    member = member_of(by, edit tx)
+    if not member.is_officer() { fail error.forbidden("only the chair or the secretary may") }
+    Officer { id: member.id }
+  }
+}
+
+fn Member.is_officer(self) -> Bool { @role is :chair | :secretary }
+
 // The role is read in the request's own transaction, so a change of role applies at once.
 fn member_of(by: SignedIn<Text>, edit tx: Tx) -> Member {
   if by.role != member_rank {
@@ -67,3 +81,13 @@ Members is tables.Shared { name = "member" }
 
 pub fn members() -> Rows<Members> { Members.rows().read_only() }
 pub fn members_for_admin(_: Staff<Text>) -> Writable<Members, Everyone> { Members.rows() }
+
+pub type Meetings {}
+
+Meetings is tables.Shared {
+  name = "meeting"
+  fixed = ["starts_at"]
+}
+
+pub fn meetings() -> Rows<Meetings> { Meetings.rows().read_only() }
+pub fn Officer.meetings(self) -> Writable<Meetings, Everyone> { Meetings.rows() }

@@ -20,5 +20,22 @@ pub Migrations is db.Schema {
           token_hash bytea unique)
         """,
     ),
+    db.step(
+      "create_meeting",
+      """
+        create table meeting (
+          id bigserial primary key,
+          starts_at timestamptz not null,
+          minutes integer not null check (minutes between 1 and 1440),
+          state text not null default 'planned'
+            check (state in ('planned', 'canceled', 'combined', 'held')),
+          constraint one_meeting_at_a_time exclude using gist (tsrange(
+            starts_at at time zone 'UTC',
+            starts_at at time zone 'UTC' + minutes * interval '1 minute') with &&)
+            where (state in ('planned', 'held')));
+        create index meeting_by_start on meeting (starts_at, id);
+        create index planned_meeting on meeting (id) where state = 'planned'
+        """,
+    ),
   ]
 }

@@ -10,10 +10,12 @@ import server/db { Db }
 import server/http
 import ./access
 import ./database
+import ./meetings
 import ./members
 
 fn add_routes(edit router: http.Router<Text>) {
   members.add_routes(edit router)
+  meetings.add_routes(edit router)
   router.health("/healthz", () => true)
 }
 

@@ -3,7 +3,7 @@
 import json
 import keys { FakeKeys }
 import server/db { Schema }
-import server/scenarios { TestClient, as_user }
+import server/scenarios { Reply, TestClient, as_user }
 import server/test_db
 import ./database
 import ./main
@@ -28,3 +28,25 @@ pub fn join(name: Str, role: Str) -> TestClient {
   id = admin().post("/members", body).int_at("id")
   with_token(name, admin().post("/members/{id}/token", "").text_at("token"))
 }
+
+// The members' ids are 1, 2 and 3, in this order.
+pub data Committee { secretary: TestClient, chair: TestClient, nurse: TestClient }
+
+pub fn with_committee(scene: fn(Committee)) {
+  with_server(() => {
+    secretary = join("Sam", "secretary")
+    chair = join("Cleo", "chair")
+    scene(Committee { secretary, chair, nurse: join("Nia", "member") })
+  })
+}
+
+// Ten o'clock on a day of March 2027.
+pub fn march(day: Int) -> Text { "2027-03-{day.zero_pad(2)}T10:00:00Z" }
+
+pub fn Committee.add_meeting(self, day: Int, minutes: Int = 60) -> Int {
+  body = json.object().put("starts_at", march(day)).put("minutes", minutes).finish()
+  @secretary.post("/meetings", body).int_at("id")
+}
+
+// The reply's status, and the code that says why.
+pub fn refusal(reply: Reply) -> Text { "{reply.status()} {reply.text_at("code")}" }

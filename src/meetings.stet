@@ -1,0 +1,51 @@
+// The routes for the committee's meetings.
+import error
+import json { Json }
+import sql { Row }
+import server/db { Page, Tx }
+import server/http { Created }
+import server/verbs { Verbs }
+import ./access { Member, Officer }
+import ./fields { MeetingId, Minutes, Paging }
+import ./quotas
+
+pub fn add_routes(edit router: http.Router<Text>) {
+  router.query("GET /meetings", list_meetings)
+  router.change("POST /meetings", add_meeting)
+}
+
+// A meeting stays planned after it has begun, until its minutes are written or it's called off.
+pub type State = planned | canceled | combined | held
+pub State is Json, Row
+
+pub data Summary is Row { id: MeetingId, starts_at: Moment, minutes: Minutes, state: State }
+pub Summary is Json { writes_null = true }
+
+data Filter is http.Query { state: State? = none }
+
+fn list_meetings(_: Member, edit tx: Tx, filter: Filter, paging: Paging) -> Page<Summary> {
+  var rows = access.meetings()
+  if filter.state is some(state) { rows = rows.where("state = {state}") }
+  tx.page<Summary>(rows, "starts_at, id", paging.page())
+}
+
+data NewMeeting is Json { starts_at: Moment, minutes: Minutes }
+data Added is Json { id: MeetingId }
+
+fn add_meeting(officer: Officer, edit tx: Tx, new: NewMeeting) -> Created<Added> {
+  if new.starts_at <= Clock.now() {
+    fail error.conflict("a new meeting has to be in the future", code: "not_upcoming")
+  }
+
+  id = tx.execute_one<MeetingId>("""
+    insert into {officer.meetings()} (starts_at, minutes) values ({new.starts_at}, {new.minutes})
+    on conflict do nothing returning id
+    """)
+    else fail error.conflict("it would overlap another meeting", code: "overlap")
+  quotas.check(
+    tx.one<Int>("select count(*) from {access.meetings()} where state = 'planned'"),
+    quotas.planned_meetings,
+    "too many meetings are planned",
+  )
+  Created(Added { id })
+}
