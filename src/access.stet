@@ -91,3 +91,9 @@ Meetings is tables.Shared {
 
 pub fn meetings() -> Rows<Meetings> { Meetings.rows().read_only() }
 pub fn Officer.meetings(self) -> Writable<Meetings, Everyone> { Meetings.rows() }
+
+pub type Topics {}
+Topics is tables.Shared { name = "topic" }
+
+pub fn topics() -> Rows<Topics> { Topics.rows().read_only() }
+pub fn Officer.topics(self) -> Writable<Topics, Everyone> { Topics.rows() }

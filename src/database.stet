@@ -37,5 +37,6 @@ pub Migrations is db.Schema {
         create index planned_meeting on meeting (id) where state = 'planned'
         """,
     ),
+    db.step("create_topic", "create table topic (id bigserial primary key, title text not null)"),
   ]
 }

@@ -9,6 +9,9 @@ pub MemberId is Json, Row
 pub type MeetingId = distinct Int
 pub MeetingId is Json, Row
 
+pub type TopicId = distinct Int
+pub TopicId is Json, Row
+
 pub type ItemId = distinct Int
 pub ItemId is Json, Row
 

@@ -12,10 +12,12 @@ import ./access
 import ./database
 import ./meetings
 import ./members
+import ./topics
 
 fn add_routes(edit router: http.Router<Text>) {
   members.add_routes(edit router)
   meetings.add_routes(edit router)
+  topics.add_routes(edit router)
   router.health("/healthz", () => true)
 }
 

@@ -48,5 +48,9 @@ pub fn Committee.add_meeting(self, day: Int, minutes: Int = 60) -> Int {
   @secretary.post("/meetings", body).int_at("id")
 }
 
+pub fn Committee.add_topic(self, title: Str) -> Int {
+  @secretary.post("/topics", json.object().put("title", title).finish()).int_at("id")
+}
+
 // The reply's status, and the code that says why.
 pub fn refusal(reply: Reply) -> Text { "{reply.status()} {reply.text_at("code")}" }
