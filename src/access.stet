@@ -97,3 +97,18 @@ Topics is tables.Shared { name = "topic" }
 
 pub fn topics() -> Rows<Topics> { Topics.rows().read_only() }
 pub fn Officer.topics(self) -> Writable<Topics, Everyone> { Topics.rows() }
+
+pub type Items {}
+Items is tables.Shared { name = "item" }
+
+pub fn items() -> Rows<Items> { Items.rows().read_only() }
+pub fn Officer.items(self) -> Writable<Items, Everyone> { Items.rows() }
+
+// Refiling follows any caller's change. package.stet lets only plan_store.stet call this.
+pub fn items_to_refile() -> Writable<Items, Everyone> { Items.rows() }
+
+pub type Prerequisites {}
+Prerequisites is tables.Shared { name = "prerequisite" }
+
+pub fn prerequisites() -> Rows<Prerequisites> { Prerequisites.rows().read_only() }
+pub fn Officer.prerequisites(self) -> Writable<Prerequisites, Everyone> { Prerequisites.rows() }

@@ -1,5 +1,6 @@
 // The tables, and the rules that the database keeps for every writer.
 import server/db
+import server/db_rules
 import server/idempotency_sql
 
 pub type Migrations {}
@@ -38,5 +39,41 @@ pub Migrations is db.Schema {
         """,
     ),
     db.step("create_topic", "create table topic (id bigserial primary key, title text not null)"),
+    db.step(
+      "create_item",
+      """
+        create table item (
+          id bigserial primary key,
+          topic_id bigint not null references topic,
+          title text not null,
+          minutes integer not null check (minutes between 1 and 1440),
+          presenter_id bigint not null references member,
+          deadline timestamptz,
+          state text not null default 'open' check (state in ('open', 'finished', 'withdrawn')),
+          meeting_id bigint references meeting,
+          position bigint,
+          not_before timestamptz,
+          check ((meeting_id is null) = (position is null)),
+          check (state = 'open' or meeting_id is null),
+          unique (meeting_id, position) deferrable initially deferred);
+        create index item_by_topic on item (topic_id, id);
+        create index open_item on item (id) where state = 'open';
+        create table prerequisite (
+          item_id bigint not null references item,
+          first_id bigint not null references item,
+          primary key (item_id, first_id));
+        create index prerequisite_by_first on prerequisite (first_id)
+        """,
+    ),
+    db_rules.always(
+      "agenda_has_time",
+      "meeting",
+      "minutes >= (select coalesce(sum(item.minutes), 0) from item where meeting_id = meeting.id)",
+    ),
+    db_rules.always(
+      "only_planned_meetings_have_items",
+      "meeting",
+      "state = 'planned' or not exists (select 1 from item where meeting_id = meeting.id)",
+    ),
   ]
 }

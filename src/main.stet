@@ -10,6 +10,7 @@ import server/db { Db }
 import server/http
 import ./access
 import ./database
+import ./items
 import ./meetings
 import ./members
 import ./topics
@@ -18,6 +19,7 @@ fn add_routes(edit router: http.Router<Text>) {
   members.add_routes(edit router)
   meetings.add_routes(edit router)
   topics.add_routes(edit router)
+  items.add_routes(edit router)
   router.health("/healthz", () => true)
 }
 

@@ -7,6 +7,7 @@ import server/http { Created }
 import server/verbs { Verbs }
 import ./access { Member, Officer }
 import ./fields { MeetingId, Minutes, Paging }
+import ./plan_store { Move }
 import ./quotas
 
 pub fn add_routes(edit router: http.Router<Text>) {
@@ -30,10 +31,10 @@ fn list_meetings(_: Member, edit tx: Tx, filter: Filter, paging: Paging) -> Page
 }
 
 data NewMeeting is Json { starts_at: Moment, minutes: Minutes }
-data Added is Json { id: MeetingId }
+data Added is Json { id: MeetingId, moves: List<Move> }
 
 fn add_meeting(officer: Officer, edit tx: Tx, new: NewMeeting) -> Created<Added> {
-  if new.starts_at <= Clock.now() {
+  if new.starts_at <= plan_store.now(edit tx) {
     fail error.conflict("a new meeting has to be in the future", code: "not_upcoming")
   }
 
@@ -47,5 +48,5 @@ fn add_meeting(officer: Officer, edit tx: Tx, new: NewMeeting) -> Created<Added>
     quotas.planned_meetings,
     "too many meetings are planned",
   )
-  Created(Added { id })
+  Created(Added { id, moves: plan_store.refile(edit tx) })
 }

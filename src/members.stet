@@ -1,4 +1,5 @@
 // The administrator keeps the list of the committee's members, and hands out their tokens.
+import error
 import json { Json }
 import sql { Row }
 import server/auth
@@ -59,4 +60,9 @@ fn replace_token(admin: Staff<Text>, edit tx: Tx, id: MemberId) -> http.Response
 // Someone who leaves keeps their row, since the committee's records name them.
 fn revoke_token(admin: Staff<Text>, edit tx: Tx, id: MemberId) {
   tx.must_change("update {access.members_for_admin(admin)} set token_hash = null where id = {id}")
+}
+
+// Fails with 400 if a request's field names nobody.
+pub fn check_exists(edit tx: Tx, field: Str, id: MemberId) {
+  _ = error.check_field(field, tx.find<Person>(access.members(), id), "isn't a member")
 }

@@ -58,6 +58,7 @@ fn Plan.by_urgency(self) -> List<ItemId> {
   order
 }
 
+// allow(may-not-terminate): Each level adds one of the plan's items to `seen`.
 fn Plan.add_after_prerequisites(
   self,
   id: ItemId,

@@ -7,6 +7,7 @@ import server/scenarios { Reply, TestClient, as_user }
 import server/test_db
 import ./database
 import ./main
+import ./plan_store { Refiled }
 
 const admin_token: Str = "the admin's token for tests"
 
@@ -50,6 +51,28 @@ pub fn Committee.add_meeting(self, day: Int, minutes: Int = 60) -> Int {
 
 pub fn Committee.add_topic(self, title: Str) -> Int {
   @secretary.post("/topics", json.object().put("title", title).finish()).int_at("id")
+}
+
+// The nurse presents it, unless you say who does.
+pub fn item_body(topic: Int, minutes: Int, after: [Int] = [], presenter: Int = 3) -> json.Writer {
+  json.object()
+    .put("topic_id", topic)
+    .put("title", "An item of {minutes} minutes")
+    .put("minutes", minutes)
+    .put("presenter_id", presenter)
+    .put("prerequisites", after)
+}
+
+pub fn Committee.add_item(self, take body: json.Writer) -> Int {
+  @secretary.post("/items", body.finish()).int_at("id")
+}
+
+// Each of a reply's moves, as "item:from>to", with a dash for no meeting.
+pub fn moves(reply: Reply) -> List<Text> {
+  json.decode<Refiled>(reply.body).moves.map(move => {
+    (from, to) = (move.from_meeting_id, move.to_meeting_id)
+    "{move.item_id}:{from.map(id => "{id}") else "-"}>{to.map(id => "{id}") else "-"}"
+  })
 }
 
 // The reply's status, and the code that says why.

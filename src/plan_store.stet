@@ -1,0 +1,88 @@
+// Loads the Plan from the tables, and saves what refiling did to it.
+//
+// A route that could make an item fit or stop fitting writes its own rows first, and then calls
+// `refile` in the same transaction.
+import json { Json }
+import sql { Row }
+import server/db { Tx }
+import server/row
+import ./access
+import ./fields { ItemId, MeetingId }
+import ./plan { Item, Meeting, Needs, Plan, Slot }
+import ./rules
+
+// An item has changed meetings. None stands for the unplaced list.
+pub data Move { item_id: ItemId, from_meeting_id: MeetingId?, to_meeting_id: MeetingId? }
+pub Move is Json { writes_null = true }
+
+pub data Refiled is Json { moves: List<Move> }
+
+// The database's time stands still during a transaction, so a meeting can't begin halfway through
+// one, and it's the same for every copy of the server.
+pub fn now(edit tx: Tx) -> Moment { row.required(tx.one<Moment>("select now()")) }
+
+data MeetingRow is Row { id: MeetingId, meeting: Meeting }
+
+data ItemRow is Row {
+  id: ItemId,
+  needs: Needs,
+  meeting_id: MeetingId?,
+  position: Int?,
+  not_before: Moment?,
+}
+
+fn ItemRow.item(self) -> Item {
+  slot = @meeting_id.map(meeting_id => {
+    Slot { meeting_id, position: @position else panic("the table keeps these two together") }
+  })
+
+  Item { needs: @needs, slot, not_before: @not_before }
+}
+
+pub fn load(edit tx: Tx) -> Plan {
+  meetings =
+    tx.all<MeetingRow>("select * from {access.meetings()} where state = 'planned' order by id")
+  items = tx.all<ItemRow>("""
+    select item.*, array(
+      select first_id from {access.prerequisites()} where item_id = item.id order by first_id
+    ) as prerequisites
+    from {access.items()} where state = 'open' order by id
+    """)
+
+  Plan.new(
+    now(edit tx),
+    Map.of(meetings, each => (each.id, each.meeting)),
+    Map(),
+    Map.of(items, each => (each.id, each.item())),
+  )
+}
+
+pub fn refile(edit tx: Tx) -> List<Move> {
+  before = load(edit tx)
+  var after = copy before
+  after.refile()
+  save(edit tx, before, after)
+}
+
+fn save(edit tx: Tx, before: Plan, after: Plan) -> List<Move> {
+  proved require rules.is_sound(after), rules.only_moves_items(before, after)
+
+  var moves = List<Move>()
+  for item_id, item in after.items {
+    was = before.items[item_id]
+    if item == was { continue }
+
+    (from_meeting_id, to_meeting_id) = (was.slot?.meeting_id, item.slot?.meeting_id)
+    tx.must_change("""
+      update {access.items_to_refile()}
+      set meeting_id = {to_meeting_id}, position = {item.slot?.position},
+        not_before = {item.not_before}
+      where id = {item_id}
+      """)
+    if from_meeting_id != to_meeting_id {
+      moves.push(Move { item_id, from_meeting_id, to_meeting_id })
+    }
+  }
+
+  moves
+}
