@@ -9,6 +9,7 @@ import server/config
 import server/db { Db }
 import server/http
 import ./access
+import ./agendas
 import ./database
 import ./items
 import ./meetings
@@ -20,6 +21,7 @@ fn add_routes(edit router: http.Router<Text>) {
   meetings.add_routes(edit router)
   topics.add_routes(edit router)
   items.add_routes(edit router)
+  agendas.add_routes(edit router)
   router.health("/healthz", () => true)
 }
 

@@ -67,6 +67,16 @@ pub fn Committee.add_item(self, take body: json.Writer) -> Int {
   @secretary.post("/items", body.finish()).int_at("id")
 }
 
+pub fn Committee.agenda(self, meeting: Int) -> List<Int> {
+  reply = @nurse.get("/meetings/{meeting}")
+  List.filled_by(reply.int_at("agenda.size"), at => reply.int_at("agenda.{at}.id"))
+}
+
+pub fn Committee.unplaced(self) -> List<Int> {
+  reply = @chair.get("/unplaced")
+  List.filled_by(reply.int_at("items.size"), at => reply.int_at("items.{at}.id"))
+}
+
 // Each of a reply's moves, as "item:from>to", with a dash for no meeting.
 pub fn moves(reply: Reply) -> List<Text> {
   json.decode<Refiled>(reply.body).moves.map(move => {
