@@ -89,7 +89,7 @@ data MeetingView is Json {
 }
 
 fn show_meeting(_: Member, edit tx: Tx, id: MeetingId) -> MeetingView {
-  summary = error.found(tx.find<meetings.Summary>(access.meetings(), id))
+  summary = meetings.find(edit tx, id)
   plan = plan_store.load(edit tx)
   MeetingView {
     summary: Flat(summary),

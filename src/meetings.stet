@@ -7,12 +7,14 @@ import server/http { Created }
 import server/verbs { Verbs }
 import ./access { Member, Officer }
 import ./fields { MeetingId, Minutes, Paging }
-import ./plan_store { Move }
+import ./plan_store { Move, Refiled }
 import ./quotas
 
 pub fn add_routes(edit router: http.Router<Text>) {
   router.query("GET /meetings", list_meetings)
   router.change("POST /meetings", add_meeting)
+  router.change("PATCH /meetings/:id", change_length)
+  router.change("POST /meetings/:id/cancel", cancel)
 }
 
 // A meeting stays planned after it has begun, until its minutes are written or it's called off.
@@ -42,11 +44,62 @@ fn add_meeting(officer: Officer, edit tx: Tx, new: NewMeeting) -> Created<Added>
     insert into {officer.meetings()} (starts_at, minutes) values ({new.starts_at}, {new.minutes})
     on conflict do nothing returning id
     """)
-    else fail error.conflict("it would overlap another meeting", code: "overlap")
+    else fail overlap()
   quotas.check(
     tx.one<Int>("select count(*) from {access.meetings()} where state = 'planned'"),
     quotas.planned_meetings,
     "too many meetings are planned",
   )
   Created(Added { id, moves: plan_store.refile(edit tx) })
+}
+
+pub fn find(edit tx: Tx, id: MeetingId) -> Summary {
+  error.found(tx.find<Summary>(access.meetings(), id))
+}
+
+fn find_planned(edit tx: Tx, id: MeetingId) -> Summary {
+  meeting = find(edit tx, id)
+  if meeting.state is not :planned {
+    fail error.conflict("the meeting has been called off or minuted", code: "not_planned")
+  }
+
+  meeting
+}
+
+fn find_upcoming(edit tx: Tx, id: MeetingId) -> Summary {
+  meeting = find_planned(edit tx, id)
+  if meeting.starts_at <= plan_store.now(edit tx) {
+    fail error.conflict("the meeting has begun", code: "not_upcoming")
+  }
+
+  meeting
+}
+
+data NewLength is Json { minutes: Minutes }
+
+fn change_length(officer: Officer, edit tx: Tx, id: MeetingId, new: NewLength) -> Refiled {
+  set_length(officer, edit tx, find_upcoming(edit tx, id), new.minutes)
+  Refiled { moves: plan_store.refile(edit tx) }
+}
+
+fn set_length(officer: Officer, edit tx: Tx, meeting: Summary, minutes: Minutes) {
+  overlapped = tx.one<MeetingId>("""
+    select id from {access.meetings()}
+    where state in ('planned', 'held') and starts_at > {meeting.starts_at}
+      and starts_at - {1m * minutes}::interval < {meeting.starts_at}
+    limit 1
+    """)
+  if overlapped is not none { fail overlap() }
+  tx.save(officer.meetings(), meeting, Summary { ..meeting, minutes })
+}
+
+fn overlap() -> error.Error {
+  error.conflict("it would overlap another meeting", code: "overlap")
+}
+
+// A meeting can be canceled after its start too, as when too few members came.
+fn cancel(officer: Officer, edit tx: Tx, id: MeetingId) -> Refiled {
+  meeting = find_planned(edit tx, id)
+  tx.save(officer.meetings(), meeting, Summary { ..meeting, state: :canceled })
+  Refiled { moves: plan_store.refile(edit tx) }
 }

@@ -1,6 +1,6 @@
 import keys
-import server/scenarios
-import ./scenes { refusal, with_committee }
+import server/scenarios { wait }
+import ./scenes { item_body, march, moves, refusal, with_committee }
 
 with scenarios
 with Keys, keys.KeyChecks = scenes.fake_keys()
@@ -33,5 +33,59 @@ test "a new meeting is in the future, and overlaps no other" {
     expect chair.post("/meetings", `{"starts_at":"9999-12-31T23:59:00Z","minutes":90}`).status()
       == 201
     expect chair.get("/meetings").int_at("items.size") == 3
+  })
+}
+
+test "canceling a meeting refiles its business, and what depends on it" {
+  with_committee(committee => {
+    for on in [2, 9, 16] { _ = committee.add_meeting(on) }
+    topic = committee.add_topic("Doors")
+    survey = committee.add_item(item_body(topic, 40))
+    grant = committee.add_item(item_body(topic, 20).put("deadline", march(5)))
+    decision = committee.add_item(item_body(topic, 30, after: [survey]))
+
+    expect committee.nurse.post("/meetings/1/cancel", "").status() == 403
+    expect moves(committee.chair.post("/meetings/1/cancel", "")) == ["1:1>2", "2:1>-", "3:2>3"]
+    expect committee.agenda(1) == [] and committee.agenda(2) == [survey]
+    expect committee.agenda(3) == [decision] and committee.unplaced() == [grant]
+    expect committee.nurse.get("/meetings/1").text_at("state") == "canceled"
+    expect refusal(committee.chair.post("/meetings/1/cancel", "")) == "409 not_planned"
+    expect committee.chair.post("/meetings/9/cancel", "").status() == 404
+
+    // Its time is free again, and a meeting that takes it is no earlier than the canceled one.
+    expect committee.agenda(committee.add_meeting(2)) == [grant]
+  })
+}
+
+test "business isn't refiled to an earlier meeting, but the chair is told that it would fit" {
+  with_committee(committee => {
+    _ = committee.add_meeting(9)
+    _ = committee.add_item(item_body(committee.add_topic("Doors"), 40))
+    earlier = committee.add_meeting(2)
+    expect moves(committee.chair.post("/meetings/1/cancel", "")) == ["1:1>-"]
+    expect committee.chair.get("/unplaced").json_at("items.0.could_move_to") == "[{earlier}]"
+  })
+}
+
+test "a meeting that never happened can be canceled afterward, but not lengthened" {
+  with_committee(committee => {
+    for on in [1, 9] { _ = committee.add_meeting(on) }
+    _ = committee.add_item(item_body(committee.add_topic("Doors"), 40))
+    wait(3h)
+    expect refusal(committee.chair.patch("/meetings/1", `{"minutes":90}`)) == "409 not_upcoming"
+    expect moves(committee.chair.post("/meetings/1/cancel", "")) == ["1:1>2"]
+  })
+}
+
+test "a shorter meeting sheds items, and a longer one takes those that wait" {
+  with_committee(committee => {
+    (_, topic) = (committee.add_meeting(2), committee.add_topic("Doors"))
+    for minutes in [30, 20, 10] { _ = committee.add_item(item_body(topic, minutes)) }
+    expect moves(committee.chair.patch("/meetings/1", `{"minutes":40}`)) == ["2:1>-"]
+    expect moves(committee.chair.patch("/meetings/1", `{"minutes":60}`)) == ["2:->1"]
+
+    _ = committee.chair.post("/meetings", `{"starts_at":"2027-03-02T12:00:00Z","minutes":5}`)
+    expect refusal(committee.chair.patch("/meetings/1", `{"minutes":121}`)) == "409 overlap"
+    expect committee.chair.patch("/meetings/1", `{"minutes":120}`).status() == 200
   })
 }
