@@ -112,3 +112,14 @@ Prerequisites is tables.Shared { name = "prerequisite" }
 
 pub fn prerequisites() -> Rows<Prerequisites> { Prerequisites.rows().read_only() }
 pub fn Officer.prerequisites(self) -> Writable<Prerequisites, Everyone> { Prerequisites.rows() }
+
+pub type Absences {}
+Absences is tables.Shared { name = "absence" }
+
+pub fn absences() -> Rows<Absences> { Absences.rows().read_only() }
+
+// An officer may change anyone's absences, and a member only their own.
+pub fn Member.absences_of(self, id: MemberId) -> Writable<Absences, Everyone> {
+  if id != @id and not @is_officer() { fail error.forbidden("those are another member's absences") }
+  Absences.rows().restrict_to("member_id = {id}")
+}

@@ -75,5 +75,17 @@ pub Migrations is db.Schema {
       "meeting",
       "state = 'planned' or not exists (select 1 from item where meeting_id = meeting.id)",
     ),
+    db.step(
+      "create_absence",
+      """
+        create table absence (
+          id bigserial primary key,
+          member_id bigint not null references member,
+          starts_at timestamptz not null,
+          ends_at timestamptz not null,
+          check (starts_at < ends_at));
+        create index absence_by_end on absence (ends_at)
+        """,
+    ),
   ]
 }

@@ -8,6 +8,7 @@ import system
 import server/config
 import server/db { Db }
 import server/http
+import ./absences
 import ./access
 import ./agendas
 import ./database
@@ -22,6 +23,7 @@ fn add_routes(edit router: http.Router<Text>) {
   topics.add_routes(edit router)
   items.add_routes(edit router)
   agendas.add_routes(edit router)
+  absences.add_routes(edit router)
   router.health("/healthz", () => true)
 }
 

@@ -62,7 +62,13 @@ fn revoke_token(admin: Staff<Text>, edit tx: Tx, id: MemberId) {
   tx.must_change("update {access.members_for_admin(admin)} set token_hash = null where id = {id}")
 }
 
+pub fn exists(edit tx: Tx, id: MemberId) -> Bool {
+  tx.find<Person>(access.members(), id) is not none
+}
+
 // Fails with 400 if a request's field names nobody.
 pub fn check_exists(edit tx: Tx, field: Str, id: MemberId) {
-  _ = error.check_field(field, tx.find<Person>(access.members(), id), "isn't a member")
+  if not exists(edit tx, id) {
+    fail error.with_field(error.bad_request("there's no such member"), field)
+  }
 }

@@ -7,8 +7,8 @@ import sql { Row }
 import server/db { Tx }
 import server/row
 import ./access
-import ./fields { ItemId, MeetingId }
-import ./plan { Item, Meeting, Needs, Plan, Slot }
+import ./fields { ItemId, MeetingId, MemberId }
+import ./plan { Absence, Item, Meeting, Needs, Plan, Slot }
 import ./rules
 
 // An item has changed meetings. None stands for the unplaced list.
@@ -22,6 +22,7 @@ pub data Refiled is Json { moves: List<Move> }
 pub fn now(edit tx: Tx) -> Moment { row.required(tx.one<Moment>("select now()")) }
 
 data MeetingRow is Row { id: MeetingId, meeting: Meeting }
+data AbsenceRow is Row { member_id: MemberId, absence: Absence }
 
 data ItemRow is Row {
   id: ItemId,
@@ -49,10 +50,15 @@ pub fn load(edit tx: Tx) -> Plan {
     from {access.items()} where state = 'open' order by id
     """)
 
+  var absences = Map<MemberId, List<Absence>>()
+  for each in tx.all<AbsenceRow>("select * from {access.absences()} where ends_at > now()") {
+    absences.get_or_insert(each.member_id, []).push(each.absence)
+  }
+
   Plan.new(
     now(edit tx),
     Map.of(meetings, each => (each.id, each.meeting)),
-    Map(),
+    absences,
     Map.of(items, each => (each.id, each.item())),
   )
 }
