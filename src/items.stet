@@ -1,7 +1,7 @@
 // The routes that add and change agenda items.
 import error
 import json { Json }
-import sql { Row }
+import sql { Everyone, Row, Writable }
 import server/db { Tx }
 import server/http { Created }
 import server/row
@@ -9,10 +9,14 @@ import server/verbs { Verbs }
 import ./access { Officer }
 import ./fields { ItemId, MemberId, Minutes, Title, TopicId }
 import ./members
-import ./plan_store { Move }
+import ./plan_store { Move, Refiled }
 import ./quotas
 
-pub fn add_routes(edit router: http.Router<Text>) { router.change("POST /items", add_item) }
+pub fn add_routes(edit router: http.Router<Text>) {
+  router.change("POST /items", add_item)
+  router.change("PATCH /items/:id", edit_item)
+  router.change("POST /items/:id/withdraw", withdraw)
+}
 
 pub type State = open | finished | withdrawn
 pub State is Json, Row
@@ -49,6 +53,82 @@ pub fn check_quota(edit tx: Tx) {
   quotas.check(count, quotas.open_items, "too many items are unfinished")
 }
 
+// Fails unless the item is unfinished, and free of any meeting that has begun. The minutes have to
+// describe the item that the meeting had before it.
+fn check_changeable(edit tx: Tx, id: ItemId) {
+  state = error.found(tx.one<State>("select state from {access.items()} where id = {id}"))
+  if state is not :open {
+    fail error.conflict("the item is finished or withdrawn", code: "not_open")
+  }
+
+  if awaits_minutes(edit tx, id) {
+    fail error.conflict("the item's meeting has begun", code: "awaiting_minutes")
+  }
+}
+
+pub fn awaits_minutes(edit tx: Tx, id: ItemId) -> Bool {
+  tx.one<ItemId>("""
+    select item.id from {access.items()} join {access.meetings()} on meeting.id = item.meeting_id
+    where item.id = {id} and meeting.starts_at <= now()
+    """)
+    is not none
+}
+
+data Editable is Json, Row {
+  title: Title,
+  minutes: Minutes,
+  presenter_id: MemberId,
+  deadline: Moment?,
+  prerequisites: Prerequisites,
+}
+
+fn edit_item(officer: Officer, edit tx: Tx, id: ItemId, patch: http.Patch<Editable>) -> Refiled {
+  check_changeable(edit tx, id)
+  was = row.required(tx.one<Editable>("""
+    select item.*, array(
+      select first_id from {access.prerequisites()} where item_id = item.id order by first_id
+    ) as prerequisites
+    from {access.items()} where id = {id}
+    """))
+  new = patch.applied_to(was)
+  members.check_exists(edit tx, "presenter_id", new.presenter_id)
+  tx.must_change("""
+    update {officer.items()} set title = {new.title}, minutes = {new.minutes},
+      presenter_id = {new.presenter_id}, deadline = {new.deadline}
+    where id = {id}
+    """)
+  if new.prerequisites != was.prerequisites {
+    tx.execute("delete from {officer.prerequisites()} where item_id = {id}")
+    add_prerequisites(officer, edit tx, id, new.prerequisites)
+    check_no_cycle(edit tx, id)
+  }
+
+  Refiled { moves: plan_store.refile(edit tx) }
+}
+
+// An item that must be discussed first can't just be dropped from under those that wait for it.
+fn withdraw(officer: Officer, edit tx: Tx, id: ItemId) -> Refiled {
+  check_changeable(edit tx, id)
+  waiting = tx.one<ItemId>("""
+    select item.id from {access.items()} join {access.prerequisites()} on item_id = item.id
+    where first_id = {id} and item.state = 'open' limit 1
+    """)
+  if waiting is not none {
+    fail error.conflict("an unfinished item has it as a prerequisite", code: "is_prerequisite")
+  }
+
+  close(officer.items(), edit tx, id, :withdrawn)
+  Refiled { moves: plan_store.refile(edit tx) }
+}
+
+pub fn close(rows: Writable<access.Items, Everyone>, edit tx: Tx, id: ItemId, state: State) {
+  tx.must_change(
+    "update {rows} set state = {state}, meeting_id = null, position = null where id = {id}"
+  )
+}
+
+// ## Prerequisites
+
 data Prerequisite is Row { item_id: ItemId, first_id: ItemId }
 
 fn add_prerequisites(officer: Officer, edit tx: Tx, item_id: ItemId, ids: [ItemId]) {
@@ -64,4 +144,18 @@ fn add_prerequisites(officer: Officer, edit tx: Tx, item_id: ItemId, ids: [ItemI
     officer.prerequisites(),
     found.map(first_id => Prerequisite { item_id, first_id }),
   )
+}
+
+fn check_no_cycle(edit tx: Tx, id: ItemId) {
+  found = tx.one<ItemId>("""
+    with recursive needed (id) as (
+      select first_id from {access.prerequisites()} where item_id = {id}
+      union
+      select first_id from {access.prerequisites()} join needed on item_id = needed.id
+    )
+    select id from needed where id = {id}
+    """)
+  if found is not none {
+    fail error.conflict("the item would have to follow itself", code: "cycle")
+  }
 }

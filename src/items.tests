@@ -1,6 +1,6 @@
 import keys
-import server/scenarios
-import ./scenes { item_body, march, moves, with_committee }
+import server/scenarios { wait }
+import ./scenes { item_body, march, moves, refusal, with_committee }
 
 with scenarios
 with Keys, keys.KeyChecks = scenes.fake_keys()
@@ -37,5 +37,61 @@ test "an item names a real topic, presenter and prerequisites" {
     }
 
     expect committee.nurse.post("/items", item_body(topic, 5).finish()).status() == 403
+  })
+}
+
+test "an edit refiles the item if it no longer fits" {
+  with_committee(committee => {
+    for on in [2, 9] { _ = committee.add_meeting(on) }
+    (topic, secretary) = (committee.add_topic("Doors"), committee.secretary)
+    for _ in 0..2 { _ = committee.add_item(item_body(topic, 30)) }
+
+    expect moves(secretary.patch("/items/1", `{"title":"Soft closers"}`)) == []
+    expect moves(secretary.patch("/items/1", `{"prerequisites":[2]}`)) == []
+    expect committee.agenda(1) == [2, 1]
+    expect moves(secretary.patch("/items/1", `{"minutes":31}`)) == ["1:1>2"]
+    expect moves(secretary.patch("/items/1", `{"deadline":"2027-03-05T00:00:00Z"}`)) == ["1:2>-"]
+    expect moves(secretary.patch("/items/1", `{"deadline":null}`)) == ["1:->2"]
+    expect secretary.get("/items/1").text_at("title") == "Soft closers"
+    expect secretary.patch("/items/1", `{"presenter_id":9}`).status() == 400
+    expect secretary.patch("/items/1", `{"meeting_id":1}`).status() == 400
+    expect secretary.patch("/items/9", `{"minutes":1}`).status() == 404
+  })
+}
+
+test "prerequisites can't go round in a circle" {
+  with_committee(committee => {
+    topic = committee.add_topic("Doors")
+    first = committee.add_item(item_body(topic, 5))
+    second = committee.add_item(item_body(topic, 5, after: [first]))
+    _ = committee.add_item(item_body(topic, 5, after: [second]))
+    expect refusal(committee.secretary.patch("/items/1", `{"prerequisites":[3]}`)) == "409 cycle"
+    expect committee.secretary.patch("/items/1", `{"prerequisites":[1]}`).status() == 400
+    expect committee.nurse.get("/items/1").json_at("prerequisites") == "[]"
+  })
+}
+
+test "withdrawing an item frees its time, unless another depends on it" {
+  with_committee(committee => {
+    (_, topic, chair) = (committee.add_meeting(2), committee.add_topic("Doors"), committee.chair)
+    first = committee.add_item(item_body(topic, 30))
+    second = committee.add_item(item_body(topic, 30, after: [first]))
+    _ = committee.add_item(item_body(topic, 30))
+
+    expect refusal(chair.post("/items/{first}/withdraw", "")) == "409 is_prerequisite"
+    expect moves(chair.post("/items/{second}/withdraw", "")) == ["3:->1"]
+    expect chair.get("/items/{second}").text_at("status") == "withdrawn"
+    expect refusal(chair.post("/items/{second}/withdraw", "")) == "409 not_open"
+    expect chair.post("/items", item_body(topic, 5, after: [second]).finish()).status() == 400
+  })
+}
+
+test "an item can't be changed while it awaits its minutes" {
+  with_committee(committee => {
+    _ = committee.add_meeting(1)
+    _ = committee.add_item(item_body(committee.add_topic("Doors"), 30))
+    wait(1h)
+    expect refusal(committee.chair.patch("/items/1", `{"minutes":90}`)) == "409 awaiting_minutes"
+    expect refusal(committee.chair.post("/items/1/withdraw", "")) == "409 awaiting_minutes"
   })
 }
