@@ -7,8 +7,9 @@ import server/http { Created }
 import server/row
 import server/verbs { Verbs }
 import ./access { Officer }
-import ./fields { ItemId, MemberId, Minutes, Title, TopicId }
+import ./fields { ItemId, MeetingId, MemberId, Minutes, Title, TopicId }
 import ./members
+import ./plan { Obstacle }
 import ./plan_store { Move, Refiled }
 import ./quotas
 
@@ -16,6 +17,7 @@ pub fn add_routes(edit router: http.Router<Text>) {
   router.change("POST /items", add_item)
   router.change("PATCH /items/:id", edit_item)
   router.change("POST /items/:id/withdraw", withdraw)
+  router.change("POST /items/:id/move", move_item)
 }
 
 pub type State = open | finished | withdrawn
@@ -104,6 +106,25 @@ fn edit_item(officer: Officer, edit tx: Tx, id: ItemId, patch: http.Patch<Editab
   }
 
   Refiled { moves: plan_store.refile(edit tx) }
+}
+
+data Destination is Json { meeting_id: MeetingId }
+
+fn move_item(_: Officer, edit tx: Tx, id: ItemId, to: Destination) -> Refiled {
+  check_changeable(edit tx, id)
+  moves = plan_store.change(edit tx, plan => {
+    plan.move_item(id, to.meeting_id) catch obstacle { fail error_for(obstacle) }
+  })
+
+  Refiled { moves }
+}
+
+table error_for(obstacle: Obstacle) -> error.Error {
+  :not_upcoming             => error.conflict("that isn't a future meeting", code: "not_upcoming")
+  :past_deadline            => error.conflict("the meeting is after the deadline", code: "past_deadline")
+  :presenter_away           => error.conflict("the presenter is away", code: "presenter_away")
+  :prerequisite_not_earlier => error.conflict("a prerequisite isn't placed earlier", code: "prerequisite_not_earlier")
+  :no_time                  => error.conflict("the meeting hasn't enough time left", code: "no_time")
 }
 
 // An item that must be discussed first can't just be dropped from under those that wait for it.

@@ -1,6 +1,6 @@
 import keys
-import server/scenarios { wait }
-import ./scenes { item_body, march, moves, refusal, with_committee }
+import server/scenarios { Reply, wait }
+import ./scenes { Committee, item_body, march, moves, refusal, with_committee }
 
 with scenarios
 with Keys, keys.KeyChecks = scenes.fake_keys()
@@ -93,5 +93,45 @@ test "an item can't be changed while it awaits its minutes" {
     wait(1h)
     expect refusal(committee.chair.patch("/items/1", `{"minutes":90}`)) == "409 awaiting_minutes"
     expect refusal(committee.chair.post("/items/1/withdraw", "")) == "409 awaiting_minutes"
+  })
+}
+
+fn move(committee: Committee, item: Int, meeting: Int) -> Reply {
+  committee.secretary.post("/items/{item}/move", json.object().put("meeting_id", meeting).finish())
+}
+
+test "an item that's moved by hand takes along what depends on it" {
+  with_committee(committee => {
+    for on in [2, 9] { _ = committee.add_meeting(on) }
+    topic = committee.add_topic("Doors")
+    first = committee.add_item(item_body(topic, 20))
+    second = committee.add_item(item_body(topic, 20, after: [first]))
+    other = committee.add_item(item_body(topic, 20))
+
+    expect moves(move(committee, first, 1)) == [] and committee.agenda(1) == [other, first, second]
+    expect moves(move(committee, first, 2)) == ["1:1>2", "2:1>2"]
+    expect moves(move(committee, first, 1)) == ["1:2>1"]
+  })
+}
+
+test "a move by hand is refused for each reason, and then changes nothing" {
+  with_committee(committee => {
+    for on in [2, 9, 16, 23, 30] {
+      _ = committee.add_meeting(on, if on == 16 { 10 } else { 60 })
+    }
+
+    topic = committee.add_topic("Doors")
+    _ = committee.add_item(item_body(topic, 60))
+    first = committee.add_item(item_body(topic, 20))
+    item = committee.add_item(item_body(topic, 20, after: [first]).put("deadline", march(25)))
+    away = `{"starts_at":"2027-03-20T00:00:00Z","ends_at":"2027-03-25T00:00:00Z"}`
+    _ = committee.nurse.post("/members/3/absences", away)
+
+    expect refusal(move(committee, item, 1)) == "409 prerequisite_not_earlier"
+    expect refusal(move(committee, item, 3)) == "409 no_time"
+    expect refusal(move(committee, item, 4)) == "409 presenter_away"
+    expect refusal(move(committee, item, 5)) == "409 past_deadline"
+    expect refusal(move(committee, item, 6)) == "409 not_upcoming"
+    expect committee.agenda(2) == [first, item]
   })
 }

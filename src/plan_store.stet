@@ -64,8 +64,14 @@ pub fn load(edit tx: Tx) -> Plan {
 }
 
 pub fn refile(edit tx: Tx) -> List<Move> {
+  change(edit tx, _ => {})
+}
+
+// Like `refile`, but first lets `step` make moves of its own. Nothing is saved if that fails.
+pub fn change<E>(edit tx: Tx, step: pure fn(edit Plan) fails E) -> List<Move> {
   before = load(edit tx)
   var after = copy before
+  step(edit after)
   after.refile()
   save(edit tx, before, after)
 }

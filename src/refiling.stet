@@ -19,6 +19,17 @@ pub fn Plan.refile(edit self) {
   }
 }
 
+// Moves an item to the end of an agenda, which may be its own. What depends on it may then need
+// refiling. If the meeting can't take it, this fails, and leaves it on no agenda.
+pub fn Plan.move_item(edit self, id: ItemId, meeting_id: MeetingId) {
+  require @items.has(id), not @awaits_minutes(@items[id])
+  claim if succeeds { rules.is_on(@items[id], meeting_id) }
+
+  @take_off(id)
+  if @obstacle(@items[id].needs, meeting_id) is some(obstacle) { fail obstacle }
+  @place(id, meeting_id)
+}
+
 // The meetings that are still to come, soonest first.
 pub fn Plan.calendar(self) -> List<MeetingId> {
   @meetings.keys().filter(id => @is_upcoming(id)).sorted_by(id => @meetings[id].starts_at)
@@ -120,6 +131,7 @@ fn Plan.place(edit self, id: ItemId, meeting_id: MeetingId) {
   proved require @items.get(id) is some(item)
     and item.slot is none
     and rules.can_take(self, meeting_id, item.needs)
+  claim rules.is_on(@items[id], meeting_id)
   claim if rules.is_sound(old self) { rules.is_sound(self) }
 
   slot = Slot { meeting_id, position: @next_position(meeting_id) }
