@@ -87,5 +87,12 @@ pub Migrations is db.Schema {
         create index absence_by_end on absence (ends_at)
         """,
     ),
+    db.step(
+      "add_combined_into",
+      """
+        alter table meeting add column combined_into bigint references meeting;
+        alter table meeting add check ((state = 'combined') = (combined_into is not null))
+        """,
+    ),
   ]
 }

@@ -15,13 +15,21 @@ pub fn add_routes(edit router: http.Router<Text>) {
   router.change("POST /meetings", add_meeting)
   router.change("PATCH /meetings/:id", change_length)
   router.change("POST /meetings/:id/cancel", cancel)
+  router.change("POST /meetings/:id/combine", combine)
 }
 
 // A meeting stays planned after it has begun, until its minutes are written or it's called off.
 pub type State = planned | canceled | combined | held
 pub State is Json, Row
 
-pub data Summary is Row { id: MeetingId, starts_at: Moment, minutes: Minutes, state: State }
+pub data Summary is Row {
+  id: MeetingId,
+  starts_at: Moment,
+  minutes: Minutes,
+  state: State,
+  combined_into: MeetingId?,
+}
+
 pub Summary is Json { writes_null = true }
 
 data Filter is http.Query { state: State? = none }
@@ -102,4 +110,24 @@ fn cancel(officer: Officer, edit tx: Tx, id: MeetingId) -> Refiled {
   meeting = find_planned(edit tx, id)
   tx.save(officer.meetings(), meeting, Summary { ..meeting, state: :canceled })
   Refiled { moves: plan_store.refile(edit tx) }
+}
+
+// `minutes` is the joint meeting's new length, if it's to have one.
+data Combination is Json { into: MeetingId, minutes: Minutes? = none }
+
+fn combine(officer: Officer, edit tx: Tx, id: MeetingId, asked: Combination) -> Refiled {
+  meeting = find_planned(edit tx, id)
+  if asked.into == id {
+    fail error.with_field(error.bad_request("a meeting can't be combined with itself"), "into")
+  }
+
+  joint = find_upcoming(edit tx, asked.into)
+  tx.save(officer.meetings(), meeting, Summary {
+    ..meeting,
+    state: :combined,
+    combined_into: joint.id,
+  })
+
+  if asked.minutes is some(minutes) { set_length(officer, edit tx, joint, minutes) }
+  Refiled { moves: plan_store.change(edit tx, plan => plan.combine(id, joint.id)) }
 }

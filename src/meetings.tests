@@ -89,3 +89,35 @@ test "a shorter meeting sheds items, and a longer one takes those that wait" {
     expect committee.chair.patch("/meetings/1", `{"minutes":120}`).status() == 200
   })
 }
+
+test "a combined meeting's items go to the joint one, and the rest wherever they fit" {
+  with_committee(committee => {
+    for on in [2, 9, 16] {
+      _ = committee.add_meeting(on, if on == 2 { 90 } else { 60 })
+    }
+
+    topic = committee.add_topic("Doors")
+    urgent = committee.add_item(item_body(topic, 10).put("deadline", march(10)))
+    long = committee.add_item(item_body(topic, 50))
+    extra = committee.add_item(item_body(topic, 30))
+
+    expect committee.chair.post("/meetings/1/combine", `{"into":3}`).status() == 200
+    expect committee.agenda(3) == [long] and committee.agenda(2) == [urgent, extra]
+    shown = committee.nurse.get("/meetings/1")
+    expect shown.text_at("state") == "combined" and shown.int_at("combined_into") == 3
+  })
+}
+
+test "a meeting can be combined into an earlier one, which is made longer" {
+  with_committee(committee => {
+    for on in [2, 9] { _ = committee.add_meeting(on) }
+    (topic, chair) = (committee.add_topic("Doors"), committee.chair)
+    for minutes in [60, 30, 30] { _ = committee.add_item(item_body(topic, minutes)) }
+
+    expect chair.post("/meetings/2/combine", `{"into":2}`).status() == 400
+    expect chair.post("/meetings/2/combine", `{"into":9}`).status() == 404
+    expect moves(chair.post("/meetings/2/combine", `{"into":1,"minutes":100}`))
+      == ["2:2>1", "3:2>-"]
+    expect refusal(chair.post("/meetings/1/combine", `{"into":2}`)) == "409 not_planned"
+  })
+}

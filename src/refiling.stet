@@ -2,7 +2,8 @@
 // none into the first meeting that can take it. An item that still fits is never displaced.
 part of plan
 
-pub fn Plan.refile(edit self) {
+// An item that has a first choice tries that meeting before any other.
+pub fn Plan.refile(edit self, first_choices: Map<ItemId, MeetingId> = Map()) {
   claim rules.is_sound(self)
 
   order = @by_urgency()
@@ -13,7 +14,7 @@ pub fn Plan.refile(edit self) {
     invariant rules.is_sound(self)
 
     item = @items[id]
-    if item.slot is none and @first_fit(item, calendar) is some(meeting_id) {
+    if item.slot is none and @first_fit(item, first_choices.get(id), calendar) is some(meeting_id) {
       @place(id, meeting_id)
     }
   }
@@ -30,15 +31,21 @@ pub fn Plan.move_item(edit self, id: ItemId, meeting_id: MeetingId) {
   @place(id, meeting_id)
 }
 
+// Refiles the business of a meeting that's off, offering each item to the joint meeting first.
+pub fn Plan.combine(edit self, source_id: MeetingId, joint_id: MeetingId) {
+  @refile(Map.of(@agenda(source_id), id => (id, joint_id)))
+}
+
 // The meetings that are still to come, soonest first.
 pub fn Plan.calendar(self) -> List<MeetingId> {
   @meetings.keys().filter(id => @is_upcoming(id)).sorted_by(id => @meetings[id].starts_at)
 }
 
 // Business only goes forward by itself, since its papers may not be ready any sooner.
-fn Plan.first_fit(self, item: Item, calendar: [MeetingId]) -> MeetingId? {
+fn Plan.first_fit(self, item: Item, first_choice: MeetingId?, calendar: [MeetingId]) -> MeetingId? {
   claim if result is some(id) { rules.can_take(self, id, item.needs) }
 
+  if first_choice is some(id) and @obstacle(item.needs, id) is none { return id }
   for id in calendar {
     if item.not_before is some(start) and @meetings[id].starts_at < start { continue }
     if @obstacle(item.needs, id) is none { return id }
