@@ -78,6 +78,7 @@ pub fn change<E>(edit tx: Tx, step: pure fn(edit Plan) fails E) -> List<Move> {
 
 fn save(edit tx: Tx, before: Plan, after: Plan) -> List<Move> {
   proved require rules.is_sound(after), rules.only_moves_items(before, after)
+  proved require rules.nothing_waits_needlessly(after)
 
   var moves = List<Move>()
   for item_id, item in after.items {

@@ -5,19 +5,39 @@ part of plan
 // An item that has a first choice tries that meeting before any other.
 pub fn Plan.refile(edit self, first_choices: Map<ItemId, MeetingId> = Map()) {
   claim rules.is_sound(self)
+  claim rules.nothing_waits_needlessly(self)
+  claim if rules.is_sound(old self) { rules.keeps_places(old self, self) }
 
   order = @by_urgency()
   while @find_misfit(order) is some(id) { @take_off(id) }
 
+  // One round is enough for items in this order. The last finds nothing, which shows that it was.
+  while @place_waiting(order, first_choices) {}
+}
+
+// Gives each item that's on no agenda one try, in order. Returns whether it placed any.
+fn Plan.place_waiting(edit self, order: [ItemId], first_choices: Map<ItemId, MeetingId>) -> Bool {
+  claim if rules.is_sound(old self) { rules.is_sound(self) }
+  claim rules.keeps_places(old self, self)
+  claim result or (identical(self, old self) and every id in order { rules.is_settled(self, id) })
+
   calendar = @calendar()
-  for id in order {
-    invariant rules.is_sound(self)
+  var has_placed = false
+  for at, id in order {
+    invariant if rules.is_sound(old self) { rules.is_sound(self) }
+    invariant rules.keeps_places(old self, self)
+    invariant has_placed
+      or (identical(self, old self)
+        and every tried in order[..at] { rules.is_settled(self, tried) })
 
     item = @items[id]
     if item.slot is none and @first_fit(item, first_choices.get(id), calendar) is some(meeting_id) {
       @place(id, meeting_id)
+      has_placed = true
     }
   }
+
+  has_placed
 }
 
 // Moves an item to the end of an agenda, which may be its own. What depends on it may then need
@@ -38,12 +58,17 @@ pub fn Plan.combine(edit self, source_id: MeetingId, joint_id: MeetingId) {
 
 // The meetings that are still to come, soonest first.
 pub fn Plan.calendar(self) -> List<MeetingId> {
+  claim every id: MeetingId { result.has(id) == rules.is_future(self, id) }
+
   @meetings.keys().filter(id => @is_upcoming(id)).sorted_by(id => @meetings[id].starts_at)
 }
 
 // Business only goes forward by itself, since its papers may not be ready any sooner.
 fn Plan.first_fit(self, item: Item, first_choice: MeetingId?, calendar: [MeetingId]) -> MeetingId? {
   claim if result is some(id) { rules.can_take(self, id, item.needs) }
+  claim if result is none {
+    every id in calendar { not rules.could_refile_to(self, id, item) }
+  }
 
   if first_choice is some(id) and @obstacle(item.needs, id) is none { return id }
   for id in calendar {
@@ -59,6 +84,8 @@ fn Plan.first_fit(self, item: Item, first_choice: MeetingId?, calendar: [Meeting
 // Orders the items by deadline, and then as they stood on the agendas. Each one's prerequisites are
 // brought forward to just before it, so they share its urgency.
 fn Plan.by_urgency(self) -> List<ItemId> {
+  claim every id: ItemId { result.has(id) == @items.has(id) }
+
   ranked = @items.keys().sorted_by(id => {
     item = @items[id]
     (
@@ -83,6 +110,20 @@ fn Plan.add_after_prerequisites(
   edit order: List<ItemId>,
   edit seen: Set<ItemId>,
 ) {
+  claim every other: ItemId {
+    if (old order).has(other) { order.has(other) }
+  }
+
+  claim every other: ItemId {
+    if order.has(other) { (old order).has(other) or @items.has(other) }
+  }
+
+  claim every other: ItemId {
+    if seen.has(other) { (old seen).has(other) or order.has(other) }
+  }
+
+  claim if @items.has(id) { (old seen).has(id) or order.has(id) }
+
   item = @items.get(id) else return
   if seen.has(id) { return }
   seen.add(id)
@@ -139,6 +180,7 @@ fn Plan.place(edit self, id: ItemId, meeting_id: MeetingId) {
     and item.slot is none
     and rules.can_take(self, meeting_id, item.needs)
   claim rules.is_on(@items[id], meeting_id)
+  claim rules.keeps_places(old self, self)
   claim if rules.is_sound(old self) { rules.is_sound(self) }
 
   slot = Slot { meeting_id, position: @next_position(meeting_id) }

@@ -83,6 +83,30 @@ pub spec fn is_sound(plan: Plan) -> Bool {
     and every id, _ in plan.meetings { has_enough_time(plan, id) }
 }
 
+spec fn is_no_earlier(item: Item, meeting: Meeting) -> Bool {
+  if item.not_before is some(start) { start <= meeting.starts_at } else { true }
+}
+
+pub spec fn could_refile_to(plan: Plan, meeting_id: MeetingId, item: Item) -> Bool {
+  plan.meetings.get(meeting_id) is some(meeting)
+    and is_no_earlier(item, meeting)
+    and can_take(plan, meeting_id, item.needs)
+}
+
+// Whether the item is placed, or has nowhere to go.
+pub spec fn is_settled(plan: Plan, item_id: ItemId) -> Bool {
+  item = plan.items.get(item_id) else return true
+  item.slot is not none or every id, _ in plan.meetings { not could_refile_to(plan, id, item) }
+}
+
+pub spec fn nothing_waits_needlessly(plan: Plan) -> Bool {
+  every id, _ in plan.items { is_settled(plan, id) }
+}
+
+pub spec fn keeps_places(before: Plan, after: Plan) -> Bool {
+  every id, was in before.items { was.slot is none or after.items.get(id) == was }
+}
+
 pub spec fn has_begun(plan: Plan, item: Item) -> Bool {
   item.slot is some(slot)
     and plan.meetings.get(slot.meeting_id) is some(meeting)
