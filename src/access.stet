@@ -123,3 +123,13 @@ pub fn Member.absences_of(self, id: MemberId) -> Writable<Absences, Everyone> {
   if id != @id and not @is_officer() { fail error.forbidden("those are another member's absences") }
   Absences.rows().restrict_to("member_id = {id}")
 }
+
+pub type Papers {}
+
+Papers is tables.Shared {
+  name = "paper"
+  fixed = ["item_id"]
+}
+
+pub fn papers() -> Rows<Papers> { Papers.rows().read_only() }
+pub fn Officer.papers(self) -> Writable<Papers, Everyone> { Papers.rows() }

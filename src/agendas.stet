@@ -10,6 +10,7 @@ import ./access { Member }
 import ./fields { ItemId, MeetingId, MemberId, Minutes, Paging, TopicId }
 import ./items
 import ./meetings
+import ./papers { Paper }
 import ./plan { Obstacle, Plan }
 import ./plan_store
 
@@ -40,7 +41,7 @@ Details is Json { writes_null = true }
 data ItemRow is Row { details: Details, state: items.State }
 
 type Status = scheduled | unplaced | awaiting_minutes | finished | withdrawn
-data ItemView is Json { details: Flat<Details>, status: Status }
+data ItemView is Json { details: Flat<Details>, status: Status, papers: List<Paper> }
 
 // Returns those of the items that exist, in the order given.
 fn item_views(edit tx: Tx, plan: Plan, ids: [ItemId]) -> List<ItemView> {
@@ -53,7 +54,12 @@ fn item_views(edit tx: Tx, plan: Plan, ids: [ItemId]) -> List<ItemView> {
     join {access.members()} on member.id = item.presenter_id
     where item.id = any({ids}) order by array_position({ids}::bigint[], item.id)
     """)
-  rows.map(row => ItemView { details: Flat(row.details), status: status_of(row, plan) })
+  papers_by_item = papers.of_items(edit tx, ids)
+  rows.map(row => ItemView {
+    details: Flat(row.details),
+    status: status_of(row, plan),
+    papers: papers_by_item.get(row.details.id) else [],
+  })
 }
 
 fn status_of(row: ItemRow, plan: Plan) -> Status {

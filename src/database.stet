@@ -94,5 +94,16 @@ pub Migrations is db.Schema {
         alter table meeting add check ((state = 'combined') = (combined_into is not null))
         """,
     ),
+    db.step(
+      "create_paper",
+      """
+        create table paper (
+          id bigserial primary key,
+          item_id bigint not null references item,
+          title text not null,
+          url text not null);
+        create index paper_by_item on paper (item_id, id)
+        """,
+    ),
   ]
 }

@@ -55,11 +55,15 @@ pub fn check_quota(edit tx: Tx) {
   quotas.check(count, quotas.open_items, "too many items are unfinished")
 }
 
+// Fails with 404 if there's no such item.
+pub fn find_state(edit tx: Tx, id: ItemId) -> State {
+  error.found(tx.one<State>("select state from {access.items()} where id = {id}"))
+}
+
 // Fails unless the item is unfinished, and free of any meeting that has begun. The minutes have to
 // describe the item that the meeting had before it.
 fn check_changeable(edit tx: Tx, id: ItemId) {
-  state = error.found(tx.one<State>("select state from {access.items()} where id = {id}"))
-  if state is not :open {
+  if find_state(edit tx, id) is not :open {
     fail error.conflict("the item is finished or withdrawn", code: "not_open")
   }
 

@@ -15,6 +15,7 @@ import ./database
 import ./items
 import ./meetings
 import ./members
+import ./papers
 import ./topics
 
 fn add_routes(edit router: http.Router<Text>) {
@@ -24,6 +25,7 @@ fn add_routes(edit router: http.Router<Text>) {
   items.add_routes(edit router)
   agendas.add_routes(edit router)
   absences.add_routes(edit router)
+  papers.add_routes(edit router)
   router.health("/healthz", () => true)
 }
 
