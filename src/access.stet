@@ -133,3 +133,19 @@ Papers is tables.Shared {
 
 pub fn papers() -> Rows<Papers> { Papers.rows().read_only() }
 pub fn Officer.papers(self) -> Writable<Papers, Everyone> { Papers.rows() }
+
+pub type Actions {}
+
+Actions is tables.Shared {
+  name = "action"
+  fixed = ["item_id", "text", "owner_id", "due_on"]
+}
+
+pub fn actions() -> Rows<Actions> { Actions.rows().read_only() }
+pub fn Officer.actions(self) -> Writable<Actions, Everyone> { Actions.rows() }
+
+// An officer may tick off anyone's actions, and a member only their own.
+pub fn Member.actions_of(self, id: MemberId) -> Writable<Actions, Everyone> {
+  if id != @id and not @is_officer() { fail error.forbidden("that's another member's action") }
+  Actions.rows().where("owner_id = {id}")
+}

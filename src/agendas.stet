@@ -7,6 +7,7 @@ import server/db { Page, Tx }
 import server/http
 import server/verbs { Verbs }
 import ./access { Member }
+import ./actions { Action }
 import ./fields { ItemId, MeetingId, MemberId, Minutes, Paging, TopicId }
 import ./items
 import ./meetings
@@ -41,7 +42,13 @@ Details is Json { writes_null = true }
 data ItemRow is Row { details: Details, state: items.State }
 
 type Status = scheduled | unplaced | awaiting_minutes | finished | withdrawn
-data ItemView is Json { details: Flat<Details>, status: Status, papers: List<Paper> }
+
+data ItemView is Json {
+  details: Flat<Details>,
+  status: Status,
+  papers: List<Paper>,
+  open_actions: List<Action>,
+}
 
 // Returns those of the items that exist, in the order given.
 fn item_views(edit tx: Tx, plan: Plan, ids: [ItemId]) -> List<ItemView> {
@@ -55,10 +62,12 @@ fn item_views(edit tx: Tx, plan: Plan, ids: [ItemId]) -> List<ItemView> {
     where item.id = any({ids}) order by array_position({ids}::bigint[], item.id)
     """)
   papers_by_item = papers.of_items(edit tx, ids)
+  actions_by_item = actions.open_of_items(edit tx, ids)
   rows.map(row => ItemView {
     details: Flat(row.details),
     status: status_of(row, plan),
     papers: papers_by_item.get(row.details.id) else [],
+    open_actions: actions_by_item.get(row.details.id) else [],
   })
 }
 
@@ -91,6 +100,7 @@ fn list_topic_items(_: Member, edit tx: Tx, id: TopicId, paging: Paging) -> Page
 data MeetingView is Json {
   summary: Flat<meetings.Summary>,
   booked_minutes: Int,
+  matters_arising: List<Action>,
   agenda: List<ItemView>,
 }
 
@@ -100,6 +110,7 @@ fn show_meeting(_: Member, edit tx: Tx, id: MeetingId) -> MeetingView {
   MeetingView {
     summary: Flat(summary),
     booked_minutes: plan.booked_minutes(id),
+    matters_arising: if plan.next_meeting() == id { actions.matters_arising(edit tx) } else { [] },
     agenda: item_views(edit tx, plan, plan.agenda(id)),
   }
 }
@@ -116,13 +127,18 @@ data UnplacedItem is Json {
   could_move_to: List<MeetingId> = [],
 }
 
-data Unplaced is Json { items: List<UnplacedItem> }
+data Unplaced is Json { items: List<UnplacedItem>, matters_arising: List<Action> }
 
 fn show_unplaced(_: Member, edit tx: Tx) -> Unplaced {
   plan = plan_store.load(edit tx)
   calendar = plan.calendar()
   Unplaced {
     items: item_views(edit tx, plan, plan.unplaced()).map(view => explain(plan, calendar, view)),
+    matters_arising: if plan.next_meeting() is none {
+      actions.matters_arising(edit tx)
+    } else {
+      []
+    },
   }
 }
 

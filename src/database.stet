@@ -105,5 +105,19 @@ pub Migrations is db.Schema {
         create index paper_by_item on paper (item_id, id)
         """,
     ),
+    db.step(
+      "create_action",
+      """
+        create table action (
+          id bigserial primary key,
+          item_id bigint not null references item,
+          text text not null,
+          owner_id bigint not null references member,
+          due_on date,
+          is_done boolean not null default false);
+        create index action_by_item on action (item_id, id);
+        create index open_action on action (id) where not is_done
+        """,
+    ),
   ]
 }

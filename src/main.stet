@@ -10,6 +10,7 @@ import server/db { Db }
 import server/http
 import ./absences
 import ./access
+import ./actions
 import ./agendas
 import ./database
 import ./items
@@ -26,6 +27,7 @@ fn add_routes(edit router: http.Router<Text>) {
   agendas.add_routes(edit router)
   absences.add_routes(edit router)
   papers.add_routes(edit router)
+  actions.add_routes(edit router)
   router.health("/healthz", () => true)
 }
 

@@ -65,6 +65,13 @@ pub fn Plan.awaits_minutes(self, item: Item) -> Bool {
   @meetings.has(slot.meeting_id) and not @is_upcoming(slot.meeting_id)
 }
 
+// The meeting that's under way, or else the next to begin.
+pub fn Plan.next_meeting(self) -> MeetingId? {
+  @meetings.keys()
+    .filter(id => @meetings[id].ends_at() > @now)
+    .min_by(id => @meetings[id].starts_at)
+}
+
 // In the order of discussion.
 pub fn Plan.agenda(self, meeting_id: MeetingId) -> List<ItemId> {
   claim every id: ItemId {

@@ -1,0 +1,100 @@
+// The routes for actions. An open action is reviewed along with its item, wherever that goes. Once
+// the item is finished or withdrawn, the action is a matter arising at the next meeting.
+import error
+import json { Json }
+import sql { Row }
+import time { Date }
+import server/db { Page, Tx }
+import server/http { Created }
+import server/row
+import server/verbs { Verbs }
+import ./access { Member, Officer }
+import ./fields { ItemId, MemberId, Paging }
+import ./items
+import ./members
+import ./quotas
+
+pub fn add_routes(edit router: http.Router<Text>) {
+  router.query("GET /actions", list_actions)
+  router.change("POST /items/:item_id/actions", add_action)
+  router.change("PATCH /actions/:id", set_done)
+  router.change("DELETE /actions/:id", remove_action)
+}
+
+pub data Action is Row {
+  id: Int,
+  item_id: ItemId,
+  text: Text,
+  owner_id: MemberId,
+  due_on: Date?,
+  is_done: Bool,
+}
+
+pub Action is Json { writes_null = true }
+
+data Filter is http.Query {
+  item_id: ItemId? = none,
+  owner_id: MemberId? = none,
+  is_done: Bool? = none,
+}
+
+fn list_actions(_: Member, edit tx: Tx, filter: Filter, paging: Paging) -> Page<Action> {
+  var rows = access.actions()
+  if filter.item_id is some(id) { rows = rows.where("item_id = {id}") }
+  if filter.owner_id is some(id) { rows = rows.where("owner_id = {id}") }
+  if filter.is_done is some(is_done) { rows = rows.where("is_done = {is_done}") }
+  tx.page<Action>(rows, "id", paging.page())
+}
+
+type Task = Text
+  where it.char_count() <= 1000 and not it.is_blank(), "must have 1 to 1,000 characters"
+
+data NewAction is Json { text: Task, owner_id: MemberId, due_on: Date? = none }
+data Added is Json { id: Int }
+
+fn add_action(officer: Officer, edit tx: Tx, item_id: ItemId, new: NewAction) -> Created<Added> {
+  _ = items.find_state(edit tx, item_id)
+  members.check_exists(edit tx, "owner_id", new.owner_id)
+  id = row.required(tx.execute_one<Int>("""
+    insert into {officer.actions()} (item_id, text, owner_id, due_on)
+    values ({item_id}, {new.text}, {new.owner_id}, {new.due_on}) returning id
+    """))
+  check_quota(edit tx)
+  Created(Added { id })
+}
+
+fn check_quota(edit tx: Tx) {
+  count = tx.one<Int>("select count(*) from {access.actions()} where not is_done")
+  quotas.check(count, quotas.open_actions, "too many actions are open")
+}
+
+data Progress is Json { is_done: Bool }
+
+fn set_done(caller: Member, edit tx: Tx, id: Int, progress: Progress) {
+  action = error.found(tx.find<Action>(access.actions(), id))
+  tx.save(caller.actions_of(action.owner_id), action, Action {
+    ..copy action,
+    is_done: progress.is_done,
+  })
+
+  check_quota(edit tx)
+}
+
+fn remove_action(officer: Officer, edit tx: Tx, id: Int) {
+  tx.must_change("delete from {officer.actions()} where id = {id}")
+}
+
+pub fn open_of_items(edit tx: Tx, ids: [ItemId]) -> Map<ItemId, List<Action>> {
+  tx.all<Action>("""
+    select * from {access.actions()} where item_id = any({ids}) and not is_done order by id
+    """)
+    .group_by(action => action.item_id)
+}
+
+// The open actions whose items are on no agenda any more.
+pub fn matters_arising(edit tx: Tx) -> List<Action> {
+  tx.all<Action>("""
+    select action.* from {access.actions()} join {access.items()} on item.id = action.item_id
+    where not action.is_done and item.state <> 'open' order by action.id
+    """)
+}
