@@ -59,6 +59,17 @@ pub Officer is verbs.Caller<Text> {
   }
 }
 
+pub check Secretary { pub officer: Officer }
+
+pub Secretary is verbs.Caller<Text> {
+  checks = ["member", "officer", "secretary"]
+  fn admit(take by: SignedIn<Text>, _given: (), edit tx: Tx) -> Secretary {
+    member = member_of(by, edit tx)
+    if member.role is not :secretary { fail error.forbidden("only the secretary may") }
+    Secretary { officer: Officer { id: member.id } }
+  }
+}
+
 fn Member.is_officer(self) -> Bool { @role is :chair | :secretary }
 
 // The role is read in the request's own transaction, so a change of role applies at once.
@@ -149,3 +160,15 @@ pub fn Member.actions_of(self, id: MemberId) -> Writable<Actions, Everyone> {
   if id != @id and not @is_officer() { fail error.forbidden("that's another member's action") }
   Actions.rows().where("owner_id = {id}")
 }
+
+pub type MinuteBook {}
+MinuteBook is tables.Shared { name = "minutes" }
+
+pub fn minutes() -> Rows<MinuteBook> { MinuteBook.rows().read_only() }
+pub fn Secretary.minutes(self) -> Writable<MinuteBook, Everyone> { MinuteBook.rows() }
+
+pub type Entries {}
+Entries is tables.Shared { name = "entry" }
+
+pub fn entries() -> Rows<Entries> { Entries.rows().read_only() }
+pub fn Secretary.entries(self) -> Writable<Entries, Everyone> { Entries.rows() }

@@ -119,5 +119,29 @@ pub Migrations is db.Schema {
         create index open_action on action (id) where not is_done
         """,
     ),
+    db.step(
+      "create_minutes",
+      """
+        create table minutes (
+          meeting_id bigint primary key references meeting,
+          starts_at timestamptz not null,
+          revision bigint not null default 1,
+          notes text not null);
+        create table entry (
+          meeting_id bigint not null references minutes,
+          item_id bigint not null references item,
+          position bigint not null,
+          title text not null,
+          topic_id bigint not null references topic,
+          topic_title text not null,
+          presenter_id bigint not null references member,
+          presenter_name text not null,
+          papers jsonb not null,
+          outcome text not null check (outcome in ('finished', 'carried_over', 'not_reached')),
+          note text not null,
+          primary key (meeting_id, item_id));
+        create index entry_by_item on entry (item_id)
+        """,
+    ),
   ]
 }

@@ -1,7 +1,7 @@
 // The routes that add and change agenda items.
 import error
 import json { Json }
-import sql { Everyone, Row, Writable }
+import sql { Row }
 import server/db { Tx }
 import server/http { Created }
 import server/row
@@ -142,13 +142,14 @@ fn withdraw(officer: Officer, edit tx: Tx, id: ItemId) -> Refiled {
     fail error.conflict("an unfinished item has it as a prerequisite", code: "is_prerequisite")
   }
 
-  close(officer.items(), edit tx, id, :withdrawn)
+  set_state(officer, edit tx, id, :withdrawn)
   Refiled { moves: plan_store.refile(edit tx) }
 }
 
-pub fn close(rows: Writable<access.Items, Everyone>, edit tx: Tx, id: ItemId, state: State) {
+// This also takes it off its agenda.
+pub fn set_state(officer: Officer, edit tx: Tx, id: ItemId, state: State) {
   tx.must_change(
-    "update {rows} set state = {state}, meeting_id = null, position = null where id = {id}"
+    "update {officer.items()} set state = {state}, meeting_id = null, position = null where id = {id}"
   )
 }
 

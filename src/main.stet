@@ -16,6 +16,7 @@ import ./database
 import ./items
 import ./meetings
 import ./members
+import ./minutes
 import ./papers
 import ./topics
 
@@ -28,6 +29,7 @@ fn add_routes(edit router: http.Router<Text>) {
   absences.add_routes(edit router)
   papers.add_routes(edit router)
   actions.add_routes(edit router)
+  minutes.add_routes(edit router)
   router.health("/healthz", () => true)
 }
 

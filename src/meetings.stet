@@ -131,3 +131,14 @@ fn combine(officer: Officer, edit tx: Tx, id: MeetingId, asked: Combination) -> 
   if asked.minutes is some(minutes) { set_length(officer, edit tx, joint, minutes) }
   Refiled { moves: plan_store.change(edit tx, plan => plan.combine(id, joint.id)) }
 }
+
+pub fn mark_held(officer: Officer, edit tx: Tx, id: MeetingId) -> Summary {
+  meeting = find_planned(edit tx, id)
+  if meeting.starts_at > plan_store.now(edit tx) {
+    fail error.conflict("the meeting hasn't begun", code: "not_begun")
+  }
+
+  held = Summary { ..meeting, state: :held }
+  tx.save(officer.meetings(), meeting, held)
+  held
+}

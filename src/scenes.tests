@@ -77,6 +77,17 @@ pub fn Committee.unplaced(self) -> List<Int> {
   List.filled_by(reply.int_at("items.size"), at => reply.int_at("items.{at}.id"))
 }
 
+data SentEntry is json.Json { item_id: Int, outcome: Text, note: Text }
+
+// Takes each item's id and outcome.
+pub fn minutes_body(outcomes: [(Int, Str)]) -> Text {
+  entries = outcomes.map(((item_id, outcome)) => {
+    SentEntry { item_id, outcome, note: "Item {item_id} was {outcome}." }
+  })
+
+  json.object().put("notes", "All were present.").put("entries", entries).finish()
+}
+
 // Each of a reply's moves, as "item:from>to", with a dash for no meeting.
 pub fn moves(reply: Reply) -> List<Text> {
   json.decode<Refiled>(reply.body).moves.map(move => {

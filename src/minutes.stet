@@ -1,0 +1,141 @@
+// The routes for minutes. An entry keeps its own copy of the titles, names and papers that it
+// mentions, so nothing that happens to those later can alter it.
+import error
+import format { Flat }
+import json { Json }
+import sql { Row }
+import server/db { Tx }
+import server/http
+import server/verbs { Verbs }
+import ./access { Member, Secretary }
+import ./fields { ItemId, MeetingId, MemberId, TopicId }
+import ./items
+import ./meetings
+import ./papers
+import ./plan_store { Move }
+
+pub fn add_routes(edit router: http.Router<Text>) {
+  router.query("GET /meetings/:id/minutes", show_minutes)
+  router.with(http.Options { max_body: 2_000_000 }, group => {
+    group.change("PUT /meetings/:id/minutes", write_minutes)
+  })
+}
+
+pub type Outcome = finished | carried_over | not_reached
+pub Outcome is Json, Row
+
+// ## Reading
+
+data CitedPaper { title: Text, url: Text }
+CitedPaper is Json { is_saved = true }
+
+// An item as it stood when the minutes were first written.
+data Subject is Json, Row {
+  item_id: ItemId,
+  title: Text,
+  topic_id: TopicId,
+  topic_title: Text,
+  presenter_id: MemberId,
+  presenter_name: Text,
+}
+
+data EntryRow is Row {
+  meeting_id: MeetingId,
+  position: Int,
+  subject: Subject,
+  papers: json.AsText<List<CitedPaper>>,
+  outcome: Outcome,
+  note: Text,
+}
+
+data Entry is Json {
+  subject: Flat<Subject>,
+  papers: List<CitedPaper>,
+  outcome: Outcome,
+  note: Text,
+}
+
+data Heading is Row { meeting_id: MeetingId, starts_at: Moment, revision: Int, notes: Text }
+Heading is Json { writes_null = true }
+
+data Document is Json { heading: Flat<Heading>, entries: List<Entry> }
+
+fn find_heading(edit tx: Tx, id: MeetingId) -> Heading? {
+  tx.one<Heading>("select * from {access.minutes()} where meeting_id = {id}")
+}
+
+fn entries_of(edit tx: Tx, id: MeetingId) -> List<EntryRow> {
+  tx.all<EntryRow>("select * from {access.entries()} where meeting_id = {id} order by position")
+}
+
+fn show_minutes(_: Member, edit tx: Tx, id: MeetingId) -> Document {
+  heading = error.found(find_heading(edit tx, id))
+  entries = entries_of(edit tx, id).map(row => Entry {
+    subject: Flat(row.subject),
+    papers: row.papers.value,
+    outcome: row.outcome,
+    note: row.note,
+  })
+
+  Document { heading: Flat(heading), entries }
+}
+
+// ## Writing
+
+type Note = Text where it.char_count() <= 10_000, "can have 10,000 characters at most"
+
+data DraftEntry is Json { item_id: ItemId, outcome: Outcome, note: Note = "" }
+data Draft is Json { notes: Note = "", entries: List<DraftEntry> }
+data Written is Json { revision: Int, moves: List<Move> }
+
+fn write_minutes(secretary: Secretary, edit tx: Tx, id: MeetingId, draft: Draft) -> Written {
+  write_first(secretary, edit tx, id, draft)
+  Written { revision: 1, moves: plan_store.refile(edit tx) }
+}
+
+// This ends the meeting's hold on its items, so refiling then takes those that weren't finished.
+fn write_first(secretary: Secretary, edit tx: Tx, id: MeetingId, draft: Draft) {
+  meeting = meetings.mark_held(secretary.officer, edit tx, id)
+  agenda = tx.all<Subject>("""
+    select item.id as item_id, item.title, item.topic_id, topic.title as topic_title,
+      item.presenter_id, member.name as presenter_name
+    from {access.items()}
+    join {access.topics()} on topic.id = item.topic_id
+    join {access.members()} on member.id = item.presenter_id
+    where item.meeting_id = {id} order by item.position
+    """)
+  ids = agenda.map(subject => subject.item_id)
+  drafted = in_agenda_order(draft, ids)
+  papers_by_item = papers.of_items(edit tx, ids)
+
+  tx.execute("""
+    insert into {secretary.minutes()} (meeting_id, starts_at, notes)
+    values ({id}, {meeting.starts_at}, {draft.notes})
+    """)
+  for position, subject in agenda {
+    DraftEntry { item_id, outcome, note } = drafted[position]
+    cited = (papers_by_item.get(item_id) else []).map(paper => CitedPaper {
+      title: paper.title,
+      url: paper.url,
+    })
+
+    row = EntryRow { meeting_id: id, position, subject, papers: json.AsText(cited), outcome, note }
+    tx.insert(secretary.entries(), row)
+    if outcome is :finished {
+      items.set_state(secretary.officer, edit tx, item_id, :finished)
+    }
+  }
+}
+
+// Fails unless the draft has exactly one entry for each item, so that none is passed over.
+fn in_agenda_order(draft: Draft, agenda: [ItemId]) -> List<DraftEntry> {
+  found = agenda.filter_map(id => draft.entries.first_where(entry => entry.item_id == id))
+  if found.size != agenda.size or draft.entries.size != agenda.size {
+    reason = error.bad_request(
+      "each item on the agenda needs exactly one entry, and no other may have one"
+    )
+    fail error.with_field(reason, "entries")
+  }
+
+  found
+}

@@ -1,0 +1,58 @@
+import keys
+import server/scenarios { wait }
+import ./scenes { Committee, item_body, minutes_body, moves, refusal, with_committee }
+
+with scenarios
+with Keys, keys.KeyChecks = scenes.fake_keys()
+
+// Items 1, 2 and 3 are on meeting 1, which has begun. Item 4 is on meeting 2, and depends on
+// item 1.
+fn after_a_meeting(scene: fn(Committee)) {
+  with_committee(committee => {
+    for on in [1, 9, 16] { _ = committee.add_meeting(on) }
+    topic = committee.add_topic("Doors")
+    for _ in 0..3 { _ = committee.add_item(item_body(topic, 20)) }
+    _ = committee.add_item(item_body(topic, 20, after: [1]))
+    _ = committee.chair.post("/items/1/papers", `{"title":"Survey","url":"https://example.org/s"}`)
+    wait(2h)
+    scene(committee)
+  })
+}
+
+const first_draft = [(1, "finished"), (2, "carried_over"), (3, "not_reached")]
+
+test "writing the minutes finishes some items and refiles the rest" {
+  after_a_meeting(committee => {
+    expect committee.unplaced() == [1, 2, 3]
+    expect committee.nurse.get("/meetings/1/minutes").status() == 404
+    expect committee.chair.put("/meetings/1/minutes", minutes_body(first_draft)).status() == 403
+
+    written = committee.secretary.put("/meetings/1/minutes", minutes_body(first_draft.reversed()))
+    expect moves(written) == ["2:1>2", "3:1>2"]
+    expect committee.agenda(2) == [4, 2, 3] and committee.unplaced() == []
+    expect committee.nurse.get("/items/1").text_at("status") == "finished"
+    expect refusal(committee.chair.post("/meetings/1/cancel", "")) == "409 not_planned"
+
+    shown = committee.nurse.get("/meetings/1/minutes")
+    expect shown.text_at("entries.0.papers.0.title") == "Survey"
+    expect shown.text_at("entries.0.topic_title") == "Doors"
+    expect shown.text_at("entries.1.outcome") == "carried_over"
+    expect shown.text_at("entries.2.note") == "Item 3 was not_reached."
+  })
+}
+
+test "minutes cover the whole agenda of a meeting that has begun" {
+  after_a_meeting(committee => {
+    secretary = committee.secretary
+    for ids in [[1, 2][..], [1, 2, 2][..], [1, 2, 4][..], [1, 2, 3, 4][..]] {
+      body = minutes_body(ids.map(id => (id, "finished")))
+      expect secretary.put("/meetings/1/minutes", body).status() == 400
+    }
+
+    expect committee.unplaced() == [1, 2, 3]
+    early = secretary.put("/meetings/2/minutes", minutes_body([(4, "finished")]))
+    expect refusal(early) == "409 not_begun"
+    _ = secretary.post("/meetings/1/cancel", "")
+    expect refusal(secretary.put("/meetings/1/minutes", minutes_body([]))) == "409 not_planned"
+  })
+}
