@@ -88,9 +88,17 @@ data DraftEntry is Json { item_id: ItemId, outcome: Outcome, note: Note = "" }
 data Draft is Json { notes: Note = "", entries: List<DraftEntry> }
 data Written is Json { revision: Int, moves: List<Move> }
 
+// The first call makes the draft, and later ones correct it.
 fn write_minutes(secretary: Secretary, edit tx: Tx, id: MeetingId, draft: Draft) -> Written {
-  write_first(secretary, edit tx, id, draft)
-  Written { revision: 1, moves: plan_store.refile(edit tx) }
+  revision = if find_heading(edit tx, id) is some(heading) {
+    correct(secretary, edit tx, heading, draft)
+    heading.revision + 1
+  } else {
+    write_first(secretary, edit tx, id, draft)
+    1
+  }
+
+  Written { revision, moves: plan_store.refile(edit tx) }
 }
 
 // This ends the meeting's hold on its items, so refiling then takes those that weren't finished.
@@ -124,6 +132,47 @@ fn write_first(secretary: Secretary, edit tx: Tx, id: MeetingId, draft: Draft) {
     if outcome is :finished {
       items.set_state(secretary.officer, edit tx, item_id, :finished)
     }
+  }
+}
+
+fn correct(secretary: Secretary, edit tx: Tx, heading: Heading, draft: Draft) {
+  id = heading.meeting_id
+  rows = entries_of(edit tx, id)
+  drafted = in_agenda_order(draft, rows.map(row => row.subject.item_id))
+  tx.must_change("""
+    update {secretary.minutes()} set notes = {draft.notes}, revision = revision + 1
+    where meeting_id = {id}
+    """)
+  for position, row in rows {
+    DraftEntry { item_id, outcome, note } = drafted[position]
+    tx.must_change("""
+      update {secretary.entries()} set outcome = {outcome}, note = {note}
+      where meeting_id = {id} and item_id = {item_id}
+      """)
+    if outcome is :finished and row.outcome is not :finished {
+      check_untouched_since(edit tx, item_id, heading.starts_at)
+      items.set_state(secretary.officer, edit tx, item_id, :finished)
+    } else if outcome is not :finished and row.outcome is :finished {
+      items.set_state(secretary.officer, edit tx, item_id, :open)
+    }
+  }
+
+  items.check_quota(edit tx)
+}
+
+// It's too late to say that an item was finished, once it's been withdrawn or has come up again.
+fn check_untouched_since(edit tx: Tx, id: ItemId, since: Moment) {
+  later = tx.one<MeetingId>("""
+    select meeting_id from {access.entries()} join {access.minutes()} using (meeting_id)
+    where item_id = {id} and starts_at > {since} limit 1
+    """)
+  if later is not none
+      or items.find_state(edit tx, id) is not :open
+      or items.awaits_minutes(edit tx, id) {
+    fail error.conflict(
+      "an item has since been withdrawn, or has come up again",
+      code: "item_moved_on",
+    )
   }
 }
 

@@ -1,6 +1,6 @@
 import keys
 import server/scenarios { wait }
-import ./scenes { Committee, item_body, minutes_body, moves, refusal, with_committee }
+import ./scenes { Committee, item_body, minutes_body, moves, refusal, skip, with_committee }
 
 with scenarios
 with Keys, keys.KeyChecks = scenes.fake_keys()
@@ -54,5 +54,37 @@ test "minutes cover the whole agenda of a meeting that has begun" {
     expect refusal(early) == "409 not_begun"
     _ = secretary.post("/meetings/1/cancel", "")
     expect refusal(secretary.put("/meetings/1/minutes", minutes_body([]))) == "409 not_planned"
+  })
+}
+
+test "a correction reopens or finishes an item" {
+  after_a_meeting(committee => {
+    secretary = committee.secretary
+    _ = secretary.put("/meetings/1/minutes", minutes_body(first_draft))
+    corrected = minutes_body([(1, "carried_over"), (2, "finished"), (3, "not_reached")])
+    expect secretary.put("/meetings/1/minutes", corrected).int_at("revision") == 2
+    expect committee.agenda(2) == [3, 1, 4] and committee.unplaced() == []
+    expect secretary.get("/items/2").text_at("status") == "finished"
+    expect secretary.get("/meetings/1/minutes").text_at("entries.1.note") == "Item 2 was finished."
+  })
+}
+
+test "a correction can't finish an item that has moved on" {
+  after_a_meeting(committee => {
+    secretary = committee.secretary
+    _ = secretary.put("/meetings/1/minutes", minutes_body(first_draft))
+    match each("withdrawn", "at a meeting", "minuted again") {
+      "withdrawn" => _ = secretary.post("/items/2/withdraw", "")
+      "at a meeting" => skip(8 * 24h)
+      else => {
+        skip(8 * 24h)
+        again = minutes_body([(2, "carried_over"), (3, "finished"), (4, "finished")])
+        expect secretary.put("/meetings/2/minutes", again).status() == 200
+      }
+    }
+
+    corrected = minutes_body([(1, "finished"), (2, "finished"), (3, "not_reached")])
+    expect refusal(secretary.put("/meetings/1/minutes", corrected)) == "409 item_moved_on"
+    expect secretary.put("/meetings/1/minutes", minutes_body(first_draft)).int_at("revision") == 2
   })
 }

@@ -41,6 +41,13 @@ pub fn with_committee(scene: fn(Committee)) {
   })
 }
 
+// Time passes quickest while the server is off.
+pub fn skip(time: Duration) {
+  scenarios.kill()
+  scenarios.wait(time)
+  scenarios.start([])
+}
+
 // Ten o'clock on a day of March 2027.
 pub fn march(day: Int) -> Text { "2027-03-{day.zero_pad(2)}T10:00:00Z" }
 
