@@ -10,7 +10,7 @@ import server/db { Tx }
 import server/http { SignedIn, Staff }
 import server/tables
 import server/verbs
-import ./fields { MemberId }
+import ./fields { MeetingId, MemberId }
 
 // ## Callers
 
@@ -67,6 +67,17 @@ pub Secretary is verbs.Caller<Text> {
     member = member_of(by, edit tx)
     if member.role is not :secretary { fail error.forbidden("only the secretary may") }
     Secretary { officer: Officer { id: member.id } }
+  }
+}
+
+pub check Chair { pub id: MemberId }
+
+pub Chair is verbs.Caller<Text> {
+  checks = ["member", "officer", "chair"]
+  fn admit(take by: SignedIn<Text>, _given: (), edit tx: Tx) -> Chair {
+    member = member_of(by, edit tx)
+    if member.role is not :chair { fail error.forbidden("only the chair may") }
+    Chair { id: member.id }
   }
 }
 
@@ -166,6 +177,11 @@ MinuteBook is tables.Shared { name = "minutes" }
 
 pub fn minutes() -> Rows<MinuteBook> { MinuteBook.rows().read_only() }
 pub fn Secretary.minutes(self) -> Writable<MinuteBook, Everyone> { MinuteBook.rows() }
+
+// The chair can approve minutes, but not write them.
+pub fn Chair.approval(self, id: MeetingId) -> sql.Statement {
+  "update {MinuteBook.rows()} set approved_by = {@id}, approved_at = now() where meeting_id = {id}"
+}
 
 pub type Entries {}
 Entries is tables.Shared { name = "entry" }

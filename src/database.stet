@@ -143,5 +143,30 @@ pub Migrations is db.Schema {
         create index entry_by_item on entry (item_id)
         """,
     ),
+    db.step(
+      "add_approval",
+      """
+        alter table minutes add column approved_by bigint references member;
+        alter table minutes add column approved_at timestamptz;
+        alter table minutes add check ((approved_by is null) = (approved_at is null))
+        """,
+    ),
+    // Approved minutes never change, whatever sends the statement.
+    db_rules.on_update("approved_minutes_are_final", "minutes", "old.approved_at is null"),
+    db_rules.on_delete("minutes_are_kept", "minutes", "false"),
+    db_rules.on_insert(
+      "entry_joins_a_draft",
+      "entry",
+      "(select approved_at is null from minutes where meeting_id = new.meeting_id)",
+    ),
+    db_rules.on_update(
+      "approved_entry_is_final",
+      "entry",
+      """
+        new.meeting_id = old.meeting_id
+          and (select approved_at is null from minutes where meeting_id = old.meeting_id)
+        """,
+    ),
+    db_rules.on_delete("entries_are_kept", "entry", "false"),
   ]
 }

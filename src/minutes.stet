@@ -7,7 +7,7 @@ import sql { Row }
 import server/db { Tx }
 import server/http
 import server/verbs { Verbs }
-import ./access { Member, Secretary }
+import ./access { Chair, Member, Secretary }
 import ./fields { ItemId, MeetingId, MemberId, TopicId }
 import ./items
 import ./meetings
@@ -16,6 +16,7 @@ import ./plan_store { Move }
 
 pub fn add_routes(edit router: http.Router<Text>) {
   router.query("GET /meetings/:id/minutes", show_minutes)
+  router.change("POST /meetings/:id/minutes/approve", approve)
   router.with(http.Options { max_body: 2_000_000 }, group => {
     group.change("PUT /meetings/:id/minutes", write_minutes)
   })
@@ -55,7 +56,15 @@ data Entry is Json {
   note: Text,
 }
 
-data Heading is Row { meeting_id: MeetingId, starts_at: Moment, revision: Int, notes: Text }
+data Heading is Row {
+  meeting_id: MeetingId,
+  starts_at: Moment,
+  revision: Int,
+  notes: Text,
+  approved_by: MemberId?,
+  approved_at: Moment?,
+}
+
 Heading is Json { writes_null = true }
 
 data Document is Json { heading: Flat<Heading>, entries: List<Entry> }
@@ -136,6 +145,7 @@ fn write_first(secretary: Secretary, edit tx: Tx, id: MeetingId, draft: Draft) {
 }
 
 fn correct(secretary: Secretary, edit tx: Tx, heading: Heading, draft: Draft) {
+  heading.check_is_draft()
   id = heading.meeting_id
   rows = entries_of(edit tx, id)
   drafted = in_agenda_order(draft, rows.map(row => row.subject.item_id))
@@ -187,4 +197,25 @@ fn in_agenda_order(draft: Draft, agenda: [ItemId]) -> List<DraftEntry> {
   }
 
   found
+}
+
+// ## Approving
+
+fn Heading.check_is_draft(self) {
+  if @approved_at is not none {
+    fail error.conflict("the minutes have been approved", code: "approved")
+  }
+}
+
+// The chair names the revision that they read, and so can't approve a correction unseen.
+data Approval is Json { revision: Int }
+
+fn approve(chair: Chair, edit tx: Tx, id: MeetingId, approval: Approval) {
+  heading = error.found(find_heading(edit tx, id))
+  heading.check_is_draft()
+  if approval.revision != heading.revision {
+    fail error.conflict("that isn't the draft's latest revision", code: "stale_revision")
+  }
+
+  tx.must_change(chair.approval(id))
 }

@@ -1,5 +1,6 @@
 import keys
 import server/scenarios { wait }
+import server/test_db
 import ./scenes { Committee, item_body, minutes_body, moves, refusal, skip, with_committee }
 
 with scenarios
@@ -86,5 +87,58 @@ test "a correction can't finish an item that has moved on" {
     corrected = minutes_body([(1, "finished"), (2, "finished"), (3, "not_reached")])
     expect refusal(secretary.put("/meetings/1/minutes", corrected)) == "409 item_moved_on"
     expect secretary.put("/meetings/1/minutes", minutes_body(first_draft)).int_at("revision") == 2
+  })
+}
+
+test "the chair approves the revision that they read, and it never changes afterward" {
+  after_a_meeting(committee => {
+    (secretary, chair) = (committee.secretary, committee.chair)
+    approve = "/meetings/1/minutes/approve"
+    expect chair.post(approve, `{"revision":1}`).status() == 404
+    for _ in 0..2 {
+      _ = secretary.put("/meetings/1/minutes", minutes_body(first_draft))
+    }
+
+    expect refusal(chair.post(approve, `{"revision":1}`)) == "409 stale_revision"
+    expect secretary.post(approve, `{"revision":2}`).status() == 403
+    expect chair.post(approve, `{"revision":2}`).status() == 204
+
+    approved = chair.get("/meetings/1/minutes")
+    expect approved.int_at("approved_by") == 2
+    expect refusal(chair.post(approve, `{"revision":2}`)) == "409 approved"
+    expect refusal(secretary.put("/meetings/1/minutes", minutes_body(first_draft)))
+      == "409 approved"
+    expect secretary.patch("/items/2", `{"title":"Other","presenter_id":1}`).status() == 200
+    expect secretary.patch("/topics/1", `{"title":"Other"}`).status() == 204
+    expect secretary.delete("/papers/1").status() == 204
+    expect secretary.post("/items/3/withdraw", "").status() == 200
+    expect chair.get("/meetings/1/minutes").body == approved.body
+  })
+}
+
+// Sends a statement past the server, and returns whether the database accepted it.
+fn is_accepted(statement: Sql) -> Bool {
+  with db.Pool = db.new_pool(), db.Db = test_db.of_scene() {
+    db.transaction(tx => tx.execute(db.unchecked(statement))) catch _ { return false }
+  }
+
+  true
+}
+
+test "the database itself refuses to change approved minutes, or to overfill an agenda" {
+  after_a_meeting(committee => {
+    _ = committee.secretary.put("/meetings/1/minutes", minutes_body(first_draft))
+    expect is_accepted("update entry set note = 'Amended'")
+    expect is_accepted("update minutes set notes = 'Amended'")
+    _ = committee.chair.post("/meetings/1/minutes/approve", `{"revision":1}`)
+
+    expect not is_accepted("update entry set note = 'Forged'")
+    expect not is_accepted("update minutes set approved_at = null, approved_by = null")
+    expect not is_accepted("delete from entry")
+    expect not is_accepted(
+      "insert into entry values (1, 4, 9, 'A', 1, 'B', 1, 'C', '[]', 'finished', '')"
+    )
+    expect not is_accepted("update item set minutes = 21 where id = 4")
+    expect not is_accepted("update meeting set state = 'canceled' where id = 2")
   })
 }
