@@ -9,7 +9,7 @@ import server/http { Created }
 import server/row
 import server/verbs { Verbs }
 import ./access { Member, Officer }
-import ./fields { ItemId, MemberId, Paging }
+import ./fields { ItemId, MeetingId, MemberId, Paging }
 import ./items
 import ./members
 import ./quotas
@@ -28,6 +28,7 @@ pub data Action is Row {
   owner_id: MemberId,
   due_on: Date?,
   is_done: Bool,
+  meeting_id: MeetingId?,  // The meeting whose minutes record it, if any do.
 }
 
 pub Action is Json { writes_null = true }
@@ -49,18 +50,28 @@ fn list_actions(_: Member, edit tx: Tx, filter: Filter, paging: Paging) -> Page<
 type Task = Text
   where it.char_count() <= 1000 and not it.is_blank(), "must have 1 to 1,000 characters"
 
-data NewAction is Json { text: Task, owner_id: MemberId, due_on: Date? = none }
+pub data NewAction is Json { text: Task, owner_id: MemberId, due_on: Date? = none }
 data Added is Json { id: Int }
 
 fn add_action(officer: Officer, edit tx: Tx, item_id: ItemId, new: NewAction) -> Created<Added> {
   _ = items.find_state(edit tx, item_id)
+  Created(Added { id: insert(officer, edit tx, item_id, none, new) })
+}
+
+pub fn insert(
+  officer: Officer,
+  edit tx: Tx,
+  item_id: ItemId,
+  meeting_id: MeetingId?,
+  new: NewAction,
+) -> Int {
   members.check_exists(edit tx, "owner_id", new.owner_id)
   id = row.required(tx.execute_one<Int>("""
-    insert into {officer.actions()} (item_id, text, owner_id, due_on)
-    values ({item_id}, {new.text}, {new.owner_id}, {new.due_on}) returning id
+    insert into {officer.actions()} (item_id, meeting_id, text, owner_id, due_on)
+    values ({item_id}, {meeting_id}, {new.text}, {new.owner_id}, {new.due_on}) returning id
     """))
   check_quota(edit tx)
-  Created(Added { id })
+  id
 }
 
 fn check_quota(edit tx: Tx) {
@@ -81,6 +92,10 @@ fn set_done(caller: Member, edit tx: Tx, id: Int, progress: Progress) {
 }
 
 fn remove_action(officer: Officer, edit tx: Tx, id: Int) {
+  if error.found(tx.find<Action>(access.actions(), id)).meeting_id is not none {
+    fail error.conflict("the action is part of a meeting's minutes", code: "minuted")
+  }
+
   tx.must_change("delete from {officer.actions()} where id = {id}")
 }
 

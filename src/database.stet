@@ -168,5 +168,32 @@ pub Migrations is db.Schema {
         """,
     ),
     db_rules.on_delete("entries_are_kept", "entry", "false"),
+    db.step(
+      "add_action_meeting",
+      """
+        alter table action add column meeting_id bigint;
+        alter table action add foreign key (meeting_id, item_id) references entry;
+        create index action_by_meeting on action (meeting_id)
+        """,
+    ),
+    // An action that was agreed at a meeting is part of its minutes, apart from whether it's done.
+    db_rules.on_insert(
+      "action_joins_a_draft",
+      "action",
+      "not exists (select 1 from minutes where meeting_id = new.meeting_id and approved_at is not null)",
+    ),
+    db_rules.on_update(
+      "action_is_only_ticked_off",
+      "action",
+      """
+        (new.id, new.item_id, new.meeting_id, new.text, new.owner_id, new.due_on)
+          is not distinct from (old.id, old.item_id, old.meeting_id, old.text, old.owner_id, old.due_on)
+        """,
+    ),
+    db_rules.on_delete(
+      "approved_action_is_kept",
+      "action",
+      "not exists (select 1 from minutes where meeting_id = old.meeting_id and approved_at is not null)",
+    ),
   ]
 }

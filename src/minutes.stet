@@ -4,10 +4,12 @@ import error
 import format { Flat }
 import json { Json }
 import sql { Row }
+import time { Date }
 import server/db { Tx }
-import server/http
+import server/http { Created }
 import server/verbs { Verbs }
 import ./access { Chair, Member, Secretary }
+import ./actions { NewAction }
 import ./fields { ItemId, MeetingId, MemberId, TopicId }
 import ./items
 import ./meetings
@@ -16,6 +18,8 @@ import ./plan_store { Move }
 
 pub fn add_routes(edit router: http.Router<Text>) {
   router.query("GET /meetings/:id/minutes", show_minutes)
+  router.change("POST /meetings/:id/minutes/items/:item_id/actions", add_action)
+  router.change("DELETE /meetings/:id/minutes/actions/:action_id", remove_action)
   router.change("POST /meetings/:id/minutes/approve", approve)
   router.with(http.Options { max_body: 2_000_000 }, group => {
     group.change("PUT /meetings/:id/minutes", write_minutes)
@@ -49,11 +53,16 @@ data EntryRow is Row {
   note: Text,
 }
 
+// Whether it's done is left out, since that goes on changing.
+data AgreedAction is Row { id: Int, item_id: ItemId, text: Text, owner_id: MemberId, due_on: Date? }
+AgreedAction is Json { writes_null = true }
+
 data Entry is Json {
   subject: Flat<Subject>,
   papers: List<CitedPaper>,
   outcome: Outcome,
   note: Text,
+  actions: List<AgreedAction>,
 }
 
 data Heading is Row {
@@ -79,11 +88,15 @@ fn entries_of(edit tx: Tx, id: MeetingId) -> List<EntryRow> {
 
 fn show_minutes(_: Member, edit tx: Tx, id: MeetingId) -> Document {
   heading = error.found(find_heading(edit tx, id))
+  agreed = tx.all<AgreedAction>(
+    "select * from {access.actions()} where meeting_id = {id} order by id"
+  ).group_by(action => action.item_id)
   entries = entries_of(edit tx, id).map(row => Entry {
     subject: Flat(row.subject),
     papers: row.papers.value,
     outcome: row.outcome,
     note: row.note,
+    actions: agreed.get(row.subject.item_id) else [],
   })
 
   Document { heading: Flat(heading), entries }
@@ -100,8 +113,9 @@ data Written is Json { revision: Int, moves: List<Move> }
 // The first call makes the draft, and later ones correct it.
 fn write_minutes(secretary: Secretary, edit tx: Tx, id: MeetingId, draft: Draft) -> Written {
   revision = if find_heading(edit tx, id) is some(heading) {
+    next = revise(secretary, edit tx, heading)
     correct(secretary, edit tx, heading, draft)
-    heading.revision + 1
+    next
   } else {
     write_first(secretary, edit tx, id, draft)
     1
@@ -144,15 +158,21 @@ fn write_first(secretary: Secretary, edit tx: Tx, id: MeetingId, draft: Draft) {
   }
 }
 
-fn correct(secretary: Secretary, edit tx: Tx, heading: Heading, draft: Draft) {
+// Every change to a draft begins here. Returns its new revision.
+fn revise(secretary: Secretary, edit tx: Tx, heading: Heading) -> Int {
   heading.check_is_draft()
+  revision = heading.revision + 1
+  tx.must_change(
+    "update {secretary.minutes()} set revision = {revision} where meeting_id = {heading.meeting_id}"
+  )
+  revision
+}
+
+fn correct(secretary: Secretary, edit tx: Tx, heading: Heading, draft: Draft) {
   id = heading.meeting_id
   rows = entries_of(edit tx, id)
   drafted = in_agenda_order(draft, rows.map(row => row.subject.item_id))
-  tx.must_change("""
-    update {secretary.minutes()} set notes = {draft.notes}, revision = revision + 1
-    where meeting_id = {id}
-    """)
+  tx.must_change("update {secretary.minutes()} set notes = {draft.notes} where meeting_id = {id}")
   for position, row in rows {
     DraftEntry { item_id, outcome, note } = drafted[position]
     tx.must_change("""
@@ -197,6 +217,38 @@ fn in_agenda_order(draft: Draft, agenda: [ItemId]) -> List<DraftEntry> {
   }
 
   found
+}
+
+// ## Actions that were agreed
+
+data ActionAdded is Json { id: Int, revision: Int }
+data Revised is Json { revision: Int }
+
+fn add_action(
+  secretary: Secretary,
+  edit tx: Tx,
+  id: MeetingId,
+  item_id: ItemId,
+  new: NewAction,
+) -> Created<ActionAdded> {
+  revision = revise(secretary, edit tx, error.found(find_heading(edit tx, id)))
+  _ = error.found(
+    tx.one<ItemId>(
+      "select item_id from {access.entries()} where meeting_id = {id} and item_id = {item_id}"
+    )
+  )
+  Created(ActionAdded {
+    id: actions.insert(secretary.officer, edit tx, item_id, id, new),
+    revision,
+  })
+}
+
+fn remove_action(secretary: Secretary, edit tx: Tx, id: MeetingId, action_id: Int) -> Revised {
+  revision = revise(secretary, edit tx, error.found(find_heading(edit tx, id)))
+  tx.must_change(
+    "delete from {secretary.officer.actions()} where id = {action_id} and meeting_id = {id}"
+  )
+  Revised { revision }
 }
 
 // ## Approving

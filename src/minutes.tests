@@ -142,3 +142,33 @@ test "the database itself refuses to change approved minutes, or to overfill an 
     expect not is_accepted("update meeting set state = 'canceled' where id = 2")
   })
 }
+
+test "an agreed action is in the minutes, which stay the same when it's done" {
+  after_a_meeting(committee => {
+    (secretary, chair) = (committee.secretary, committee.chair)
+    (path, action) = ("/meetings/1/minutes/items/1/actions", `{"text":"Order pads","owner_id":3}`)
+    expect secretary.post(path, action).status() == 404
+    _ = secretary.put("/meetings/1/minutes", minutes_body(first_draft))
+    for revision in [2, 3] {
+      expect secretary.post(path, action).int_at("revision") == revision
+    }
+
+    expect secretary.post("/meetings/1/minutes/items/4/actions", action).status() == 404
+    expect refusal(chair.delete("/actions/2")) == "409 minuted"
+    expect secretary.delete("/meetings/1/minutes/actions/2").int_at("revision") == 4
+    expect chair.post("/meetings/1/minutes/approve", `{"revision":4}`).status() == 204
+
+    approved = chair.get("/meetings/1/minutes")
+    expect approved.int_at("entries.0.actions.size") == 1
+    expect chair.get("/meetings/2").text_at("matters_arising.0.text") == "Order pads"
+    expect committee.nurse.patch("/actions/1", `{"is_done":true}`).status() == 204
+    expect refusal(secretary.post(path, action)) == "409 approved"
+    expect refusal(secretary.delete("/meetings/1/minutes/actions/1")) == "409 approved"
+    expect not is_accepted("update action set text = 'Forged'")
+    expect not is_accepted("delete from action")
+    expect not is_accepted(
+      "insert into action (item_id, meeting_id, text, owner_id) values (1, 1, 'A', 1)"
+    )
+    expect chair.get("/meetings/1/minutes").body == approved.body
+  })
+}
