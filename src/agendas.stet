@@ -14,6 +14,7 @@ import ./meetings
 import ./papers { Paper }
 import ./plan { Obstacle, Plan }
 import ./plan_store
+import ./topics
 
 pub fn add_routes(edit router: http.Router<Text>) {
   router.query("GET /meetings/:id", show_meeting)
@@ -89,7 +90,7 @@ fn show_item(_: Member, edit tx: Tx, id: ItemId) -> ItemView {
 data Listed is Row { id: ItemId }
 
 fn list_topic_items(_: Member, edit tx: Tx, id: TopicId, paging: Paging) -> Page<ItemView> {
-  topic_id = error.found(tx.one<TopicId>("select id from {access.topics()} where id = {id}"))
+  topic_id = error.found(topics.survivor_of(edit tx, id))
   page = tx.page<Listed>(access.items().where("topic_id = {topic_id}"), "id", paging.page())
   plan = plan_store.load(edit tx)
   Page { items: item_views(edit tx, plan, page.items.map(item => item.id)), next: page.next }

@@ -195,5 +195,12 @@ pub Migrations is db.Schema {
       "action",
       "not exists (select 1 from minutes where meeting_id = old.meeting_id and approved_at is not null)",
     ),
+    db.step(
+      "add_merged_into",
+      """
+        alter table topic add column merged_into bigint references topic check (merged_into <> id);
+        create index topic_by_survivor on topic (merged_into)
+        """,
+    ),
   ]
 }

@@ -12,6 +12,7 @@ import ./members
 import ./plan { Obstacle }
 import ./plan_store { Move, Refiled }
 import ./quotas
+import ./topics
 
 pub fn add_routes(edit router: http.Router<Text>) {
   router.change("POST /items", add_item)
@@ -37,7 +38,7 @@ data NewItem is Json {
 data Added is Json { id: ItemId, moves: List<Move> }
 
 fn add_item(officer: Officer, edit tx: Tx, new: NewItem) -> Created<Added> {
-  topic = tx.one<TopicId>("select id from {access.topics()} where id = {new.topic_id}")
+  topic = topics.survivor_of(edit tx, new.topic_id)
   topic_id = error.check_field("topic_id", topic, "isn't a topic")
   members.check_exists(edit tx, "presenter_id", new.presenter_id)
   id = row.required(tx.execute_one<ItemId>("""

@@ -95,3 +95,38 @@ test "items that wait for each other are unplaced" {
   after = refiled(plan_of([1], [(1, needs(5, after: [2])), (1, needs(5, after: [1]))]))
   expect unplaced(after) == [1, 2]
 }
+
+// ## Gathering
+
+fn gathered(take sample: Plan, first: [Int], second: [Int]) -> Plan {
+  sample.gather(first.map(id => ItemId(id)), second.map(id => ItemId(id)))
+  sample
+}
+
+test "two topics' next items meet at the later meeting, and their other items stay" {
+  sample = plan_of([1, 2, 3], [(1, needs(10)), (2, needs(10)), (2, needs(10)), (3, needs(10))])
+  for after in [gathered(sample, [1, 4], [2]), gathered(sample, [2], [1, 4])] {
+    expect agenda(after, 1) == [] and agenda(after, 2) == [3, 1, 2] and agenda(after, 3) == [4]
+  }
+}
+
+test "they go further if the later meeting can't take them all" {
+  sample = plan_of([1, 2, 3], [(1, needs(20)), (2, needs(20)), (2, needs(30))])
+  after = gathered(sample, [1], [2])
+  expect agenda(after, 2) == [3] and agenda(after, 3) == [1, 2]
+}
+
+test "an item that has to come between them goes too" {
+  sample = plan_of([1, 2], [(1, needs(5)), (1, needs(5, after: [1])), (2, needs(5, after: [2]))])
+  expect agenda(gathered(sample, [1], [3]), 2) == [1, 2, 3]
+}
+
+test "gathering never costs an item its place or its deadline" {
+  sample = each(
+    plan_of([1, 2], [(1, needs(40)), (2, needs(40))]),
+    plan_of([1, 2], [(1, needs(5, by_day: 1)), (2, needs(5))]),
+    plan_of([1, 2], [(1, needs(5)), (2, needs(5)), (1, needs(5, after: [1], by_day: 1))]),
+    plan_of([0, 2], [(0, needs(5)), (2, needs(5))]),
+  )
+  expect gathered(sample, [1], [2]).items == sample.items
+}

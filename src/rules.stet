@@ -107,6 +107,12 @@ pub spec fn keeps_places(before: Plan, after: Plan) -> Bool {
   every id, was in before.items { was.slot is none or after.items.get(id) == was }
 }
 
+pub spec fn unplaces_nothing(before: Plan, after: Plan) -> Bool {
+  every id, was in before.items {
+    was.slot is none or (after.items.get(id) is some(item) and item.slot is not none)
+  }
+}
+
 pub spec fn has_begun(plan: Plan, item: Item) -> Bool {
   item.slot is some(slot)
     and plan.meetings.get(slot.meeting_id) is some(meeting)

@@ -1,0 +1,42 @@
+// When two topics are merged, their next discussions become one.
+part of plan
+
+// Takes each topic's items. Those on the two topics' next agendas go together to the later of those
+// meetings, or to the first after it that can take them all. Nothing moves if none can, or if any
+// item would be left unplaced.
+pub fn Plan.gather(edit self, first: [ItemId], second: [ItemId]) {
+  claim rules.unplaces_nothing(old self, self)
+
+  calendar = @calendar()
+  first_at = calendar.find_where(meeting_id => @has_any_on(first, meeting_id)) else return
+  second_at = calendar.find_where(meeting_id => @has_any_on(second, meeting_id)) else return
+  if first_at == second_at { return }
+
+  // In the order of discussion, which puts prerequisites first.
+  ours = @agenda(calendar[first_at]).filter(id => first.has(id))
+  theirs = @agenda(calendar[second_at]).filter(id => second.has(id))
+  group = if first_at < second_at { ours + theirs } else { theirs + ours }
+
+  for meeting_id in calendar[max(first_at, second_at)..] {
+    var trial = copy self
+    trial.move_all(group, meeting_id) catch _ { continue }
+    trial.refile()
+    if group.all(id => trial.items[id].is_on(meeting_id)) and trial.places_all_of(self) {
+      self = trial
+    }
+
+    return
+  }
+}
+
+fn Plan.has_any_on(self, ids: [ItemId], meeting_id: MeetingId) -> Bool {
+  ids.any(id => @items.get(id) is some(item) and item.is_on(meeting_id))
+}
+
+fn Plan.move_all(edit self, ids: [ItemId], meeting_id: MeetingId) {
+  for id in ids { @move_item(id, meeting_id) }
+}
+
+fn Plan.places_all_of(self, before: Plan) -> Bool {
+  before.items.all((id, was) => was.slot is none or @items.get(id)?.slot is not none)
+}
