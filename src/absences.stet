@@ -46,10 +46,10 @@ fn add_absence(
     """))
   count = tx.one<Int>("select count(*) from {absences} where ends_at > now()")
   quotas.check(count, quotas.absences_of_member, "the member has too many absences to come")
-  Created(Added { id, moves: plan_store.refile(edit tx) })
+  Created(Added { id, moves: plan_store.refile(edit tx, :absences_changed) })
 }
 
 fn remove_absence(caller: Member, edit tx: Tx, member_id: MemberId, id: Int) -> Refiled {
   tx.must_change("delete from {caller.absences_of(member_id)} where id = {id}")
-  Refiled { moves: plan_store.refile(edit tx) }
+  Refiled { moves: plan_store.refile(edit tx, :absences_changed) }
 }

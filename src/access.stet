@@ -188,3 +188,11 @@ Entries is tables.Shared { name = "entry" }
 
 pub fn entries() -> Rows<Entries> { Entries.rows().read_only() }
 pub fn Secretary.entries(self) -> Writable<Entries, Everyone> { Entries.rows() }
+
+pub type Events {}
+Events is tables.Shared { name = "event" }
+
+pub fn events() -> Rows<Events> { Events.rows().read_only() }
+
+// package.stet lets only history.stet call this.
+pub fn events_to_add() -> Writable<Events, Everyone> { Events.rows() }

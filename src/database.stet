@@ -202,5 +202,21 @@ pub Migrations is db.Schema {
         create index topic_by_survivor on topic (merged_into)
         """,
     ),
+    db.step(
+      "create_event",
+      """
+        create table event (
+          id bigserial primary key,
+          at timestamptz not null default now(),
+          kind text not null,
+          topic_id bigint not null references topic,
+          merged_into bigint references topic,
+          item_id bigint references item,
+          from_meeting_id bigint references meeting,
+          meeting_id bigint references meeting,
+          cause text);
+        create index event_by_topic on event (topic_id, id)
+        """,
+    ),
   ]
 }

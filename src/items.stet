@@ -8,6 +8,7 @@ import server/row
 import server/verbs { Verbs }
 import ./access { Officer }
 import ./fields { ItemId, MeetingId, MemberId, Minutes, Title, TopicId }
+import ./history
 import ./members
 import ./plan { Obstacle }
 import ./plan_store { Move, Refiled }
@@ -48,7 +49,8 @@ fn add_item(officer: Officer, edit tx: Tx, new: NewItem) -> Created<Added> {
     """))
   add_prerequisites(officer, edit tx, id, new.prerequisites)
   check_quota(edit tx)
-  Created(Added { id, moves: plan_store.refile(edit tx) })
+  history.record(edit tx, :added, id)
+  Created(Added { id, moves: plan_store.refile(edit tx, :item_added) })
 }
 
 pub fn check_quota(edit tx: Tx) {
@@ -110,14 +112,14 @@ fn edit_item(officer: Officer, edit tx: Tx, id: ItemId, patch: http.Patch<Editab
     check_no_cycle(edit tx, id)
   }
 
-  Refiled { moves: plan_store.refile(edit tx) }
+  Refiled { moves: plan_store.refile(edit tx, :item_edited) }
 }
 
 data Destination is Json { meeting_id: MeetingId }
 
 fn move_item(_: Officer, edit tx: Tx, id: ItemId, to: Destination) -> Refiled {
   check_changeable(edit tx, id)
-  moves = plan_store.change(edit tx, plan => {
+  moves = plan_store.change(edit tx, :item_moved, plan => {
     plan.move_item(id, to.meeting_id) catch obstacle { fail error_for(obstacle) }
   })
 
@@ -144,7 +146,8 @@ fn withdraw(officer: Officer, edit tx: Tx, id: ItemId) -> Refiled {
   }
 
   set_state(officer, edit tx, id, :withdrawn)
-  Refiled { moves: plan_store.refile(edit tx) }
+  history.record(edit tx, :withdrawn, id)
+  Refiled { moves: plan_store.refile(edit tx, :item_withdrawn) }
 }
 
 // This also takes it off its agenda.

@@ -13,6 +13,7 @@ import ./access
 import ./actions
 import ./agendas
 import ./database
+import ./history
 import ./items
 import ./meetings
 import ./members
@@ -30,6 +31,7 @@ fn add_routes(edit router: http.Router<Text>) {
   papers.add_routes(edit router)
   actions.add_routes(edit router)
   minutes.add_routes(edit router)
+  history.add_routes(edit router)
   router.health("/healthz", () => true)
 }
 

@@ -58,7 +58,7 @@ fn add_meeting(officer: Officer, edit tx: Tx, new: NewMeeting) -> Created<Added>
     quotas.planned_meetings,
     "too many meetings are planned",
   )
-  Created(Added { id, moves: plan_store.refile(edit tx) })
+  Created(Added { id, moves: plan_store.refile(edit tx, :meeting_added) })
 }
 
 pub fn find(edit tx: Tx, id: MeetingId) -> Summary {
@@ -87,7 +87,7 @@ data NewLength is Json { minutes: Minutes }
 
 fn change_length(officer: Officer, edit tx: Tx, id: MeetingId, new: NewLength) -> Refiled {
   set_length(officer, edit tx, find_upcoming(edit tx, id), new.minutes)
-  Refiled { moves: plan_store.refile(edit tx) }
+  Refiled { moves: plan_store.refile(edit tx, :length_changed) }
 }
 
 fn set_length(officer: Officer, edit tx: Tx, meeting: Summary, minutes: Minutes) {
@@ -109,7 +109,7 @@ fn overlap() -> error.Error {
 fn cancel(officer: Officer, edit tx: Tx, id: MeetingId) -> Refiled {
   meeting = find_planned(edit tx, id)
   tx.save(officer.meetings(), meeting, Summary { ..meeting, state: :canceled })
-  Refiled { moves: plan_store.refile(edit tx) }
+  Refiled { moves: plan_store.refile(edit tx, :meeting_canceled) }
 }
 
 // `minutes` is the joint meeting's new length, if it's to have one.
@@ -129,7 +129,9 @@ fn combine(officer: Officer, edit tx: Tx, id: MeetingId, asked: Combination) -> 
   })
 
   if asked.minutes is some(minutes) { set_length(officer, edit tx, joint, minutes) }
-  Refiled { moves: plan_store.change(edit tx, plan => plan.combine(id, joint.id)) }
+  Refiled {
+    moves: plan_store.change(edit tx, :meetings_combined, plan => plan.combine(id, joint.id)),
+  }
 }
 
 pub fn mark_held(officer: Officer, edit tx: Tx, id: MeetingId) -> Summary {

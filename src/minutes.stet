@@ -11,6 +11,7 @@ import server/verbs { Verbs }
 import ./access { Chair, Member, Secretary }
 import ./actions { NewAction }
 import ./fields { ItemId, MeetingId, MemberId, TopicId }
+import ./history
 import ./items
 import ./meetings
 import ./papers
@@ -121,7 +122,7 @@ fn write_minutes(secretary: Secretary, edit tx: Tx, id: MeetingId, draft: Draft)
     1
   }
 
-  Written { revision, moves: plan_store.refile(edit tx) }
+  Written { revision, moves: plan_store.refile(edit tx, :minutes_written) }
 }
 
 // This ends the meeting's hold on its items, so refiling then takes those that weren't finished.
@@ -152,6 +153,7 @@ fn write_first(secretary: Secretary, edit tx: Tx, id: MeetingId, draft: Draft) {
 
     row = EntryRow { meeting_id: id, position, subject, papers: json.AsText(cited), outcome, note }
     tx.insert(secretary.entries(), row)
+    history.record(edit tx, :minuted, item_id, id)
     if outcome is :finished {
       items.set_state(secretary.officer, edit tx, item_id, :finished)
     }

@@ -8,6 +8,7 @@ import server/db { Tx }
 import server/row
 import ./access
 import ./fields { ItemId, MeetingId, MemberId }
+import ./history { Cause }
 import ./plan { Absence, Item, Meeting, Needs, Plan, Slot }
 import ./rules
 
@@ -63,17 +64,20 @@ pub fn load(edit tx: Tx) -> Plan {
   )
 }
 
-pub fn refile(edit tx: Tx) -> List<Move> {
-  change(edit tx, _ => {})
+pub fn refile(edit tx: Tx, cause: Cause) -> List<Move> {
+  change(edit tx, cause, _ => {})
 }
 
 // Like `refile`, but first lets `step` make moves of its own. Nothing is saved if that fails.
-pub fn change<E>(edit tx: Tx, step: pure fn(edit Plan) fails E) -> List<Move> {
+pub fn change<E>(edit tx: Tx, cause: Cause, step: pure fn(edit Plan) fails E) -> List<Move> {
   before = load(edit tx)
   var after = copy before
   step(edit after)
   after.refile()
-  save(edit tx, before, after)
+  moves = save(edit tx, before, after)
+  for move in moves { history.record_move(edit tx, move, cause) }
+
+  moves
 }
 
 fn save(edit tx: Tx, before: Plan, after: Plan) -> List<Move> {

@@ -8,6 +8,7 @@ import server/row
 import server/verbs { Verbs }
 import ./access { Member, Officer }
 import ./fields { ItemId, Paging, Title, TopicId }
+import ./history
 import ./plan_store { Refiled }
 
 pub fn add_routes(edit router: http.Router<Text>) {
@@ -69,7 +70,8 @@ fn merge(officer: Officer, edit tx: Tx, id: TopicId, merger: Merger) -> Refiled 
     "update {officer.topics()} set merged_into = {into} where id = {id} or merged_into = {id}"
   )
   tx.execute("update {officer.items()} set topic_id = {into} where topic_id = {id}")
-  Refiled { moves: plan_store.change(edit tx, plan => plan.gather(absorbed, kept)) }
+  history.record_merge(edit tx, id, into)
+  Refiled { moves: plan_store.change(edit tx, :topics_merged, plan => plan.gather(absorbed, kept)) }
 }
 
 fn open_items(edit tx: Tx, id: TopicId) -> List<ItemId> {
