@@ -1,7 +1,8 @@
 // Tests of the whole server against the rules in NOTES.md.
 import json
 import keys
-import server/scenarios { Reply }
+import tasks
+import server/scenarios { Reply, wait }
 import ./audit { Seen }
 import ./scenes { Committee, item_body, march, minutes_body, skip, with_committee }
 
@@ -162,4 +163,133 @@ test "the rules hold after any requests that follow approved minutes" (steps: St
   set_time_limit(10m)
   start: List<Step> = [:pass_days, :write_minutes(2), :approve(1)]
   run_steps(start + steps)
+}
+
+// ## Requests at the same time, and failures
+
+// Items 1 and 2 fill meeting 1. Meetings 2 and 3 each have time for one.
+fn with_full_meeting(scene: fn(Committee)) {
+  with_committee(committee => {
+    for (on, minutes) in [(1, 60), (9, 30), (16, 30)] { _ = committee.add_meeting(on, minutes) }
+    topic = committee.add_topic("Doors")
+    for _ in 0..2 { _ = committee.add_item(item_body(topic, 30)) }
+    scene(committee)
+  })
+}
+
+test "when two items are moved to the last free time at once, only one gets it" {
+  with_full_meeting(committee => {
+    statuses = tasks.map_index(2, at => {
+      committee.chair.post("/items/{at + 1}/move", `{"meeting_id":2}`).status()
+    })
+
+    expect statuses.sorted() == [200, 409] and committee.agenda(2).size == 1
+  })
+}
+
+test "cancellations, an absence and a new item at once leave the rules intact" {
+  with_full_meeting(committee => {
+    away = `{"starts_at":"2027-03-16T00:00:00Z","ends_at":"2027-03-17T00:00:00Z"}`
+    replies = tasks.map_index(4, at => match at {
+      0 => committee.chair.post("/meetings/1/cancel", "")
+      1 => committee.secretary.post("/meetings/2/cancel", "")
+      2 => committee.nurse.post("/members/3/absences", away)
+      else => committee.secretary.post("/items", item_body(1, 30, presenter: 2).finish())
+    })
+
+    expect replies.map(reply => reply.status()) == [200, 200, 201, 201]
+    added = replies[3].int_at("id")
+    audit.look(committee).check([1, 2, added], Map())
+    expect committee.agenda(3) == [added] and committee.unplaced() == [1, 2]
+  })
+}
+
+test "of an approval and a correction at once, only one succeeds" {
+  with_full_meeting(committee => {
+    wait(2h)
+    (secretary, path) = (committee.secretary, "/meetings/1/minutes")
+    _ = secretary.put(path, minutes_body([(1, "finished"), (2, "finished")]))
+    statuses = tasks.map_index(2, at => match at {
+      0 => committee.chair.post("{path}/approve", `{"revision":1}`).status()
+      else => secretary.put(path, minutes_body([(1, "finished"), (2, "not_reached")])).status()
+    })
+
+    expect statuses == [204, 409] or statuses == [409, 200]
+    outcome = secretary.get(path).text_at("entries.1.outcome")
+    expect (outcome == "finished") == (statuses[0] == 204)
+  })
+}
+
+test "whatever fails, a cancellation happens wholly or not at all, and a retry finishes it" {
+  set_time_limit(5m)
+  with_full_meeting(committee => {
+    chair = committee.chair.with_header("idempotency-key", "cancel the first")
+    _ = simulate(() => chair.post("/meetings/1/cancel", ""))
+    audit.look(committee).check([1, 2], Map())
+
+    expect scenes.moves(chair.post("/meetings/1/cancel", "")) == ["1:1>2", "2:1>3"]
+    expect chair.get("/topics/1/history").int_at("items.size") == 6
+  })
+}
+
+// ## Roles
+
+test "each route that changes something refuses the roles that it isn't for" {
+  with_committee(committee => {
+    Committee { secretary, chair, nurse } = committee
+    for (routes, refused) in [
+      (officers_routes[..], [nurse][..]),
+      (secretarys_routes[..], [nurse, chair][..]),
+      (["POST /meetings/1/minutes/approve"][..], [nurse, secretary][..]),
+    ] {
+      for route in routes {
+        [method, path] = route.words().list() else panic("a route is a method and a path")
+        for client in refused { expect client.call(method, path, "\{}").status() == 403 }
+        expect scenes.admin().call(method, path, "\{}").status() == 403
+        expect scenarios.anonymous().call(method, path, "\{}").status() == 401
+      }
+    }
+  })
+}
+
+const officers_routes = [
+  "POST /meetings",
+  "PATCH /meetings/1",
+  "POST /meetings/1/cancel",
+  "POST /meetings/1/combine",
+  "POST /topics",
+  "PATCH /topics/1",
+  "POST /topics/1/merge",
+  "POST /items",
+  "PATCH /items/1",
+  "POST /items/1/move",
+  "POST /items/1/withdraw",
+  "POST /items/1/papers",
+  "DELETE /papers/1",
+  "POST /items/1/actions",
+  "DELETE /actions/1",
+]
+
+const secretarys_routes = [
+  "PUT /meetings/1/minutes",
+  "POST /meetings/1/minutes/items/1/actions",
+  "DELETE /meetings/1/minutes/actions/1",
+]
+
+test "only the committee reads its business" {
+  with_full_meeting(committee => {
+    wait(2h)
+    _ = committee.secretary.put("/meetings/1/minutes", minutes_body([
+      (1, "finished"),
+      (2, "finished"),
+    ]))
+    for path in [
+      "/meetings", "/meetings/1", "/meetings/1/minutes", "/unplaced", "/items/1", "/topics",
+      "/topics/1/items", "/topics/1/history", "/actions", "/absences",
+    ] {
+      expect committee.nurse.get(path).status() == 200
+      expect scenes.admin().get(path).status() == 403
+      expect scenarios.anonymous().get(path).status() == 401
+    }
+  })
 }
