@@ -6,7 +6,7 @@ import server/db { Page, Tx }
 import server/http { Created }
 import server/row
 import server/verbs { Verbs }
-import ./access { Member }
+import ./access { Contributor, Member }
 import ./fields { MemberId, Paging }
 import ./members
 import ./plan_store { Move, Refiled }
@@ -28,7 +28,7 @@ data NewAbsence is Json { starts_at: Moment, ends_at: Moment }
 data Added is Json { id: Int, moves: List<Move> }
 
 fn add_absence(
-  caller: Member,
+  caller: Contributor,
   edit tx: Tx,
   member_id: MemberId,
   new: NewAbsence,
@@ -49,7 +49,7 @@ fn add_absence(
   Created(Added { id, moves: plan_store.refile(edit tx, :absences_changed) })
 }
 
-fn remove_absence(caller: Member, edit tx: Tx, member_id: MemberId, id: Int) -> Refiled {
+fn remove_absence(caller: Contributor, edit tx: Tx, member_id: MemberId, id: Int) -> Refiled {
   tx.must_change("delete from {caller.absences_of(member_id)} where id = {id}")
   Refiled { moves: plan_store.refile(edit tx, :absences_changed) }
 }

@@ -8,6 +8,7 @@ import sql { Everyone, Row, Rows, Writable }
 import server/auth
 import server/db { Tx }
 import server/http { SignedIn, Staff }
+import server/owned
 import server/tables
 import server/verbs
 import ./fields { MeetingId, MemberId }
@@ -39,12 +40,23 @@ pub fn sign_in(request: http.SignInRequest, admin_token: keys.Key) -> auth.SignI
   })
 }
 
-// Anyone on the committee, in any role.
+// Anyone on the committee, who has come to read.
 pub check Member { pub id: MemberId, pub role: Role }
 
 pub Member is verbs.Caller<Text> {
   checks = ["member"]
+  may_write = false
   fn admit(take by: SignedIn<Text>, _given: (), edit tx: Tx) -> Member { member_of(by, edit tx) }
+}
+
+// Anyone on the committee, who has come to change something of their own.
+pub check Contributor { id: MemberId, role: Role }
+
+pub Contributor is verbs.Caller<Text> {
+  checks = ["member"]
+  fn admit(take by: SignedIn<Text>, _given: (), edit tx: Tx) -> Contributor {
+    take_turn(by, edit tx)
+  }
 }
 
 // The chair or the secretary.
@@ -53,7 +65,7 @@ pub check Officer { pub id: MemberId }
 pub Officer is verbs.Caller<Text> {
   checks = ["member", "officer"]
   fn admit(take by: SignedIn<Text>, _given: (), edit tx: Tx) -> Officer {
-    member = member_of(by, edit tx)
+    member = take_turn(by, edit tx)
     if not member.is_officer() { fail error.forbidden("only the chair or the secretary may") }
     Officer { id: member.id }
   }
@@ -64,7 +76,7 @@ pub check Secretary { pub officer: Officer }
 pub Secretary is verbs.Caller<Text> {
   checks = ["member", "officer", "secretary"]
   fn admit(take by: SignedIn<Text>, _given: (), edit tx: Tx) -> Secretary {
-    member = member_of(by, edit tx)
+    member = take_turn(by, edit tx)
     if member.role is not :secretary { fail error.forbidden("only the secretary may") }
     Secretary { officer: Officer { id: member.id } }
   }
@@ -75,13 +87,24 @@ pub check Chair { pub id: MemberId }
 pub Chair is verbs.Caller<Text> {
   checks = ["member", "officer", "chair"]
   fn admit(take by: SignedIn<Text>, _given: (), edit tx: Tx) -> Chair {
-    member = member_of(by, edit tx)
+    member = take_turn(by, edit tx)
     if member.role is not :chair { fail error.forbidden("only the chair may") }
     Chair { id: member.id }
   }
 }
 
-fn Member.is_officer(self) -> Bool { @role is :chair | :secretary }
+fn Contributor.is_officer(self) -> Bool { @role is :chair | :secretary }
+
+type Committee {}
+Committee is auth.TenantKind { name = "committee" }
+
+// Nearly every change reads the whole plan, so they all take turns, across every copy of the
+// server. Each caller who may write is admitted through here, before their handler reads anything.
+fn take_turn(by: SignedIn<Text>, edit tx: Tx) -> Contributor {
+  tx.lock(owned.any_tenant<Committee>("only"))
+  member = member_of(by, edit tx)
+  Contributor { id: member.id, role: member.role }
+}
 
 // The role is read in the request's own transaction, so a change of role applies at once.
 fn member_of(by: SignedIn<Text>, edit tx: Tx) -> Member {
@@ -141,7 +164,7 @@ Absences is tables.Shared { name = "absence" }
 pub fn absences() -> Rows<Absences> { Absences.rows().read_only() }
 
 // An officer may change anyone's absences, and a member only their own.
-pub fn Member.absences_of(self, id: MemberId) -> Writable<Absences, Everyone> {
+pub fn Contributor.absences_of(self, id: MemberId) -> Writable<Absences, Everyone> {
   if id != @id and not @is_officer() { fail error.forbidden("those are another member's absences") }
   Absences.rows().restrict_to("member_id = {id}")
 }
@@ -167,7 +190,7 @@ pub fn actions() -> Rows<Actions> { Actions.rows().read_only() }
 pub fn Officer.actions(self) -> Writable<Actions, Everyone> { Actions.rows() }
 
 // An officer may tick off anyone's actions, and a member only their own.
-pub fn Member.actions_of(self, id: MemberId) -> Writable<Actions, Everyone> {
+pub fn Contributor.actions_of(self, id: MemberId) -> Writable<Actions, Everyone> {
   if id != @id and not @is_officer() { fail error.forbidden("that's another member's action") }
   Actions.rows().where("owner_id = {id}")
 }

@@ -8,7 +8,7 @@ import server/db { Page, Tx }
 import server/http { Created }
 import server/row
 import server/verbs { Verbs }
-import ./access { Member, Officer }
+import ./access { Contributor, Member, Officer }
 import ./fields { ItemId, MeetingId, MemberId, Paging }
 import ./items
 import ./members
@@ -81,7 +81,7 @@ fn check_quota(edit tx: Tx) {
 
 data Progress is Json { is_done: Bool }
 
-fn set_done(caller: Member, edit tx: Tx, id: Int, progress: Progress) {
+fn set_done(caller: Contributor, edit tx: Tx, id: Int, progress: Progress) {
   action = error.found(tx.find<Action>(access.actions(), id))
   tx.save(caller.actions_of(action.owner_id), action, Action {
     ..copy action,

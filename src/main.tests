@@ -225,6 +225,9 @@ test "whatever fails, a cancellation happens wholly or not at all, and a retry f
   with_full_meeting(committee => {
     chair = committee.chair.with_header("idempotency-key", "cancel the first")
     _ = simulate(() => chair.post("/meetings/1/cancel", ""))
+
+    // A write goes on after its client is cut off, and could commit between two of the reads below.
+    wait(1m)
     audit.look(committee).check([1, 2], Map())
 
     expect scenes.moves(chair.post("/meetings/1/cancel", "")) == ["1:1>2", "2:1>3"]
