@@ -45,7 +45,8 @@ fn main() {
     fail config.invalid("ADMIN_TOKEN", "it's under 16 bytes, so it could be guessed")
   }
 
-  http_config = http.Config { max_body: 65_536, staff_role: access.admin_rank }
+  // With every quota full, refiling can compute for longer than the usual limit allows.
+  http_config = http.Config { max_body: 65_536, cpu: 3s, staff_role: access.admin_rank }
 
   // Check the settings first, since a migration can't be undone.
   http_config.validate(host)

@@ -95,7 +95,13 @@ pub fn Plan.unplaced(self) -> List<ItemId> {
 pub fn Plan.booked_minutes(self, meeting_id: MeetingId) -> Int {
   claim result == rules.booked_minutes(self, meeting_id)
 
-  @items.values().sum(item => if item.is_on(meeting_id) { Int(item.needs.minutes) } else { 0 })
+  // Refiling spends most of its time here, and `values()` would copy every item.
+  var total = 0
+  for _, item in @items {
+    if item.is_on(meeting_id) { total += item.needs.minutes }
+  }
+
+  total
 }
 
 // ## Whether an item fits

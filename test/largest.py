@@ -1,0 +1,130 @@
+#!/usr/bin/env python3
+"""Fills every quota of the built server, and then sends the requests that have the most to do."""
+import http.client
+import json
+import os
+import subprocess
+import tempfile
+import time
+from concurrent.futures import ThreadPoolExecutor
+from datetime import datetime, timedelta, timezone
+
+ADMIN = "admin-token-for-this-script"
+TITLE = "\N{SLEEPING FACE}" * 200
+
+
+def call(token, method, path, body=None, expect=(200, 201, 204)):
+    connection = http.client.HTTPConnection("127.0.0.1", int(os.environ["PORT"]), timeout=60)
+    headers = {"authorization": f"Bearer {token}", "content-type": "application/json"}
+    sent = None if body is None else json.dumps(body, ensure_ascii=False).encode()
+    connection.request(method, path, sent, headers)
+    response = connection.getresponse()
+    text = response.read()
+    connection.close()
+    assert response.status in expect, (method, path, response.status, text[:200])
+    return json.loads(text) if text else None
+
+
+def join(role):
+    member = call(ADMIN, "POST", "/members", {"name": TITLE, "role": role})["id"]
+    return call(ADMIN, "POST", f"/members/{member}/token")["token"]
+
+
+def in_days(days):
+    return (datetime.now(timezone.utc) + timedelta(days=days)).isoformat()
+
+
+def run():
+    secretary, chair = join("secretary"), join("chair")
+
+    def post(path, body=None):
+        return call(secretary, "POST", path, body)
+
+    def fill(count, path, body):
+        added = [post(path, body(n)) for n in range(count)]
+        assert call(secretary, "POST", path, body(count), [409])["code"] == "over_quota"
+        return added
+
+    def timed(method, path, body=None, token=secretary):
+        began = time.monotonic()
+        reply = call(token, method, path, body)
+        print(f"{time.monotonic() - began:6.2f} s  {method} {path}", flush=True)
+        return reply
+
+    # The first meeting can take every item, and the others are too short for any.
+    fill(100, "/meetings", lambda n: {"starts_at": in_days(2 + 2 * n), "minutes": 1 if n else 1440})
+    fill(100, "/members/1/absences", lambda n: {"starts_at": in_days(900), "ends_at": in_days(901)})
+    for _ in range(2):
+        post("/topics", {"title": TITLE})
+
+    def item(n, prerequisites=()):
+        return {"topic_id": 1 + n % 2, "title": TITLE, "minutes": 2, "presenter_id": 1,
+                "prerequisites": list(prerequisites)}
+
+    # Many callers at once all get their turn, though each change reads the whole plan.
+    with ThreadPoolExecutor(16) as pool:
+        ids = list(pool.map(lambda n: post("/items", item(n))["id"], range(250)))
+    while len(ids) < 500:
+        ids.append(post("/items", item(len(ids), ids[-50:]))["id"])
+    assert call(secretary, "POST", "/items", item(0), [409])["code"] == "over_quota"
+
+    paper = {"title": TITLE, "url": "https://" + "x" * 1992}
+    fill(20, f"/items/{ids[0]}/papers", lambda _: paper)
+    with ThreadPoolExecutor(4) as pool:
+        list(pool.map(lambda id: [post(f"/items/{id}/papers", paper) for _ in range(20)], ids[1:]))
+    fill(2000, f"/items/{ids[0]}/actions", lambda _: {"text": TITLE * 5, "owner_id": 1})
+
+    assert len(timed("GET", "/meetings/1")["agenda"]) == 500
+    timed("PATCH", "/meetings/1", {"minutes": 1})
+    assert len(timed("GET", "/unplaced")["items"]) == 500
+    assert len(timed("PATCH", "/meetings/2", {"minutes": 1440})["moves"]) == 500
+    timed("PATCH", "/meetings/99", {"minutes": 1440})
+    assert len(timed("POST", "/meetings/2/cancel")["moves"]) == 500
+    timed("PATCH", "/meetings/3", {"minutes": 1440})
+    assert len(timed("POST", "/meetings/99/combine", {"into": 3})["moves"]) == 500
+    timed("PATCH", "/meetings/100", {"minutes": 1440})
+    last = post("/topics", {"title": TITLE})["id"]
+    post(f"/items/{ids.pop()}/withdraw")
+    ids.append(post("/items", {**item(0), "topic_id": last})["id"])
+    timed("PATCH", "/meetings/4", {"minutes": 2})
+    timed("POST", f"/items/{ids[-1]}/move", {"meeting_id": 4})
+    timed("POST", "/topics/1/merge", {"into": 2})
+    for meeting in range(5, 99):  # The merge tries each of these, and is a minute short.
+        call(secretary, "PATCH", f"/meetings/{meeting}", {"minutes": 999})
+    assert len(timed("POST", "/topics/2/merge", {"into": last})["moves"]) == 500
+    assert len(timed("GET", f"/topics/{last}/history")["items"]) == 100
+    assert len(timed("GET", f"/topics/{last}/items")["items"]) == 100
+
+    # Bring everything to a meeting that's about to begin, and write its minutes.
+    begins = time.time() + 10
+    starts_at = datetime.fromtimestamp(begins, timezone.utc).isoformat()
+    soon = post("/meetings", {"starts_at": starts_at, "minutes": 1440})["id"]
+    timed("POST", "/meetings/100/combine", {"into": soon})
+    time.sleep(max(begins + 0.1 - time.time(), 0))
+    for outcome in ["finished", "carried_over"]:
+        entries = [{"item_id": id, "outcome": outcome, "note": "x" * 3900} for id in ids]
+        revision = timed("PUT", f"/meetings/{soon}/minutes", {"entries": entries})["revision"]
+    timed("POST", f"/meetings/{soon}/minutes/approve", {"revision": revision}, chair)
+    assert len(timed("GET", f"/meetings/{soon}/minutes")["entries"]) == 500
+
+
+def wait_until_up():
+    for _ in range(600):
+        try:
+            return call(ADMIN, "GET", "/members")
+        except ConnectionError:
+            time.sleep(0.1)
+    raise SystemExit("the server didn't start")
+
+
+log = tempfile.TemporaryFile("w+")
+environment = {**os.environ, "ADMIN_TOKEN": ADMIN}
+server = subprocess.Popen([os.environ["PROGRAM"]], env=environment, stderr=log)
+try:
+    wait_until_up()
+    run()
+finally:
+    server.terminate()
+    server.wait()
+    log.seek(0)
+    print("".join(line for line in log if " audit: " not in line))
