@@ -78,6 +78,8 @@ pub fn Plan.agenda(self, meeting_id: MeetingId) -> List<ItemId> {
     result.has(id) == (@items.get(id) is some(item) and rules.is_on(item, meeting_id))
   }
 
+  claim every id in result { result.count(other => other == id) == 1 }
+
   @items.keys()
     .filter(id => @items[id].is_on(meeting_id))
     .sorted_by(id => @items[id].slot?.position else 0)
@@ -88,6 +90,8 @@ pub fn Plan.unplaced(self) -> List<ItemId> {
   claim every id: ItemId {
     result.has(id) == (@items.get(id) is some(item) and not rules.is_on_future_agenda(self, item))
   }
+
+  claim every id in result { result.count(other => other == id) == 1 }
 
   @items.keys().filter(id => not (@items[id].slot is some(slot) and @is_upcoming(slot.meeting_id)))
 }
