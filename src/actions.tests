@@ -56,6 +56,11 @@ test "a member can only tick off their own actions" {
     expect chair.post("/items/1/actions", `{"text":"Ask","owner_id":9}`).status() == 400
     expect chair.post("/items/1/actions", `{"text":"Ask","owner_id":2}`).status() == 201
     expect committee.nurse.patch("/actions/1", `{"is_done":true}`).status() == 403
+    for due_on in ["0000-01-01", "2027-02-30"] {
+      body = "\{\"text\":\"Ask\",\"owner_id\":2,\"due_on\":\"{due_on}\"}"
+      expect chair.post("/items/1/actions", body).status() == 400
+    }
+
     expect chair.delete("/actions/1").status() == 204
     expect chair.get("/actions?item_id=1").int_at("items.size") == 0
   })
