@@ -79,6 +79,11 @@ test "the least urgent item leaves an overfull agenda" {
   expect agenda(after, 1) == [1, 3] and agenda(after, 2) == [2]
 }
 
+test "an item that has outgrown its meeting leaves without unseating the others" {
+  after = refiled(plan_of([1], [(1, needs(90)), (1, needs(40)), (none, needs(40, by_day: 9))]))
+  expect agenda(after, 1) == [2] and unplaced(after) == [1, 3]
+}
+
 test "the time that an absent presenter frees saves another item from leaving" {
   away = [Absence { starts_at: day(1), ends_at: day(2) }]
   after =

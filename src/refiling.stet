@@ -135,7 +135,7 @@ fn Plan.add_after_prerequisites(
 // ## Taking items off
 
 // Returns an item that can't stay where it is. A meeting's length is looked at last, since it may
-// have enough time once the other misfits have gone. Then its least urgent item gives way.
+// have enough time once the other misfits have gone.
 fn Plan.find_misfit(self, order: [ItemId]) -> ItemId? {
   claim (result is none) == rules.is_sound(self)
   claim if result is some(id) { not rules.has_begun(self, @items[id]) }
@@ -146,13 +146,27 @@ fn Plan.find_misfit(self, order: [ItemId]) -> ItemId? {
 
   for meeting_id, meeting in @meetings {
     if meeting.starts_at > @now and @booked_minutes(meeting_id) > meeting.minutes {
-      at = order.find_last_where(id => @items[id].is_on(meeting_id))
-        else panic("an overfull agenda has an item")
-      return order[at]
+      return @first_to_overflow(meeting_id, order)
     }
   }
 
   none
+}
+
+// Shares out the meeting's time in order of urgency, and returns the first item that gets too
+// little.
+fn Plan.first_to_overflow(self, meeting_id: MeetingId, order: [ItemId]) -> ItemId {
+  claim rules.is_on(@items[result], meeting_id)
+
+  var left = Int(@meetings[meeting_id].minutes)
+  for id in order {
+    item = @items[id]
+    if not item.is_on(meeting_id) { continue }
+    left -= item.needs.minutes
+    if left < 0 { return id }
+  }
+
+  panic("the agenda was overfull")
 }
 
 fn Plan.suits(self, item: Item) -> Bool {
