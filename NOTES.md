@@ -23,5 +23,32 @@ SPEC.md is a short brief. These are the readings that most need the owner's eye.
 3. An item doesn't wait on the unplaced list while a later meeting could take it.
 4. Approved minutes never change, whatever is merged, edited or removed afterward.
 5. Papers and open actions stay with their item, wherever it goes.
-6. Only the chair and the secretary change the business. Only the secretary writes the minutes, and
-   only the chair approves them.
+6. Only the chair and the secretary change meetings, topics and items. Only the secretary writes the
+   minutes, and only the chair approves them.
+
+## Other rules
+- Refiling follows every change that could make an item fit or stop fitting. An item goes to the end
+  of the first agenda that can take it. It's a first fit, and not a search for the best packing.
+- The nearest deadline goes first, and then the order of the old agendas. A prerequisite is as urgent
+  as what waits for it. An overfull meeting's time is shared out in the same order.
+- An item that still fits keeps its place, even from a more urgent one.
+- Refiling never picks a meeting earlier than the item's last one. A move by hand may, and so may
+  combining into an earlier meeting.
+- A combined meeting's items try the joint meeting first, and are otherwise refiled as usual.
+- A prerequisite may be earlier on the same agenda. Moving one by hand refiles what depends on it.
+  Moving an item to its own meeting puts it last, which is how to reorder an agenda.
+- Prerequisites can't form a circle, and one can't be withdrawn while an unfinished item needs it.
+- A presenter has to be free for the whole meeting. Revoking their token doesn't move their items.
+- A meeting's start can't be changed: add another, and combine it into that. One that has begun can
+  still be canceled or combined, until its minutes are written.
+- An open action whose item is finished or withdrawn is a matter arising at the meeting that's under
+  way or next. If there's none, it's on the unplaced list.
+- Writing draft minutes finishes or refiles the items at once, without waiting for approval. Every
+  member can read a draft. It keeps the titles, names and papers as they were when first written.
+- Correcting a draft can reopen an item, or finish one that hasn't since been withdrawn or come up
+  at another meeting. Each change to a draft raises its revision.
+- A merge can't be undone. The merged topic's id leads to the survivor's items and history.
+- At most 100 meetings are planned, 500 items unfinished and 2,000 actions open. An item has up to
+  50 prerequisites and 20 papers, and a member up to 100 absences that aren't over.
+- A meeting or an item lasts 1 to 1,440 minutes. A title has up to 200 characters, an action 1,000
+  and a note 10,000, and a draft is up to 2 MB.

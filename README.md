@@ -1,4 +1,86 @@
 # When a Meeting Is Canceled
 
 An HTTP service, on Postgres, that keeps a committee's agendas and refiles their business when
-meetings are canceled or combined.
+meetings are canceled or combined. Papers and open actions go along with their items, the chair sees
+what no longer fits, and members read each topic's history. One database keeps one committee.
+
+## Running it
+It needs Postgres 14 or later, and makes its own tables. `HOST` and `PORT` say where it listens
+(127.0.0.1:8080), and `HOSTS` lists the names that it answers to. Copies can share a database.
+
+    stet build
+    export ADMIN_TOKEN=$(openssl rand -hex 16) DATABASE_URL=postgres://localhost/committee
+    tmp/main &
+
+The administrator adds a secretary, who plans two meetings and an item, and cancels the first:
+
+    api() { curl -s -w '\n' -H "Authorization: Bearer $TOKEN" "127.0.0.1:8080$@"; }
+    TOKEN=$ADMIN_TOKEN
+    api /members --json '{"name": "Sam", "role": "secretary"}'
+    TOKEN=$(api /members/1/token -X POST | cut -d '"' -f 4)
+    api /meetings --json '{"starts_at": "2040-03-06T10:00:00Z", "minutes": 60}'
+    api /meetings --json '{"starts_at": "2040-04-03T10:00:00Z", "minutes": 60}'
+    api /topics --json '{"title": "Noise at night"}'
+    api /items --json '{"topic_id": 1, "title": "Door closers", "minutes": 20, "presenter_id": 1}'
+    api /meetings/1/cancel -X POST    # {"moves":[{"item_id":1,"from_meeting_id":1,"to_meeting_id":2}]}
+    api /topics/1/history
+
+## Routes
+Bodies are JSON, times are RFC 3339, and `?` marks a field that may be left out. An *officer* is the
+chair or the secretary. A change that refiles anything replies with its `moves`, where null is the
+unplaced list. A write that's repeated with the same `idempotency-key` header gets its first reply.
+Lists, apart from agendas and `/unplaced`, take `limit`, and `after` with the last page's `next`.
+A 409 has a `code` that says why.
+
+| Route | Who | Body, or what it shows |
+|-|-|-|
+| `POST /members` | administrator | `name`, `role` (`member`, `secretary` or `chair`) |
+| `PUT /members/:id/role` | administrator | `role` |
+| `POST`, `DELETE /members/:id/token` | administrator | Replaces or revokes the member's token |
+| `GET /members`, `GET /me` | member | The administrator may read the list too |
+| `POST /members/:id/absences` | that member, officer | `starts_at`, `ends_at` |
+| `DELETE /members/:id/absences/:id` | that member, officer | |
+| `GET /absences` | member | Those that aren't over |
+| `POST /meetings` | officer | `starts_at`, `minutes` |
+| `PATCH /meetings/:id` | officer | `minutes` |
+| `POST /meetings/:id/cancel` | officer | |
+| `POST /meetings/:id/combine` | officer | `into`, and `minutes?` for the joint meeting |
+| `GET /meetings` | member | Filter by `state`: `planned`, `canceled`, `combined` or `held` |
+| `GET /meetings/:id` | member | Its agenda, with papers, open actions and matters arising |
+| `GET /unplaced` | member | Each item, with the `obstacles` that keep it from each future meeting, and any earlier ones that it `could_move_to` |
+| `POST /topics`, `PATCH /topics/:id` | officer | `title` |
+| `POST /topics/:id/merge` | officer | `into` |
+| `GET /topics`, `/topics/:id/items`, `/topics/:id/history` | member | The history has each move and its cause, and what each meeting minuted |
+| `POST /items` | officer | `topic_id`, `title`, `minutes`, `presenter_id`, `deadline?`, `prerequisites?` (item ids) |
+| `PATCH /items/:id` | officer | Any of those but `topic_id` |
+| `POST /items/:id/move` | officer | `meeting_id` |
+| `POST /items/:id/withdraw` | officer | |
+| `GET /items/:id` | member | Its `status` is `scheduled`, `unplaced`, `awaiting_minutes`, `finished` or `withdrawn` |
+| `POST /items/:id/papers`, `DELETE /papers/:id` | officer | `title`, `url` |
+| `POST /items/:id/actions`, `DELETE /actions/:id` | officer | `text`, `owner_id`, `due_on?` (a date) |
+| `PATCH /actions/:id` | its owner, officer | `is_done` |
+| `GET /actions` | member | Filter by `item_id`, `owner_id` or `is_done` |
+| `PUT /meetings/:id/minutes` | secretary | `notes?`, and `entries`: for each item its `item_id`, `note?` and `outcome` (`finished`, `carried_over` or `not_reached`) |
+| `POST /meetings/:id/minutes/items/:id/actions` | secretary | An action that was agreed there, as above |
+| `DELETE /meetings/:id/minutes/actions/:id` | secretary | |
+| `POST /meetings/:id/minutes/approve` | chair | The `revision` that they read |
+| `GET /meetings/:id/minutes` | member | |
+
+## What's proved, and what isn't
+**Proved,** of the plan that's loaded from the database, and of each one that refiling saves:
+- An unfinished item is listed once: on one future agenda, or else on the unplaced list. Refiling
+  adds and drops no item, and leaves alone the agenda of a meeting that has begun.
+- Every future agenda fits its meeting's length. Each item on it has its presenter free, is by its
+  deadline, and is placed after its unfinished prerequisites.
+- No item is left without a meeting while one could take it that's no earlier than the start
+  recorded for its last meeting. Recording that start is only tested.
+- If every agenda already fits, refiling moves no placed item. Bringing merged topics together
+  leaves no placed item unplaced.
+
+**Checked by the database on every commit:** approved minutes don't change, no agenda is too long,
+no item stays at a meeting that's off or minuted, and meetings don't overlap.
+
+**Only tested:** loading, saving and showing the plan, and that each route refiles when it should;
+which item goes first, and to which meeting; papers, actions, history and roles; requests at the
+same time, crashes and retries. One test checks the rules through the API after random requests, and
+test/largest.py fills every quota of the built server.
