@@ -78,7 +78,7 @@ A 409 has a `code` that says why.
   leaves no placed item unplaced.
 
 **Checked by the database on every commit:** approved minutes don't change, no agenda is too long,
-no item stays at a meeting that's off or minuted, and meetings don't overlap.
+no item stays at a meeting that's off or minuted, and no two that are planned or held overlap.
 
 **Only tested:** loading, saving and showing the plan, and that each route refiles when it should;
 which item goes first, and to which meeting; papers, actions, history and roles; requests at the

@@ -9,10 +9,16 @@ pub fn Plan.refile(edit self, first_choices: Map<ItemId, MeetingId> = Map()) {
   claim if rules.is_sound(old self) { rules.keeps_places(old self, self) }
 
   order = @by_urgency()
-  while @find_misfit(order) is some(id) { @take_off(id) }
+  while @find_misfit(order) is some(id) {
+    invariant rules.only_moves_items(old self, self)
+
+    @take_off(id)
+  }
 
   // One round is enough for items in this order. The last finds nothing, which shows that it was.
-  while @place_waiting(order, first_choices) {}
+  while @place_waiting(order, first_choices) {
+    invariant rules.only_moves_items(old self, self)
+  }
 }
 
 // Gives each item that's on no agenda one try, in order. Returns whether it placed any.
