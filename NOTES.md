@@ -31,7 +31,8 @@ SPEC.md is a short brief. These are the readings that most need the owner's eye.
   of the first agenda that can take it. It's a first fit, and not a search for the best packing.
 - The nearest deadline goes first, and then the order of the old agendas. A prerequisite is as urgent
   as what waits for it. An overfull meeting's time is shared out in the same order.
-- An item that still fits keeps its place, even from a more urgent one.
+- An item that still fits keeps its place, even from a more urgent one. It still fits if its
+  prerequisite is refiled to a meeting that's still earlier than its own.
 - Refiling never picks a meeting earlier than the item's last one. A move by hand may, and so may
   combining into an earlier meeting.
 - A combined meeting's items try the joint meeting first, and are otherwise refiled as usual.

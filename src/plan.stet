@@ -128,8 +128,12 @@ pub fn Plan.obstacle(self, needs: Needs, meeting_id: MeetingId) -> Obstacle? {
   if is_too_late(meeting, needs) { return :past_deadline }
   if @is_away(needs.presenter_id, meeting) { return :presenter_away }
   if not @follows_prerequisites(needs, meeting_id, none) { return :prerequisite_not_earlier }
-  if @booked_minutes(meeting_id) + needs.minutes > meeting.minutes { return :no_time }
+  if not @has_time(meeting_id, needs) { return :no_time }
   none
+}
+
+fn Plan.has_time(self, meeting_id: MeetingId, needs: Needs) -> Bool {
+  @booked_minutes(meeting_id) + needs.minutes <= @meetings[meeting_id].minutes
 }
 
 fn is_too_late(meeting: Meeting, needs: Needs) -> Bool {

@@ -74,6 +74,19 @@ test "an item that still fits keeps its place from a more urgent one" {
   expect agenda(after, 2) == [1] and unplaced(after) == [2]
 }
 
+test "an item keeps its place if its prerequisite is refiled to a meeting that's still earlier" {
+  waiting = needs(60, by_day: 3)
+  after = refiled(
+    plan_of([2, 3], [(1, needs(20)), (3, needs(60, after: [1])), (none, waiting), (2, needs(40))])
+  )
+  expect agenda(after, 2) == [4, 1] and agenda(after, 3) == [2] and unplaced(after) == [3]
+}
+
+test "it also keeps its turn on the agenda" {
+  after = refiled(plan_of([2, 3], [(1, needs(20)), (3, needs(20, after: [1])), (3, needs(20))]))
+  expect agenda(after, 2) == [1] and agenda(after, 3) == [2, 3]
+}
+
 test "the least urgent item leaves an overfull agenda" {
   after = refiled(plan_of([1, 2], [(1, needs(30)), (1, needs(30)), (1, needs(30, by_day: 9))]))
   expect agenda(after, 1) == [1, 3] and agenda(after, 2) == [2]
@@ -99,6 +112,29 @@ test "a meeting that has begun keeps its items, which count as placed earlier" {
 test "items that wait for each other are unplaced" {
   after = refiled(plan_of([1], [(1, needs(5, after: [2])), (1, needs(5, after: [1]))]))
   expect unplaced(after) == [1, 2]
+}
+
+// ## Combining
+
+fn combined(take sample: Plan, source: Int, joint: Int) -> Plan {
+  sample.combine(MeetingId(source), MeetingId(joint))
+  sample
+}
+
+test "an item goes to the joint meeting, though its prerequisite has to go sooner" {
+  after = combined(plan_of([2, 3], [(1, needs(10, by_day: 2)), (1, needs(10, after: [1]))]), 1, 3)
+  expect agenda(after, 2) == [1] and agenda(after, 3) == [2]
+}
+
+test "an item that loses the joint meeting's time to a more urgent one is refiled as usual" {
+  after =
+    combined(plan_of([2, 3], [(1, needs(30)), (2, needs(30)), (none, needs(60, by_day: 3))]), 1, 3)
+  expect agenda(after, 2) == [2, 1] and agenda(after, 3) == [3]
+}
+
+test "an item that can't go back to the joint meeting doesn't go back to another" {
+  after = combined(plan_of([1, 2, 4], [(2, needs(10)), (3, needs(10, after: [1]))]), 3, 1)
+  expect agenda(after, 1) == [] and agenda(after, 2) == [1] and agenda(after, 4) == [2]
 }
 
 // ## Gathering

@@ -1,49 +1,73 @@
-// Refiling takes items off the agendas where they no longer fit, and then puts each item that's on
-// none into the first meeting that can take it. An item that still fits is never displaced.
+// Refiling settles one meeting at a time, soonest first. The meeting's own items that still fit
+// keep their places, and those that are on no agenda then share what time is left. So an item is
+// only judged once it's known which of its prerequisites come at earlier meetings.
 part of plan
 
-// An item that has a first choice tries that meeting before any other.
-pub fn Plan.refile(edit self, first_choices: Map<ItemId, MeetingId> = Map()) {
+// Items that may go to one meeting only, even if that's earlier than their last.
+pub type Joining = Map<ItemId, MeetingId>
+
+pub fn Plan.refile(edit self, joining: Joining = Map()) {
   claim rules.is_sound(self)
-  claim rules.nothing_waits_needlessly(self)
+  claim if joining.is_empty() { rules.nothing_waits_needlessly(self) }
   claim if rules.is_sound(old self) { rules.keeps_places(old self, self) }
 
+  before = copy self
   order = @by_urgency()
-  while @find_misfit(order) is some(id) {
-    invariant rules.only_moves_items(old self, self)
+  if not @is_sound() { @clear_agendas() }
 
-    @take_off(id)
-  }
-
-  // One round is enough for items in this order. The last finds nothing, which shows that it was.
-  while @place_waiting(order, first_choices) {
-    invariant rules.only_moves_items(old self, self)
+  // One round of each is enough for items in this order. The last finds nothing, which shows that
+  // it was.
+  for meeting_id in @calendar() {
+    while @give_places_back(before, order, meeting_id) {}
+    while @place_waiting(before, order, joining, meeting_id) {}
   }
 }
 
-// Gives each item that's on no agenda one try, in order. Returns whether it placed any.
-fn Plan.place_waiting(edit self, order: [ItemId], first_choices: Map<ItemId, MeetingId>) -> Bool {
-  claim if rules.is_sound(old self) { rules.is_sound(self) }
-  claim rules.keeps_places(old self, self)
-  claim result or (identical(self, old self) and every id in order { rules.is_settled(self, id) })
-
-  calendar = @calendar()
+// Gives each of the meeting's own items one try at its old place. Returns whether any got it.
+fn Plan.give_places_back(edit self, before: Plan, order: [ItemId], meeting_id: MeetingId) -> Bool {
   var has_placed = false
-  for at, id in order {
-    invariant if rules.is_sound(old self) { rules.is_sound(self) }
-    invariant rules.keeps_places(old self, self)
-    invariant has_placed
-      or (identical(self, old self)
-        and every tried in order[..at] { rules.is_settled(self, tried) })
-
-    item = @items[id]
-    if item.slot is none and @first_fit(item, first_choices.get(id), calendar) is some(meeting_id) {
-      @place(id, meeting_id)
+  for id in order {
+    was = before.items[id]
+    if was.is_on(meeting_id)
+        and @items[id].slot is none
+        and @suits(was)
+        and @has_time(meeting_id, was.needs) {
+      @items[id] = was
       has_placed = true
     }
   }
 
   has_placed
+}
+
+// Gives each item that's on no agenda one try at the end of this one. Returns whether it placed
+// any.
+fn Plan.place_waiting(
+  edit self,
+  before: Plan,
+  order: [ItemId],
+  joining: Joining,
+  meeting_id: MeetingId,
+) -> Bool {
+  var has_placed = false
+  for id in order {
+    item = @items[id]
+    if item.slot is none
+        and @may_go(id, joining, meeting_id)
+        and @obstacle(item.needs, meeting_id) is none {
+      // No old position is used again, so an item that's at its old one has never left it.
+      @place(id, meeting_id, before.next_position(meeting_id))
+      has_placed = true
+    }
+  }
+
+  has_placed
+}
+
+// Business only goes forward by itself, since its papers may not be ready any sooner.
+fn Plan.may_go(self, id: ItemId, joining: Joining, meeting_id: MeetingId) -> Bool {
+  if joining.get(id) is some(joint_id) { return joint_id == meeting_id }
+  @items[id].not_before is not some(start) or start <= @meetings[meeting_id].starts_at
 }
 
 // Moves an item to the end of an agenda, which may be its own. What depends on it may then need
@@ -57,9 +81,26 @@ pub fn Plan.move_item(edit self, id: ItemId, meeting_id: MeetingId) {
   @place(id, meeting_id)
 }
 
-// Refiles the business of a meeting that's off, offering each item to the joint meeting first.
+// Refiles the business of a meeting that's off. Its items pass by every other meeting to try the
+// joint one, and those that don't get in are then refiled as usual.
 pub fn Plan.combine(edit self, source_id: MeetingId, joint_id: MeetingId) {
-  @refile(Map.of(@agenda(source_id), id => (id, joint_id)))
+  var ids = @agenda(source_id)
+  loop {
+    var trial = copy self
+    trial.refile(Map.of(ids, id => (id, joint_id)))
+    missed = ids.filter(id => not trial.items[id].is_on(joint_id))
+    if missed.is_empty() {
+      self = trial
+      return
+    }
+
+    // One that only lacks a prerequisite tries again, once that's free to go to an earlier meeting.
+    hopeless = missed.filter(id => {
+      trial.obstacle(Needs { ..copy @items[id].needs, prerequisites: [] }, joint_id) is not none
+    })
+
+    ids.retain(id => not if hopeless.is_empty() { missed.has(id) } else { hopeless.has(id) })
+  }
 }
 
 // The meetings that are still to come, soonest first.
@@ -67,22 +108,6 @@ pub fn Plan.calendar(self) -> List<MeetingId> {
   claim every id: MeetingId { result.has(id) == rules.is_future(self, id) }
 
   @meetings.keys().filter(id => @is_upcoming(id)).sorted_by(id => @meetings[id].starts_at)
-}
-
-// Business only goes forward by itself, since its papers may not be ready any sooner.
-fn Plan.first_fit(self, item: Item, first_choice: MeetingId?, calendar: [MeetingId]) -> MeetingId? {
-  claim if result is some(id) { rules.can_take(self, id, item.needs) }
-  claim if result is none {
-    every id in calendar { not rules.could_refile_to(self, id, item) }
-  }
-
-  if first_choice is some(id) and @obstacle(item.needs, id) is none { return id }
-  for id in calendar {
-    if item.not_before is some(start) and @meetings[id].starts_at < start { continue }
-    if @obstacle(item.needs, id) is none { return id }
-  }
-
-  none
 }
 
 // ## Which item goes first
@@ -140,39 +165,19 @@ fn Plan.add_after_prerequisites(
 
 // ## Taking items off
 
-// Returns an item that can't stay where it is. A meeting's length is looked at last, since it may
-// have enough time once the other misfits have gone.
-fn Plan.find_misfit(self, order: [ItemId]) -> ItemId? {
-  claim (result is none) == rules.is_sound(self)
-  claim if result is some(id) { not rules.has_begun(self, @items[id]) }
+fn Plan.is_sound(self) -> Bool {
+  claim result == rules.is_sound(self)
 
-  for id, item in @items {
-    if not @suits(item) { return id }
-  }
-
-  for meeting_id, meeting in @meetings {
-    if meeting.starts_at > @now and @booked_minutes(meeting_id) > meeting.minutes {
-      return @first_to_overflow(meeting_id, order)
-    }
-  }
-
-  none
+  @items.all((_, item) => @suits(item)) and @meetings.all((id, meeting) => {
+    meeting.starts_at <= @now or @booked_minutes(id) <= meeting.minutes
+  })
 }
 
-// Shares out the meeting's time in order of urgency, and returns the first item that gets too
-// little.
-fn Plan.first_to_overflow(self, meeting_id: MeetingId, order: [ItemId]) -> ItemId {
-  claim rules.is_on(@items[result], meeting_id)
-
-  var left = Int(@meetings[meeting_id].minutes)
-  for id in order {
-    item = @items[id]
-    if not item.is_on(meeting_id) { continue }
-    left -= item.needs.minutes
-    if left < 0 { return id }
+// Only a meeting that has begun keeps its items.
+fn Plan.clear_agendas(edit self) {
+  for id in @items.keys() {
+    if not @awaits_minutes(@items[id]) { @take_off(id) }
   }
-
-  panic("the agenda was overfull")
 }
 
 fn Plan.suits(self, item: Item) -> Bool {
@@ -194,8 +199,8 @@ fn Plan.take_off(edit self, id: ItemId) {
 
 // ## Putting items on
 
-// Nothing else gives an item a slot.
-fn Plan.place(edit self, id: ItemId, meeting_id: MeetingId) {
+// Nothing else gives an item a new slot.
+fn Plan.place(edit self, id: ItemId, meeting_id: MeetingId, least_position: Int = 1) {
   proved require @items.get(id) is some(item)
     and item.slot is none
     and rules.can_take(self, meeting_id, item.needs)
@@ -203,7 +208,7 @@ fn Plan.place(edit self, id: ItemId, meeting_id: MeetingId) {
   claim rules.keeps_places(old self, self)
   claim if rules.is_sound(old self) { rules.is_sound(self) }
 
-  slot = Slot { meeting_id, position: @next_position(meeting_id) }
+  slot = Slot { meeting_id, position: max(@next_position(meeting_id), least_position) }
   @items[id].slot = slot
   @items[id].not_before = @meetings[meeting_id].starts_at
 }
