@@ -4,6 +4,7 @@ part gathering, refiling
 
 import json { Json }
 import ./fields { ItemId, MeetingId, MemberId, Minutes }
+import ./progress
 import ./rules
 
 pub data Meeting { starts_at: Moment, minutes: Minutes }
@@ -42,6 +43,8 @@ pub type Plan {
   // Only the unfinished ones, so a prerequisite that isn't here has been dealt with.
   pub readonly items: Map<ItemId, Item>,
 }
+  claim rules.starts_differ(@meetings)
+  claim rules.starts_are_recorded(@meetings, @items)
   claim every method { rules.only_moves_items(old self, self) }
 
 pub fn Plan.new(
@@ -50,6 +53,15 @@ pub fn Plan.new(
   take absences: Map<MemberId, List<Absence>>,
   take items: Map<ItemId, Item>,
 ) -> Plan {
+  require meetings.all((id, meeting) => {
+    meetings.all((other_id, other) => other_id == id or other.starts_at != meeting.starts_at)
+  })
+
+  require items.all((_, item) => {
+    slot = item.slot else return true
+    meetings.get(slot.meeting_id) is not some(meeting) or item.not_before == meeting.starts_at
+  })
+
   Plan { now, meetings, absences, items }
 }
 

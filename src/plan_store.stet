@@ -65,6 +65,10 @@ pub fn load(edit tx: Tx) -> Plan {
 }
 
 pub fn refile(edit tx: Tx, cause: Cause) -> List<Move> {
+  claim before save(_, was, now) {
+    rules.keeps_what_fits(was, now) and every id: ItemId { rules.went_to_first_fit(was, now, id) }
+  }
+
   change(edit tx, cause, _ => {})
 }
 

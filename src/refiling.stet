@@ -7,7 +7,13 @@ part of plan
 pub type Joining = Map<ItemId, MeetingId>
 
 pub fn Plan.refile(edit self, joining: Joining = Map()) {
+  proved require progress.are_free(self, joining)
   claim rules.is_sound(self)
+  claim rules.keeps_what_fits(old self, self)
+  claim every id: ItemId {
+    joining.has(id) or rules.went_to_first_fit(old self, self, id)
+  }
+
   claim if joining.is_empty() { rules.nothing_waits_needlessly(self) }
   claim if rules.is_sound(old self) { rules.keeps_places(old self, self) }
 
@@ -15,24 +21,80 @@ pub fn Plan.refile(edit self, joining: Joining = Map()) {
   order = @by_urgency()
   if not @is_sound() { @clear_agendas() }
 
+  calendar = @calendar()
+  spec cleared = self
+  for at, meeting_id in calendar {
+    invariant progress.is_under_way(before, self, joining)
+    invariant rules.keeps_places(cleared, self)
+    invariant at == calendar.size
+      or progress.is_new_only_before(before, self, @meetings[calendar[at]].starts_at)
+    invariant every i in 0..at { progress.is_final(before, self, joining, calendar[i]) }
+
+    spec earlier = self
+    @settle(before, order, joining, meeting_id)
+    prove every i in 0..at { progress.is_final(before, self, joining, calendar[i]) } by {
+      progress.stays_final(before, earlier, self, joining, calendar[i], meeting_id)
+    }
+  }
+
+  prove every id: MeetingId {
+    if rules.is_future(self, id) { progress.is_final(before, self, joining, id) }
+  }
+
+  proof progress.concludes(before, self, joining)
+}
+
+fn Plan.settle(edit self, before: Plan, order: [ItemId], joining: Joining, meeting_id: MeetingId) {
+  proved require progress.is_under_way(before, self, joining), rules.is_future(self, meeting_id)
+  proved require progress.is_new_only_before(before, self, @meetings[meeting_id].starts_at)
+  proved require every id, _ in before.items { order.has(id) }
+  claim progress.is_under_way(before, self, joining)
+  claim progress.adds_to(old self, self, meeting_id)
+  claim progress.is_final(before, self, joining, meeting_id)
+
   // One round of each is enough for items in this order. The last finds nothing, which shows that
   // it was.
-  for meeting_id in @calendar() {
-    while @give_places_back(before, order, meeting_id) {}
-    while @place_waiting(before, order, joining, meeting_id) {}
+  while @give_places_back(before, order, meeting_id) {
+    invariant progress.is_under_way(before, self, joining)
+    invariant progress.adds_to(old self, self, meeting_id)
+    invariant progress.is_new_only_before(before, self, @meetings[meeting_id].starts_at)
+  }
+
+  proof progress.all_booked_is_kept(before, self, meeting_id)
+  prove progress.has_kept_what_fits(before, self, meeting_id)
+  while @place_waiting(before, order, joining, meeting_id) {
+    invariant progress.is_under_way(before, self, joining)
+    invariant progress.adds_to(old self, self, meeting_id)
+    invariant progress.has_kept_what_fits(before, self, meeting_id)
   }
 }
 
 // Gives each of the meeting's own items one try at its old place. Returns whether any got it.
 fn Plan.give_places_back(edit self, before: Plan, order: [ItemId], meeting_id: MeetingId) -> Bool {
+  proved require rules.only_moves_items(before, self), rules.is_future(self, meeting_id)
+  proved require rules.is_sound(self)
+  claim rules.is_sound(self)
+  claim progress.gives_back(before, old self, self, meeting_id)
+  claim result
+    or (identical(self, old self)
+      and every id in order { not progress.could_go_back(before, self, id, meeting_id) })
+
   var has_placed = false
-  for id in order {
+  for at, id in order {
+    invariant rules.is_sound(self)
+    invariant rules.only_moves_items(before, self)
+    invariant progress.gives_back(before, old self, self, meeting_id)
+    invariant has_placed
+      or (identical(self, old self) and every tried in order[..at] {
+        not progress.could_go_back(before, self, tried, meeting_id)
+      })
+
     was = before.items[id]
     if was.is_on(meeting_id)
         and @items[id].slot is none
         and @suits(was)
         and @has_time(meeting_id, was.needs) {
-      @items[id] = was
+      @put(id, was.slot else panic("it was on the agenda"))
       has_placed = true
     }
   }
@@ -49,14 +111,35 @@ fn Plan.place_waiting(
   joining: Joining,
   meeting_id: MeetingId,
 ) -> Bool {
+  proved require progress.is_under_way(before, self, joining), rules.is_future(self, meeting_id)
+  proved require progress.has_kept_what_fits(before, self, meeting_id)
+  claim progress.is_under_way(before, self, joining)
+  claim progress.adds_to(old self, self, meeting_id)
+  claim progress.has_kept_what_fits(before, self, meeting_id)
+  claim result
+    or (identical(self, old self) and every id in order {
+      joining.has(id) or not progress.could_go_to(self, id, meeting_id)
+    })
+
   var has_placed = false
-  for id in order {
+  for at, id in order {
+    invariant progress.is_under_way(before, self, joining)
+    invariant progress.adds_to(old self, self, meeting_id)
+    invariant progress.has_kept_what_fits(before, self, meeting_id)
+    invariant has_placed
+      or (identical(self, old self) and every tried in order[..at] {
+        joining.has(tried) or not progress.could_go_to(self, tried, meeting_id)
+      })
+
     item = @items[id]
     if item.slot is none
         and @may_go(id, joining, meeting_id)
         and @obstacle(item.needs, meeting_id) is none {
+      spec earlier = self
+
       // No old position is used again, so an item that's at its old one has never left it.
       @place(id, meeting_id, before.next_position(meeting_id))
+      proof progress.kept_time_grows(before, earlier, self, meeting_id)
       has_placed = true
     }
   }
@@ -84,8 +167,20 @@ pub fn Plan.move_item(edit self, id: ItemId, meeting_id: MeetingId) {
 // Refiles the business of a meeting that's off. Its items pass by every other meeting to try the
 // joint one, and those that don't get in are then refiled as usual.
 pub fn Plan.combine(edit self, source_id: MeetingId, joint_id: MeetingId) {
+  require not @meetings.has(source_id)
+  claim rules.is_sound(self)
+  claim rules.keeps_what_fits(old self, self)
+  claim every id, was in (old self).items {
+    (rules.is_on(was, source_id) and rules.is_on(@items[id], joint_id))
+      or rules.went_to_first_fit(old self, self, id)
+  }
+
   var ids = @agenda(source_id)
   loop {
+    invariant every id in ids {
+      @items.get(id) is some(item) and rules.is_on(item, source_id)
+    }
+
     var trial = copy self
     trial.refile(Map.of(ids, id => (id, joint_id)))
     missed = ids.filter(id => not trial.items[id].is_on(joint_id))
@@ -106,6 +201,11 @@ pub fn Plan.combine(edit self, source_id: MeetingId, joint_id: MeetingId) {
 // The meetings that are still to come, soonest first.
 pub fn Plan.calendar(self) -> List<MeetingId> {
   claim every id: MeetingId { result.has(id) == rules.is_future(self, id) }
+  claim every j in 0..result.size {
+    every i in 0..j {
+      @meetings[result[i]].starts_at < @meetings[result[j]].starts_at
+    }
+  }
 
   @meetings.keys().filter(id => @is_upcoming(id)).sorted_by(id => @meetings[id].starts_at)
 }
@@ -175,7 +275,24 @@ fn Plan.is_sound(self) -> Bool {
 
 // Only a meeting that has begun keeps its items.
 fn Plan.clear_agendas(edit self) {
-  for id in @items.keys() {
+  claim every id, was in (old self).items {
+    @items.get(id) == if rules.has_begun(self, was) { was } else { Item { ..was, slot: none } }
+  }
+
+  claim rules.is_sound(self)
+
+  ids = @items.keys()
+  for at, id in ids {
+    invariant rules.only_moves_items(old self, self)
+    invariant every other, was in (old self).items {
+      @items.get(other)
+        == if rules.has_begun(self, was) or not ids[..at].has(other) {
+          was
+        } else {
+          Item { ..was, slot: none }
+        }
+    }
+
     if not @awaits_minutes(@items[id]) { @take_off(id) }
   }
 }
@@ -199,18 +316,34 @@ fn Plan.take_off(edit self, id: ItemId) {
 
 // ## Putting items on
 
-// Nothing else gives an item a new slot.
+// Puts an item at the end of an agenda.
 fn Plan.place(edit self, id: ItemId, meeting_id: MeetingId, least_position: Int = 1) {
   proved require @items.get(id) is some(item)
     and item.slot is none
     and rules.can_take(self, meeting_id, item.needs)
-  claim rules.is_on(@items[id], meeting_id)
-  claim rules.keeps_places(old self, self)
+  claim @items[id].slot is some(slot)
+    and slot.meeting_id == meeting_id
+    and slot.position >= least_position
+  claim rules.changes_only(old self, self, id)
   claim if rules.is_sound(old self) { rules.is_sound(self) }
 
-  slot = Slot { meeting_id, position: max(@next_position(meeting_id), least_position) }
+  @put(id, Slot { meeting_id, position: max(@next_position(meeting_id), least_position) })
+}
+
+// Nothing else gives an item a slot.
+fn Plan.put(edit self, id: ItemId, slot: Slot) {
+  proved require @items.get(id) is some(item)
+    and item.slot is none
+    and rules.is_future(self, slot.meeting_id)
+    and rules.suits(self, Item { ..item, slot })
+    and rules.booked_minutes(self, slot.meeting_id) + item.needs.minutes
+      <= @meetings[slot.meeting_id].minutes
+  claim @items[id].slot == slot
+  claim rules.changes_only(old self, self, id)
+  claim if rules.is_sound(old self) { rules.is_sound(self) }
+
   @items[id].slot = slot
-  @items[id].not_before = @meetings[meeting_id].starts_at
+  @items[id].not_before = @meetings[slot.meeting_id].starts_at
 }
 
 fn Plan.next_position(self, meeting_id: MeetingId) -> Int {

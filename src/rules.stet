@@ -33,7 +33,7 @@ spec fn is_by_deadline(meeting: Meeting, needs: Needs) -> Bool {
   if needs.deadline is some(deadline) { meeting.starts_at <= deadline } else { true }
 }
 
-spec fn is_at_earlier_meeting(plan: Plan, item: Item, later: Meeting) -> Bool {
+pub spec fn is_at_earlier_meeting(plan: Plan, item: Item, later: Meeting) -> Bool {
   item.slot is some(slot)
     and plan.meetings.get(slot.meeting_id) is some(meeting)
     and meeting.starts_at < later.starts_at
@@ -83,6 +83,24 @@ pub spec fn is_sound(plan: Plan) -> Bool {
     and every id, _ in plan.meetings { has_enough_time(plan, id) }
 }
 
+pub spec fn starts_differ(meetings: Map<MeetingId, Meeting>) -> Bool {
+  every id, meeting in meetings {
+    every other_id, other in meetings { other_id == id or other.starts_at != meeting.starts_at }
+  }
+}
+
+// An item on an agenda has that meeting's start as its last.
+pub spec fn starts_are_recorded(
+  meetings: Map<MeetingId, Meeting>,
+  items: Map<ItemId, Item>,
+) -> Bool {
+  every _, item in items {
+    if item.slot is some(slot) and meetings.get(slot.meeting_id) is some(meeting) {
+      item.not_before == meeting.starts_at
+    }
+  }
+}
+
 spec fn is_no_earlier(item: Item, meeting: Meeting) -> Bool {
   if item.not_before is some(start) { start <= meeting.starts_at } else { true }
 }
@@ -107,6 +125,63 @@ pub spec fn keeps_places(before: Plan, after: Plan) -> Bool {
   every id, was in before.items { was.slot is none or after.items.get(id) == was }
 }
 
+// The time that's taken by those of a meeting's items that haven't moved.
+pub spec fn kept_minutes(before: Plan, after: Plan, meeting_id: MeetingId) -> Int {
+  after.items.keys().sum(id => {
+    item = after.items[id]
+    if is_on(item, meeting_id) and before.items.get(id) == item {
+      Int(item.needs.minutes)
+    } else {
+      0
+    }
+  })
+}
+
+// Whether the item's old place would do, with its prerequisites where they've ended up. Only the
+// items that stayed count against the meeting's time, so a newcomer is no reason to leave.
+pub spec fn still_fits(before: Plan, after: Plan, was: Item) -> Bool {
+  slot = was.slot else return false
+  meeting = after.meetings.get(slot.meeting_id) else return false
+  suits(after, was)
+    and kept_minutes(before, after, slot.meeting_id) + was.needs.minutes <= meeting.minutes
+}
+
+pub spec fn keeps_what_fits(before: Plan, after: Plan) -> Bool {
+  every id, was in before.items {
+    after.items.get(id) == was or not still_fits(before, after, was)
+  }
+}
+
+// If it has a new place, that's no earlier than its last meeting. If it has none, it remembers the
+// same last meeting as before.
+pub spec fn went_forward(after: Plan, was: Item, item: Item) -> Bool {
+  slot = item.slot else return item.not_before == was.not_before
+  item == was
+    or (after.meetings.get(slot.meeting_id) is some(meeting) and is_no_earlier(was, meeting))
+}
+
+// Whether the item is waiting, or is at a later meeting, although this one could take it.
+pub spec fn passed_by(after: Plan, was: Item, item: Item, meeting_id: MeetingId) -> Bool {
+  meeting = after.meetings.get(meeting_id) else return false
+  could_refile_to(after, meeting_id, was)
+    and not is_on(item, meeting_id)
+    and not is_at_earlier_meeting(after, item, meeting)
+}
+
+// The item has stayed, or has gone forward to the first meeting that can take it, or there's none.
+pub spec fn went_to_first_fit(before: Plan, after: Plan, id: ItemId) -> Bool {
+  was = before.items.get(id) else return true
+  item = after.items.get(id) else return false
+  went_forward(after, was, item)
+    and every meeting_id, _ in after.meetings { not passed_by(after, was, item, meeting_id) }
+}
+
+pub spec fn changes_only(before: Plan, after: Plan, id: ItemId) -> Bool {
+  every other: ItemId {
+    other == id or after.items.get(other) == before.items.get(other)
+  }
+}
+
 pub spec fn unplaces_nothing(before: Plan, after: Plan) -> Bool {
   every id, was in before.items {
     was.slot is none or (after.items.get(id) is some(item) and item.slot is not none)
@@ -125,6 +200,7 @@ pub spec fn only_moves_items(before: Plan, after: Plan) -> Bool {
   after.now == before.now
     and identical(after.meetings, before.meetings)
     and identical(after.absences, before.absences)
+    and after.items.keys() == before.items.keys()
     and every id: ItemId {
       if before.items.get(id) is some(was) {
         after.items.get(id) is some(item) and is_same_or_moved(before, was, item)
