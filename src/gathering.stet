@@ -6,6 +6,7 @@ part of plan
 // item would be left unplaced.
 pub fn Plan.gather(edit self, first: [ItemId], second: [ItemId]) {
   claim rules.unplaces_nothing(old self, self)
+  claim rules.nothing_goes_back(old self, self)
 
   calendar = @calendar()
   first_at = calendar.find_where(meeting_id => @has_any_on(first, meeting_id)) else return
@@ -17,7 +18,15 @@ pub fn Plan.gather(edit self, first: [ItemId], second: [ItemId]) {
   theirs = @agenda(calendar[second_at]).filter(id => second.has(id))
   group = if first_at < second_at { ours + theirs } else { theirs + ours }
 
+  spec later = @meetings[calendar[max(first_at, second_at)]].starts_at
+  prove @meetings[calendar[first_at]].starts_at <= later
+  prove @meetings[calendar[second_at]].starts_at <= later
+  prove every id in group { @items.get(id)?.not_before is some(start) and start <= later }
+
   for meeting_id in calendar[max(first_at, second_at)..] {
+    invariant identical(self, old self)
+
+    prove later <= @meetings[meeting_id].starts_at
     var trial = copy self
     trial.move_all(group, meeting_id) catch _ { continue }
     trial.refile()
@@ -34,7 +43,19 @@ fn Plan.has_any_on(self, ids: [ItemId], meeting_id: MeetingId) -> Bool {
 }
 
 fn Plan.move_all(edit self, ids: [ItemId], meeting_id: MeetingId) {
-  for id in ids { @move_item(id, meeting_id) }
+  proved require @meetings.has(meeting_id)
+  proved require every id in ids {
+    @items.get(id)?.not_before is some(start) and start <= @meetings[meeting_id].starts_at
+  }
+
+  claim if succeeds { rules.nothing_goes_back(old self, self) }
+
+  for id in ids {
+    invariant rules.only_moves_items(old self, self)
+    invariant rules.nothing_goes_back(old self, self)
+
+    @move_item(id, meeting_id)
+  }
 }
 
 fn Plan.places_all_of(self, before: Plan) -> Bool {

@@ -132,4 +132,5 @@ pub proof fn concludes(before: Plan, plan: Plan, joining: Joining) {
   claim rules.keeps_what_fits(before, plan)
   claim every id: ItemId { joining.has(id) or rules.went_to_first_fit(before, plan, id) }
   claim if joining.is_empty() { rules.nothing_waits_needlessly(plan) }
+  claim if joining.is_empty() { rules.nothing_goes_back(before, plan) }
 }

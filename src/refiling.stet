@@ -15,6 +15,7 @@ pub fn Plan.refile(edit self, joining: Joining = Map()) {
   }
 
   claim if joining.is_empty() { rules.nothing_waits_needlessly(self) }
+  claim if joining.is_empty() { rules.nothing_goes_back(old self, self) }
   claim if rules.is_sound(old self) { rules.keeps_places(old self, self) }
 
   before = copy self
@@ -158,6 +159,11 @@ fn Plan.may_go(self, id: ItemId, joining: Joining, meeting_id: MeetingId) -> Boo
 pub fn Plan.move_item(edit self, id: ItemId, meeting_id: MeetingId) {
   require @items.has(id), not @awaits_minutes(@items[id])
   claim if succeeds { rules.is_on(@items[id], meeting_id) }
+  claim if fails {
+    @items[id].slot is none and not rules.can_take(self, meeting_id, @items[id].needs)
+  }
+
+  claim rules.changes_only(old self, self, id)
 
   @take_off(id)
   if @obstacle(@items[id].needs, meeting_id) is some(obstacle) { fail obstacle }

@@ -176,6 +176,15 @@ pub spec fn went_to_first_fit(before: Plan, after: Plan, id: ItemId) -> Bool {
     and every meeting_id, _ in after.meetings { not passed_by(after, was, item, meeting_id) }
 }
 
+// No item's last meeting is earlier than it was.
+pub spec fn nothing_goes_back(before: Plan, after: Plan) -> Bool {
+  every id, was in before.items {
+    if was.not_before is some(start) {
+      after.items.get(id)?.not_before is some(new_start) and start <= new_start
+    }
+  }
+}
+
 pub spec fn changes_only(before: Plan, after: Plan, id: ItemId) -> Bool {
   every other: ItemId {
     other == id or after.items.get(other) == before.items.get(other)
