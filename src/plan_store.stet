@@ -74,12 +74,24 @@ pub fn refile(edit tx: Tx, cause: Cause) -> List<Move> {
 
 // Like `refile`, but first lets `step` make moves of its own. Nothing is saved if that fails.
 pub fn change<E>(edit tx: Tx, cause: Cause, step: pure fn(edit Plan) fails E) -> List<Move> {
+  claim before save(_, was, _) { last load returned loaded and identical(was, loaded) }
+  claim if succeeds { last save returned saved and result == saved }
+  claim if succeeds {
+    every move in result { history.record_move(_, move, cause) returned _ }
+  }
+
+  claim before history.record_move(_, move, _) { last save returned saved and saved.has(move) }
+
   before = load(edit tx)
   var after = copy before
   step(edit after)
   after.refile()
   moves = save(edit tx, before, after)
-  for move in moves { history.record_move(edit tx, move, cause) }
+  for at, move in moves {
+    invariant every done in moves[..at] { history.record_move(_, done, cause) returned _ }
+
+    history.record_move(edit tx, move, cause)
+  }
 
   moves
 }
@@ -87,9 +99,16 @@ pub fn change<E>(edit tx: Tx, cause: Cause, step: pure fn(edit Plan) fails E) ->
 fn save(edit tx: Tx, before: Plan, after: Plan) -> List<Move> {
   proved require rules.is_sound(after), rules.only_moves_items(before, after)
   proved require rules.nothing_waits_needlessly(after)
+  claim if succeeds {
+    every move: Move { result.has(move) == rules.is_move(before, after, move) }
+  }
 
   var moves = List<Move>()
   for item_id, item in after.items {
+    invariant every move: Move {
+      moves.has(move) == (rules.is_move(before, after, move) and not _rest.has(move.item_id))
+    }
+
     was = before.items[item_id]
     if item == was { continue }
 

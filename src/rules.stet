@@ -2,6 +2,7 @@
 // the code that it judges.
 import ./fields { ItemId, MeetingId, MemberId }
 import ./plan { Item, Meeting, Needs, Plan, Slot }
+import ./plan_store { Move }
 
 pub spec fn is_on(item: Item, meeting_id: MeetingId) -> Bool {
   item.slot is some(slot) and slot.meeting_id == meeting_id
@@ -223,4 +224,13 @@ spec fn is_same_or_moved(plan: Plan, was: Item, item: Item) -> Bool {
   item.needs == was.needs
     and (item.slot == was.slot
       or (not has_begun(plan, was) and (item.slot is none or is_on_future_agenda(plan, item))))
+}
+
+// Whether the item really did change meetings in this way.
+pub spec fn is_move(before: Plan, after: Plan, move: Move) -> Bool {
+  was = before.items.get(move.item_id) else return false
+  item = after.items.get(move.item_id) else return false
+  move.from_meeting_id == was.slot?.meeting_id
+    and move.to_meeting_id == item.slot?.meeting_id
+    and move.from_meeting_id != move.to_meeting_id
 }
