@@ -33,6 +33,8 @@ fn add_absence(
   member_id: MemberId,
   new: NewAbsence,
 ) -> Created<Added> {
+  claim if succeeds { plan_store.ends_by_refiling(result.value.moves) }
+
   absences = caller.absences_of(member_id)
   if not members.exists(edit tx, member_id) { fail error.not_found() }
   if new.ends_at <= max(new.starts_at, plan_store.now(edit tx)) {
@@ -50,6 +52,8 @@ fn add_absence(
 }
 
 fn remove_absence(caller: Contributor, edit tx: Tx, member_id: MemberId, id: Int) -> Refiled {
+  claim if succeeds { plan_store.ends_by_refiling(result.moves) }
+
   tx.must_change("delete from {caller.absences_of(member_id)} where id = {id}")
   Refiled { moves: plan_store.refile(edit tx, :absences_changed) }
 }

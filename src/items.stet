@@ -39,6 +39,8 @@ data NewItem is Json {
 data Added is Json { id: ItemId, moves: List<Move> }
 
 fn add_item(officer: Officer, edit tx: Tx, new: NewItem) -> Created<Added> {
+  claim if succeeds { plan_store.ends_by_refiling(result.value.moves) }
+
   topic = topics.survivor_of(edit tx, new.topic_id)
   topic_id = error.check_field("topic_id", topic, "isn't a topic")
   members.check_exists(edit tx, "presenter_id", new.presenter_id)
@@ -92,6 +94,8 @@ data Editable is Json, Row {
 }
 
 fn edit_item(officer: Officer, edit tx: Tx, id: ItemId, patch: http.Patch<Editable>) -> Refiled {
+  claim if succeeds { plan_store.ends_by_refiling(result.moves) }
+
   check_changeable(edit tx, id)
   was = row.required(tx.one<Editable>("""
     select item.*, array(
@@ -118,6 +122,8 @@ fn edit_item(officer: Officer, edit tx: Tx, id: ItemId, patch: http.Patch<Editab
 data Destination is Json { meeting_id: MeetingId }
 
 fn move_item(_: Officer, edit tx: Tx, id: ItemId, to: Destination) -> Refiled {
+  claim if succeeds { plan_store.ends_by_refiling(result.moves) }
+
   check_changeable(edit tx, id)
   moves = plan_store.change(edit tx, :item_moved, plan => {
     plan.move_item(id, to.meeting_id) catch obstacle { fail error_for(obstacle) }
@@ -136,6 +142,8 @@ table error_for(obstacle: Obstacle) -> error.Error {
 
 // An item that must be discussed first can't just be dropped from under those that wait for it.
 fn withdraw(officer: Officer, edit tx: Tx, id: ItemId) -> Refiled {
+  claim if succeeds { plan_store.ends_by_refiling(result.moves) }
+
   check_changeable(edit tx, id)
   waiting = tx.one<ItemId>("""
     select item.id from {access.items()} join {access.prerequisites()} on item_id = item.id

@@ -21,6 +21,31 @@ import ./minutes
 import ./papers
 import ./topics
 
+// Only these handlers write to the tables that the plan is loaded from. Before you add one, have it
+// claim `plan_store.ends_by_refiling`, as they do.
+claim never uses access.Officer.meetings except [
+  meetings.add_meeting,
+  meetings.change_length,
+  meetings.cancel,
+  meetings.combine,
+  minutes.write_minutes,
+]
+
+claim never uses access.Officer.items except [
+  items.add_item,
+  items.edit_item,
+  items.withdraw,
+  topics.merge,
+  minutes.write_minutes,
+]
+
+claim never uses access.Officer.prerequisites except [items.add_item, items.edit_item]
+
+claim never uses access.Contributor.absences_of except [
+  absences.add_absence,
+  absences.remove_absence,
+]
+
 fn add_routes(edit router: http.Router<Text>) {
   members.add_routes(edit router)
   meetings.add_routes(edit router)

@@ -44,6 +44,8 @@ data NewMeeting is Json { starts_at: Moment, minutes: Minutes }
 data Added is Json { id: MeetingId, moves: List<Move> }
 
 fn add_meeting(officer: Officer, edit tx: Tx, new: NewMeeting) -> Created<Added> {
+  claim if succeeds { plan_store.ends_by_refiling(result.value.moves) }
+
   if new.starts_at <= plan_store.now(edit tx) {
     fail error.conflict("a new meeting has to be in the future", code: "not_upcoming")
   }
@@ -86,6 +88,8 @@ fn find_upcoming(edit tx: Tx, id: MeetingId) -> Summary {
 data NewLength is Json { minutes: Minutes }
 
 fn change_length(officer: Officer, edit tx: Tx, id: MeetingId, new: NewLength) -> Refiled {
+  claim if succeeds { plan_store.ends_by_refiling(result.moves) }
+
   set_length(officer, edit tx, find_upcoming(edit tx, id), new.minutes)
   Refiled { moves: plan_store.refile(edit tx, :length_changed) }
 }
@@ -107,6 +111,8 @@ fn overlap() -> error.Error {
 
 // A meeting can be canceled after its start too, as when too few members came.
 fn cancel(officer: Officer, edit tx: Tx, id: MeetingId) -> Refiled {
+  claim if succeeds { plan_store.ends_by_refiling(result.moves) }
+
   meeting = find_planned(edit tx, id)
   tx.save(officer.meetings(), meeting, Summary { ..meeting, state: :canceled })
   Refiled { moves: plan_store.refile(edit tx, :meeting_canceled) }
@@ -116,6 +122,8 @@ fn cancel(officer: Officer, edit tx: Tx, id: MeetingId) -> Refiled {
 data Combination is Json { into: MeetingId, minutes: Minutes? = none }
 
 fn combine(officer: Officer, edit tx: Tx, id: MeetingId, asked: Combination) -> Refiled {
+  claim if succeeds { plan_store.ends_by_refiling(result.moves) }
+
   meeting = find_planned(edit tx, id)
   if asked.into == id {
     fail error.with_field(error.bad_request("a meeting can't be combined with itself"), "into")

@@ -113,6 +113,8 @@ data Written is Json { revision: Int, moves: List<Move> }
 
 // The first call makes the draft, and later ones correct it.
 fn write_minutes(secretary: Secretary, edit tx: Tx, id: MeetingId, draft: Draft) -> Written {
+  claim if succeeds { plan_store.ends_by_refiling(result.moves) }
+
   revision = if find_heading(edit tx, id) is some(heading) {
     next = revise(secretary, edit tx, heading)
     correct(secretary, edit tx, heading, draft)

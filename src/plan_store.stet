@@ -64,6 +64,14 @@ pub fn load(edit tx: Tx) -> Plan {
   )
 }
 
+// What a handler that writes to the plan's tables claims of itself: it has refiled once, has sent
+// no statement since, and replies with those moves.
+pub spec fn ends_by_refiling(moves: [Move]) -> Bool {
+  change.calls.size == 1
+    and (last change returned saved and saved == moves)
+    and after change returned _ { not db.Db.write called }
+}
+
 pub fn refile(edit tx: Tx, cause: Cause) -> List<Move> {
   claim before save(_, was, now) {
     rules.keeps_what_fits(was, now) and every id: ItemId { rules.went_to_first_fit(was, now, id) }

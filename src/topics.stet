@@ -57,6 +57,8 @@ data Merger is Json { into: TopicId }
 
 // The items change topics, and their papers and actions go with them. Minutes aren't touched.
 fn merge(officer: Officer, edit tx: Tx, id: TopicId, merger: Merger) -> Refiled {
+  claim if succeeds { plan_store.ends_by_refiling(result.moves) }
+
   into = merger.into
   if into == id {
     fail error.with_field(error.bad_request("a topic can't be merged into itself"), "into")
