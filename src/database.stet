@@ -218,5 +218,98 @@ pub Migrations is db.Schema {
         create index event_by_topic on event (topic_id, id)
         """,
     ),
+    db_rules.always(
+      "item_is_by_its_deadline",
+      "item",
+      "not exists (select 1 from meeting where id = item.meeting_id and starts_at > item.deadline)",
+    ),
+    // `not_before` is the start of the last meeting that the item was on.
+    db_rules.always(
+      "placed_item_records_its_start",
+      "item",
+      "meeting_id is null or not_before = (select starts_at from meeting where id = item.meeting_id)",
+    ),
+    db_rules.on_update(
+      "unplaced_item_keeps_its_start",
+      "item",
+      "new.meeting_id is not null or new.not_before is not distinct from old.not_before",
+    ),
+    db_rules.on_insert(
+      "new_item_has_had_no_meeting",
+      "item",
+      "new.meeting_id is null and new.not_before is null",
+    ),
+    // The rest hold of future agendas only, since a meeting that has begun keeps its items even if
+    // a presenter is called away or a prerequisite is reopened. An `always` rule can't read the
+    // clock, so each write that could break one has a rule of its own.
+    db.step(
+      "index_absence_by_member",
+      "create index absence_by_member on absence (member_id, ends_at)",
+    ),
+    db_rules.on_update(
+      "item_has_its_presenter",
+      "item",
+      """
+        not exists (
+          select 1 from item
+          join meeting on meeting.id = item.meeting_id
+          join absence on absence.member_id = item.presenter_id
+          where item.id = new.id and meeting.starts_at > now() and meeting.starts_at < absence.ends_at
+            and absence.starts_at < meeting.starts_at + meeting.minutes * interval '1 minute')
+        """,
+    ),
+    db_rules.on_update(
+      "meeting_has_its_presenters",
+      "meeting",
+      """
+        not exists (
+          select 1 from meeting
+          join item on item.meeting_id = meeting.id
+          join absence on absence.member_id = item.presenter_id
+          where meeting.id = new.id and meeting.starts_at > now() and meeting.starts_at < absence.ends_at
+            and absence.starts_at < meeting.starts_at + meeting.minutes * interval '1 minute')
+        """,
+    ),
+    db_rules.on_insert(
+      "absent_member_presents_nothing",
+      "absence",
+      """
+        not exists (
+          select 1 from absence
+          join item on item.presenter_id = absence.member_id
+          join meeting on meeting.id = item.meeting_id
+          where absence.id = new.id and meeting.starts_at > now() and meeting.starts_at < absence.ends_at
+            and absence.starts_at < meeting.starts_at + meeting.minutes * interval '1 minute')
+        """,
+    ),
+    db_rules.on_update("absence_is_not_edited", "absence", "false"),
+    // A placed item's `not_before` is its meeting's start, so with its position it gives the order.
+    // With a join in place of the inner select, Postgres may read every open item for each row.
+    db_rules.on_update(
+      "item_keeps_prerequisites_in_order",
+      "item",
+      """
+        not exists (
+          select 1 from prerequisite where (item_id = new.id or first_id = new.id) and (
+            select item.meeting_id is not null and item.not_before > now() and needed.state = 'open'
+              and (needed.meeting_id is null
+                or (needed.not_before, needed.position) >= (item.not_before, item.position))
+            from item, item as needed
+            where item.id = prerequisite.item_id and needed.id = prerequisite.first_id))
+        """,
+    ),
+    db_rules.on_insert(
+      "new_prerequisite_is_in_order",
+      "prerequisite",
+      """
+        not exists (
+          select 1 from item, item as needed
+          where item.id = new.item_id and item.meeting_id is not null and item.not_before > now()
+            and needed.id = new.first_id and needed.state = 'open'
+            and (needed.meeting_id is null
+              or (needed.not_before, needed.position) >= (item.not_before, item.position)))
+        """,
+    ),
+    db_rules.on_update("prerequisite_is_not_edited", "prerequisite", "false"),
   ]
 }

@@ -1,7 +1,8 @@
 import keys
 import server/scenarios { wait }
-import server/test_db
-import ./scenes { Committee, item_body, minutes_body, moves, refusal, skip, with_committee }
+import ./scenes {
+  Committee, item_body, minutes_body, moves, refusal, refused_by, skip, with_committee,
+}
 
 with scenarios
 with Keys, keys.KeyChecks = scenes.fake_keys()
@@ -116,30 +117,23 @@ test "the chair approves the revision that they read, and it never changes after
   })
 }
 
-// Sends a statement past the server, and returns whether the database accepted it.
-fn is_accepted(statement: Sql) -> Bool {
-  with db.Pool = db.new_pool(), db.Db = test_db.of_scene() {
-    db.transaction(tx => tx.execute(db.unchecked(statement))) catch _ { return false }
-  }
-
-  true
-}
-
 test "the database itself refuses to change approved minutes, or to overfill an agenda" {
   after_a_meeting(committee => {
     _ = committee.secretary.put("/meetings/1/minutes", minutes_body(first_draft))
-    expect is_accepted("update entry set note = 'Amended'")
-    expect is_accepted("update minutes set notes = 'Amended'")
+    expect refused_by("update entry set note = 'Amended'") is none
+    expect refused_by("update minutes set notes = 'Amended'") is none
     _ = committee.chair.post("/meetings/1/minutes/approve", `{"revision":1}`)
 
-    expect not is_accepted("update entry set note = 'Forged'")
-    expect not is_accepted("update minutes set approved_at = null, approved_by = null")
-    expect not is_accepted("delete from entry")
-    expect not is_accepted(
+    expect refused_by("update entry set note = 'Forged'") == "approved_entry_is_final"
+    expect refused_by("update minutes set approved_at = null, approved_by = null")
+      == "approved_minutes_are_final"
+    expect refused_by("delete from entry") == "entries_are_kept"
+    expect refused_by(
       "insert into entry values (1, 4, 9, 'A', 1, 'B', 1, 'C', '[]', 'finished', '')"
-    )
-    expect not is_accepted("update item set minutes = 21 where id = 4")
-    expect not is_accepted("update meeting set state = 'canceled' where id = 2")
+    ) == "entry_joins_a_draft"
+    expect refused_by("update item set minutes = 21 where id = 4") == "agenda_has_time"
+    expect refused_by("update meeting set state = 'canceled' where id = 2")
+      == "only_planned_meetings_have_items"
   })
 }
 
@@ -164,11 +158,11 @@ test "an agreed action is in the minutes, which stay the same when it's done" {
     expect committee.nurse.patch("/actions/1", `{"is_done":true}`).status() == 204
     expect refusal(secretary.post(path, action)) == "409 approved"
     expect refusal(secretary.delete("/meetings/1/minutes/actions/1")) == "409 approved"
-    expect not is_accepted("update action set text = 'Forged'")
-    expect not is_accepted("delete from action")
-    expect not is_accepted(
+    expect refused_by("update action set text = 'Forged'") == "action_is_only_ticked_off"
+    expect refused_by("delete from action") == "approved_action_is_kept"
+    expect refused_by(
       "insert into action (item_id, meeting_id, text, owner_id) values (1, 1, 'A', 1)"
-    )
+    ) == "action_joins_a_draft"
     expect chair.get("/meetings/1/minutes").body == approved.body
   })
 }

@@ -2,6 +2,7 @@
 // and clock. The clock starts on Monday 2027-03-01, just after 09:00 UTC.
 import json
 import keys { FakeKeys }
+import sql
 import server/db { Schema }
 import server/scenarios { Reply, TestClient, as_user }
 import server/test_db
@@ -105,3 +106,14 @@ pub fn moves(reply: Reply) -> List<Text> {
 
 // The reply's status, and the code that says why.
 pub fn refusal(reply: Reply) -> Text { "{reply.status()} {reply.text_at("code")}" }
+
+// Sends a statement past the server, and returns the name of the rule that refused it, if one did.
+pub fn refused_by(statement: Sql) -> Text? {
+  with db.Pool = db.new_pool(), db.Db = test_db.of_scene() {
+    db.transaction(tx => tx.execute(db.unchecked(statement))) catch e {
+      return "{e}".trim_prefix("it broke the rule ")
+    }
+  }
+
+  none
+}
