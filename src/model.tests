@@ -1,0 +1,390 @@
+// A plain committee, written from NOTES.md, that says what the server has to answer and where each
+// item has to be. It shares no code with the server. A request that it refuses changes nothing.
+
+// The status, and the code if it's a 409.
+pub data Refused { answer: Text }
+
+fn refuse_if(condition: Bool, answer: Str) {
+  if condition { fail Refused { answer } }
+}
+
+pub type MeetingState = planned | off | held
+pub type ItemState = open | finished | withdrawn
+
+pub data Meeting {
+  starts_at: Moment,
+  minutes: Int,
+  state: MeetingState = :planned,
+  agenda: List<Int> = [],
+}
+
+fn Meeting.ends_at(self) -> Moment { @starts_at + 1m * @minutes }
+
+pub data Needs { minutes: Int, presenter_id: Int, deadline: Moment?, prerequisites: List<Int> }
+
+pub data Item { topic_id: Int, needs: Needs, state: ItemState = :open, last_start: Moment? = none }
+
+pub data Absence { member_id: Int, starts_at: Moment, ends_at: Moment }
+
+pub data Minutes {
+  items: List<Int>,
+  finished: List<Int>,
+  revision: Int = 1,
+  is_approved: Bool = false,
+}
+
+pub data Model {
+  now: Moment,
+  survivors: Map<Int, Int>,  // The topic that has each one's business.
+  meetings: Map<Int, Meeting> = Map(),
+  items: Map<Int, Item> = Map(),
+  absences: Map<Int, Absence> = Map(),
+  minutes: Map<Int, Minutes> = Map(),
+}
+
+// ## Where things are
+
+pub fn Model.unfinished(self) -> List<Int> { @items.keys().filter(id => @items[id].state is :open) }
+
+pub fn Model.place_of(self, id: Int) -> Int? {
+  @meetings.keys().first_where(meeting_id => @meetings[meeting_id].agenda.has(id))
+}
+
+pub fn Model.planned(self) -> List<Int> {
+  @meetings.keys()
+    .filter(id => @meetings[id].state is :planned)
+    .sorted_by(id => @meetings[id].starts_at)
+}
+
+pub fn Model.future(self) -> List<Int> { @planned().filter(id => @meetings[id].starts_at > @now) }
+
+pub fn Model.awaits_minutes(self, id: Int) -> Bool {
+  @place_of(id) is some(meeting_id) and @meetings[meeting_id].starts_at <= @now
+}
+
+// ## Refiling
+
+// Why the item can't follow `ahead` at this meeting, when `booked` share its time.
+fn Model.obstacle(self, needs: Needs, meeting_id: Int, ahead: [Int], booked: [Int]) -> Str? {
+  if not @future().has(meeting_id) { return "not_upcoming" }
+  meeting = @meetings[meeting_id]
+  if meeting.starts_at > (needs.deadline else meeting.starts_at) { return "past_deadline" }
+  for _, away in @absences {
+    overlaps = max(away.starts_at, meeting.starts_at) < min(away.ends_at, meeting.ends_at())
+    if away.member_id == needs.presenter_id and overlaps { return "presenter_away" }
+  }
+
+  for id in needs.prerequisites {
+    is_earlier = @place_of(id) is some(other) and @meetings[other].starts_at < meeting.starts_at
+    if @items[id].state is :open and not is_earlier and not ahead.has(id) {
+      return "prerequisite_not_earlier"
+    }
+  }
+
+  if booked.sum(id => @items[id].needs.minutes) + needs.minutes > meeting.minutes {
+    return "no_time"
+  }
+
+  none
+}
+
+fn Model.obstacle_at_end(self, needs: Needs, meeting_id: Int) -> Str? {
+  meeting = @meetings.get(meeting_id) else return "not_upcoming"
+  @obstacle(needs, meeting_id, meeting.agenda, meeting.agenda)
+}
+
+fn Model.take_off(edit self, id: Int) {
+  for _, edit meeting in @meetings { meeting.agenda.retain(other => other != id) }
+}
+
+fn Model.append(edit self, id: Int, meeting_id: Int) {
+  @meetings[meeting_id].agenda.push(id)
+  @items[id].last_start = @meetings[meeting_id].starts_at
+}
+
+fn Model.by_urgency(self) -> List<Int> {
+  ranked = @unfinished().sorted_by(id => {
+    item = @items[id]
+    turn = if @place_of(id) is some(at) { @meetings[at].agenda.find(id) else -1 } else { -1 }
+    (item.needs.deadline else @now + 1000 * 24h, item.last_start else @now, turn, id)
+  })
+
+  var order = List<Int>()
+  for id in ranked { @add_in_order(id, edit order) }
+  order
+}
+
+// allow(may-not-terminate): Prerequisites form no circle.
+fn Model.add_in_order(self, id: Int, edit order: List<Int>) {
+  if order.has(id) or @items[id].state is not :open { return }
+  for first in @items[id].needs.prerequisites { @add_in_order(first, edit order) }
+  order.push(id)
+}
+
+// The items in `joining` try the joint meeting and no other.
+fn Model.refile(edit self, joining: [Int] = [], joint_id: Int? = none) {
+  order = @by_urgency()
+  for _, edit meeting in @meetings {
+    if meeting.state is not :planned { meeting.agenda = [] }
+  }
+
+  for meeting_id in @future() {
+    Meeting { starts_at, agenda, .. } = copy @meetings[meeting_id]
+    var kept = List<Int>()
+    for id in order {
+      turn = agenda.find(id) else continue
+      ahead = agenda[..turn].filter(other => kept.has(other))
+      if @obstacle(@items[id].needs, meeting_id, ahead, kept) is none { kept.push(id) }
+    }
+
+    @meetings[meeting_id].agenda = agenda.filter(id => kept.has(id))
+    for id in order {
+      item = @items[id]
+      may_go = if joining.has(id) {
+        joint_id == meeting_id
+      } else {
+        starts_at >= (item.last_start else starts_at)
+      }
+
+      if @place_of(id) is none and may_go and @obstacle_at_end(item.needs, meeting_id) is none {
+        @append(id, meeting_id)
+      }
+    }
+  }
+}
+
+// ## Meetings and absences
+
+pub fn Model.add_meeting(edit self, id: Int, take new: Meeting) {
+  refuse_if(new.starts_at <= @now, "409 not_upcoming")
+  for _, other in @meetings {
+    overlaps = max(other.starts_at, new.starts_at) < min(other.ends_at(), new.ends_at())
+    refuse_if(other.state is not :off and overlaps, "409 overlap")
+  }
+
+  @meetings[id] = new
+  @refile()
+}
+
+fn Model.check_planned(self, id: Int) {
+  refuse_if(not @meetings.has(id), "404")
+  refuse_if(@meetings[id].state is not :planned, "409 not_planned")
+}
+
+fn Model.check_upcoming(self, id: Int) {
+  @check_planned(id)
+  refuse_if(@meetings[id].starts_at <= @now, "409 not_upcoming")
+}
+
+// No length that the tests ask for reaches another meeting.
+pub fn Model.resize(edit self, id: Int, minutes: Int) {
+  @check_upcoming(id)
+  @meetings[id].minutes = minutes
+  @refile()
+}
+
+pub fn Model.cancel(edit self, id: Int) {
+  @check_planned(id)
+  @meetings[id].state = :off
+  @refile()
+}
+
+pub fn Model.combine(edit self, id: Int, into: Int) {
+  @check_planned(id)
+  refuse_if(id == into, "400")
+  @check_upcoming(into)
+  @meetings[id].state = :off
+
+  var joining = copy @meetings[id].agenda
+  loop {
+    var trial = copy self
+    trial.refile(joining, into)
+    missed = joining.filter(item => trial.place_of(item) != into)
+    if missed.is_empty() { break }
+    hopeless = missed.filter(item => {
+      trial.obstacle_at_end(Needs { ..copy @items[item].needs, prerequisites: [] }, into)
+        is not none
+    })
+
+    joining.retain(
+      item => not hopeless.has(item) and not (hopeless.is_empty() and missed.has(item))
+    )
+  }
+
+  @refile(joining, into)
+}
+
+pub fn Model.add_absence(edit self, id: Int, new: Absence) {
+  refuse_if(new.ends_at <= @now, "400")
+  @absences[id] = new
+  @refile()
+}
+
+pub fn Model.remove_absence(edit self, member_id: Int, id: Int) {
+  refuse_if(@absences.get(id)?.member_id != member_id, "404")
+  @absences.retain((other, _) => other != id)
+  @refile()
+}
+
+// ## Items and topics
+
+fn Model.check_prerequisites(self, id: Int, prerequisites: [Int]) {
+  for first in prerequisites {
+    refuse_if(first == id or not @items.has(first) or @items[first].state is :withdrawn, "400")
+  }
+
+  refuse_if(prerequisites.any(first => @depends_on(first, id)), "409 cycle")
+}
+
+// allow(may-not-terminate): Prerequisites form no circle.
+fn Model.depends_on(self, id: Int, on: Int) -> Bool {
+  @items[id].needs.prerequisites.any(first => first == on or @depends_on(first, on))
+}
+
+pub fn Model.add_item(edit self, id: Int, topic_id: Int, take needs: Needs) {
+  @check_prerequisites(id, needs.prerequisites)
+  @items[id] = Item { topic_id: @survivors[topic_id], needs }
+  @refile()
+}
+
+fn Model.check_changeable(self, id: Int) {
+  refuse_if(not @items.has(id), "404")
+  refuse_if(@items[id].state is not :open, "409 not_open")
+  refuse_if(@awaits_minutes(id), "409 awaiting_minutes")
+}
+
+pub fn Model.edit_item(edit self, id: Int, change: fn(edit Needs)) {
+  @check_changeable(id)
+  var needs = copy @items[id].needs
+  change(edit needs)
+  if needs.prerequisites != @items[id].needs.prerequisites {
+    @check_prerequisites(id, needs.prerequisites)
+  }
+
+  @items[id].needs = needs
+  @refile()
+}
+
+fn Model.move_to_end(edit self, id: Int, meeting_id: Int) {
+  @take_off(id)
+  if @obstacle_at_end(@items[id].needs, meeting_id) is some(code) {
+    fail Refused { answer: "409 {code}" }
+  }
+
+  @append(id, meeting_id)
+}
+
+pub fn Model.move_item(edit self, id: Int, meeting_id: Int) {
+  @check_changeable(id)
+  var trial = copy self
+  trial.move_to_end(id, meeting_id)
+  self = trial
+  @refile()
+}
+
+pub fn Model.withdraw(edit self, id: Int) {
+  @check_changeable(id)
+  is_needed = @unfinished().any(other => @items[other].needs.prerequisites.has(id))
+  refuse_if(is_needed, "409 is_prerequisite")
+  @take_off(id)
+  @items[id].state = :withdrawn
+  @refile()
+}
+
+// The topic's items on the first future agenda that has any.
+fn Model.next_discussion(self, topic_id: Int) -> List<Int> {
+  @future()
+      .map(id => @meetings[id].agenda.filter(item => @items[item].topic_id == topic_id))
+      .first_where(items => not items.is_empty())
+    else []
+}
+
+pub fn Model.merge(edit self, id: Int, into: Int) {
+  refuse_if(id == into, "400")
+  refuse_if(@survivors[id] != id or @survivors[into] != into, "409 merged")
+  (ours, theirs) = (@next_discussion(id), @next_discussion(into))
+  for _, edit survivor in @survivors {
+    if survivor == id { survivor = into }
+  }
+
+  for _, edit item in @items { item.topic_id = @survivors[item.topic_id] }
+  our_start = @items[ours.first() else return].last_start else panic("it's placed")
+  their_start = @items[theirs.first() else return].last_start else panic("it's placed")
+  if our_start == their_start { return }
+
+  group = if our_start < their_start { ours + theirs } else { theirs + ours }
+  for meeting_id in @future() {
+    if @meetings[meeting_id].starts_at < max(our_start, their_start) { continue }
+    var trial = copy self
+    {
+      for item in group { trial.move_to_end(item, meeting_id) }
+    } catch _ {
+      continue
+    }
+
+    trial.refile()
+    is_harmless =
+      @unfinished().all(item => @place_of(item) is none or trial.place_of(item) is not none)
+    if is_harmless and group.all(item => trial.place_of(item) == meeting_id) { self = trial }
+    return
+  }
+}
+
+// ## Minutes
+
+// The items that a meeting's minutes have to cover.
+pub fn Model.to_minute(self, id: Int) -> List<Int> {
+  @minutes.get(id)?.items else @meetings.get(id)?.agenda else []
+}
+
+fn Model.check_draft(self, id: Int) {
+  refuse_if(not @minutes.has(id), "404")
+  refuse_if(@minutes[id].is_approved, "409 approved")
+}
+
+pub fn Model.write_minutes(edit self, id: Int, finished: [Int]) {
+  if @minutes.has(id) {
+    @correct(id, finished)
+  } else {
+    @check_planned(id)
+    refuse_if(@meetings[id].starts_at > @now, "409 not_begun")
+    @meetings[id].state = :held
+    @minutes[id] = Minutes { items: @meetings[id].agenda, finished: copy finished }
+    for item in finished { @finish(item) }
+  }
+
+  @refile()
+}
+
+fn Model.finish(edit self, id: Int) {
+  @take_off(id)
+  @items[id].state = :finished
+}
+
+fn Model.correct(edit self, id: Int, finished: [Int]) {
+  @check_draft(id)
+  draft = copy @minutes[id]
+  newly_finished = finished.filter(item => not draft.finished.has(item))
+  for item in newly_finished {
+    came_up_again = @minutes.any((other_id, other) => {
+      other.items.has(item) and @meetings[other_id].starts_at > @meetings[id].starts_at
+    })
+
+    has_moved_on = came_up_again or @items[item].state is not :open or @awaits_minutes(item)
+    refuse_if(has_moved_on, "409 item_moved_on")
+  }
+
+  for item in newly_finished { @finish(item) }
+  for item in draft.finished {
+    if not finished.has(item) { @items[item].state = :open }
+  }
+
+  @minutes[id].finished = copy finished
+  @minutes[id].revision += 1
+}
+
+pub fn Model.approve(edit self, id: Int, revision: Int) {
+  @check_draft(id)
+  refuse_if(revision != @minutes[id].revision, "409 stale_revision")
+  @minutes[id].is_approved = true
+}

@@ -1,0 +1,237 @@
+// Sends the same requests to the server and to the plain model, and compares the two after each.
+import json { Json }
+import time
+import server/scenarios { Reply }
+import ./audit { Seen }
+import ./model { Absence, Meeting, Model, Needs }
+import ./scenes { Committee, item_body, minutes_body, skip, with_committee }
+
+// A run starts with four meetings and six items, so most of these name something.
+type MeetingPick = Int where 1 <= it <= 6
+type ItemPick = Int where 1 <= it <= 8
+type TopicPick = Int where 1 <= it <= 3
+type Presenter = Int where 2 <= it <= 3
+type Length = Int where 1 <= it <= 8  // In tens of minutes.
+type Day = Int where 2 <= it <= 28
+
+// Which of a meeting's items were finished.
+pub type Finished = even | odd | all | nothing
+
+pub type Step =
+  | add_meeting(Day, Length)
+  | cancel(MeetingPick)
+  | combine(MeetingPick, MeetingPick)
+  | resize(MeetingPick, Length)
+  | add_item(TopicPick, Length, Presenter, ItemPick?, Day?)
+  | depend(ItemPick, ItemPick)
+  | lengthen(ItemPick, Length)
+  | move(ItemPick, MeetingPick)
+  | withdraw(ItemPick)
+  | go_away(Presenter, Day)
+  | come_back(Presenter)
+  | merge(TopicPick, TopicPick)
+  | pass_days
+  | write_minutes(MeetingPick, Finished)
+  | approve(MeetingPick)
+
+fn march(day: Int) -> Moment {
+  time.parse(scenes.march(day)) else panic("March has that day")
+}
+
+fn with_int(name: Str, n: Int) -> Text { json.object().put(name, n).finish() }
+
+// If the server refused, any id that's not in use will do for the model.
+fn new_id(reply: Reply) -> Int {
+  if reply.status() == 201 { reply.int_at("id") } else { 1000 }
+}
+
+data Run {
+  committee: Committee,
+  model: Model,
+  reply: Reply? = none,              // The server's, to the latest step.
+  approved: Map<Int, Text> = Map(),  // The minutes, as they read when they were approved.
+}
+
+fn Run.note(edit self, take reply: Reply) -> Int {
+  id = new_id(reply)
+  @reply = reply
+  id
+}
+
+// Sends the step's request, and then gives it to the model, which fails if it should be refused.
+fn Run.send(edit self, step: Step) {
+  Committee { secretary, chair, .. } = copy @committee
+  match step {
+    :add_meeting(on, length) => {
+      body = json.object().put("starts_at", scenes.march(on)).put("minutes", length * 10)
+      id = @note(secretary.post("/meetings", body.finish()))
+      @model.add_meeting(id, Meeting { starts_at: march(on), minutes: length * 10 })
+    }
+    :cancel(id) => {
+      @reply = chair.post("/meetings/{id}/cancel", "")
+      @model.cancel(id)
+    }
+    :combine(id, into) => {
+      @reply = chair.post("/meetings/{id}/combine", with_int("into", into))
+      @model.combine(id, into)
+    }
+    :resize(id, length) => {
+      @reply = chair.patch("/meetings/{id}", with_int("minutes", length * 10))
+      @model.resize(id, length * 10)
+    }
+    :add_item(topic, length, presenter_id, first, by_day) => {
+      prerequisites: List<Int> = if first is some(id) { [id] } else { [] }
+      var body = item_body(topic, length * 10, prerequisites, presenter_id)
+      if by_day is some(on) { body = body.put("deadline", scenes.march(on)) }
+      id = @note(secretary.post("/items", body.finish()))
+      deadline = by_day.map(on => march(on))
+      @model.add_item(id, topic, Needs {
+        minutes: length * 10,
+        presenter_id,
+        deadline,
+        prerequisites,
+      })
+
+      _ = secretary.post("/items/{id}/papers", `{"title":"Survey","url":"https://example.org"}`)
+      _ = secretary.post("/items/{id}/actions", `{"text":"Ask","owner_id":3}`)
+    }
+    :depend(id, first) => {
+      @reply = secretary.patch("/items/{id}", "\{\"prerequisites\":[{first}]}")
+      @model.edit_item(id, needs => needs.prerequisites = [first])
+    }
+    :lengthen(id, length) => {
+      @reply = secretary.patch("/items/{id}", with_int("minutes", length * 10))
+      @model.edit_item(id, needs => needs.minutes = length * 10)
+    }
+    :move(id, to) => {
+      @reply = secretary.post("/items/{id}/move", with_int("meeting_id", to))
+      @model.move_item(id, to)
+    }
+    :withdraw(id) => {
+      @reply = secretary.post("/items/{id}/withdraw", "")
+      @model.withdraw(id)
+    }
+    :go_away(member_id, on) => {
+      body = json.object().put("starts_at", scenes.march(on)).put("ends_at", scenes.march(on + 3))
+      id = @note(@member(member_id).post("/members/{member_id}/absences", body.finish()))
+      @model.add_absence(id, Absence { member_id, starts_at: march(on), ends_at: march(on + 3) })
+    }
+    :come_back(member_id) => {
+      id = @model.absences.keys().first() else 1
+      @reply = @member(member_id).delete("/members/{member_id}/absences/{id}")
+      @model.remove_absence(member_id, id)
+    }
+    :merge(id, into) => {
+      @reply = chair.post("/topics/{id}/merge", with_int("into", into))
+      @model.merge(id, into)
+    }
+    :pass_days => skip(4 * 24h)
+    :write_minutes(id, which) => {
+      ids = @model.to_minute(id)
+      finished =
+        ids.filter(item => which is :all or which == if item % 2 == 0 { :even } else { :odd })
+      outcomes =
+        ids.map(item => (item, if finished.has(item) { "finished" } else { "carried_over" }))
+      @reply = secretary.put("/meetings/{id}/minutes", minutes_body(outcomes))
+      @model.write_minutes(id, finished)
+    }
+    :approve(id) => {
+      revision = @model.minutes.get(id)?.revision else 1
+      @reply = chair.post("/meetings/{id}/minutes/approve", with_int("revision", revision))
+      @model.approve(id, revision)
+      @approved[id] = chair.get("/meetings/{id}/minutes").body
+    }
+  }
+}
+
+fn Run.member(self, id: Presenter) -> scenarios.TestClient {
+  if id == 2 { @committee.chair } else { @committee.nurse }
+}
+
+fn answer_of(reply: Reply) -> Text {
+  match reply.status() {
+    200..=204 => "accepted"
+    409 => scenes.refusal(reply)
+    else => "{reply.status()}"
+  }
+}
+
+// The server has to accept or refuse it as the model does. Returns whether they accepted it.
+fn Run.take_step(edit self, step: Step) -> Bool {
+  @reply = none
+  var expected: Text = "accepted"
+  @send(step) catch model.Refused(refused) { expected = refused.answer }
+  @model.now = Clock.now()
+  if @reply is some(reply) { expect answer_of(reply) == expected }
+  expected == "accepted"
+}
+
+// ## Comparing
+
+fn Run.compare(self, seen: Seen) {
+  expect seen.meetings.map(meeting => meeting.id) == @model.planned()
+  for meeting in seen.meetings {
+    expect meeting.minutes == @model.meetings[meeting.id].minutes
+    expect meeting.agenda.map(item => item.id) == @model.meetings[meeting.id].agenda
+  }
+
+  for item in seen.listed() {
+    audit.Item { minutes, presenter_id, deadline, prerequisites, .. } = copy item
+    expect Needs { minutes, presenter_id, deadline, prerequisites } == @model.items[item.id].needs
+    expect item.meeting_id == @model.place_of(item.id)
+    expect (item.status == "awaiting_minutes") == @model.awaits_minutes(item.id)
+  }
+
+  expect seen.listed().all(item => item.papers.size == 1 and item.open_actions.size == 1)
+  expect seen.open_actions() == List.filled_by(@model.items.size, at => at + 1)
+  for id, body in @approved {
+    expect @committee.nurse.get("/meetings/{id}/minutes").body == body
+  }
+}
+
+// Only a move by hand or a joint meeting may take an item back in time.
+fn note_starts(edit last_starts: Map<Int, Moment>, seen: Seen, may_go_back: Bool) {
+  for meeting in seen.meetings {
+    for item in meeting.agenda {
+      if last_starts.get(item.id) is some(last) { expect may_go_back or last <= meeting.starts_at }
+      last_starts[item.id] = meeting.starts_at
+    }
+  }
+}
+
+const opening: List<Step> = [
+  :add_meeting(2, 6),
+  :add_meeting(4, 6),
+  :add_meeting(9, 6),
+  :add_meeting(16, 6),
+  :add_item(2, 3, 3, none, none),
+  :add_item(3, 2, 2, none, none),
+  :add_item(1, 3, 3, 1, none),
+  :add_item(2, 2, 2, none, none),
+  :add_item(3, 3, 3, none, none),
+  :add_item(1, 2, 2, 4, none),
+]
+
+// The brief's rules are checked on what the server shows too, in case the model shares a mistake.
+pub fn run_steps(steps: [Step]) {
+  with_committee(committee => {
+    topics = ["Doors", "Alarms", "Bins"].map(title => committee.add_topic(title))
+    var run = Run {
+      committee,
+      model: Model { now: Clock.now(), survivors: Map.of(topics, id => (id, id)) },
+    }
+
+    for step in opening { expect run.take_step(step) }
+
+    var seen = audit.look(committee), last_starts = Map<Int, Moment>()
+    note_starts(edit last_starts, seen, false)
+    for step in steps {
+      is_accepted = run.take_step(step)
+      before = replace(edit seen, audit.look(committee))
+      if not is_accepted { expect seen == before }
+      run.compare(seen)
+      note_starts(edit last_starts, seen, step is :move(_, _) | :combine(_, _))
+      seen.check(run.model.unfinished(), last_starts)
+    }
+  })
+}
