@@ -18,10 +18,16 @@ test "the rules hold after any requests" (steps: Steps) {
   run_steps(steps)
 }
 
-// Random steps seldom get as far as approved minutes, so these start from some.
+// Random steps seldom get as far as minutes, so the next two start from some.
+test "the rules hold after any requests that follow draft minutes" (steps: Steps) {
+  set_time_limit(10m)
+  start: List<Step> = [:begin_next_meeting, :write_minutes(1, :even), :agree_action(1, 1, 2)]
+  run_steps(start + steps)
+}
+
 test "the rules hold after any requests that follow approved minutes" (steps: Steps) {
   set_time_limit(10m)
-  start: List<Step> = [:pass_days, :write_minutes(1, :even), :approve(1)]
+  start: List<Step> = [:pass_days, :write_minutes(1, :even), :agree_action(1, 2, 3), :approve(1)]
   run_steps(start + steps)
 }
 

@@ -26,6 +26,9 @@ pub data Item { topic_id: Int, needs: Needs, state: ItemState = :open, last_star
 
 pub data Absence { member_id: Int, starts_at: Moment, ends_at: Moment }
 
+// `meeting_id` is the meeting whose minutes record it, if any do.
+pub data Action { item_id: Int, owner_id: Int, meeting_id: Int? = none, is_done: Bool = false }
+
 pub data Minutes {
   items: List<Int>,
   finished: List<Int>,
@@ -40,6 +43,8 @@ pub data Model {
   items: Map<Int, Item> = Map(),
   absences: Map<Int, Absence> = Map(),
   minutes: Map<Int, Minutes> = Map(),
+  papers: Map<Int, Int> = Map(),  // Each one's item.
+  actions: Map<Int, Action> = Map(),
 }
 
 // ## Where things are
@@ -189,11 +194,12 @@ pub fn Model.cancel(edit self, id: Int) {
   @refile()
 }
 
-pub fn Model.combine(edit self, id: Int, into: Int) {
+pub fn Model.combine(edit self, id: Int, into: Int, minutes: Int?) {
   @check_planned(id)
   refuse_if(id == into, "400")
   @check_upcoming(into)
   @meetings[id].state = :off
+  if minutes is some(length) { @meetings[into].minutes = length }
 
   var joining = copy @meetings[id].agenda
   loop {
@@ -291,6 +297,8 @@ pub fn Model.withdraw(edit self, id: Int) {
   @refile()
 }
 
+pub fn Model.rename_topic(self, id: Int) { refuse_if(@survivors[id] != id, "409 merged") }
+
 // The topic's items on the first future agenda that has any.
 fn Model.next_discussion(self, topic_id: Int) -> List<Int> {
   @future()
@@ -328,6 +336,59 @@ pub fn Model.merge(edit self, id: Int, into: Int) {
     if is_harmless and group.all(item => trial.place_of(item) == meeting_id) { self = trial }
     return
   }
+}
+
+// ## Papers and actions
+
+pub fn Model.add_paper(edit self, id: Int, item_id: Int) {
+  refuse_if(not @items.has(item_id), "404")
+  @papers[id] = item_id
+}
+
+pub fn Model.remove_paper(edit self, id: Int) {
+  refuse_if(not @papers.has(id), "404")
+  @papers.retain((other, _) => other != id)
+}
+
+pub fn Model.add_action(edit self, id: Int, new: Action) {
+  if new.meeting_id is some(meeting_id) {
+    @check_draft(meeting_id)
+    refuse_if(not @minutes[meeting_id].items.has(new.item_id), "404")
+    @minutes[meeting_id].revision += 1
+  }
+
+  refuse_if(not @items.has(new.item_id), "404")
+  @actions[id] = new
+}
+
+pub fn Model.set_done(edit self, id: Int, is_done: Bool, caller_id: Int, is_officer: Bool) {
+  refuse_if(not @actions.has(id), "404")
+  refuse_if(@actions[id].owner_id != caller_id and not is_officer, "403")
+  @actions[id].is_done = is_done
+}
+
+// An action that's in a meeting's minutes is removed through those.
+pub fn Model.remove_action(edit self, id: Int, through: Int?) {
+  if through is some(meeting_id) {
+    @check_draft(meeting_id)
+    refuse_if(@actions.get(id)?.meeting_id != meeting_id, "404")
+    @minutes[meeting_id].revision += 1
+  } else {
+    refuse_if(not @actions.has(id), "404")
+    refuse_if(@actions[id].meeting_id is not none, "409 minuted")
+  }
+
+  @actions.retain((other, _) => other != id)
+}
+
+pub fn Model.actions_where(self, test: fn(Action) -> Bool) -> List<Int> {
+  @actions.keys().filter(id => test(@actions[id]))
+}
+
+// Those that come up at this meeting, where none stands for the unplaced list.
+pub fn Model.matters_arising(self, meeting_id: Int?) -> List<Int> {
+  if meeting_id != @planned().first_where(id => @meetings[id].ends_at() > @now) { return [] }
+  @actions_where(action => not action.is_done and @items[action.item_id].state is not :open)
 }
 
 // ## Minutes

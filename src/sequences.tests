@@ -2,13 +2,14 @@
 import json { Json }
 import time
 import server/scenarios { Reply }
-import ./audit { Seen }
-import ./model { Absence, Meeting, Model, Needs }
+import ./audit { Attached, Seen }
+import ./model { Absence, Action, Meeting, Model, Needs }
 import ./scenes { Committee, item_body, minutes_body, skip, with_committee }
 
 // A run starts with four meetings and six items, so most of these name something.
 type MeetingPick = Int where 1 <= it <= 6
 type ItemPick = Int where 1 <= it <= 8
+type AttachedPick = Int where 1 <= it <= 9  // A paper or an action.
 type TopicPick = Int where 1 <= it <= 3
 type Presenter = Int where 2 <= it <= 3
 type Length = Int where 1 <= it <= 8  // In tens of minutes.
@@ -20,25 +21,44 @@ pub type Finished = even | odd | all | nothing
 pub type Step =
   | add_meeting(Day, Length)
   | cancel(MeetingPick)
-  | combine(MeetingPick, MeetingPick)
+  | combine(MeetingPick, MeetingPick, Length?)
   | resize(MeetingPick, Length)
   | add_item(TopicPick, Length, Presenter, ItemPick?, Day?)
   | depend(ItemPick, ItemPick)
+  | stop_depending(ItemPick)
+  | set_presenter(ItemPick, Presenter)
+  | set_deadline(ItemPick, Day?)
   | lengthen(ItemPick, Length)
   | move(ItemPick, MeetingPick)
   | withdraw(ItemPick)
   | go_away(Presenter, Day)
   | come_back(Presenter)
   | merge(TopicPick, TopicPick)
+  | rename_topic(TopicPick)
+  | add_paper(ItemPick)
+  | remove_paper(AttachedPick)
+  | add_action(ItemPick, Presenter)
+  | set_done(AttachedPick, Bool, Presenter)
+  | remove_action(AttachedPick)
   | pass_days
+  | begin_next_meeting
   | write_minutes(MeetingPick, Finished)
+  | agree_action(MeetingPick, ItemPick, Presenter)
+  | strike_action(MeetingPick)
   | approve(MeetingPick)
+  | approve_first_draft(MeetingPick)
 
 fn march(day: Int) -> Moment {
   time.parse(scenes.march(day)) else panic("March has that day")
 }
 
 fn with_int(name: Str, n: Int) -> Text { json.object().put(name, n).finish() }
+
+const paper_body: Str = `{"title":"Survey","url":"https://example.org"}`
+
+fn action_body(owner_id: Int) -> Text {
+  json.object().put("text", "Ask").put("owner_id", owner_id).finish()
+}
 
 // If the server refused, any id that's not in use will do for the model.
 fn new_id(reply: Reply) -> Int {
@@ -71,9 +91,11 @@ fn Run.send(edit self, step: Step) {
       @reply = chair.post("/meetings/{id}/cancel", "")
       @model.cancel(id)
     }
-    :combine(id, into) => {
-      @reply = chair.post("/meetings/{id}/combine", with_int("into", into))
-      @model.combine(id, into)
+    :combine(id, into, length) => {
+      minutes = length.map(tens => tens * 10)
+      body = json.object().put("into", into).put("minutes", minutes)
+      @reply = chair.post("/meetings/{id}/combine", body.finish())
+      @model.combine(id, into, minutes)
     }
     :resize(id, length) => {
       @reply = chair.patch("/meetings/{id}", with_int("minutes", length * 10))
@@ -92,12 +114,29 @@ fn Run.send(edit self, step: Step) {
         prerequisites,
       })
 
-      _ = secretary.post("/items/{id}/papers", `{"title":"Survey","url":"https://example.org"}`)
-      _ = secretary.post("/items/{id}/actions", `{"text":"Ask","owner_id":3}`)
+      @model.add_paper(secretary.post("/items/{id}/papers", paper_body).int_at("id"), id)
+      action_id = secretary.post("/items/{id}/actions", action_body(3)).int_at("id")
+      @model.add_action(action_id, Action { item_id: id, owner_id: 3 })
     }
     :depend(id, first) => {
-      @reply = secretary.patch("/items/{id}", "\{\"prerequisites\":[{first}]}")
-      @model.edit_item(id, needs => needs.prerequisites = [first])
+      var ids = copy @model.items.get(id)?.needs.prerequisites else []
+      ids.push_unique(first)
+      ids.sort()
+      @reply = secretary.patch("/items/{id}", json.object().put("prerequisites", ids).finish())
+      @model.edit_item(id, needs => needs.prerequisites = ids)
+    }
+    :stop_depending(id) => {
+      @reply = secretary.patch("/items/{id}", `{"title":"By itself","prerequisites":[]}`)
+      @model.edit_item(id, needs => needs.prerequisites = [])
+    }
+    :set_presenter(id, presenter_id) => {
+      @reply = secretary.patch("/items/{id}", with_int("presenter_id", presenter_id))
+      @model.edit_item(id, needs => needs.presenter_id = presenter_id)
+    }
+    :set_deadline(id, by_day) => {
+      deadline = by_day.map(on => json.quote(scenes.march(on))) else "null"
+      @reply = secretary.patch("/items/{id}", "\{\"deadline\":{deadline}}")
+      @model.edit_item(id, needs => needs.deadline = by_day.map(on => march(on)))
     }
     :lengthen(id, length) => {
       @reply = secretary.patch("/items/{id}", with_int("minutes", length * 10))
@@ -125,7 +164,35 @@ fn Run.send(edit self, step: Step) {
       @reply = chair.post("/topics/{id}/merge", with_int("into", into))
       @model.merge(id, into)
     }
+    :rename_topic(id) => {
+      @reply = chair.patch("/topics/{id}", `{"title":"Renamed"}`)
+      @model.rename_topic(id)
+    }
+    :add_paper(item_id) => {
+      id = @note(chair.post("/items/{item_id}/papers", paper_body))
+      @model.add_paper(id, item_id)
+    }
+    :remove_paper(id) => {
+      @reply = chair.delete("/papers/{id}")
+      @model.remove_paper(id)
+    }
+    :add_action(item_id, owner_id) => {
+      id = @note(chair.post("/items/{item_id}/actions", action_body(owner_id)))
+      @model.add_action(id, Action { item_id, owner_id })
+    }
+    :set_done(id, is_done, caller_id) => {
+      body = json.object().put("is_done", is_done).finish()
+      @reply = @member(caller_id).patch("/actions/{id}", body)
+      @model.set_done(id, is_done, caller_id, is_officer: caller_id == 2)
+    }
+    :remove_action(id) => {
+      @reply = chair.delete("/actions/{id}")
+      @model.remove_action(id, none)
+    }
     :pass_days => skip(4 * 24h)
+    :begin_next_meeting => if @model.future().first() is some(id) {
+      skip(@model.meetings[id].starts_at + 5m - Clock.now())
+    }
     :write_minutes(id, which) => {
       ids = @model.to_minute(id)
       finished =
@@ -135,8 +202,18 @@ fn Run.send(edit self, step: Step) {
       @reply = secretary.put("/meetings/{id}/minutes", minutes_body(outcomes))
       @model.write_minutes(id, finished)
     }
-    :approve(id) => {
-      revision = @model.minutes.get(id)?.revision else 1
+    :agree_action(meeting_id, item_id, owner_id) => {
+      path = "/meetings/{meeting_id}/minutes/items/{item_id}/actions"
+      id = @note(secretary.post(path, action_body(owner_id)))
+      @model.add_action(id, Action { item_id, owner_id, meeting_id })
+    }
+    :strike_action(meeting_id) => {
+      id = @model.actions_where(action => action.meeting_id is not none).last() else 1
+      @reply = secretary.delete("/meetings/{meeting_id}/minutes/actions/{id}")
+      @model.remove_action(id, meeting_id)
+    }
+    :approve(id) | :approve_first_draft(id) => {
+      revision = if step is :approve(_) { @model.minutes.get(id)?.revision else 1 } else { 1 }
       @reply = chair.post("/meetings/{id}/minutes/approve", with_int("revision", revision))
       @model.approve(id, revision)
       @approved[id] = chair.get("/meetings/{id}/minutes").body
@@ -173,19 +250,44 @@ fn Run.compare(self, seen: Seen) {
   for meeting in seen.meetings {
     expect meeting.minutes == @model.meetings[meeting.id].minutes
     expect meeting.agenda.map(item => item.id) == @model.meetings[meeting.id].agenda
+    expect ids_of(meeting.matters_arising) == @model.matters_arising(meeting.id)
   }
+
+  expect ids_of(seen.unplaced.matters_arising) == @model.matters_arising(none)
+  expect seen.absences.map(absence => absence.id).sorted()
+    == @model.absences.keys().filter(id => @model.absences[id].ends_at > @model.now)
 
   for item in seen.listed() {
     audit.Item { minutes, presenter_id, deadline, prerequisites, .. } = copy item
     expect Needs { minutes, presenter_id, deadline, prerequisites } == @model.items[item.id].needs
     expect item.meeting_id == @model.place_of(item.id)
     expect (item.status == "awaiting_minutes") == @model.awaits_minutes(item.id)
+    expect ids_of(item.papers) == @model.papers.keys().filter(id => @model.papers[id] == item.id)
+    expect ids_of(item.open_actions)
+      == @model.actions_where(action => action.item_id == item.id and not action.is_done)
   }
 
-  expect seen.listed().all(item => item.papers.size == 1 and item.open_actions.size == 1)
-  expect seen.open_actions() == List.filled_by(@model.items.size, at => at + 1)
-  for id, body in @approved {
-    expect @committee.nurse.get("/meetings/{id}/minutes").body == body
+  expect seen.open_actions() == @model.actions_where(action => not action.is_done)
+  for id in @model.minutes.keys() { @compare_minutes(id) }
+}
+
+fn ids_of(list: [Attached]) -> List<Int> { list.map(attached => attached.id) }
+
+data Entry is Json { item_id: Int, outcome: Text, actions: List<Attached> }
+data Document is Json { revision: Int, approved_by: Int?, entries: List<Entry> }
+
+fn Run.compare_minutes(self, id: Int) {
+  body = @committee.nurse.get("/meetings/{id}/minutes").body
+  if @approved.get(id) is some(approved) { expect body == approved }
+
+  (shown, minutes) = (json.decode<Document>(body), @model.minutes[id])
+  expect shown.revision == minutes.revision
+  expect (shown.approved_by is not none) == minutes.is_approved
+  expect shown.entries.map(entry => entry.item_id) == minutes.items
+  for entry in shown.entries {
+    expect (entry.outcome == "finished") == minutes.finished.has(entry.item_id)
+    expect ids_of(entry.actions)
+      == @model.actions_where(action => action.meeting_id == id and action.item_id == entry.item_id)
   }
 }
 
@@ -230,7 +332,7 @@ pub fn run_steps(steps: [Step]) {
       before = replace(edit seen, audit.look(committee))
       if not is_accepted { expect seen == before }
       run.compare(seen)
-      note_starts(edit last_starts, seen, step is :move(_, _) | :combine(_, _))
+      note_starts(edit last_starts, seen, step is :move(_, _) | :combine(_, _, _))
       seen.check(run.model.unfinished(), last_starts)
     }
   })
