@@ -47,7 +47,10 @@ SPEC.md is a short brief. These are the readings that most need the owner's eye.
 - Writing draft minutes finishes or refiles the items at once, without waiting for approval. Every
   member can read a draft. It keeps the titles, names and papers as they were when first written.
 - Correcting a draft can reopen an item, or finish one that hasn't since been withdrawn or come up
-  at another meeting. Each change to a draft raises its revision.
+  at another meeting. Finishing one adds a second `minuted` event to its history. Each change to a
+  draft raises its revision.
+- Only a change of meeting is a move. A new turn on the same agenda isn't, and nor is being finished
+  or withdrawn.
 - A merge can't be undone. The merged topic's id leads to the survivor's items and history.
 - At most 100 meetings are planned, 500 items unfinished and 2,000 actions open. An item has up to
   50 prerequisites and 20 papers, and a member up to 100 absences that aren't over.

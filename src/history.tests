@@ -37,3 +37,19 @@ test "a member reads a topic's history across meetings, and across a merge" {
       == "minuted"
   })
 }
+
+test "the history tells when a correction finishes an item that had been refiled" {
+  with_committee(committee => {
+    for on in [2, 9] { _ = committee.add_meeting(on) }
+    _ = committee.add_item(item_body(committee.add_topic("Doors"), 20))
+    skip(2 * 24h)
+    for outcome in ["carried_over", "finished", "finished"] {
+      _ = committee.secretary.put("/meetings/1/minutes", minutes_body([(1, outcome)]))
+    }
+
+    read = committee.nurse.get("/topics/1/history")
+    kinds = List.filled_by(read.int_at("items.size"), at => read.text_at("items.{at}.kind"))
+    expect kinds.join(" ") == "added placed minuted moved minuted"
+    expect read.text_at("items.4.outcome") == "finished" and read.int_at("items.4.meeting_id") == 1
+  })
+}

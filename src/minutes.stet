@@ -186,6 +186,9 @@ fn correct(secretary: Secretary, edit tx: Tx, heading: Heading, draft: Draft) {
     if outcome is :finished and row.outcome is not :finished {
       check_untouched_since(edit tx, item_id, heading.starts_at)
       items.set_state(secretary.officer, edit tx, item_id, :finished)
+
+      // Its history would otherwise end with its move to an agenda that it has now left.
+      history.record(edit tx, :minuted, item_id, id)
     } else if outcome is not :finished and row.outcome is :finished {
       items.set_state(secretary.officer, edit tx, item_id, :open)
     }

@@ -3,6 +3,7 @@ import json { Json }
 import time
 import server/scenarios { Reply }
 import ./audit { Attached, Seen }
+import ./ledger { Event, Move }
 import ./model { Absence, Action, Meeting, Model, Needs }
 import ./scenes { Committee, item_body, minutes_body, skip, with_committee }
 
@@ -48,6 +49,25 @@ pub type Step =
   | approve(MeetingPick)
   | approve_first_draft(MeetingPick)
 
+// What the history gives as the cause of the step's moves. A step that has none moves nothing.
+fn cause_of(step: Step) -> Str? {
+  match step {
+    :add_meeting(_, _) => "meeting_added"
+    :cancel(_) => "meeting_canceled"
+    :combine(_, _, _) => "meetings_combined"
+    :resize(_, _) => "length_changed"
+    :add_item(_, _, _, _, _) => "item_added"
+    :depend(_, _) | :stop_depending(_) | :lengthen(_, _) => "item_edited"
+    :set_presenter(_, _) | :set_deadline(_, _) => "item_edited"
+    :move(_, _) => "item_moved"
+    :withdraw(_) => "item_withdrawn"
+    :go_away(_, _) | :come_back(_) => "absences_changed"
+    :merge(_, _) => "topics_merged"
+    :write_minutes(_, _) => "minutes_written"
+    else => none
+  }
+}
+
 fn march(day: Int) -> Moment {
   time.parse(scenes.march(day)) else panic("March has that day")
 }
@@ -70,6 +90,7 @@ data Run {
   model: Model,
   reply: Reply? = none,              // The server's, to the latest step.
   approved: Map<Int, Text> = Map(),  // The minutes, as they read when they were approved.
+  events: List<Event> = [],          // What the topics' histories have to hold between them.
 }
 
 fn Run.note(edit self, take reply: Reply) -> Int {
@@ -233,13 +254,22 @@ fn answer_of(reply: Reply) -> Text {
   }
 }
 
-// The server has to accept or refuse it as the model does. Returns whether they accepted it.
+// The server has to refuse it as the model does, or report the same moves. Returns whether they
+// accepted it.
 fn Run.take_step(edit self, step: Step) -> Bool {
+  before = copy @model
   @reply = none
   var expected: Text = "accepted"
   @send(step) catch model.Refused(refused) { expected = refused.answer }
   @model.now = Clock.now()
-  if @reply is some(reply) { expect answer_of(reply) == expected }
+  if @reply is some(reply) {
+    expect answer_of(reply) == expected
+    if expected == "accepted" and cause_of(step) is not none {
+      expect json.decode<List<Move>>(reply.json_at("moves")) == ledger.moves_between(before, @model)
+    }
+  }
+
+  @events += ledger.events_between(before, @model, cause_of(step))
   expected == "accepted"
 }
 
@@ -291,6 +321,13 @@ fn Run.compare_minutes(self, id: Int) {
   }
 }
 
+fn Run.compare_histories(self) {
+  for topic_id, survivor in @model.survivors {
+    expect ledger.read_history(@committee.nurse, topic_id)
+      == @events.filter(event => @model.survivors[event.topic_id] == survivor)
+  }
+}
+
 // Only a move by hand or a joint meeting may take an item back in time.
 fn note_starts(edit last_starts: Map<Int, Moment>, seen: Seen, may_go_back: Bool) {
   for meeting in seen.meetings {
@@ -335,5 +372,7 @@ pub fn run_steps(steps: [Step]) {
       note_starts(edit last_starts, seen, step is :move(_, _) | :combine(_, _, _))
       seen.check(run.model.unfinished(), last_starts)
     }
+
+    run.compare_histories()
   })
 }
