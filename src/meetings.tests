@@ -57,6 +57,22 @@ test "canceling a meeting refiles its business, and what depends on it" {
   })
 }
 
+test "canceling a prerequisite's meeting doesn't give away a place that still fits" {
+  with_committee(committee => {
+    for on in [2, 9, 16] {
+      _ = committee.add_meeting(on, if on == 16 { 60 } else { 20 })
+    }
+
+    topic = committee.add_topic("Doors")
+    survey = committee.add_item(item_body(topic, 20))
+    decision = committee.add_item(item_body(topic, 60, after: [survey]))
+    urgent = committee.add_item(item_body(topic, 60).put("deadline", march(20)))
+
+    expect moves(committee.chair.post("/meetings/1/cancel", "")) == ["1:1>2"]
+    expect committee.agenda(3) == [decision] and committee.unplaced() == [urgent]
+  })
+}
+
 test "business isn't refiled to an earlier meeting, but the chair is told that it would fit" {
   with_committee(committee => {
     _ = committee.add_meeting(9)

@@ -132,6 +132,21 @@ test "an item that loses the joint meeting's time to a more urgent one is refile
   expect agenda(after, 2) == [2, 1] and agenda(after, 3) == [3]
 }
 
+test "the joint meeting takes each item whose prerequisite it had to turn away" {
+  // Items 1, 3 and 5 form a chain. Each is too long for what's left at the joint meeting by then.
+  chain = [
+    (1, needs(30)),
+    (1, needs(5, after: [1])),
+    (1, needs(20, after: [1])),
+    (1, needs(5, after: [3])),
+    (1, needs(15, after: [3])),
+    (1, needs(5, after: [5])),
+    (4, needs(40)),
+  ]
+  after = combined(plan_of([2, 3, 4], chain.map(((at, wanted)) => (some(at), wanted))), 1, 4)
+  expect agenda(after, 2) == [1, 3] and agenda(after, 3) == [5] and agenda(after, 4) == [7, 2, 4, 6]
+}
+
 test "an item that can't go back to the joint meeting doesn't go back to another" {
   after = combined(plan_of([1, 2, 4], [(2, needs(10)), (3, needs(10, after: [1]))]), 3, 1)
   expect agenda(after, 1) == [] and agenda(after, 2) == [1] and agenda(after, 4) == [2]

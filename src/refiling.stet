@@ -122,8 +122,12 @@ fn Plan.place_waiting(
       joining.has(id) or not progress.could_go_to(self, id, meeting_id)
     })
 
+  // Adding up the agenda for every item that waits would take most of a refiling's time.
+  var left = @meetings[meeting_id].minutes - @booked_minutes(meeting_id)
   var has_placed = false
   for at, id in order {
+    invariant has_placed
+      or left == @meetings[meeting_id].minutes - rules.booked_minutes(self, meeting_id)
     invariant progress.is_under_way(before, self, joining)
     invariant progress.adds_to(old self, self, meeting_id)
     invariant progress.has_kept_what_fits(before, self, meeting_id)
@@ -134,6 +138,7 @@ fn Plan.place_waiting(
 
     item = @items[id]
     if item.slot is none
+        and item.needs.minutes <= left
         and @may_go(id, joining, meeting_id)
         and @obstacle(item.needs, meeting_id) is none {
       spec earlier = self
@@ -141,6 +146,7 @@ fn Plan.place_waiting(
       // No old position is used again, so an item that's at its old one has never left it.
       @place(id, meeting_id, before.next_position(meeting_id))
       proof progress.kept_time_grows(before, earlier, self, meeting_id)
+      left -= item.needs.minutes
       has_placed = true
     }
   }
