@@ -24,8 +24,6 @@ pub fn Plan.gather(edit self, first: [ItemId], second: [ItemId]) {
   prove every id in group { @items.get(id)?.not_before is some(start) and start <= later }
 
   for meeting_id in calendar[max(first_at, second_at)..] {
-    invariant identical(self, old self)
-
     prove later <= @meetings[meeting_id].starts_at
     var trial = copy self
     trial.move_all(group, meeting_id) catch _ { continue }

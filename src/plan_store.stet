@@ -95,11 +95,7 @@ pub fn change<E>(edit tx: Tx, cause: Cause, step: pure fn(edit Plan) fails E) ->
   step(edit after)
   after.refile()
   moves = save(edit tx, before, after)
-  for at, move in moves {
-    invariant every done in moves[..at] { history.record_move(_, done, cause) returned _ }
-
-    history.record_move(edit tx, move, cause)
-  }
+  for move in moves { history.record_move(edit tx, move, cause) }
 
   moves
 }

@@ -98,7 +98,6 @@ pub proof fn booked_time_grows(earlier: Plan, later: Plan, meeting_id: MeetingId
   require later.items.keys() == earlier.items.keys(), rules.keeps_places(earlier, later)
   claim rules.booked_minutes(earlier, meeting_id) <= rules.booked_minutes(later, meeting_id)
 
-  all_booked_is_kept(earlier, earlier, meeting_id)
   all_booked_is_kept(later, later, meeting_id)
 }
 

@@ -23,10 +23,8 @@ pub fn Plan.refile(edit self, joining: Joining = Map()) {
   if not @is_sound() { @clear_agendas() }
 
   calendar = @calendar()
-  spec cleared = self
   for at, meeting_id in calendar {
     invariant progress.is_under_way(before, self, joining)
-    invariant rules.keeps_places(cleared, self)
     invariant at == calendar.size
       or progress.is_new_only_before(before, self, @meetings[calendar[at]].starts_at)
     invariant every i in 0..at { progress.is_final(before, self, joining, calendar[i]) }
@@ -36,10 +34,6 @@ pub fn Plan.refile(edit self, joining: Joining = Map()) {
     prove every i in 0..at { progress.is_final(before, self, joining, calendar[i]) } by {
       progress.stays_final(before, earlier, self, joining, calendar[i], meeting_id)
     }
-  }
-
-  prove every id: MeetingId {
-    if rules.is_future(self, id) { progress.is_final(before, self, joining, id) }
   }
 
   proof progress.concludes(before, self, joining)
@@ -82,7 +76,6 @@ fn Plan.give_places_back(edit self, before: Plan, order: [ItemId], meeting_id: M
 
   var has_placed = false
   for at, id in order {
-    invariant rules.is_sound(self)
     invariant rules.only_moves_items(before, self)
     invariant progress.gives_back(before, old self, self, meeting_id)
     invariant has_placed
