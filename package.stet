@@ -7,6 +7,6 @@ limits src/main.stet
 
   // One file says which rows a statement can reach. Plain SQL can reach any (stet doc POSTGRES).
   only src/access may use server/tables
-  only src/plan_store may use src/access.items_to_refile
+  only src/plan_store may use src/access.items_to_refile, src/history.record_move
   only src/history may use src/access.events_to_add
   nobody may use db.unchecked
