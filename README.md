@@ -70,17 +70,45 @@ A 409 has a `code` that says why.
 **Proved,** of the plan that's loaded from the database, and of each one that refiling saves:
 - An unfinished item is listed once: on one future agenda, or else on the unplaced list. Refiling
   adds and drops no item, and leaves alone the agenda of a meeting that has begun.
-- Every future agenda fits its meeting's length. Each item on it has its presenter free, is by its
-  deadline, and is placed after its unfinished prerequisites.
-- No item is left without a meeting while one could take it that's no earlier than the start
-  recorded for its last meeting. Recording that start is only tested.
-- If every agenda already fits, refiling moves no placed item. Bringing merged topics together
-  leaves no placed item unplaced.
+- Every future agenda that's saved fits its meeting's length. Each item on it has its presenter
+  free, is by its deadline, and is placed after its unfinished prerequisites.
+- No item is left without a meeting while one could take it that's no earlier than its last.
+- An item keeps its place and its turn if they still suit it, with its prerequisites where they end
+  up, and there's time for it beside the others that stayed. That holds when a meeting is canceled
+  too. If every agenda already fits, no placed item moves.
+- Any other item goes forward, never to a meeting before its last, and passes by none that still has
+  room for it and suits it. An item that's placed records that meeting's start, and one that's left
+  waiting keeps the start that it had.
+- Every route that writes a meeting, an item, a prerequisite or an absence refiles after its last
+  write, and the compiler refuses those tables to any other route. Its `moves` are just the changes
+  of meeting between the plan that it loaded and the one that it saved. Each of them, and no other,
+  is handed to the history.
 
-**Checked by the database on every commit:** approved minutes don't change, no agenda is too long,
-no item stays at a meeting that's off or minuted, and no two that are planned or held overlap.
+Three requests make moves of their own first. What's said above about keeping a place and going
+forward then applies to the refiling that follows. Of those moves themselves, this is proved:
+- A move by hand touches only that item, and finds an obstacle only if the meeting can't take it.
+- Combining keeps the same two rules, except that the combined meeting's items may go to the joint
+  one. That they do is only tested.
+- Bringing merged topics together moves no item back, and leaves no placed item unplaced. That it
+  moves any is only tested.
 
-**Only tested:** loading, saving and showing the plan, and that each route refiles when it should;
-which item goes first, and to which meeting; papers, actions, history and roles; requests at the
-same time, crashes and retries. One test checks the rules through the API after random requests, and
-test/largest.py fills every quota of the built server.
+The proofs stop at the SQL. They don't say that a statement reads or writes the right rows.
+
+**Checked by the database on every commit:**
+- Approved minutes don't change.
+- No agenda is too long, and no item is placed after its deadline. On a future agenda, each item has
+  its presenter free and comes after its unfinished prerequisites.
+- A placed item records its meeting's start, and an unplaced one keeps that of its last meeting.
+- No item stays at a meeting that's off or minuted, and no two that are planned or held overlap.
+
+**Checked whenever the plan is loaded,** since the proofs rely on it: no two meetings start
+together, and each placed item records its meeting's start.
+
+**Only tested:** loading, saving and showing the plan; which of several items gets a meeting's time;
+which requests are refused; papers, actions, roles, and writing and reading the history; requests at
+the same time, crashes and retries.
+
+Random sequences of requests go to the server and to a plain model (src/model.tests). After each
+request the two have to agree on its answer and its `moves`, on every agenda, and on papers, open
+actions and minutes. At the end they have to agree on every topic's history. test/largest.py fills
+every quota of the built server.
