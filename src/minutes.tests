@@ -71,6 +71,29 @@ test "a correction reopens or finishes an item" {
   })
 }
 
+test "a reopened item waits on the unplaced list while it needs one that has been withdrawn" {
+  after_a_meeting(committee => {
+    secretary = committee.secretary
+    _ = secretary.put("/meetings/1/minutes", minutes_body([
+      (1, "not_reached"),
+      (2, "finished"),
+      (3, "finished"),
+    ]))
+    skip(8 * 24h)
+    _ = secretary.put("/meetings/2/minutes", minutes_body([(1, "not_reached"), (4, "finished")]))
+    expect secretary.post("/items/1/withdraw", "").status() == 200
+
+    corrected = minutes_body([(1, "not_reached"), (4, "not_reached")])
+    expect moves(secretary.put("/meetings/2/minutes", corrected)) == []
+    expect committee.chair.get("/unplaced").json_at("items.0.obstacles")
+      == `[{"reason":"prerequisite_not_earlier","meeting_ids":[3]}]`
+    expect refusal(secretary.post("/items/4/move", `{"meeting_id":3}`))
+      == "409 prerequisite_not_earlier"
+    expect moves(secretary.patch("/items/4", `{"title":"Renamed"}`)) == []
+    expect moves(secretary.patch("/items/4", `{"prerequisites":[]}`)) == ["4:->3"]
+  })
+}
+
 test "a correction can't finish an item that has moved on" {
   after_a_meeting(committee => {
     secretary = committee.secretary
