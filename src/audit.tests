@@ -61,11 +61,10 @@ pub fn Seen.open_actions(self) -> List<Int> {
 }
 
 // Whether the item could come after the first `count` items of this meeting.
-fn Seen.fits(self, item: Item, meeting: Meeting, count: Int) -> Bool {
+fn Seen.fits(self, item: Item, meeting: Meeting, count: Int, finished: [Int]) -> Bool {
   before = meeting.agenda[..count]
   earlier =
     @meetings.filter(other => other.starts_at < meeting.starts_at).flat_map(other => other.agenda)
-  unfinished = @listed().map(other => other.id)
   ends_at = meeting.starts_at + 1m * meeting.minutes
   is_away = @absences.any(away => {
     away.member_id == item.presenter_id
@@ -76,20 +75,20 @@ fn Seen.fits(self, item: Item, meeting: Meeting, count: Int) -> Bool {
     and not is_away
     and meeting.starts_at <= (item.deadline else meeting.starts_at)
     and item.prerequisites.all(id => {
-      not unfinished.has(id) or (before + earlier).any(other => other.id == id)
+      finished.has(id) or (before + earlier).any(other => other.id == id)
     })
 }
 
 // `last_starts` has the start of the last meeting that each item was on.
-pub fn Seen.check(self, unfinished: [Int], last_starts: Map<Int, Moment>) {
+pub fn Seen.check(self, unfinished: [Int], last_starts: Map<Int, Moment>, finished: [Int] = []) {
   expect @listed().map(item => item.id).sorted() == unfinished.sorted()
   for meeting in @future() {
-    for at, item in meeting.agenda { expect @fits(item, meeting, at) }
+    for at, item in meeting.agenda { expect @fits(item, meeting, at, finished) }
 
     for item in @unplaced.items {
       is_later = meeting.starts_at >= (last_starts.get(item.id) else meeting.starts_at)
       if item.status == "unplaced" and is_later {
-        expect not @fits(item, meeting, meeting.agenda.size)
+        expect not @fits(item, meeting, meeting.agenda.size, finished)
       }
     }
   }

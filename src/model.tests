@@ -51,6 +51,10 @@ pub data Model {
 
 pub fn Model.unfinished(self) -> List<Int> { @items.keys().filter(id => @items[id].state is :open) }
 
+pub fn Model.finished(self) -> List<Int> {
+  @items.keys().filter(id => @items[id].state is :finished)
+}
+
 pub fn Model.place_of(self, id: Int) -> Int? {
   @meetings.keys().first_where(meeting_id => @meetings[meeting_id].agenda.has(id))
 }
@@ -81,7 +85,7 @@ fn Model.obstacle(self, needs: Needs, meeting_id: Int, ahead: [Int], booked: [In
 
   for id in needs.prerequisites {
     is_earlier = @place_of(id) is some(other) and @meetings[other].starts_at < meeting.starts_at
-    if @items[id].state is :open and not is_earlier and not ahead.has(id) {
+    if @items[id].state is not :finished and not is_earlier and not ahead.has(id) {
       return "prerequisite_not_earlier"
     }
   }

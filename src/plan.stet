@@ -40,8 +40,11 @@ pub type Plan {
   // Those that have been neither canceled nor minuted. Some may have begun. No two overlap.
   pub readonly meetings: Map<MeetingId, Meeting>,
   pub readonly absences: Map<MemberId, List<Absence>>,
-  // Only the unfinished ones, so a prerequisite that isn't here has been dealt with.
+  // Only the unfinished ones.
   pub readonly items: Map<ItemId, Item>,
+  // The prerequisites that have been discussed. One that's neither here nor in `items` has been
+  // withdrawn.
+  pub readonly finished: Set<ItemId>,
 }
   claim rules.starts_differ(@meetings)
   claim rules.starts_are_recorded(@meetings, @items)
@@ -52,6 +55,7 @@ pub fn Plan.new(
   take meetings: Map<MeetingId, Meeting>,
   take absences: Map<MemberId, List<Absence>>,
   take items: Map<ItemId, Item>,
+  take finished: Set<ItemId>,
 ) -> Plan {
   require meetings.all((id, meeting) => {
     meetings.all((other_id, other) => other_id == id or other.starts_at != meeting.starts_at)
@@ -62,7 +66,7 @@ pub fn Plan.new(
     meetings.get(slot.meeting_id) is not some(meeting) or item.not_before == meeting.starts_at
   })
 
-  Plan { now, meetings, absences, items }
+  Plan { now, meetings, absences, items, finished }
 }
 
 // ## Where an item is

@@ -29,6 +29,7 @@ test "a prerequisite has to be finished, or placed no later" {
   expect sample.obstacle(needs(5, after: [1]), MeetingId(each(2, 3))) is none
   expect sample.obstacle(needs(5, after: [1, 2]), MeetingId(3)) == :prerequisite_not_earlier
   expect sample.obstacle(needs(5, after: [99]), MeetingId(1)) is none
+  expect sample.obstacle(needs(5, after: [98]), MeetingId(3)) == :prerequisite_not_earlier
 }
 
 test "an item is on the unplaced list once its meeting has begun" {

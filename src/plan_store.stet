@@ -51,6 +51,12 @@ pub fn load(edit tx: Tx) -> Plan {
     from {access.items()} where state = 'open' order by id
     """)
 
+  finished = tx.all<ItemId>("""
+    select id from {access.items()} where state = 'finished' and id in (
+      select first_id from {access.prerequisites()} join {access.items()} on item.id = item_id
+      where item.state = 'open')
+    """)
+
   var absences = Map<MemberId, List<Absence>>()
   for each in tx.all<AbsenceRow>("select * from {access.absences()} where ends_at > now()") {
     absences.get_or_insert(each.member_id, []).push(each.absence)
@@ -61,6 +67,7 @@ pub fn load(edit tx: Tx) -> Plan {
     Map.of(meetings, each => (each.id, each.meeting)),
     absences,
     Map.of(items, each => (each.id, each.item())),
+    Set.of(finished),
   )
 }
 

@@ -50,6 +50,8 @@ pub spec fn can_take(plan: Plan, meeting_id: MeetingId, needs: Needs) -> Bool {
     and every id in needs.prerequisites {
       if plan.items.get(id) is some(first) {
         is_on(first, meeting_id) or is_at_earlier_meeting(plan, first, meeting)
+      } else {
+        plan.finished.has(id)
       }
     }
 }
@@ -69,6 +71,8 @@ pub spec fn suits(plan: Plan, item: Item) -> Bool {
     and every id in item.needs.prerequisites {
       if plan.items.get(id) is some(first) {
         comes_before(first, slot) or is_at_earlier_meeting(plan, first, meeting)
+      } else {
+        plan.finished.has(id)
       }
     }
 }
@@ -210,6 +214,7 @@ pub spec fn only_moves_items(before: Plan, after: Plan) -> Bool {
   after.now == before.now
     and identical(after.meetings, before.meetings)
     and identical(after.absences, before.absences)
+    and identical(after.finished, before.finished)
     and after.items.keys() == before.items.keys()
     and every id: ItemId {
       if before.items.get(id) is some(was) {

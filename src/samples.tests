@@ -19,7 +19,7 @@ pub fn needs(
 }
 
 // Each meeting lasts an hour. The items are numbered from 1, and each has its meeting if it's
-// placed. The absences are those of member 2.
+// placed. The absences are those of member 2. Item 99 is finished.
 pub fn plan_of(days: [Int], items: [(Int?, Needs)], away: [Absence] = []) -> Plan {
   var by_id = Map<ItemId, Item>()
   for index, (meeting, wanted) in items {
@@ -31,7 +31,7 @@ pub fn plan_of(days: [Int], items: [(Int?, Needs)], away: [Absence] = []) -> Pla
   }
 
   meetings = Map.of(days, n => (MeetingId(n), Meeting { starts_at: day(n), minutes: 60 }))
-  Plan.new(day(0), meetings, Map.of_pairs([(MemberId(2), copy away)]), by_id)
+  Plan.new(day(0), meetings, Map.of_pairs([(MemberId(2), copy away)]), by_id, Set.of([ItemId(99)]))
 }
 
 pub fn agenda(plan: Plan, meeting: Int) -> List<Int> {

@@ -370,7 +370,7 @@ pub fn run_steps(steps: [Step]) {
       if not is_accepted { expect seen == before }
       run.compare(seen)
       note_starts(edit last_starts, seen, step is :move(_, _) | :combine(_, _, _))
-      seen.check(run.model.unfinished(), last_starts)
+      seen.check(run.model.unfinished(), last_starts, run.model.finished())
     }
 
     run.compare_histories()
