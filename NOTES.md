@@ -39,6 +39,8 @@ SPEC.md is a short brief. These are the readings that most need the owner's eye.
 - A prerequisite may be earlier on the same agenda. Moving one by hand refiles what depends on it.
   Moving an item to its own meeting puts it last, which is how to reorder an agenda.
 - Prerequisites can't form a circle, and one can't be withdrawn while an unfinished item needs it.
+  If a correction reopens an item that needs a withdrawn one, it stays on the unplaced list until
+  that's taken out of its prerequisites.
 - A presenter has to be free for the whole meeting. Revoking their token doesn't move their items.
 - A meeting's start can't be changed: add another, and combine it into that. One that has begun can
   still be canceled or combined, until its minutes are written.

@@ -71,7 +71,7 @@ A 409 has a `code` that says why.
 - An unfinished item is listed once: on one future agenda, or else on the unplaced list. Refiling
   adds and drops no item, and leaves alone the agenda of a meeting that has begun.
 - Every future agenda that's saved fits its meeting's length. Each item on it has its presenter
-  free, is by its deadline, and is placed after its unfinished prerequisites.
+  free, is by its deadline, and each of its prerequisites is finished or placed earlier.
 - No item is left without a meeting while one could take it that's no earlier than its last.
 - An item keeps its place and its turn if they still suit it, with its prerequisites where they end
   up, and there's time for it beside the others that stayed. That holds when a meeting is canceled

@@ -164,7 +164,7 @@ fn Plan.is_away(self, member_id: MemberId, meeting: Meeting) -> Bool {
 // A position of none stands for the end of the agenda.
 fn Plan.follows_prerequisites(self, needs: Needs, meeting_id: MeetingId, position: Int?) -> Bool {
   needs.prerequisites.all(id => {
-    prerequisite = @items.get(id) else return true
+    prerequisite = @items.get(id) else return @finished.has(id)
     slot = prerequisite.slot else return false
     if slot.meeting_id == meeting_id { return position is not some(own) or slot.position < own }
     earlier = @meetings.get(slot.meeting_id) else return false
