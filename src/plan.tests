@@ -178,6 +178,15 @@ test "an item that has to come between them goes too" {
   expect agenda(gathered(sample, [1], [3]), 2) == [1, 2, 3]
 }
 
+test "they go further if the later meeting can't take the item that has to come between them" {
+  sample = plan_of(
+    [1, 2, 3],
+    [(1, needs(10)), (1, needs(20, after: [1])), (2, needs(10, after: [2])), (2, needs(30))],
+  )
+  after = gathered(sample, [1], [3])
+  expect agenda(after, 2) == [4] and agenda(after, 3) == [1, 2, 3]
+}
+
 test "gathering never costs an item its place or its deadline" {
   sample = each(
     plan_of([1, 2], [(1, needs(40)), (2, needs(40))]),
