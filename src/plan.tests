@@ -1,4 +1,4 @@
-import ./samples { agenda, day, needs, plan_of, unplaced }
+import ./samples { Business, agenda, day, day_of, drawn_plan, needs, plan_of, unplaced, waits_for }
 
 test "an item fits up to the meeting's last minute" {
   sample = plan_of([1], [(1, needs(25)), (1, needs(15))])
@@ -195,4 +195,36 @@ test "gathering never costs an item its place or its deadline" {
     plan_of([0, 2], [(0, needs(5)), (2, needs(5))]),
   )
   expect gathered(sample, [1], [2]).items == sample.items
+}
+
+type DayAway = Int where 2 <= it <= 4
+
+test "any two items are gathered at the first meeting that can take them and what lies between" (
+  business: Business,
+  away_on: DayAway,
+) {
+  before = drawn_plan(business, [Absence { starts_at: day(away_on), ends_at: day(away_on) + 1h }])
+  ids = before.items.keys().map(id => Int(id))
+  for (one, other) in ids.flat_map(one => ids.map(other => (one, other))) {
+    (one_day, other_day) = (day_of(before, one) else 0, day_of(before, other) else 0)
+    if one_day >= other_day { continue }
+
+    together = ids.filter(id => {
+      id == one or id == other or (waits_for(before, id, one) and waits_for(before, other, id))
+    })
+
+    expected = List.filled_by(12, at => at + 1).first_where(n => {
+      there = ids.filter(id => together.has(id) or day_of(before, id) == n)
+      n >= other_day
+        and there.sum(id => 10 * business[id - 1].tens) <= 60
+        and not (n == away_on and together.any(id => business[id - 1].is_by_member_2))
+    })
+
+    after = gathered(before, [one], [other])
+    if expected is none {
+      expect after.items == before.items
+    } else {
+      expect together.all(id => day_of(after, id) == expected)
+    }
+  }
 }

@@ -39,3 +39,38 @@ pub fn agenda(plan: Plan, meeting: Int) -> List<Int> {
 }
 
 pub fn unplaced(plan: Plan) -> List<Int> { plan.unplaced().map(id => Int(id)) }
+
+// ## Drawn plans
+
+type Tens = Int where 1 <= it <= 3
+type Day = Int where 1 <= it <= 3
+type Mask = Int where 0 <= it <= 63
+
+// The bits of `after` say which of the items before it in the list are its prerequisites.
+pub data Drawn { tens: Tens, day: Day, after: Mask, is_by_member_2: Bool }
+pub type Business = List<Drawn> where 2 <= it.size <= 7
+
+pub fn Drawn.needs(self, id: Int) -> Needs {
+  after = List.filled_by(id - 1, at => at + 1).filter(first => (@after >> (first - 1)) % 2 == 1)
+  needs(10 * @tens, after, presenter: if @is_by_member_2 { 2 } else { 1 })
+}
+
+// Each item is on its day, or the first after it that can take it. There's a meeting on each of twelve
+// days, so none is left unplaced.
+pub fn drawn_plan(business: Business, away: [Absence] = []) -> Plan {
+  items: List<(Int?, Needs)> = List.filled_by(business.size, at => (some(business[at].day), business[at].needs(at + 1)))
+  var plan = plan_of(List.filled_by(12, at => at + 1), items, away)
+  plan.refile()
+  plan
+}
+
+pub fn day_of(plan: Plan, id: Int) -> Int? {
+  plan.items[ItemId(id)].slot.map(slot => Int(slot.meeting_id))
+}
+
+// allow(may-not-terminate): A drawn item only needs those before it.
+pub fn waits_for(plan: Plan, id: Int, other: Int) -> Bool {
+  plan.items[ItemId(id)].needs.prerequisites.any(first => {
+    Int(first) == other or waits_for(plan, Int(first), other)
+  })
+}
