@@ -12,7 +12,8 @@ SPEC.md is a short brief. These are the readings that most need the owner's eye.
   it discussed late, change its deadline.
 - **What does merging two topics move?** Their items stay separate items. Those on each topic's
   next agenda are brought together at the later of the two meetings, or the first one after it that
-  can take them all. If none can, or that would cost any item its place, nothing moves.
+  can take them all, with any item that has to come between them. What depends on them is refiled.
+  If no meeting can take them, or any item would be left unplaced, nothing moves.
 - **Is a paper a file or a link?** It's a title and a link. The documents are kept elsewhere.
 
 ## Rules that must always hold

@@ -13,27 +13,51 @@ pub fn Plan.gather(edit self, first: [ItemId], second: [ItemId]) {
   second_at = calendar.find_where(meeting_id => @has_any_on(second, meeting_id)) else return
   if first_at == second_at { return }
 
-  // In the order of discussion, which puts prerequisites first.
   ours = @agenda(calendar[first_at]).filter(id => first.has(id))
   theirs = @agenda(calendar[second_at]).filter(id => second.has(id))
-  group = if first_at < second_at { ours + theirs } else { theirs + ours }
 
-  spec later = @meetings[calendar[max(first_at, second_at)]].starts_at
-  prove @meetings[calendar[first_at]].starts_at <= later
-  prove @meetings[calendar[second_at]].starts_at <= later
-  prove every id in group { @items.get(id)?.not_before is some(start) and start <= later }
+  later = @meetings[calendar[max(first_at, second_at)]].starts_at
+  in_order = @business_until(later)
+  together = @with_items_between(ours + theirs, in_order)
+  group = in_order.filter(id => together.has(id))
 
   for meeting_id in calendar[max(first_at, second_at)..] {
     prove later <= @meetings[meeting_id].starts_at
     var trial = copy self
     trial.move_all(group, meeting_id) catch _ { continue }
     trial.refile()
-    if group.all(id => trial.items[id].is_on(meeting_id)) and trial.places_all_of(self) {
-      self = trial
-    }
+    if trial.places_all_of(self) { self = trial }
 
     return
   }
+}
+
+// The items of the future meetings that start by this time. They're in the order of discussion,
+// which puts prerequisites first.
+fn Plan.business_until(self, time: Moment) -> List<ItemId> {
+  claim every id in result { @items.get(id)?.not_before is some(start) and start <= time }
+
+  var ids = List<ItemId>()
+  for meeting_id in @calendar() {
+    invariant every id in ids { @items.get(id)?.not_before is some(start) and start <= time }
+
+    if @meetings[meeting_id].starts_at <= time { ids += @agenda(meeting_id) }
+  }
+
+  ids
+}
+
+// An item that waits for one of these, and that another of them waits for, has to go wherever they
+// do.
+fn Plan.with_items_between(self, ids: [ItemId], in_order: [ItemId]) -> Set<ItemId> {
+  needed = @needed_by(ids)
+  var together = Set.of(ids)
+  for id in in_order {
+    follows_one = @items[id].needs.prerequisites.any(first => together.has(first))
+    if follows_one and needed.has(id) { together.add(id) }
+  }
+
+  together
 }
 
 fn Plan.has_any_on(self, ids: [ItemId], meeting_id: MeetingId) -> Bool {

@@ -124,6 +124,13 @@ fn Model.by_urgency(self) -> List<Int> {
 }
 
 // allow(may-not-terminate): Prerequisites form no circle.
+fn Model.waits_for(self, id: Int, other: Int) -> Bool {
+  @items[id].needs.prerequisites.any(first => {
+    @items[first].state is :open and (first == other or @waits_for(first, other))
+  })
+}
+
+// allow(may-not-terminate): Prerequisites form no circle.
 fn Model.add_in_order(self, id: Int, edit order: List<Int>) {
   if order.has(id) or @items[id].state is not :open { return }
   for first in @items[id].needs.prerequisites { @add_in_order(first, edit order) }
@@ -324,7 +331,12 @@ pub fn Model.merge(edit self, id: Int, into: Int) {
   their_start = @items[theirs.first() else return].last_start else panic("it's placed")
   if our_start == their_start { return }
 
-  group = if our_start < their_start { ours + theirs } else { theirs + ours }
+  next = ours + theirs
+  group = @future().flat_map(meeting_id => @meetings[meeting_id].agenda).filter(item => {
+    next.has(item)
+      or (next.any(one => @waits_for(item, one)) and next.any(one => @waits_for(one, item)))
+  })
+
   for meeting_id in @future() {
     if @meetings[meeting_id].starts_at < max(our_start, their_start) { continue }
     var trial = copy self
@@ -337,7 +349,7 @@ pub fn Model.merge(edit self, id: Int, into: Int) {
     trial.refile()
     is_harmless =
       @unfinished().all(item => @place_of(item) is none or trial.place_of(item) is not none)
-    if is_harmless and group.all(item => trial.place_of(item) == meeting_id) { self = trial }
+    if is_harmless { self = trial }
     return
   }
 }

@@ -124,6 +124,20 @@ pub fn Plan.booked_minutes(self, meeting_id: MeetingId) -> Int {
   total
 }
 
+// The unfinished items that these wait for, directly or through others.
+fn Plan.needed_by(self, ids: [ItemId]) -> Set<ItemId> {
+  var needed = Set<ItemId>(), pending = copy ids
+  while pending.pop() is some(id) {
+    for first in @items[id].needs.prerequisites {
+      if needed.has(first) or not @items.has(first) { continue }
+      needed.add(first)
+      pending.push(first)
+    }
+  }
+
+  needed
+}
+
 // ## Whether an item fits
 
 pub type Obstacle =

@@ -55,10 +55,11 @@ pub fn Drawn.needs(self, id: Int) -> Needs {
   needs(10 * @tens, after, presenter: if @is_by_member_2 { 2 } else { 1 })
 }
 
-// Each item is on its day, or the first after it that can take it. There's a meeting on each of twelve
-// days, so none is left unplaced.
+// Each item is on its day, or the first after it that can take it. There's a meeting on each of
+// twelve days, so none is left unplaced.
 pub fn drawn_plan(business: Business, away: [Absence] = []) -> Plan {
-  items: List<(Int?, Needs)> = List.filled_by(business.size, at => (some(business[at].day), business[at].needs(at + 1)))
+  items: List<(Int?, Needs)> =
+    List.filled_by(business.size, at => (some(business[at].day), business[at].needs(at + 1)))
   var plan = plan_of(List.filled_by(12, at => at + 1), items, away)
   plan.refile()
   plan
