@@ -114,6 +114,24 @@ test "an item that's moved by hand takes along what depends on it" {
   })
 }
 
+test "reordering an agenda doesn't hand an item's time to one that's waiting" {
+  with_committee(committee => {
+    (_, topic) = (committee.add_meeting(2), committee.add_topic("Doors"))
+    first = committee.add_item(item_body(topic, 20))
+    second = committee.add_item(item_body(topic, 30, after: [first]))
+    other = committee.add_item(item_body(topic, 10))
+    waiting = committee.add_item(item_body(topic, 30))
+
+    reply = match each("by hand", "by a new prerequisite") {
+      "by hand" => move(committee, first, 1)
+      else => committee.secretary.patch("/items/{first}", `{"prerequisites":[3]}`)
+    }
+
+    expect moves(reply) == []
+    expect committee.agenda(1) == [other, first, second] and committee.unplaced() == [waiting]
+  })
+}
+
 test "a move by hand is refused for each reason, and then changes nothing" {
   with_committee(committee => {
     for on in [2, 9, 16, 23, 30] {
