@@ -1,4 +1,6 @@
-import ./samples { Business, agenda, day, day_of, drawn_plan, needs, plan_of, unplaced, waits_for }
+import ./samples {
+  Business, Drawn, agenda, day, day_of, drawn_plan, needs, plan_of, unplaced, waits_for,
+}
 
 test "an item fits up to the meeting's last minute" {
   sample = plan_of([1], [(1, needs(25)), (1, needs(15))])
@@ -113,6 +115,24 @@ test "a meeting that has begun keeps its items, which count as placed earlier" {
 test "items that wait for each other are unplaced" {
   after = refiled(plan_of([1], [(1, needs(5, after: [2])), (1, needs(5, after: [1]))]))
   expect unplaced(after) == [1, 2]
+}
+
+type Turn = Int where 0 <= it <= 6
+
+test "if every agenda would fit in some order, no item loses its meeting to one that's waiting" (
+  business: Business,
+  turns: [Turn; 7],
+  waiting: Drawn,
+) {
+  drawn = drawn_plan(business)
+  var items = copy drawn.items
+  for id, edit item in items {
+    if edit item.slot is some(slot) { slot.position = 10 * turns[Int(id) - 1] + Int(id) }
+  }
+
+  items[ItemId(50)] = Item { needs: needs(10 * waiting.tens, by_day: waiting.day) }
+  after = refiled(Plan.new(drawn.now, drawn.meetings, drawn.absences, items, drawn.finished))
+  for id in 1..=business.size { expect day_of(after, id) == day_of(drawn, id) }
 }
 
 // ## Combining
