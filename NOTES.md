@@ -33,7 +33,8 @@ SPEC.md is a short brief. These are the readings that most need the owner's eye.
 - The nearest deadline goes first, and then the order of the old agendas. A prerequisite is as urgent
   as what waits for it. An overfull meeting's time is shared out in the same order.
 - An item that still fits keeps its place, even from a more urgent one. It still fits if its
-  prerequisite is refiled to a meeting that's still earlier than its own.
+  prerequisite is refiled to a meeting that's still earlier than its own. If it only stands ahead of
+  a prerequisite on the same agenda, it goes to the end of that agenda, before any newcomer.
 - Refiling never picks a meeting earlier than the item's last one. A move by hand may, and so may
   combining into an earlier meeting.
 - A combined meeting's items try the joint meeting first, and are otherwise refiled as usual.

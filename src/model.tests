@@ -154,7 +154,7 @@ fn Model.refile(edit self, joining: [Int] = [], joint_id: Int? = none) {
     }
 
     @meetings[meeting_id].agenda = agenda.filter(id => kept.has(id))
-    for id in order {
+    for id in order.filter(id => agenda.has(id)) + order {
       item = @items[id]
       may_go = if joining.has(id) {
         joint_id == meeting_id

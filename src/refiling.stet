@@ -1,6 +1,6 @@
 // Refiling settles one meeting at a time, soonest first. The meeting's own items that still fit
-// keep their places, and those that are on no agenda then share what time is left. So an item is
-// only judged once it's known which of its prerequisites come at earlier meetings.
+// stay on it, and those that are on no agenda then share what time is left. So an item is only
+// judged once it's known which of its prerequisites come at earlier meetings.
 part of plan
 
 // Items that may go to one meeting only, even if that's earlier than their last.
@@ -57,11 +57,18 @@ fn Plan.settle(edit self, before: Plan, order: [ItemId], joining: Joining, meeti
 
   proof progress.all_booked_is_kept(before, self, meeting_id)
   prove progress.has_kept_what_fits(before, self, meeting_id)
-  while @place_waiting(before, order, joining, meeting_id) {
+
+  // An item that only stood ahead of its prerequisite gets a later turn before any newcomer does.
+  own = order.filter(id => before.items[id].is_on(meeting_id))
+  while @place_waiting(before, own, joining, meeting_id)
+      or @place_waiting(before, order, joining, meeting_id) {
     invariant progress.is_under_way(before, self, joining)
     invariant progress.adds_to(old self, self, meeting_id)
     invariant progress.has_kept_what_fits(before, self, meeting_id)
   }
+
+  prove every id in order { joining.has(id) or not progress.could_go_to(self, id, meeting_id) }
+  prove progress.is_full(before, self, joining, meeting_id)
 }
 
 // Gives each of the meeting's own items one try at its old place. Returns whether any got it.
