@@ -73,6 +73,30 @@ test "canceling a prerequisite's meeting doesn't give away a place that still fi
   })
 }
 
+test "a canceled agenda keeps its order while it waits for another meeting" {
+  with_committee(committee => {
+    (_, topic) = (committee.add_meeting(2), committee.add_topic("Doors"))
+    for _ in 0..3 { _ = committee.add_item(item_body(topic, 20)) }
+    _ = committee.chair.post("/items/1/move", `{"meeting_id":1}`)
+    _ = committee.chair.post("/meetings/1/cancel", "")
+
+    expect committee.agenda(committee.add_meeting(9, 40)) == [2, 3] and committee.unplaced() == [1]
+  })
+}
+
+test "a canceled agenda's prerequisites keep their order when an urgent item needs them" {
+  with_committee(committee => {
+    for on in [2, 9] { _ = committee.add_meeting(on) }
+    topic = committee.add_topic("Doors")
+    for _ in 0..2 { _ = committee.add_item(item_body(topic, 20)) }
+    _ = committee.chair.post("/items/1/move", `{"meeting_id":1}`)
+    _ = committee.add_item(item_body(topic, 20, after: [1, 2]).put("deadline", march(20)))
+    _ = committee.chair.post("/meetings/1/cancel", "")
+
+    expect committee.agenda(2) == [2, 1, 3]
+  })
+}
+
 test "business isn't refiled to an earlier meeting, but the chair is told that it would fit" {
   with_committee(committee => {
     _ = committee.add_meeting(9)
