@@ -135,6 +135,47 @@ test "if every agenda would fit in some order, no item loses its meeting to one 
   for id in 1..=business.size { expect day_of(after, id) == day_of(drawn, id) }
 }
 
+// The same business, when this is the only meeting.
+fn with_only(sample: Plan, n: Int, minutes: Minutes) -> Plan {
+  meetings = Map.of_pairs([(MeetingId(n), Meeting { starts_at: day(n), minutes })])
+  refiled(Plan.new(sample.now, meetings, sample.absences, sample.items, sample.finished))
+}
+
+type Stopover = straight_on | shortened(Minutes) | no_meeting
+
+test "a canceled agenda keeps its order, behind an urgent item and what that needs" (
+  business: Business,
+  put_last: List<Turn>,
+  urgent: Turn,
+  stopover: Stopover,
+) {
+  items: List<(Int?, Needs)> = List.filled_by(business.size, at => {
+    (
+      none,
+      Needs { ..business[at].needs(at + 1), deadline: if at == urgent { day(9) } else { none } },
+    )
+  })
+
+  var sample = with_only(plan_of([], items), 1, 1440)
+  for turn in put_last {
+    sample.move_item(ItemId(1 + turn % business.size), MeetingId(1))
+    sample.refile()
+  }
+
+  was = agenda(sample, 1)
+  first = was.filter(id => {
+    urgent < business.size and (id == urgent + 1 or waits_for(sample, urgent + 1, id))
+  })
+
+  waiting = match stopover {
+    :straight_on => sample
+    :shortened(minutes) => with_only(sample, 1, minutes)
+    :no_meeting => with_only(sample, 0, 1440)
+  }
+
+  expect agenda(with_only(waiting, 2, 1440), 2) == first + was.filter(id => not first.has(id))
+}
+
 // ## Combining
 
 fn combined(take sample: Plan, source: Int, joint: Int) -> Plan {

@@ -67,7 +67,10 @@ fn Plan.settle(edit self, before: Plan, order: [ItemId], joining: Joining, meeti
     invariant progress.has_kept_what_fits(before, self, meeting_id)
   }
 
-  prove every id in order { joining.has(id) or not progress.could_go_to(self, id, meeting_id) }
+  prove every id in order {
+    joining.has(id) or not progress.could_go_to(self, id, meeting_id)
+  }
+
   prove progress.is_full(before, self, joining, meeting_id)
 }
 
