@@ -30,8 +30,10 @@ SPEC.md is a short brief. These are the readings that most need the owner's eye.
 ## Other rules
 - Refiling follows every change that could make an item fit or stop fitting. An item goes to the end
   of the first agenda that can take it. It's a first fit, and not a search for the best packing.
-- The nearest deadline goes first, and then the order of the old agendas. A prerequisite is as urgent
-  as what waits for it. An overfull meeting's time is shared out in the same order.
+- The nearest deadline goes first, and then the order of the old agendas. An unplaced item remembers
+  its turn on its last one. A prerequisite is as urgent as what waits for it, and an item's
+  prerequisites keep this order among themselves. An overfull meeting's time is shared out in the
+  same order.
 - An item that still fits keeps its place, even from a more urgent one. It still fits if its
   prerequisite is refiled to a meeting that's still earlier than its own. If it only stands ahead of
   a prerequisite on the same agenda, it goes to the end of that agenda, before any newcomer.

@@ -311,5 +311,14 @@ pub Migrations is db.Schema {
         """,
     ),
     db_rules.on_update("prerequisite_is_not_edited", "prerequisite", "false"),
+    // An item keeps its last position when it leaves an agenda.
+    db.step(
+      "keep_last_position",
+      """
+        alter table item drop constraint item_check;
+        alter table item add constraint placed_item_has_a_position
+          check (meeting_id is null or position is not null)
+        """,
+    ).ignorable(),
   ]
 }

@@ -61,6 +61,13 @@ test "the database refuses a wrong start for an item's last meeting" {
   })
 }
 
+test "an item needs a position on an agenda, and may keep it when it leaves" {
+  with_agenda(_ => {
+    expect refused_by("update item set position = null where id = 2") == "a value is invalid"
+    expect refused_by("update item set meeting_id = null where id = 2") is none
+  })
+}
+
 test "the database refuses an item whose presenter is away" {
   with_agenda(_ => {
     expect refused_by("insert into absence values (1, 3, '2027-03-08Z', '2027-03-09T10:01Z')")

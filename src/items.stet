@@ -160,9 +160,7 @@ fn withdraw(officer: Officer, edit tx: Tx, id: ItemId) -> Refiled {
 
 // This also takes it off its agenda.
 pub fn set_state(officer: Officer, edit tx: Tx, id: ItemId, state: State) {
-  tx.must_change(
-    "update {officer.items()} set state = {state}, meeting_id = null, position = null where id = {id}"
-  )
+  tx.must_change("update {officer.items()} set state = {state}, meeting_id = null where id = {id}")
 }
 
 // ## Prerequisites

@@ -22,7 +22,13 @@ fn Meeting.ends_at(self) -> Moment { @starts_at + 1m * @minutes }
 
 pub data Needs { minutes: Int, presenter_id: Int, deadline: Moment?, prerequisites: List<Int> }
 
-pub data Item { topic_id: Int, needs: Needs, state: ItemState = :open, last_start: Moment? = none }
+pub data Item {
+  topic_id: Int,
+  needs: Needs,
+  state: ItemState = :open,
+  last_start: Moment? = none,
+  last_turn: Int = 0,
+}
 
 pub data Absence { member_id: Int, starts_at: Moment, ends_at: Moment }
 
@@ -107,19 +113,21 @@ fn Model.take_off(edit self, id: Int) {
 }
 
 fn Model.append(edit self, id: Int, meeting_id: Int) {
+  starts_at = @meetings[meeting_id].starts_at
+  ahead = @unfinished().filter(other => @items[other].last_start == starts_at)
   @meetings[meeting_id].agenda.push(id)
-  @items[id].last_start = @meetings[meeting_id].starts_at
+  @items[id].last_start = starts_at
+  @items[id].last_turn = 1 + (ahead.map(other => @items[other].last_turn).max() else 0)
 }
 
 fn Model.by_urgency(self) -> List<Int> {
   ranked = @unfinished().sorted_by(id => {
     item = @items[id]
-    turn = if @place_of(id) is some(at) { @meetings[at].agenda.find(id) else -1 } else { -1 }
-    (item.needs.deadline else @now + 1000 * 24h, item.last_start else @now, turn, id)
+    (item.needs.deadline else @now + 1000 * 24h, item.last_start else @now, item.last_turn, id)
   })
 
   var order = List<Int>()
-  for id in ranked { @add_in_order(id, edit order) }
+  for id in ranked { @add_in_order(id, ranked, edit order) }
   order
 }
 
@@ -131,9 +139,12 @@ fn Model.waits_for(self, id: Int, other: Int) -> Bool {
 }
 
 // allow(may-not-terminate): Prerequisites form no circle.
-fn Model.add_in_order(self, id: Int, edit order: List<Int>) {
-  if order.has(id) or @items[id].state is not :open { return }
-  for first in @items[id].needs.prerequisites { @add_in_order(first, edit order) }
+fn Model.add_in_order(self, id: Int, ranked: [Int], edit order: List<Int>) {
+  if order.has(id) { return }
+  for first in ranked {
+    if @waits_for(id, first) { @add_in_order(first, ranked, edit order) }
+  }
+
   order.push(id)
 }
 

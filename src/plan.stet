@@ -29,6 +29,7 @@ pub data Item {
   needs: Needs,
   slot: Slot? = none,
   not_before: Moment? = none,  // The start of the last meeting that it was placed on.
+  last_position: Int? = none,  // Its position there.
 }
 
 pub fn Item.is_on(self, meeting_id: MeetingId) -> Bool {
@@ -47,7 +48,7 @@ pub type Plan {
   pub readonly finished: Set<ItemId>,
 }
   claim rules.starts_differ(@meetings)
-  claim rules.starts_are_recorded(@meetings, @items)
+  claim rules.places_are_recorded(@meetings, @items)
   claim every method { rules.only_moves_items(old self, self) }
 
 pub fn Plan.new(
@@ -63,7 +64,8 @@ pub fn Plan.new(
 
   require items.all((_, item) => {
     slot = item.slot else return true
-    meetings.get(slot.meeting_id) is not some(meeting) or item.not_before == meeting.starts_at
+    meeting = meetings.get(slot.meeting_id) else return true
+    item.not_before == meeting.starts_at and item.last_position == slot.position
   })
 
   Plan { now, meetings, absences, items, finished }
@@ -124,12 +126,13 @@ pub fn Plan.booked_minutes(self, meeting_id: MeetingId) -> Int {
   total
 }
 
-// The unfinished items that these wait for, directly or through others.
-fn Plan.needed_by(self, ids: [ItemId]) -> Set<ItemId> {
+// The unfinished items that these wait for, directly or through others. The search stops at those
+// in `except`.
+fn Plan.needed_by(self, ids: [ItemId], except: Set<ItemId> = Set()) -> Set<ItemId> {
   var needed = Set<ItemId>(), pending = copy ids
   while pending.pop() is some(id) {
     for first in @items[id].needs.prerequisites {
-      if needed.has(first) or not @items.has(first) { continue }
+      if except.has(first) or needed.has(first) or not @items.has(first) { continue }
       needed.add(first)
       pending.push(first)
     }

@@ -127,7 +127,9 @@ test "if every agenda would fit in some order, no item loses its meeting to one 
   drawn = drawn_plan(business)
   var items = copy drawn.items
   for id, edit item in items {
-    if edit item.slot is some(slot) { slot.position = 10 * turns[Int(id) - 1] + Int(id) }
+    position = 10 * turns[Int(id) - 1] + Int(id)
+    item.slot = item.slot.map(slot => Slot { ..slot, position })
+    item.last_position = position
   }
 
   items[ItemId(50)] = Item { needs: needs(10 * waiting.tens, by_day: waiting.day) }

@@ -35,10 +35,10 @@ data ItemRow is Row {
 
 fn ItemRow.item(self) -> Item {
   slot = @meeting_id.map(meeting_id => {
-    Slot { meeting_id, position: @position else panic("the table keeps these two together") }
+    Slot { meeting_id, position: @position else panic("the table gives a placed item a position") }
   })
 
-  Item { needs: @needs, slot, not_before: @not_before }
+  Item { needs: @needs, slot, not_before: @not_before, last_position: @position }
 }
 
 pub fn load(edit tx: Tx) -> Plan {
@@ -126,7 +126,7 @@ fn save(edit tx: Tx, before: Plan, after: Plan) -> List<Move> {
     (from_meeting_id, to_meeting_id) = (was.slot?.meeting_id, item.slot?.meeting_id)
     tx.must_change("""
       update {access.items_to_refile()}
-      set meeting_id = {to_meeting_id}, position = {item.slot?.position},
+      set meeting_id = {to_meeting_id}, position = {item.last_position},
         not_before = {item.not_before}
       where id = {item_id}
       """)

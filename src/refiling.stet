@@ -6,8 +6,19 @@ part of plan
 // Items that may go to one meeting only, even if that's earlier than their last.
 pub type Joining = Map<ItemId, MeetingId>
 
-pub fn Plan.refile(edit self, joining: Joining = Map()) {
-  proved require progress.are_free(self, joining)
+pub fn Plan.refile(edit self) {
+  claim rules.is_sound(self)
+  claim rules.keeps_what_fits(old self, self)
+  claim every id: ItemId { rules.went_to_first_fit(old self, self, id) }
+  claim rules.nothing_waits_needlessly(self)
+  claim rules.nothing_goes_back(old self, self)
+  claim if rules.is_sound(old self) { rules.keeps_places(old self, self) }
+
+  @refile_in_order(@by_urgency(), Map())
+}
+
+fn Plan.refile_in_order(edit self, order: [ItemId], joining: Joining) {
+  proved require progress.are_free(self, joining), every id, _ in @items { order.has(id) }
   claim rules.is_sound(self)
   claim rules.keeps_what_fits(old self, self)
   claim every id: ItemId {
@@ -19,7 +30,6 @@ pub fn Plan.refile(edit self, joining: Joining = Map()) {
   claim if rules.is_sound(old self) { rules.keeps_places(old self, self) }
 
   before = copy self
-  order = @by_urgency()
   if not @is_sound() { @clear_agendas() }
 
   calendar = @calendar()
@@ -190,6 +200,7 @@ pub fn Plan.combine(edit self, source_id: MeetingId, joint_id: MeetingId) {
       or rules.went_to_first_fit(old self, self, id)
   }
 
+  order = @by_urgency()
   var ids = @agenda(source_id)
   loop {
     invariant every id in ids {
@@ -197,7 +208,7 @@ pub fn Plan.combine(edit self, source_id: MeetingId, joint_id: MeetingId) {
     }
 
     var trial = copy self
-    trial.refile(Map.of(ids, id => (id, joint_id)))
+    trial.refile_in_order(order, Map.of(ids, id => (id, joint_id)))
     missed = ids.filter(id => not trial.items[id].is_on(joint_id))
     if missed.is_empty() {
       self = trial
@@ -228,7 +239,8 @@ pub fn Plan.calendar(self) -> List<MeetingId> {
 // ## Which item goes first
 
 // Orders the items by deadline, and then as they stood on the agendas. Each one's prerequisites are
-// brought forward to just before it, so they share its urgency.
+// brought forward to just before it, so they share its urgency, and keep this order among
+// themselves.
 fn Plan.by_urgency(self) -> List<ItemId> {
   claim every id: ItemId { result.has(id) == @items.has(id) }
 
@@ -238,13 +250,13 @@ fn Plan.by_urgency(self) -> List<ItemId> {
       item.needs.deadline is none,
       item.needs.deadline else @now,
       item.not_before else @now,
-      item.slot?.position else 0,
+      item.last_position else 0,
       Int(id),
     )
   })
 
   var order = List<ItemId>(), seen = Set<ItemId>()
-  for id in ranked { @add_after_prerequisites(id, edit order, edit seen) }
+  for id in ranked { @add_after_prerequisites(id, ranked, edit order, edit seen) }
 
   order
 }
@@ -253,6 +265,7 @@ fn Plan.by_urgency(self) -> List<ItemId> {
 fn Plan.add_after_prerequisites(
   self,
   id: ItemId,
+  ranked: [ItemId],
   edit order: List<ItemId>,
   edit seen: Set<ItemId>,
 ) {
@@ -270,10 +283,12 @@ fn Plan.add_after_prerequisites(
 
   claim if @items.has(id) { (old seen).has(id) or order.has(id) }
 
-  item = @items.get(id) else return
-  if seen.has(id) { return }
+  if not @items.has(id) or seen.has(id) { return }
   seen.add(id)
-  for first in item.needs.prerequisites { @add_after_prerequisites(first, edit order, edit seen) }
+  needed = @needed_by([id], except: seen)
+  for first in ranked.filter(other => needed.has(other)) {
+    @add_after_prerequisites(first, ranked, edit order, edit seen)
+  }
 
   order.push(id)
 }
@@ -359,17 +374,21 @@ fn Plan.put(edit self, id: ItemId, slot: Slot) {
 
   @items[id].slot = slot
   @items[id].not_before = @meetings[slot.meeting_id].starts_at
+  @items[id].last_position = slot.position
 }
 
+// This counts the items that have left the agenda too, since they remember their turn on it.
 fn Plan.next_position(self, meeting_id: MeetingId) -> Int {
+  proved require @meetings.has(meeting_id)
   claim every _, item in @items {
     if item.slot is some(slot) and slot.meeting_id == meeting_id { slot.position < result }
   }
 
+  starts_at = @meetings[meeting_id].starts_at
   var next = 1
   for _, item in @items {
-    if item.slot is some(slot) and slot.meeting_id == meeting_id {
-      next = max(next, slot.position + 1)
+    if item.not_before == starts_at and item.last_position is some(position) {
+      next = max(next, position + 1)
     }
   }
 

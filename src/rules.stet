@@ -94,14 +94,14 @@ pub spec fn starts_differ(meetings: Map<MeetingId, Meeting>) -> Bool {
   }
 }
 
-// An item on an agenda has that meeting's start as its last.
-pub spec fn starts_are_recorded(
+// An item on an agenda has that meeting's start, and its position there, as its last.
+pub spec fn places_are_recorded(
   meetings: Map<MeetingId, Meeting>,
   items: Map<ItemId, Item>,
 ) -> Bool {
   every _, item in items {
     if item.slot is some(slot) and meetings.get(slot.meeting_id) is some(meeting) {
-      item.not_before == meeting.starts_at
+      item.not_before == meeting.starts_at and item.last_position == slot.position
     }
   }
 }
@@ -158,9 +158,10 @@ pub spec fn keeps_what_fits(before: Plan, after: Plan) -> Bool {
 }
 
 // If it has a new place, that's no earlier than its last meeting. If it has none, it remembers the
-// same last meeting as before.
+// same last meeting and position as before.
 pub spec fn went_forward(after: Plan, was: Item, item: Item) -> Bool {
-  slot = item.slot else return item.not_before == was.not_before
+  slot = item.slot
+    else return item.not_before == was.not_before and item.last_position == was.last_position
   item == was
     or (after.meetings.get(slot.meeting_id) is some(meeting) and is_no_earlier(was, meeting))
 }
