@@ -14,13 +14,24 @@ SPEC.md is a short brief. These are the readings that most need the owner's eye.
   next agenda are brought together at the later of the two meetings, or the first one after it that
   can take them all, with any item that has to come between them. What depends on them is refiled.
   If no meeting can take them, or any item would be left unplaced, nothing moves.
+- **Should business that has never had a meeting go ahead of business that has?** Here it does,
+  unless a deadline says otherwise. So if a joint meeting is made longer for the combined meeting's
+  items, one from the unplaced list can take that time, and leave them unplaced. It could go last.
+- **Should an item keep its meeting when its prerequisite is refiled into that meeting?** Here it
+  competes for the time again, and can lose it to the canceled meeting's other items. It could have
+  first claim, at the risk of their deadlines.
+- **Must a joint meeting's time go strictly by urgency?** An item whose prerequisite can't go there
+  may lose it to a less urgent one, if a meeting before the joint one can take them. It's then
+  discussed sooner. A strict order would need a much slower search.
+- **What happens to the items of a member who leaves?** Revoking their token doesn't move them, and
+  they can still be given more. Change the presenter, or give them a long absence.
 - **Is a paper a file or a link?** It's a title and a link. The documents are kept elsewhere.
 
 ## Rules that must always hold
 1. No business is lost or listed twice: every unfinished item is on exactly one future agenda, or on
    the unplaced list.
 2. An item is only put on a meeting that has time for it, that its presenter can attend, and that
-   starts by its deadline, and only after its prerequisites.
+   starts by its deadline, and only if each of its prerequisites is finished or placed earlier.
 3. An item doesn't wait on the unplaced list while a later meeting could take it.
 4. Approved minutes never change, whatever is merged, edited or removed afterward.
 5. Papers and open actions stay with their item, wherever it goes.
@@ -45,7 +56,7 @@ SPEC.md is a short brief. These are the readings that most need the owner's eye.
 - Prerequisites can't form a circle, and one can't be withdrawn while an unfinished item needs it.
   If a correction reopens an item that needs a withdrawn one, it stays on the unplaced list until
   that's taken out of its prerequisites.
-- A presenter has to be free for the whole meeting. Revoking their token doesn't move their items.
+- A presenter has to be free for the whole meeting.
 - A meeting's start can't be changed: add another, and combine it into that. One that has begun can
   still be canceled or combined, until its minutes are written.
 - An open action whose item is finished or withdrawn is a matter arising at the meeting that's under

@@ -28,7 +28,8 @@ The administrator adds a secretary, who plans two meetings and an item, and canc
 ## Routes
 Bodies are JSON, times are RFC 3339, and `?` marks a field that may be left out. An *officer* is the
 chair or the secretary. A change that refiles anything replies with its `moves`, where null is the
-unplaced list. A write that's repeated with the same `idempotency-key` header gets its first reply.
+unplaced list. A write that's repeated with the same `idempotency-key` header gets its first reply,
+except that a repeated request for a token makes another, and the first stops working.
 Lists, apart from agendas and `/unplaced`, take `limit`, and `after` with the last page's `next`.
 A 409 has a `code` that says why.
 
@@ -71,11 +72,13 @@ A 409 has a `code` that says why.
 - An unfinished item is listed once: on one future agenda, or else on the unplaced list. Refiling
   adds and drops no item, and leaves alone the agenda of a meeting that has begun.
 - Every future agenda that's saved fits its meeting's length. Each item on it has its presenter
-  free, is by its deadline, and each of its prerequisites is finished or placed earlier.
+  free and is by its deadline. Each of its prerequisites is finished or placed earlier, which may be
+  at a meeting that still awaits its minutes.
 - No item is left without a meeting while one could take it that's no earlier than its last.
 - An item keeps its place and its turn if they still suit it, with its prerequisites where they end
   up, and there's time for it beside the others that stayed. That holds when a meeting is canceled
-  too. If every agenda already fits, no placed item moves.
+  too. If every agenda already fits, no placed item moves. That an item which only needs a later
+  turn stays at its meeting is only tested.
 - Any other item goes forward, never to a meeting before its last, and passes by none that still has
   room for it and suits it. An item that's placed records that meeting's start, and one that's left
   waiting keeps the start that it had.
@@ -90,7 +93,7 @@ forward then applies to the refiling that follows. Of those moves themselves, th
 - Combining keeps the same two rules, except that the combined meeting's items may go to the joint
   one. That they do is only tested.
 - Bringing merged topics together moves no item back, and leaves no placed item unplaced. That it
-  moves any is only tested.
+  moves any, and to the first meeting that can take them, is only tested.
 
 The proofs stop at the SQL. They don't say that a statement reads or writes the right rows.
 
@@ -102,13 +105,15 @@ The proofs stop at the SQL. They don't say that a statement reads or writes the 
 - No item stays at a meeting that's off or minuted, and no two that are planned or held overlap.
 
 **Checked whenever the plan is loaded,** since the proofs rely on it: no two meetings start
-together, and each placed item records its meeting's start.
+together, and each placed item records its meeting's start and its position.
 
-**Only tested:** loading, saving and showing the plan; which of several items gets a meeting's time;
-which requests are refused; papers, actions, roles, and writing and reading the history; requests at
-the same time, crashes and retries.
+**Only tested:** loading, saving and showing the plan; which of several items gets a meeting's time,
+and in what order they're added to its agenda; which requests are refused, and the reasons given;
+papers, actions, roles, and writing and reading the history; requests at the same time, crashes and
+retries.
 
 Random sequences of requests go to the server and to a plain model (src/model.tests). After each
 request the two have to agree on its answer and its `moves`, on every agenda, and on papers, open
-actions and minutes. At the end they have to agree on every topic's history. test/largest.py fills
-every quota of the built server.
+actions and minutes. At the end they have to agree on every topic's history. The model follows the
+same steps as the server, so src/plan.tests also draws plans, and checks the outcome of merging,
+reordering and canceling without those steps. test/largest.py fills every quota of the built server.
