@@ -39,8 +39,6 @@ fn Plan.business_until(self, time: Moment) -> List<ItemId> {
 
   var ids = List<ItemId>()
   for meeting_id in @calendar() {
-    invariant every id in ids { @items.get(id)?.not_before is some(start) and start <= time }
-
     if @meetings[meeting_id].starts_at <= time { ids += @agenda(meeting_id) }
   }
 

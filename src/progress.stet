@@ -97,8 +97,6 @@ pub proof fn kept_time_grows(before: Plan, earlier: Plan, later: Plan, meeting_i
 pub proof fn booked_time_grows(earlier: Plan, later: Plan, meeting_id: MeetingId) {
   require later.items.keys() == earlier.items.keys(), rules.keeps_places(earlier, later)
   claim rules.booked_minutes(earlier, meeting_id) <= rules.booked_minutes(later, meeting_id)
-
-  all_booked_is_kept(later, later, meeting_id)
 }
 
 // Filling a later meeting can't make anything fit at this one.

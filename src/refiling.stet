@@ -34,9 +34,12 @@ fn Plan.refile_in_order(edit self, order: [ItemId], joining: Joining) {
 
   calendar = @calendar()
   for at, meeting_id in calendar {
+    // The plan is sound throughout, and nothing new is on a meeting that's still to be settled.
     invariant progress.is_under_way(before, self, joining)
     invariant at == calendar.size
       or progress.is_new_only_before(before, self, @meetings[calendar[at]].starts_at)
+
+    // The meetings that have been settled need no second look.
     invariant every i in 0..at { progress.is_final(before, self, joining, calendar[i]) }
 
     spec earlier = self
