@@ -3,29 +3,9 @@
 ## Open questions
 SPEC.md is a short brief. These are the readings that most need the owner's eye.
 
-- **Where is an item once its meeting has begun?** That agenda is no longer a future one, and nobody
-  has said yet whether the item was finished. So it's on the unplaced list, as `awaiting_minutes`,
-  until the minutes are written or the meeting is canceled. Meanwhile it can't be moved, edited or
-  withdrawn, and it still counts as placed earlier for the items that depend on it.
-- **May an item be placed after its deadline?** The brief's conditions for a move leave deadlines
-  out. Here it may not, even by hand, so that a missed deadline always reaches the chair. To have
-  it discussed late, change its deadline.
-- **What does merging two topics move?** Their items stay separate items. Those on each topic's
-  next agenda are brought together at the later of the two meetings, or the first one after it that
-  can take them all, with any item that has to come between them. What depends on them is refiled.
-  If no meeting can take them, or any item would be left unplaced, nothing moves.
 - **Should business that has never had a meeting go ahead of business that has?** Here it does,
   unless a deadline says otherwise. So if a joint meeting is made longer for the combined meeting's
   items, one from the unplaced list can take that time, and leave them unplaced. It could go last.
-- **Should an item keep its meeting when its prerequisite is refiled into that meeting?** Here it
-  competes for the time again, and can lose it to the canceled meeting's other items. It could have
-  first claim, at the risk of their deadlines.
-- **Must a joint meeting's time go strictly by urgency?** An item whose prerequisite can't go there
-  may lose it to a less urgent one, if a meeting before the joint one can take them. It's then
-  discussed sooner. A strict order would need a much slower search.
-- **What happens to the items of a member who leaves?** Revoking their token doesn't move them, and
-  they can still be given more. Change the presenter, or give them a long absence.
-- **Is a paper a file or a link?** It's a title and a link. The documents are kept elsewhere.
 
 ## Rules that must always hold
 1. No business is lost or listed twice: every unfinished item is on exactly one future agenda, or on
@@ -48,17 +28,30 @@ SPEC.md is a short brief. These are the readings that most need the owner's eye.
 - An item that still fits keeps its place, even from a more urgent one. It still fits if its
   prerequisite is refiled to a meeting that's still earlier than its own. If it only stands ahead of
   a prerequisite on the same agenda, it goes to the end of that agenda, before any newcomer.
+- An item competes for its meeting's time again when its prerequisite is refiled into that meeting,
+  and can lose it to the canceled meeting's other items.
+- No item is placed after its deadline, even by hand, so a missed deadline always reaches the chair.
+  To have it discussed late, change its deadline.
 - Refiling never picks a meeting earlier than the item's last one. A move by hand may, and so may
   combining into an earlier meeting.
 - A combined meeting's items try the joint meeting first, and are otherwise refiled as usual.
+- A joint meeting's time needn't go strictly by urgency. An item whose prerequisite can't go there
+  may lose it to a less urgent one, if a meeting before the joint one can take the item and its
+  prerequisite. It's then discussed sooner.
 - A prerequisite may be earlier on the same agenda. Moving one by hand refiles what depends on it.
   Moving an item to its own meeting puts it last, which is how to reorder an agenda.
 - Prerequisites can't form a circle, and one can't be withdrawn while an unfinished item needs it.
   If a correction reopens an item that needs a withdrawn one, it stays on the unplaced list until
   that's taken out of its prerequisites.
 - A presenter has to be free for the whole meeting.
+- Revoking a member's token moves none of their items, and they can still be given more. To move
+  them, change the presenter, or give the member a long absence.
 - A meeting's start can't be changed: add another, and combine it into that. One that has begun can
   still be canceled or combined, until its minutes are written.
+- An item whose meeting has begun is on the unplaced list, as `awaiting_minutes`, until the minutes
+  are written or the meeting is called off. Meanwhile it can't be moved, edited or withdrawn, and it
+  still counts as placed earlier for the items that depend on it.
+- A paper is a title and a link. The documents are kept elsewhere.
 - An open action whose item is finished or withdrawn is a matter arising at the meeting that's under
   way or next. If there's none, it's on the unplaced list.
 - Writing draft minutes finishes or refiles the items at once, without waiting for approval. Every
@@ -68,6 +61,10 @@ SPEC.md is a short brief. These are the readings that most need the owner's eye.
   draft raises its revision.
 - Only a change of meeting is a move. A new turn on the same agenda isn't, and nor is being finished
   or withdrawn.
+- When two topics are merged, their items stay separate items. Those on each topic's next agenda are
+  brought together at the later of the two meetings, or the first one after it that can take them
+  all, with any item that has to come between them. What depends on them is refiled. If no meeting
+  can take them, or any item would be left unplaced, nothing moves.
 - A merge can't be undone. The merged topic's id leads to the survivor's items and history.
 - At most 100 meetings are planned, 500 items unfinished and 2,000 actions open. An item has up to
   50 prerequisites and 20 papers, and a member up to 100 absences that aren't over.
