@@ -1,6 +1,6 @@
 import keys
 import server/scenarios { wait }
-import ./scenes { item_body, march, moves, refusal, with_committee }
+import ./scenes { Committee, item_body, march, moves, refusal, with_committee }
 
 with scenarios
 with Keys, keys.KeyChecks = scenes.fake_keys()
@@ -159,5 +159,50 @@ test "a meeting can be combined into an earlier one, which is made longer" {
     expect moves(chair.post("/meetings/2/combine", `{"into":1,"minutes":100}`))
       == ["2:2>1", "3:2>-"]
     expect refusal(chair.post("/meetings/1/combine", `{"into":2}`)) == "409 not_planned"
+  })
+}
+
+// ## Displaced business and new business
+
+// Meetings 1 and 2 are full with items 1 and 2. Item 3 is as long, and has never had a meeting.
+fn with_new_business_waiting(scene: fn(Committee)) {
+  with_committee(committee => {
+    for on in [2, 9] { _ = committee.add_meeting(on) }
+    topic = committee.add_topic("Doors")
+    for _ in 0..3 { _ = committee.add_item(item_body(topic, 60)) }
+    scene(committee)
+  })
+}
+
+const combine_and_lengthen: Str = `{"into":2,"minutes":120}`
+
+test "the time that's added to a joint meeting goes to the combined business" {
+  with_new_business_waiting(committee => {
+    expect moves(committee.secretary.post("/meetings/1/combine", combine_and_lengthen)) == ["1:1>2"]
+    expect committee.agenda(2) == [2, 1] and committee.unplaced() == [3]
+  })
+}
+
+test "a meeting that's added after a cancellation goes to the canceled business" {
+  with_new_business_waiting(committee => {
+    _ = committee.secretary.post("/meetings/1/cancel", "")
+    expect committee.agenda(committee.add_meeting(16)) == [1] and committee.unplaced() == [3]
+  })
+}
+
+test "new business that has a deadline goes before displaced business that has none" {
+  with_new_business_waiting(committee => {
+    _ = committee.secretary.patch("/items/3", `{"deadline":"2027-03-20T00:00:00Z"}`)
+    _ = committee.secretary.post("/meetings/1/combine", combine_and_lengthen)
+    expect committee.agenda(2) == [2, 3] and committee.unplaced() == [1]
+  })
+}
+
+test "new business that displaced business needs goes before other new business" {
+  with_committee(committee => {
+    (_, topic) = (committee.add_meeting(2), committee.add_topic("Doors"))
+    for _ in 0..4 { _ = committee.add_item(item_body(topic, 30)) }
+    _ = committee.secretary.patch("/items/2", `{"prerequisites":[4]}`)
+    expect committee.agenda(1) == [1, 4] and committee.unplaced() == [2, 3]
   })
 }
