@@ -19,6 +19,7 @@ pub fn Plan.refile(edit self) {
 
 fn Plan.refile_in_order(edit self, order: [ItemId], joining: Joining) {
   proved require progress.are_free(self, joining), every id, _ in @items { order.has(id) }
+  proved require rules.new_business_comes_last(self, order)
   claim rules.is_sound(self)
   claim rules.keeps_what_fits(old self, self)
   claim every id: ItemId {
@@ -246,6 +247,7 @@ pub fn Plan.calendar(self) -> List<MeetingId> {
 // themselves.
 fn Plan.by_urgency(self) -> List<ItemId> {
   claim every id: ItemId { result.has(id) == @items.has(id) }
+  claim rules.new_business_comes_last(self, result)
 
   ranked = @items.keys().sorted_by(id => {
     item = @items[id]

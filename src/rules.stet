@@ -191,6 +191,38 @@ pub spec fn nothing_goes_back(before: Plan, after: Plan) -> Bool {
   }
 }
 
+// It has never been on an agenda, so it remembers no meeting and no turn.
+spec fn is_new(item: Item) -> Bool { item.not_before is none and item.last_position is none }
+
+pub spec fn is_needed(plan: Plan, id: ItemId) -> Bool {
+  any _, item in plan.items { item.needs.prerequisites.has(id) }
+}
+
+// Whether `later_id` is new, and has to let `first_id` go first: that has been on an agenda or was
+// added sooner, and no deadline or prerequisite says otherwise.
+pub spec fn gives_way(plan: Plan, later_id: ItemId, first_id: ItemId) -> Bool {
+  later = plan.items.get(later_id) else return false
+  first = plan.items.get(first_id) else return false
+  is_new(later)
+    and (first.not_before is not none or (is_new(first) and Int(first_id) < Int(later_id)))
+    and not is_due_sooner(later.needs, first.needs)
+    and not is_needed(plan, later_id)
+}
+
+spec fn is_due_sooner(needs: Needs, other: Needs) -> Bool {
+  deadline = needs.deadline else return false
+  if other.deadline is some(other_deadline) { deadline < other_deadline } else { true }
+}
+
+// Every item that a new one has to give way to is before it in the order.
+pub spec fn new_business_comes_last(plan: Plan, order: [ItemId]) -> Bool {
+  every at in 0..order.size {
+    every id: ItemId {
+      if gives_way(plan, order[at], id) { order[..at].has(id) }
+    }
+  }
+}
+
 pub spec fn changes_only(before: Plan, after: Plan, id: ItemId) -> Bool {
   every other: ItemId {
     other == id or after.items.get(other) == before.items.get(other)
