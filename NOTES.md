@@ -1,11 +1,7 @@
 # Notes
 
 ## Open questions
-SPEC.md is a short brief. These are the readings that most need the owner's eye.
-
-- **Should business that has never had a meeting go ahead of business that has?** Here it does,
-  unless a deadline says otherwise. So if a joint meeting is made longer for the combined meeting's
-  items, one from the unplaced list can take that time, and leave them unplaced. It could go last.
+None.
 
 ## Rules that must always hold
 1. No business is lost or listed twice: every unfinished item is on exactly one future agenda, or on
@@ -17,14 +13,17 @@ SPEC.md is a short brief. These are the readings that most need the owner's eye.
 5. Papers and open actions stay with their item, wherever it goes.
 6. Only the chair and the secretary change meetings, topics and items. Only the secretary writes the
    minutes, and only the chair approves them.
+7. Unless a deadline or a prerequisite says otherwise, refiling offers a meeting's time to business
+   that has been on an agenda before business that never has.
 
 ## Other rules
 - Refiling follows every change that could make an item fit or stop fitting. An item goes to the end
   of the first agenda that can take it. It's a first fit, and not a search for the best packing.
-- The nearest deadline goes first, and then the order of the old agendas. An unplaced item remembers
-  its turn on its last one. A prerequisite is as urgent as what waits for it, and an item's
-  prerequisites keep this order among themselves. An overfull meeting's time is shared out in the
-  same order.
+- The nearest deadline goes first. Where deadlines don't decide, items go in the order of their old
+  agendas, and then those that have never been on one, in the order in which they were added. A
+  prerequisite is as urgent as what waits for it, and an item's prerequisites keep this order among
+  themselves. An overfull meeting's time is shared out in the same order.
+- An item that's off its agenda remembers its turn on it.
 - An item that still fits keeps its place, even from a more urgent one. It still fits if its
   prerequisite is refiled to a meeting that's still earlier than its own. If it only stands ahead of
   a prerequisite on the same agenda, it goes to the end of that agenda, before any newcomer.

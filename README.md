@@ -82,6 +82,9 @@ A 409 has a `code` that says why.
 - Any other item goes forward, never to a meeting before its last, and passes by none that still has
   room for it and suits it. An item that's placed records that meeting's start, and one that's left
   waiting keeps the start that it had.
+- In the order that refiling is given, an item that has never been on an agenda comes after each one
+  that has, and after each that was added before it, unless it's due sooner or an unfinished item
+  needs it. That a meeting's time is then handed out in that order is only tested.
 - Every route that writes a meeting, an item, a prerequisite or an absence refiles after its last
   write, and the compiler refuses those tables to any other route. Its `moves` are just the changes
   of meeting between the plan that it loaded and the one that it saved. Each of them, and no other,
@@ -116,4 +119,5 @@ Random sequences of requests go to the server and to a plain model (src/model.te
 request the two have to agree on its answer and its `moves`, on every agenda, and on papers, open
 actions and minutes. At the end they have to agree on every topic's history. The model follows the
 same steps as the server, so src/plan.tests also draws plans, and checks the outcome of merging,
-reordering and canceling without those steps. test/largest.py fills every quota of the built server.
+reordering and canceling, and what time new business gets, without those steps. test/largest.py
+fills every quota of the built server.

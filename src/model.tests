@@ -121,9 +121,10 @@ fn Model.append(edit self, id: Int, meeting_id: Int) {
 }
 
 fn Model.by_urgency(self) -> List<Int> {
+  far_off = @now + 1000 * 24h  // This is after every deadline and meeting in the tests.
   ranked = @unfinished().sorted_by(id => {
     item = @items[id]
-    (item.needs.deadline else @now + 1000 * 24h, item.last_start else @now, item.last_turn, id)
+    (item.needs.deadline else far_off, item.last_start else far_off, item.last_turn, id)
   })
 
   var order = List<Int>()

@@ -129,6 +129,10 @@ pub fn Plan.booked_minutes(self, meeting_id: MeetingId) -> Int {
 // The unfinished items that these wait for, directly or through others. The search stops at those
 // in `except`.
 fn Plan.needed_by(self, ids: [ItemId], except: Set<ItemId> = Set()) -> Set<ItemId> {
+  claim every id: ItemId {
+    if result.has(id) { rules.is_needed(self, id) }
+  }
+
   var needed = Set<ItemId>(), pending = copy ids
   while pending.pop() is some(id) {
     for first in @items[id].needs.prerequisites {

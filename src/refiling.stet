@@ -242,9 +242,9 @@ pub fn Plan.calendar(self) -> List<MeetingId> {
 
 // ## Which item goes first
 
-// Orders the items by deadline, and then as they stood on the agendas. Each one's prerequisites are
-// brought forward to just before it, so they share its urgency, and keep this order among
-// themselves.
+// Orders the items by deadline, and then as they stood on the agendas. Those that have never been
+// on one come next, as they were added. Each one's prerequisites are brought forward to just before
+// it, so they share its urgency, and keep this order among themselves.
 fn Plan.by_urgency(self) -> List<ItemId> {
   claim every id: ItemId { result.has(id) == @items.has(id) }
   claim rules.new_business_comes_last(self, result)
@@ -254,6 +254,7 @@ fn Plan.by_urgency(self) -> List<ItemId> {
     (
       item.needs.deadline is none,
       item.needs.deadline else @now,
+      item.not_before is none,
       item.not_before else @now,
       item.last_position else 0,
       Int(id),
@@ -261,7 +262,28 @@ fn Plan.by_urgency(self) -> List<ItemId> {
   })
 
   var order = List<ItemId>(), seen = Set<ItemId>()
-  for id in ranked { @add_after_prerequisites(id, ranked, edit order, edit seen) }
+  prove every j in 0..ranked.size {
+    every i in j..ranked.size { not rules.gives_way(self, ranked[j], ranked[i]) }
+  }
+
+  for at, id in ranked {
+    invariant every other: ItemId {
+      if seen.has(other) { order.has(other) }
+    }
+
+    invariant every other: ItemId {
+      if order.has(other) { @items.has(other) }
+    }
+
+    invariant every other in ranked[..at] { order.has(other) }
+    invariant rules.new_business_comes_last(self, order)
+
+    prove every other: ItemId {
+      if rules.gives_way(self, id, other) { ranked[..at].has(other) }
+    }
+
+    @add_after_prerequisites(id, ranked, edit order, edit seen)
+  }
 
   order
 }
@@ -274,6 +296,11 @@ fn Plan.add_after_prerequisites(
   edit order: List<ItemId>,
   edit seen: Set<ItemId>,
 ) {
+  proved require rules.new_business_comes_last(self, order)
+  proved require every other: ItemId {
+    if rules.gives_way(self, id, other) { order.has(other) }
+  }
+
   claim every other: ItemId {
     if (old order).has(other) { order.has(other) }
   }
@@ -287,11 +314,15 @@ fn Plan.add_after_prerequisites(
   }
 
   claim if @items.has(id) { (old seen).has(id) or order.has(id) }
+  claim rules.new_business_comes_last(self, order)
 
   if not @items.has(id) or seen.has(id) { return }
   seen.add(id)
   needed = @needed_by([id], except: seen)
   for first in ranked.filter(other => needed.has(other)) {
+    invariant rules.new_business_comes_last(self, order)
+
+    prove rules.is_needed(self, first)
     @add_after_prerequisites(first, ranked, edit order, edit seen)
   }
 
