@@ -1,8 +1,10 @@
 // The times that a request may give, which are those that can be shown in RFC 3339.
 import json
 import keys
+import time
 import server/scenarios { Reply }
-import ./scenes { Committee, item_body, with_committee }
+import ./audit
+import ./scenes { Committee, item_body, refusal, with_committee }
 
 with scenarios
 with Keys, keys.KeyChecks = scenes.fake_keys()
@@ -50,5 +52,102 @@ test "a meeting can't start after the year 9999" {
     added = committee.chair.post("/meetings", meeting("9999-12-31T23:30:00-01:00"))
     expect blamed(added) == "400 starts_at"
     expect committee.chair.get("/meetings").int_at("items.size") == 0
+  })
+}
+
+// ## Any time near either end
+
+type MinutesIn = Int where 0 <= it <= 90
+type Offset = Int where -90 <= it <= 90  // In minutes.
+
+// A local time that's `minutes_in` from the first minute of 0000, or from the last of 9999.
+data NearEnd { is_late: Bool, minutes_in: MinutesIn, is_end_of_minute: Bool, offset: Offset }
+
+fn clock(minutes: Int) -> Text { "{(minutes / 60).zero_pad(2)}:{(minutes % 60).zero_pad(2)}" }
+
+fn NearEnd.minute_of_day(self) -> Int {
+  if @is_late { 1439 - @minutes_in } else { @minutes_in }
+}
+
+fn NearEnd.written(self) -> Text {
+  date = if @is_late { "9999-12-31" } else { "0000-01-01" }
+  seconds = if @is_end_of_minute { "59.999999" } else { "00" }
+  sign = if @offset < 0 { "-" } else { "+" }
+  "{date}T{clock(@minute_of_day())}:{seconds}{sign}{clock(@offset.abs())}"
+}
+
+fn NearEnd.is_in_range(self) -> Bool {
+  in_utc = @minute_of_day() - @offset
+  if @is_late { in_utc < 1440 } else { in_utc >= 0 }
+}
+
+// Each place where a request gives a time, and where the time is then shown.
+table Use       | field: Str  | path: Str   | shown_at: Str {
+  new_item      | "deadline"  | "/items/2"  | "deadline"
+  edited_item   | "deadline"  | "/items/1"  | "deadline"
+  meeting_start | "starts_at" | "/meetings" | "items.0.starts_at"
+  absence_start | "starts_at" | "/absences" | "items.0.starts_at"
+  absence_end   | "ends_at"   | "/absences" | "items.0.ends_at"
+}
+
+const last_time: Str = "9999-12-31T23:59:59.999999Z"
+
+fn Use.send(self, committee: Committee, at: Str) -> Reply {
+  chair = committee.chair
+  match self {
+    :new_item => chair.post("/items", item_body(1, 5).put("deadline", at).finish())
+    :edited_item => chair.patch("/items/1", deadline(at))
+    :meeting_start => chair.post("/meetings", meeting(at))
+    :absence_start => chair.post("/members/2/absences", absence(at, last_time))
+    :absence_end => chair.post("/members/2/absences", absence("2040-01-01T00:00:00Z", at))
+  }
+}
+
+fn check_use(use: Use, near: NearEnd) {
+  with_committee(committee => {
+    _ = committee.add_item(item_body(committee.add_topic("Doors"), 5))
+    before = audit.look(committee)
+    reply = use.send(committee, near.written())
+    if not near.is_in_range() {
+      expect blamed(reply) == "400 {use.field}" and audit.look(committee) == before
+      return
+    }
+
+    // Unlike a Moment's JSON, time.parse takes only RFC 3339.
+    given = time.parse(near.written()) else panic("it's in range")
+    if use is :meeting_start and not near.is_late {
+      expect refusal(reply) == "409 not_upcoming"
+    } else if (use is :absence_end and not near.is_late)
+        or (use is :absence_start and given == time.parse(last_time)) {
+      expect blamed(reply) == "400 ends_at"  // It's over, or would end as it starts.
+    } else {
+      expect reply.status() == if use is :edited_item { 200 } else { 201 }
+      expect time.parse(committee.nurse.get(use.path).text_at(use.shown_at)) == given
+    }
+  })
+}
+
+test "a time is shown in RFC 3339 if it's in range, and is otherwise refused" (
+  use: Use,
+  near: NearEnd,
+) {
+  set_time_limit(5m)
+  check_use(use, near)
+}
+
+test "the range ends at the very first and last microsecond, in every field" {
+  (is_late, is_end_of_minute, offset) =
+    each((false, false, 0), (false, true, 1), (true, true, 0), (true, false, -1))
+  check_use(each(Use.all), NearEnd { is_late, minutes_in: 0, is_end_of_minute, offset })
+}
+
+test "a leap second or a longer year doesn't get a time past the end" {
+  with_committee(committee => {
+    _ = committee.add_item(item_body(committee.add_topic("Doors"), 5))
+    for use in Use.all {
+      for at in ["9999-12-31T23:59:60Z", "+010000-01-01T00:00:00Z", "-000001-12-31T23:00:00Z"] {
+        expect blamed(use.send(committee, at)) == "400 {use.field}"
+      }
+    }
   })
 }
