@@ -15,6 +15,7 @@ None.
    minutes, and only the chair approves them.
 7. Unless a deadline or a prerequisite says otherwise, refiling offers a meeting's time to business
    that has been on an agenda before business that never has.
+8. Every time that the service accepts is shown in RFC 3339.
 
 ## Other rules
 - Refiling follows every change that could make an item fit or stop fitting. An item goes to the end
@@ -65,6 +66,9 @@ None.
   all, with any item that has to come between them. What depends on them is refiled. If no meeting
   can take them, or any item would be left unplaced, nothing moves.
 - A merge can't be undone. The merged topic's id leads to the survivor's items and history.
+- A time outside the years 0000 to 9999, in UTC, gets a 400 that names its field, and nothing
+  changes. One that's already stored is shown with a sign and six digits for its year, and stops no
+  request. An edit that leaves such a deadline out keeps it, but one that gives it again is refused.
 - At most 100 meetings are planned, 500 items unfinished and 2,000 actions open. An item has up to
   50 prerequisites and 20 papers, and a member up to 100 absences that aren't over.
 - A meeting or an item lasts 1 to 1,440 minutes. A title has up to 200 characters, an action 1,000

@@ -26,9 +26,10 @@ The administrator adds a secretary, who plans two meetings and an item, and canc
     api /topics/1/history
 
 ## Routes
-Bodies are JSON, times are RFC 3339, and `?` marks a field that may be left out. An *officer* is the
-chair or the secretary. A change that refiles anything replies with its `moves`, where null is the
-unplaced list. A write that's repeated with the same `idempotency-key` header gets its first reply,
+Bodies are JSON, and `?` marks a field that may be left out. Times are RFC 3339, and have to be in
+the years 0000 to 9999 in UTC. An *officer* is the chair or the secretary.
+A change that refiles anything replies with its `moves`, where null is the unplaced list.
+A write that's repeated with the same `idempotency-key` header gets its first reply,
 except that a repeated request for a token makes another, and the first stops working.
 Lists, apart from agendas and `/unplaced`, take `limit`, and `after` with the last page's `next`.
 A 409 has a `code` that says why.
@@ -112,8 +113,8 @@ together, and each placed item records its meeting's start and its position.
 
 **Only tested:** loading, saving and showing the plan; which of several items gets a meeting's time,
 and in what order they're added to its agenda; which requests are refused, and the reasons given;
-papers, actions, roles, and writing and reading the history; requests at the same time, crashes and
-retries.
+the range of times, and how they're shown; papers, actions, roles, and writing and reading the
+history; requests at the same time, crashes and retries.
 
 Random sequences of requests go to the server and to a plain model (src/model.tests). After each
 request the two have to agree on its answer and its `moves`, on every agenda, and on papers, open

@@ -7,7 +7,7 @@ import server/http { Created }
 import server/row
 import server/verbs { Verbs }
 import ./access { Contributor, Member }
-import ./fields { MemberId, Paging }
+import ./fields { MemberId, Paging, Time }
 import ./members
 import ./plan_store { Move, Refiled }
 import ./quotas
@@ -24,7 +24,7 @@ fn list_absences(_: Member, edit tx: Tx, paging: Paging) -> Page<Absence> {
   tx.page<Absence>(access.absences().where("ends_at > now()"), "starts_at, id", paging.page())
 }
 
-data NewAbsence is Json { starts_at: Moment, ends_at: Moment }
+data NewAbsence is Json { starts_at: Time, ends_at: Time }
 data Added is Json { id: Int, moves: List<Move> }
 
 fn add_absence(

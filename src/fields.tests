@@ -4,7 +4,7 @@ import keys
 import time
 import server/scenarios { Reply }
 import ./audit
-import ./scenes { Committee, item_body, refusal, with_committee }
+import ./scenes { Committee, item_body, moves, refusal, refused_by, with_committee }
 
 with scenarios
 with Keys, keys.KeyChecks = scenes.fake_keys()
@@ -52,6 +52,35 @@ test "a meeting can't start after the year 9999" {
     added = committee.chair.post("/meetings", meeting("9999-12-31T23:30:00-01:00"))
     expect blamed(added) == "400 starts_at"
     expect committee.chair.get("/meetings").int_at("items.size") == 0
+  })
+}
+
+test "a time that's out of range, and already stored, stops no request" {
+  with_committee(committee => {
+    (secretary, topic) = (committee.secretary, committee.add_topic("Doors"))
+    for _ in 0..2 { _ = committee.add_item(item_body(topic, 5)) }
+    expect refused_by("update item set deadline = '10000-01-02Z' where id = 1") is none
+    expect refused_by("update item set deadline = '0002-12-31Z BC' where id = 2") is none
+    expect refused_by("insert into meeting (starts_at, minutes) values ('10000-01-01Z', 60)")
+      is none
+    expect refused_by("insert into absence values (9, 2, '0002-12-31Z BC', '10000-01-02Z')") is none
+
+    expect moves(secretary.patch("/items/1", `{"title":"Renamed"}`)) == ["1:->1"]
+    expect moves(secretary.patch("/items/2", `{"minutes":10}`)) == []
+    expect secretary.get("/items/1").text_at("deadline") == "+010000-01-02T00:00:00.000Z"
+    expect secretary.get("/items/2").text_at("deadline") == "-000001-12-31T00:00:00.000Z"
+    for path in ["/meetings", "/meetings/1", "/unplaced", "/absences", "/topics/1/history"] {
+      expect secretary.get(path).status() == 200
+    }
+
+    // It can be replaced or cleared, but not given again.
+    expect blamed(secretary.patch("/items/1", deadline("+010000-01-02T00:00:00.000Z")))
+      == "400 deadline"
+    expect moves(secretary.patch("/items/1", deadline("2040-01-01T00:00:00Z"))) == ["1:1>-"]
+    expect moves(secretary.patch("/items/2", `{"deadline":null}`)) == ["2:->1"]
+    expect moves(secretary.patch("/meetings/1", `{"minutes":90}`)) == []
+    expect moves(secretary.post("/meetings/1/cancel", "")) == ["2:1>-"]
+    expect secretary.delete("/members/2/absences/9").status() == 200
   })
 }
 

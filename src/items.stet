@@ -7,7 +7,7 @@ import server/http { Created }
 import server/row
 import server/verbs { Verbs }
 import ./access { Officer }
-import ./fields { ItemId, MeetingId, MemberId, Minutes, Title, TopicId }
+import ./fields { ItemId, MeetingId, MemberId, Minutes, Time, Title, TopicId }
 import ./history
 import ./members
 import ./plan { Obstacle }
@@ -32,7 +32,7 @@ data NewItem is Json {
   title: Title,
   minutes: Minutes,
   presenter_id: MemberId,
-  deadline: Moment? = none,
+  deadline: Time? = none,
   prerequisites: Prerequisites = [],
 }
 
@@ -85,13 +85,16 @@ pub fn awaits_minutes(edit tx: Tx, id: ItemId) -> Bool {
     is not none
 }
 
-data Editable is Json, Row {
+data Editable is Json {
   title: Title,
   minutes: Minutes,
   presenter_id: MemberId,
-  deadline: Moment?,
+  deadline: Time?? = none,  // This is none unless the request gives it.
   prerequisites: Prerequisites,
 }
+
+// The stored deadline needn't be a Time, and mustn't stop an edit.
+Editable is Row { skip deadline }
 
 fn edit_item(officer: Officer, edit tx: Tx, id: ItemId, patch: http.Patch<Editable>) -> Refiled {
   claim if succeeds { plan_store.ends_by_refiling(result.moves) }
@@ -107,9 +110,13 @@ fn edit_item(officer: Officer, edit tx: Tx, id: ItemId, patch: http.Patch<Editab
   members.check_exists(edit tx, "presenter_id", new.presenter_id)
   tx.must_change("""
     update {officer.items()} set title = {new.title}, minutes = {new.minutes},
-      presenter_id = {new.presenter_id}, deadline = {new.deadline}
+      presenter_id = {new.presenter_id}
     where id = {id}
     """)
+  if new.deadline is some(deadline) {
+    tx.must_change("update {officer.items()} set deadline = {deadline} where id = {id}")
+  }
+
   if new.prerequisites != was.prerequisites {
     tx.execute("delete from {officer.prerequisites()} where item_id = {id}")
     add_prerequisites(officer, edit tx, id, new.prerequisites)

@@ -55,7 +55,9 @@ test "an edit refiles the item if it no longer fits" {
     expect secretary.get("/items/1").text_at("title") == "Soft closers"
     expect secretary.patch("/items/1", `{"presenter_id":9}`).status() == 400
     expect secretary.patch("/items/1", `{"meeting_id":1}`).status() == 400
+    expect secretary.patch("/items/1", `{"title":null}`).status() == 400
     expect secretary.patch("/items/9", `{"minutes":1}`).status() == 404
+    expect secretary.patch("/items/9", `{"minutes":0}`).status() == 404
   })
 }
 

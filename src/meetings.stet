@@ -6,7 +6,7 @@ import server/db { Page, Tx }
 import server/http { Created }
 import server/verbs { Verbs }
 import ./access { Member, Officer }
-import ./fields { MeetingId, Minutes, Paging }
+import ./fields { MeetingId, Minutes, Paging, Time }
 import ./plan_store { Move, Refiled }
 import ./quotas
 
@@ -40,7 +40,7 @@ fn list_meetings(_: Member, edit tx: Tx, filter: Filter, paging: Paging) -> Page
   tx.page<Summary>(rows, "starts_at, id", paging.page())
 }
 
-data NewMeeting is Json { starts_at: Moment, minutes: Minutes }
+data NewMeeting is Json { starts_at: Time, minutes: Minutes }
 data Added is Json { id: MeetingId, moves: List<Move> }
 
 fn add_meeting(officer: Officer, edit tx: Tx, new: NewMeeting) -> Created<Added> {
