@@ -84,6 +84,20 @@ test "a canceled agenda keeps its order while it waits for another meeting" {
   })
 }
 
+test "a newcomer doesn't overtake an item that left the same agenda" {
+  with_committee(committee => {
+    (_, topic) = (committee.add_meeting(2), committee.add_topic("Doors"))
+    for _ in 0..3 { _ = committee.add_item(item_body(topic, 20)) }
+    expect moves(committee.chair.patch("/meetings/1", `{"minutes":30}`)) == ["2:1>-", "3:1>-"]
+    newcomer = committee.add_item(item_body(topic, 10))
+    expect committee.agenda(1) == [1, newcomer]
+    _ = committee.chair.post("/meetings/1/cancel", "")
+
+    expect committee.agenda(committee.add_meeting(9)) == [1, 2, 3]
+    expect committee.unplaced() == [newcomer]
+  })
+}
+
 test "a canceled agenda's prerequisites keep their order when an urgent item needs them" {
   with_committee(committee => {
     for on in [2, 9] { _ = committee.add_meeting(on) }

@@ -390,6 +390,7 @@ fn Plan.place(edit self, id: ItemId, meeting_id: MeetingId, least_position: Int 
   claim @items[id].slot is some(slot)
     and slot.meeting_id == meeting_id
     and slot.position >= least_position
+  claim @items[id].slot is some(slot) and rules.overtakes_nothing(old self, slot)
   claim rules.changes_only(old self, self, id)
   claim if rules.is_sound(old self) { rules.is_sound(self) }
 
@@ -419,6 +420,8 @@ fn Plan.next_position(self, meeting_id: MeetingId) -> Int {
   claim every _, item in @items {
     if item.slot is some(slot) and slot.meeting_id == meeting_id { slot.position < result }
   }
+
+  claim rules.overtakes_nothing(self, Slot { meeting_id, position: result })
 
   starts_at = @meetings[meeting_id].starts_at
   var next = 1

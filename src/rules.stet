@@ -106,6 +106,17 @@ pub spec fn places_are_recorded(
   }
 }
 
+// Whether the slot comes after the turn of each item whose last meeting started when its own does,
+// even one that has since left the agenda.
+pub spec fn overtakes_nothing(plan: Plan, slot: Slot) -> Bool {
+  meeting = plan.meetings.get(slot.meeting_id) else return false
+  every _, item in plan.items {
+    if item.not_before == meeting.starts_at and item.last_position is some(turn) {
+      turn < slot.position
+    }
+  }
+}
+
 spec fn is_no_earlier(item: Item, meeting: Meeting) -> Bool {
   if item.not_before is some(start) { start <= meeting.starts_at } else { true }
 }
