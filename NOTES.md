@@ -24,7 +24,7 @@ None.
   agendas, and then those that have never been on one, in the order in which they were added. A
   prerequisite is as urgent as what waits for it, and an item's prerequisites keep this order among
   themselves. An overfull meeting's time is shared out in the same order.
-- An item that's off its agenda remembers its turn on it.
+- An item that's off its agenda remembers its turn on it, even if it's finished and then reopened.
 - An item that still fits keeps its place, even from a more urgent one. It still fits if its
   prerequisite is refiled to a meeting that's still earlier than its own. If it only stands ahead of
   a prerequisite on the same agenda, it goes to the end of that agenda, before any newcomer.

@@ -115,8 +115,8 @@ together, and each placed item records its meeting's start and its position.
 
 **Only tested:** loading, saving and showing the plan; which of several items gets a meeting's time,
 and in what order they're added to its agenda; which requests are refused, and the reasons given;
-the range of times, and how they're shown; papers, actions, roles, and writing and reading the
-history; requests at the same time, crashes and retries.
+that a reopened item remembers its turn; the range of times, and how they're shown; papers, actions,
+roles, and writing and reading the history; requests at the same time, crashes and retries.
 
 Random sequences of requests go to the server and to a plain model (src/model.tests). After each
 request the two have to agree on its answer and its `moves`, on every agenda, and on papers, open

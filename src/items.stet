@@ -165,7 +165,7 @@ fn withdraw(officer: Officer, edit tx: Tx, id: ItemId) -> Refiled {
   Refiled { moves: plan_store.refile(edit tx, :item_withdrawn) }
 }
 
-// This also takes it off its agenda.
+// This also takes it off its agenda. It keeps its position, since a correction may reopen it.
 pub fn set_state(officer: Officer, edit tx: Tx, id: ItemId, state: State) {
   tx.must_change("update {officer.items()} set state = {state}, meeting_id = null where id = {id}")
 }

@@ -71,6 +71,47 @@ test "a correction reopens or finishes an item" {
   })
 }
 
+test "an item that a correction reopens remembers its turn" {
+  with_committee(committee => {
+    (_, topic) = (committee.add_meeting(1), committee.add_topic("Doors"))
+    for _ in 0..2 { _ = committee.add_item(item_body(topic, 30)) }
+    wait(2h)
+    for outcome in ["finished", "carried_over"] {
+      draft = minutes_body([(1, "carried_over"), (2, outcome)])
+      expect committee.secretary.put("/meetings/1/minutes", draft).status() == 200
+    }
+
+    expect committee.agenda(committee.add_meeting(9, 30)) == [1] and committee.unplaced() == [2]
+  })
+}
+
+type OneOfThree = Int where 1 <= it <= 3
+type Reordering = List<OneOfThree> where it.size <= 3
+type Drafts = List<[Bool; 3]> where it.size <= 3  // Each says which items were finished.
+
+test "whatever earlier drafts said, business that's carried over keeps its order" (
+  put_last: Reordering,
+  drafts: Drafts,
+) {
+  set_time_limit(5m)
+  with_committee(committee => {
+    (_, topic) = (committee.add_meeting(1), committee.add_topic("Doors"))
+    for _ in 0..3 { _ = committee.add_item(item_body(topic, 20)) }
+    for id in put_last {
+      _ = committee.chair.post("/items/{id}/move", `{"meeting_id":1}`)
+    }
+
+    was = committee.agenda(1)
+    wait(2h)
+    for is_finished in drafts + [[false; 3]] {
+      outcomes = was.map(id => (id, if is_finished[id - 1] { "finished" } else { "carried_over" }))
+      expect committee.secretary.put("/meetings/1/minutes", minutes_body(outcomes)).status() == 200
+    }
+
+    expect committee.agenda(committee.add_meeting(9)) == was
+  })
+}
+
 test "a reopened item waits on the unplaced list while it needs one that has been withdrawn" {
   after_a_meeting(committee => {
     secretary = committee.secretary
