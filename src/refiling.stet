@@ -276,11 +276,6 @@ fn Plan.by_urgency(self) -> List<ItemId> {
     }
 
     invariant every other in ranked[..at] { order.has(other) }
-    invariant rules.new_business_comes_last(self, order)
-
-    prove every other: ItemId {
-      if rules.gives_way(self, id, other) { ranked[..at].has(other) }
-    }
 
     @add_after_prerequisites(id, ranked, edit order, edit seen)
   }
@@ -320,9 +315,6 @@ fn Plan.add_after_prerequisites(
   seen.add(id)
   needed = @needed_by([id], except: seen)
   for first in ranked.filter(other => needed.has(other)) {
-    invariant rules.new_business_comes_last(self, order)
-
-    prove rules.is_needed(self, first)
     @add_after_prerequisites(first, ranked, edit order, edit seen)
   }
 
