@@ -1,7 +1,10 @@
 # Notes
 
 ## Open questions
-None.
+- **Should an item's turn be held for it while a draft says that it's finished?** Here it isn't. If
+  a correction finishes items that were already on a later agenda, a newcomer there can be given one
+  of their turns. If they're then reopened, don't fit, and that meeting is canceled, the newcomer
+  can go ahead of them. Holding their turns would mean reading finished items at every refiling.
 
 ## Rules that must always hold
 1. No business is lost or listed twice: every unfinished item is on exactly one future agenda, or on

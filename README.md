@@ -83,8 +83,8 @@ A 409 has a `code` that says why.
 - Any other item goes forward, never to a meeting before its last, and passes by none that still has
   room for it and suits it. An item that's placed records that meeting's start, and one that's left
   waiting keeps the start and the turn that it had.
-- An item that's added to the end of an agenda gets a later turn than any that an unfinished item
-  remembers there, even one that has left it.
+- The turn that's worked out for an item at the end of an agenda is later than any that an
+  unfinished item remembers there, even one that has left it.
 - In the order that refiling is given, an item that has never been on an agenda comes after each one
   that has, and after each that was added before it, unless it's due sooner or an unfinished item
   needs it. That a meeting's time is then handed out in that order is only tested.
