@@ -1,10 +1,10 @@
 # Notes
 
 ## Open questions
-- **Should an item's turn be held for it while a draft says that it's finished?** Here it isn't. If
-  a correction finishes items that were already on a later agenda, a newcomer there can be given one
-  of their turns. If they're then reopened, don't fit, and that meeting is canceled, the newcomer
-  can go ahead of them. Holding their turns would mean reading finished items at every refiling.
+- **When room is made, does a chain of prerequisites go on through a finished item?** Here it
+  doesn't, as in refiling's order. If A is due and needs B, and B was finished although its own
+  prerequisite C was carried over, then C isn't firm, and doesn't have to come with A. A chain does
+  go on through an item that awaits its minutes.
 
 ## Rules that must always hold
 1. No business is lost or listed twice: every unfinished item is on exactly one future agenda, or on
@@ -19,6 +19,13 @@
 7. Unless a deadline or a prerequisite says otherwise, refiling offers a meeting's time to business
    that has been on an agenda before business that never has.
 8. Every time that the service accepts is shown in RFC 3339.
+9. Making room never unplaces a firm item, or puts it at a later meeting. An item is *firm* if it
+   has a deadline, is in the request's `keep`, or is a prerequisite, directly or through others, of
+   an unfinished item that's either.
+10. Making room moves nothing unless an item that was asked for gains a place, and every agenda
+    still fits afterward.
+11. A preview changes nothing, and shows exactly the moves that the same request would make at that
+    moment.
 
 ## Other rules
 - Refiling follows every change that could make an item fit or stop fitting. An item goes to the end
@@ -28,19 +35,40 @@
   prerequisite is as urgent as what waits for it, and an item's prerequisites keep this order among
   themselves. An overfull meeting's time is shared out in the same order.
 - An item that's off its agenda remembers its turn on it, even if it's finished and then reopened.
-- An item that still fits keeps its place, even from a more urgent one. It still fits if its
-  prerequisite is refiled to a meeting that's still earlier than its own. If it only stands ahead of
-  a prerequisite on the same agenda, it goes to the end of that agenda, before any newcomer.
+- An item's turn isn't held for it while a draft says that it's finished, so a newcomer can be given
+  that turn. If the item is then reopened, the newcomer can go ahead of it.
+- Unless an officer asks to make room, an item that still fits keeps its place, even from a more
+  urgent one. It still fits if its prerequisite is refiled to a meeting that's still earlier than
+  its own. If it only stands ahead of a prerequisite on the same agenda, it goes to the end of that
+  agenda, before any newcomer.
 - An item competes for its meeting's time again when its prerequisite is refiled into that meeting,
   and can lose it to the canceled meeting's other items.
 - No item is placed after its deadline, even by hand, so a missed deadline always reaches the chair.
   To have it discussed late, change its deadline.
 - Refiling never picks a meeting earlier than the item's last one. A move by hand may, and so may
-  combining into an earlier meeting.
+  making room, or combining into an earlier meeting.
 - A combined meeting's items try the joint meeting first, and are otherwise refiled as usual.
 - A joint meeting's time needn't go strictly by urgency. An item whose prerequisite can't go there
   may lose it to a less urgent one, if a meeting before the joint one can take the item and its
   prerequisite. It's then discussed sooner.
+- Room is made for unplaced items that have a deadline, once each, in refiling's order as it stood
+  before the request. A firm item never gives way, even to a nearer deadline. Any other item may.
+- Such an item starts from the latest of its own last meeting and those of its unfinished
+  prerequisites, direct or not, as the items before it have left them. It tries the future meetings
+  from that one on, soonest first, and then the earlier ones, latest first. If none of them has had
+  a meeting, it tries all, soonest first.
+- Its prerequisites, direct or not, come with it if they're unplaced or at a later meeting than the
+  one it tries. If one of those is in `keep`, that meeting won't do. They go, in the same order, to
+  the end of the first agenda that can take them all, counting only its firm items against its
+  length. If there's none, they stay as they were.
+- Refiling follows, in which an overfull meeting's time goes to its firm items first. Each of its
+  other items, in refiling's order, keeps its turn if it still fits. The rest, and what depends on
+  them, go forward or become unplaced.
+- An id in `items` that isn't an unplaced item with a deadline, or one in `keep` that isn't a
+  scheduled item, gets a 400 that names the field. An item that awaits its minutes is neither. An id
+  may be repeated, but a move that's repeated in `expect` makes it stale. A preview checks `expect`
+  too. An `items` or `expect` that's null counts as left out.
+- A preview that's repeated with the same `idempotency-key` gets its first reply, as a write does.
 - A prerequisite may be earlier on the same agenda. Moving one by hand refiles what depends on it.
   Moving an item to its own meeting puts it last, which is how to reorder an agenda.
 - Prerequisites can't form a circle, and one can't be withdrawn while an unfinished item needs it.
