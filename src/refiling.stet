@@ -32,6 +32,20 @@ fn Plan.refile_in_order(edit self, order: [ItemId], joining: Joining) {
 
   before = copy self
   if not @is_sound() { @clear_agendas() }
+  @fill_agendas(before, order, joining)
+}
+
+// `before` has the places that items were taken from. One that still has its place keeps it.
+fn Plan.fill_agendas(edit self, before: Plan, order: [ItemId], joining: Joining) {
+  proved require progress.is_under_way(before, self, joining), rules.keeps_places(self, before)
+  proved require every id, _ in before.items { order.has(id) }
+  proved require rules.new_business_comes_last(before, order)
+  claim rules.is_sound(self), rules.keeps_places(old self, self)
+  claim rules.only_moves_items(before, self)
+  claim rules.keeps_what_fits(before, self)
+  claim every id: ItemId { joining.has(id) or rules.went_to_first_fit(before, self, id) }
+  claim if joining.is_empty() { rules.nothing_waits_needlessly(self) }
+  claim if joining.is_empty() { rules.nothing_goes_back(before, self) }
 
   calendar = @calendar()
   for at, meeting_id in calendar {
