@@ -1,6 +1,6 @@
 // The committee's unfinished business, and where each item of it is placed. This is plain data, and
 // knows nothing of SQL or HTTP. The terms that its claims use are in rules.stet.
-part gathering, refiling
+part gathering, making_room, refiling
 
 import json { Json }
 import ./fields { ItemId, MeetingId, MemberId, Minutes }

@@ -345,10 +345,11 @@ fn Plan.is_sound(self) -> Bool {
   })
 }
 
-// Only a meeting that has begun keeps its items.
-fn Plan.clear_agendas(edit self) {
+// A meeting that has begun keeps all of its items.
+fn Plan.clear_agendas(edit self, except: Set<ItemId> = Set()) {
   claim every id, was in (old self).items {
-    @items.get(id) == if rules.has_begun(self, was) { was } else { Item { ..was, slot: none } }
+    @items.get(id)
+      == if rules.has_begun(self, was) or except.has(id) { was } else { Item { ..was, slot: none } }
   }
 
   claim rules.is_sound(self)
@@ -358,14 +359,14 @@ fn Plan.clear_agendas(edit self) {
     invariant rules.only_moves_items(old self, self)
     invariant every other, was in (old self).items {
       @items.get(other)
-        == if rules.has_begun(self, was) or not ids[..at].has(other) {
+        == if rules.has_begun(self, was) or except.has(other) or not ids[..at].has(other) {
           was
         } else {
           Item { ..was, slot: none }
         }
     }
 
-    if not @awaits_minutes(@items[id]) { @take_off(id) }
+    if not except.has(id) and not @awaits_minutes(@items[id]) { @take_off(id) }
   }
 }
 
