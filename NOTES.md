@@ -67,7 +67,7 @@
 - An id in `items` that isn't an unplaced item with a deadline, or one in `keep` that isn't a
   scheduled item, gets a 400 that names the field. An item that awaits its minutes is neither. An id
   may be repeated, but a move that's repeated in `expect` makes it stale. A preview checks `expect`
-  too. An `items` or `expect` that's null counts as left out.
+  too. An `items` or `expect` that's null counts as left out. The whole body may be left out.
 - A preview that's repeated with the same `idempotency-key` gets its first reply, as a write does.
 - A prerequisite may be earlier on the same agenda. Moving one by hand refiles what depends on it.
   Moving an item to its own meeting puts it last, which is how to reorder an agenda.

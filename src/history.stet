@@ -32,6 +32,7 @@ pub type Cause =
   | item_withdrawn
   | minutes_written
   | topics_merged
+  | room_made
 
 pub Cause is Json, Row
 

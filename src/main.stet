@@ -19,6 +19,7 @@ import ./meetings
 import ./members
 import ./minutes
 import ./papers
+import ./room
 import ./topics
 
 // Only these handlers write to the tables that the plan is loaded from. Before you add one, have it
@@ -52,6 +53,7 @@ fn add_routes(edit router: http.Router<Text>) {
   topics.add_routes(edit router)
   items.add_routes(edit router)
   agendas.add_routes(edit router)
+  room.add_routes(edit router)
   absences.add_routes(edit router)
   papers.add_routes(edit router)
   actions.add_routes(edit router)

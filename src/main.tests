@@ -133,6 +133,7 @@ const officers_routes = [
   "PATCH /items/1",
   "POST /items/1/move",
   "POST /items/1/withdraw",
+  "POST /unplaced/make-room",
   "POST /items/1/papers",
   "DELETE /papers/1",
   "POST /items/1/actions",

@@ -101,6 +101,14 @@ pub fn change<E>(edit tx: Tx, cause: Cause, step: pure fn(edit Plan) fails E) ->
   var after = copy before
   step(edit after)
   after.refile()
+  apply(edit tx, cause, before, after)
+}
+
+// Saves what has become of the plan that was loaded, and records each move in the history.
+pub fn apply(edit tx: Tx, cause: Cause, before: Plan, after: Plan) -> List<Move> {
+  proved require rules.is_sound(after), rules.only_moves_items(before, after)
+  proved require rules.nothing_waits_needlessly(after)
+
   moves = save(edit tx, before, after)
   for move in moves { history.record_move(edit tx, move, cause) }
 

@@ -1,0 +1,59 @@
+// The route that makes room for business that has a deadline. The rules are in making_room.stet.
+import error
+import json { Json }
+import server/db { Tx }
+import server/http
+import server/verbs { Verbs }
+import ./access { Officer }
+import ./fields { ItemId }
+import ./plan { Plan }
+import ./plan_store { Move }
+
+pub fn add_routes(edit router: http.Router<Text>) {
+  router.change("POST /unplaced/make-room", make_room)
+}
+
+data Wanted is Json { items: List<ItemId>? = none, keep: List<ItemId> = [] }
+data RoomMade is Json { moves: List<Move>, still_unplaced: List<ItemId> }
+
+fn make_room(_: Officer, edit tx: Tx, body: http.Body, sent: http.Later<Wanted>) -> RoomMade {
+  wanted = if body.bytes.is_empty() { Wanted {} } else { sent.read() }
+  before = plan_store.load(edit tx)
+  asked = items_asked_for(before, wanted)
+  keep = items_to_keep(before, wanted)
+  var after = copy before
+  after.make_room(asked, keep)
+
+  RoomMade {
+    moves: plan_store.apply(edit tx, :room_made, before, after),
+    still_unplaced: asked.keys()
+      .filter(id => after.items[id].slot is none)
+      .sorted_by(id => Int(id)),
+  }
+}
+
+fn items_asked_for(plan: Plan, wanted: Wanted) -> Set<ItemId> {
+  due = Set.of(plan.items.keys().filter(id => {
+    plan.items[id].slot is none and plan.items[id].needs.deadline is not none
+  }))
+
+  ids = wanted.items else return due
+  if not ids.all(id => due.has(id)) {
+    fail error.with_field(
+      error.bad_request("each has to be an unplaced item with a deadline"),
+      "items",
+    )
+  }
+
+  Set.of(ids)
+}
+
+fn items_to_keep(plan: Plan, wanted: Wanted) -> Set<ItemId> {
+  for id in wanted.keep {
+    if not (plan.items.get(id)?.slot is some(slot) and plan.is_upcoming(slot.meeting_id)) {
+      fail error.with_field(error.bad_request("each has to be a scheduled item"), "keep")
+    }
+  }
+
+  Set.of(wanted.keep)
+}

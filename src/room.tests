@@ -1,0 +1,202 @@
+import json
+import keys
+import server/scenarios { Reply }
+import ./ledger
+import ./scenes { Committee, item_body, march, minutes_body, moves, skip, with_committee }
+
+with scenarios
+with Keys, keys.KeyChecks = scenes.fake_keys()
+
+// Meeting n is on day 2n, and lasts an hour. There's one topic.
+fn with_meetings(count: Int, scene: fn(Committee)) {
+  with_committee(committee => {
+    for n in 1..=count { _ = committee.add_meeting(2 * n) }
+    _ = committee.add_topic("Doors")
+    scene(committee)
+  })
+}
+
+fn Committee.add(
+  self,
+  minutes: Int = 30,
+  due_by: Int? = none,
+  after: [Int] = [],
+  presenter: Int = 3,
+) -> Int {
+  deadline = due_by.map(n => march(2 * n + 1))
+  @add_item(item_body(1, minutes, after, presenter).put("deadline", deadline))
+}
+
+fn Committee.make_room(self, body: Str = `{}`) -> Reply { @chair.post("/unplaced/make-room", body) }
+
+fn Committee.cancel(self, id: Int) {
+  expect @chair.post("/meetings/{id}/cancel", "").status() == 200
+}
+
+// Every agenda, the unplaced list and the history, as they're shown.
+fn Committee.snapshot(self) -> List<Text> {
+  paths = [
+    "/meetings/1", "/meetings/2", "/meetings/3", "/meetings/4", "/unplaced", "/topics/1/history",
+  ]
+  paths.map(path => @nurse.get(path).body)
+}
+
+// A, B, C and D are items 1 to 4. Meeting 2 has C and D, meeting 3 has B, and A is unplaced.
+fn after_cancellation(scene: fn(Committee)) {
+  with_meetings(4, committee => {
+    _ = committee.add(due_by: 2)
+    for _ in 0..3 { _ = committee.add() }
+    committee.cancel(1)
+    expect committee.agenda(2) == [3, 4] and committee.agenda(3) == [2]
+    expect committee.unplaced() == [1]
+    scene(committee)
+  })
+}
+
+test "case 1: room is made, and the history says so" {
+  after_cancellation(committee => {
+    reply = committee.make_room()
+    expect reply.status() == 200
+    expect moves(reply) == ["1:->2", "4:2>3"] and reply.json_at("still_unplaced") == "[]"
+    expect committee.agenda(2) == [3, 1] and committee.agenda(3) == [2, 4]
+
+    events = ledger.read_history(committee.nurse, 1).filter(event => event.cause == "room_made")
+    expect events.map(event => (event.item_id, event.from_meeting_id, event.meeting_id))
+      == [(some(1), none, some(2)), (some(4), some(2), some(3))]
+
+    before = committee.snapshot()
+    expect committee.make_room().body == `{"moves":[],"still_unplaced":[]}`
+    expect committee.snapshot() == before
+  })
+}
+
+test "case 2: a kept item doesn't give way" {
+  after_cancellation(committee => {
+    before = committee.snapshot()
+    expect committee.make_room(`{"keep":[3,4]}`).body == `{"moves":[],"still_unplaced":[1]}`
+    expect committee.snapshot() == before
+
+    expect moves(committee.make_room(`{"keep":[4]}`)) == ["1:->2", "3:2>3"]
+    expect committee.agenda(2) == [4, 1] and committee.agenda(3) == [2, 3]
+  })
+}
+
+test "case 4: each other item keeps its turn if it still fits" {
+  with_meetings(1, committee => {
+    (b, c, d) = (committee.add(20), committee.add(30), committee.add(10))
+    a = committee.add(due_by: 1)
+    reply = committee.make_room()
+    expect committee.agenda(1) == [b, d, a]
+    expect moves(reply) == ["{c}:1>-", "{a}:->1"] and reply.json_at("still_unplaced") == "[]"
+  })
+}
+
+test "case 5: a prerequisite comes too, unless it's kept" {
+  with_meetings(3, committee => {
+    (p, b) = (committee.add(40), committee.add(20))
+    a = committee.add(20, due_by: 2, after: [p])
+    c = committee.add(40)
+    committee.cancel(1)
+    expect committee.agenda(2) == [c, b] and committee.agenda(3) == [p]
+    expect committee.unplaced() == [a]
+
+    expect committee.make_room(`{"keep":[1]}`).body == `{"moves":[],"still_unplaced":[3]}`
+    expect committee.make_room().status() == 200
+    expect committee.agenda(2) == [p, a] and committee.agenda(3) == [c, b]
+  })
+}
+
+test "case 6: an item goes back to the latest meeting that can take it" {
+  is_away = each(false, true)
+  with_meetings(4, committee => {
+    (b, c, d, e) = (committee.add(), committee.add(), committee.add(), committee.add())
+    a = committee.add(due_by: 3, presenter: 2)
+    committee.cancel(3)
+    expect committee.unplaced() == [a]
+    if is_away {
+      away = json.object().put("starts_at", march(4)).put("ends_at", march(5)).finish()
+      expect committee.chair.post("/members/2/absences", away).status() == 201
+    }
+
+    expect committee.make_room().status() == 200
+    expect [1, 2, 4].map(n => committee.agenda(n))
+      == if is_away { [[b, a], [d, e], [c]] } else { [[b, c], [d, a], [e]] }
+  })
+}
+
+test "case 7: a firm item doesn't give way to a nearer deadline" {
+  names_y = each(false, true)
+  with_meetings(3, committee => {
+    (b, c) = (committee.add(due_by: 3), committee.add())
+    d = committee.add(after: [c])
+    (x, y) = (committee.add(due_by: 1), committee.add(due_by: 1))
+    reply = committee.make_room(if names_y { `{"items":[5]}` } else { `{}` })
+
+    (placed, left) = if names_y { (y, x) } else { (x, y) }
+    expect committee.agenda(1) == [b, placed] and committee.agenda(2) == [c, d]
+    expect committee.unplaced() == [left]
+    expect moves(reply) == ["{c}:1>2", "{placed}:->1"]
+    expect reply.json_at("still_unplaced") == if names_y { "[]" } else { "[5]" }
+  })
+}
+
+fn bad_field(reply: Reply) -> Text { "{reply.status()} {reply.text_at("field")}" }
+
+test "case 8: a refusal changes nothing, and nor does an empty list" {
+  after_cancellation(committee => {
+    before = committee.snapshot()
+    expect committee.nurse.post("/unplaced/make-room", `{}`).status() == 403
+    for body in [`{"items":[3]}`, `{"items":[1,99]}`] {
+      expect bad_field(committee.make_room(body)) == "400 items"
+    }
+
+    for body in [`{"keep":[1]}`, `{"keep":[3,99]}`] {
+      expect bad_field(committee.make_room(body)) == "400 keep"
+    }
+
+    for body in [`{"items":1}`, `{"item":[1]}`, " "] {
+      expect committee.make_room(body).status() == 400
+    }
+
+    expect committee.make_room(`{"items":[]}`).body == `{"moves":[],"still_unplaced":[]}`
+    expect committee.snapshot() == before
+  })
+}
+
+test "neither list takes an item that awaits its minutes, or is finished or withdrawn" {
+  with_meetings(1, committee => {
+    _ = committee.add(due_by: 5)
+    _ = committee.add(90, due_by: 5)
+    _ = committee.add(90)
+    expect committee.chair.post("/items/2/withdraw", "").status() == 200
+    skip(2 * 24h)
+    for is_finished in [false, true] {
+      if is_finished {
+        body = minutes_body([(1, "finished")])
+        expect committee.secretary.put("/meetings/1/minutes", body).status() == 200
+      }
+
+      for field in ["items", "keep"] {
+        for id in 1..=3 {
+          expect bad_field(committee.make_room(json.object().put(field, [id]).finish()))
+            == "400 {field}"
+        }
+      }
+
+      expect committee.make_room().body == `{"moves":[],"still_unplaced":[]}`
+    }
+  })
+}
+
+test "the order of the ids doesn't matter, and nor do repeats" {
+  with_meetings(1, committee => {
+    for _ in 0..2 { _ = committee.add() }
+    for due_by in [2, 2, 1, 0] { _ = committee.add(due_by: due_by) }
+    reply = committee.make_room(`{"items":[6,4,5,3,4,5],"keep":[2,2]}`)
+    expect committee.agenda(1) == [2, 5] and reply.json_at("still_unplaced") == "[3,4,6]"
+  })
+}
+
+test "a request with no body asks for every item that's due" {
+  after_cancellation(committee => { expect moves(committee.make_room("")) == ["1:->2", "4:2>3"] })
+}
