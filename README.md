@@ -50,7 +50,7 @@ A 409 has a `code` that says why.
 | `GET /meetings` | member | Filter by `state`: `planned`, `canceled`, `combined` or `held` |
 | `GET /meetings/:id` | member | Its agenda, with papers, open actions and matters arising |
 | `GET /unplaced` | member | Each item, with the `obstacles` that keep it from each future meeting, and any earlier ones that it `could_move_to` |
-| `POST /unplaced/make-room` | officer | `items?` to make room for, and scheduled ones to `keep?` at their meetings (item ids). The reply has those that are `still_unplaced` |
+| `POST /unplaced/make-room` | officer | `items?` to make room for, and scheduled ones to `keep?` at their meetings (item ids). A `preview?` changes nothing, and `expect?` takes its `moves`, to refuse any others. The reply lists what's `still_unplaced` |
 | `POST /topics`, `PATCH /topics/:id` | officer | `title` |
 | `POST /topics/:id/merge` | officer | `into` |
 | `GET /topics`, `/topics/:id/items`, `/topics/:id/history` | member | The history has each move and its cause, and what each meeting minuted |

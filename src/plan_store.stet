@@ -122,22 +122,32 @@ fn save(edit tx: Tx, before: Plan, after: Plan) -> List<Move> {
     every move: Move { result.has(move) == rules.is_move(before, after, move) }
   }
 
+  for item_id, item in after.items {
+    if item == before.items[item_id] { continue }
+
+    tx.must_change("""
+      update {access.items_to_refile()}
+      set meeting_id = {item.slot?.meeting_id}, position = {item.last_position},
+        not_before = {item.not_before}
+      where id = {item_id}
+      """)
+  }
+
+  moves_between(before, after)
+}
+
+pub fn moves_between(before: Plan, after: Plan) -> List<Move> {
+  proved require rules.only_moves_items(before, after)
+  claim every move: Move { result.has(move) == rules.is_move(before, after, move) }
+
   var moves = List<Move>()
   for item_id, item in after.items {
     invariant every move: Move {
       moves.has(move) == (rules.is_move(before, after, move) and not _rest.has(move.item_id))
     }
 
-    was = before.items[item_id]
-    if item == was { continue }
-
-    (from_meeting_id, to_meeting_id) = (was.slot?.meeting_id, item.slot?.meeting_id)
-    tx.must_change("""
-      update {access.items_to_refile()}
-      set meeting_id = {to_meeting_id}, position = {item.last_position},
-        not_before = {item.not_before}
-      where id = {item_id}
-      """)
+    (from_meeting_id, to_meeting_id) =
+      (before.items[item_id].slot?.meeting_id, item.slot?.meeting_id)
     if from_meeting_id != to_meeting_id {
       moves.push(Move { item_id, from_meeting_id, to_meeting_id })
     }

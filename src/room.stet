@@ -13,7 +13,15 @@ pub fn add_routes(edit router: http.Router<Text>) {
   router.change("POST /unplaced/make-room", make_room)
 }
 
-data Wanted is Json { items: List<ItemId>? = none, keep: List<ItemId> = [] }
+data Wanted {
+  items: List<ItemId>? = none,
+  keep: List<ItemId> = [],
+  preview: Bool = false,
+  expected: List<Move>? = none,
+}
+
+Wanted is Json { expected as "expect" }
+
 data RoomMade is Json { moves: List<Move>, still_unplaced: List<ItemId> }
 
 fn make_room(_: Officer, edit tx: Tx, body: http.Body, sent: http.Later<Wanted>) -> RoomMade {
@@ -24,13 +32,21 @@ fn make_room(_: Officer, edit tx: Tx, body: http.Body, sent: http.Later<Wanted>)
   var after = copy before
   after.make_room(asked, keep)
 
+  moves = plan_store.moves_between(before, after)
+  if wanted.expected is some(expected) and by_item(expected) != by_item(moves) {
+    fail error.conflict("the moves aren't those that were expected", code: "stale_preview")
+  }
+
+  if not wanted.preview { _ = plan_store.apply(edit tx, :room_made, before, after) }
   RoomMade {
-    moves: plan_store.apply(edit tx, :room_made, before, after),
+    moves,
     still_unplaced: asked.keys()
       .filter(id => after.items[id].slot is none)
       .sorted_by(id => Int(id)),
   }
 }
+
+fn by_item(moves: [Move]) -> List<Move> { moves.sorted_by(move => Int(move.item_id)) }
 
 fn items_asked_for(plan: Plan, wanted: Wanted) -> Set<ItemId> {
   due = Set.of(plan.items.keys().filter(id => {

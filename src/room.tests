@@ -1,8 +1,9 @@
 import json
 import keys
-import server/scenarios { Reply }
+import tasks
+import server/scenarios { Reply, wait }
 import ./ledger
-import ./scenes { Committee, item_body, march, minutes_body, moves, skip, with_committee }
+import ./scenes { Committee, item_body, march, minutes_body, moves, refusal, skip, with_committee }
 
 with scenarios
 with Keys, keys.KeyChecks = scenes.fake_keys()
@@ -53,11 +54,19 @@ fn after_cancellation(scene: fn(Committee)) {
   })
 }
 
-test "case 1: room is made, and the history says so" {
+fn Committee.preview(self) -> Reply { @make_room(`{"preview":true}`) }
+
+fn expecting(preview: Reply) -> Text { "\{\"expect\":{preview.json_at("moves")}}" }
+
+test "case 1: room is made as the preview showed, and the history says so" {
   after_cancellation(committee => {
-    reply = committee.make_room()
-    expect reply.status() == 200
-    expect moves(reply) == ["1:->2", "4:2>3"] and reply.json_at("still_unplaced") == "[]"
+    at_first = committee.snapshot()
+    preview = committee.preview()
+    expect moves(preview) == ["1:->2", "4:2>3"] and preview.json_at("still_unplaced") == "[]"
+    expect committee.snapshot() == at_first
+
+    reply = committee.make_room(expecting(preview))
+    expect reply.status() == 200 and reply.body == preview.body
     expect committee.agenda(2) == [3, 1] and committee.agenda(3) == [2, 4]
 
     events = ledger.read_history(committee.nurse, 1).filter(event => event.cause == "room_made")
@@ -78,6 +87,17 @@ test "case 2: a kept item doesn't give way" {
 
     expect moves(committee.make_room(`{"keep":[4]}`)) == ["1:->2", "3:2>3"]
     expect committee.agenda(2) == [4, 1] and committee.agenda(3) == [2, 3]
+  })
+}
+
+test "case 3: a preview goes stale when the moves would be others" {
+  after_cancellation(committee => {
+    preview = committee.preview()
+    _ = committee.add()
+    before = committee.snapshot()
+    expect refusal(committee.make_room(expecting(preview))) == "409 stale_preview"
+    expect committee.snapshot() == before and committee.unplaced() == [1]
+    expect moves(committee.make_room()) == ["1:->2", "4:2>4"]
   })
 }
 
@@ -145,7 +165,10 @@ fn bad_field(reply: Reply) -> Text { "{reply.status()} {reply.text_at("field")}"
 test "case 8: a refusal changes nothing, and nor does an empty list" {
   after_cancellation(committee => {
     before = committee.snapshot()
-    expect committee.nurse.post("/unplaced/make-room", `{}`).status() == 403
+    for body in [`{}`, `{"preview":true}`] {
+      expect committee.nurse.post("/unplaced/make-room", body).status() == 403
+    }
+
     for body in [`{"items":[3]}`, `{"items":[1,99]}`] {
       expect bad_field(committee.make_room(body)) == "400 items"
     }
@@ -199,4 +222,53 @@ test "the order of the ids doesn't matter, and nor do repeats" {
 
 test "a request with no body asks for every item that's due" {
   after_cancellation(committee => { expect moves(committee.make_room("")) == ["1:->2", "4:2>3"] })
+}
+
+test "the expected moves may be in any order, but there can't be more or fewer" {
+  is_preview = each(false, true)
+  after_cancellation(committee => {
+    a = `{"item_id":1,"from_meeting_id":null,"to_meeting_id":2}`
+    d = `{"item_id":4,"from_meeting_id":2,"to_meeting_id":3}`
+    from_elsewhere = `{"item_id":4,"from_meeting_id":4,"to_meeting_id":3}`
+    for listed in ["", a, "{a},{d},{d}", "{a},{from_elsewhere}"] {
+      reply = committee.make_room("\{\"preview\":{is_preview},\"expect\":[{listed}]}")
+      expect refusal(reply) == "409 stale_preview"
+    }
+
+    reply = committee.make_room("\{\"preview\":{is_preview},\"expect\":[{d},{a}]}")
+    expect moves(reply) == ["1:->2", "4:2>3"]
+    expect committee.unplaced().is_empty() == not is_preview
+  })
+}
+
+// ## Requests at the same time, and failures
+
+test "when two officers act on the same preview at once, its moves are made once" {
+  after_cancellation(committee => {
+    body = expecting(committee.preview())
+    statuses = tasks.map_index(2, at => {
+      officer = if at == 0 { committee.chair } else { committee.secretary }
+      officer.post("/unplaced/make-room", body).status()
+    })
+
+    expect statuses.sorted() == [200, 409]
+    expect ledger.read_history(committee.nurse, 1).count(event => event.cause == "room_made") == 2
+  })
+}
+
+test "whatever fails, room is made wholly or not at all, and a retry finishes it" {
+  set_time_limit(5m)
+  after_cancellation(committee => {
+    body = expecting(committee.preview())
+    chair = committee.chair.with_header("idempotency-key", "make room")
+    _ = simulate(() => chair.post("/unplaced/make-room", body))
+
+    // A write goes on after its client is cut off, and could commit between two of the reads below.
+    wait(1m)
+    agendas = [2, 3].map(n => committee.agenda(n))
+    expect agendas == [[3, 4], [2]] or agendas == [[3, 1], [2, 4]]
+
+    expect moves(chair.post("/unplaced/make-room", body)) == ["1:->2", "4:2>3"]
+    expect ledger.read_history(committee.nurse, 1).count(event => event.cause == "room_made") == 2
+  })
 }
