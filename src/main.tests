@@ -31,6 +31,13 @@ test "the rules hold after any requests that follow approved minutes" (steps: St
   run_steps(start + steps)
 }
 
+// Nor do they often leave an item that's due waiting behind others, as this start does.
+test "the rules hold when room is made after any requests" (steps: Steps) {
+  set_time_limit(10m)
+  start: List<Step> = [:add_item(1, 3, 2, none, 4), :add_item(2, 4, 3, 6, 9), :cancel(3)]
+  run_steps(start + steps + [:make_room(none, none)])
+}
+
 // ## Requests at the same time, and failures
 
 // Items 1 and 2 fill meeting 1. Meetings 2 and 3 each have time for one.

@@ -149,8 +149,9 @@ fn Model.add_in_order(self, id: Int, ranked: [Int], edit order: List<Int>) {
   order.push(id)
 }
 
-// The items in `joining` try the joint meeting and no other.
-fn Model.refile(edit self, joining: [Int] = [], joint_id: Int? = none) {
+// The items in `joining` try the joint meeting and no other. A meeting's time goes to those of its
+// own that are `firm` first.
+fn Model.refile(edit self, joining: [Int] = [], joint_id: Int? = none, firm: [Int] = []) {
   order = @by_urgency()
   for _, edit meeting in @meetings {
     if meeting.state is not :planned { meeting.agenda = [] }
@@ -159,7 +160,7 @@ fn Model.refile(edit self, joining: [Int] = [], joint_id: Int? = none) {
   for meeting_id in @future() {
     Meeting { starts_at, agenda, .. } = copy @meetings[meeting_id]
     var kept = List<Int>()
-    for id in order {
+    for id in order.sorted_by(id => not firm.has(id)) {
       turn = agenda.find(id) else continue
       ahead = agenda[..turn].filter(other => kept.has(other))
       if @obstacle(@items[id].needs, meeting_id, ahead, kept) is none { kept.push(id) }
@@ -363,6 +364,67 @@ pub fn Model.merge(edit self, id: Int, into: Int) {
       @unfinished().all(item => @place_of(item) is none or trial.place_of(item) is not none)
     if is_harmless { self = trial }
     return
+  }
+}
+
+// ## Making room
+
+pub fn Model.due_and_unplaced(self) -> List<Int> {
+  @unfinished().filter(id => @place_of(id) is none and @items[id].needs.deadline is not none)
+}
+
+pub fn Model.is_scheduled(self, id: Int) -> Bool {
+  @place_of(id) is not none and not @awaits_minutes(id)
+}
+
+pub fn Model.firm(self, keep: [Int]) -> List<Int> {
+  pinned = @unfinished().filter(id => @items[id].needs.deadline is not none or keep.has(id))
+  @unfinished().filter(id => pinned.any(other => other == id or @waits_for(other, id)))
+}
+
+// Returns the items asked for that end up with no meeting.
+pub fn Model.make_room(edit self, items: List<Int>?, keep: [Int]) -> List<Int> {
+  due = @due_and_unplaced()
+  asked = items else due
+  refuse_if(asked.any(id => not due.has(id)) or keep.any(id => not @is_scheduled(id)), "400")
+
+  (order, firm) = (@by_urgency(), @firm(keep))
+  for id in order.filter(id => asked.has(id)) { @make_room_for(id, order, firm, keep) }
+  @refile(firm: firm)
+  due.filter(id => asked.has(id) and @place_of(id) is none)
+}
+
+// This may leave an agenda overfull.
+fn Model.make_room_for(edit self, id: Int, order: [Int], firm: [Int], keep: [Int]) {
+  chain = order.filter(other => other == id or @waits_for(id, other))
+  from = chain.map(other => @items[other].last_start else @now).max() else @now
+  nearest_first = @future().sorted_by(meeting_id => {
+    gap = (@meetings[meeting_id].starts_at - from).ms()
+    (gap < 0, gap.abs())
+  })
+
+  for meeting_id in nearest_first {
+    coming = chain.filter(other => {
+      at = @place_of(other) else return true
+      @meetings[at].starts_at > @meetings[meeting_id].starts_at
+    })
+
+    var trial = copy self, fits = not coming.any(other => keep.has(other))
+    for other in coming {
+      agenda = copy trial.meetings[meeting_id].agenda
+      booked = agenda.filter(each => firm.has(each))
+      if trial.obstacle(@items[other].needs, meeting_id, agenda, booked) is not none {
+        fits = false
+      }
+
+      trial.take_off(other)
+      trial.append(other, meeting_id)
+    }
+
+    if fits {
+      self = trial
+      return
+    }
   }
 }
 

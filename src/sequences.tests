@@ -35,6 +35,7 @@ pub type Step =
   | go_away(Presenter, Day)
   | come_back(Presenter)
   | merge(TopicPick, TopicPick)
+  | make_room(ItemPick?, ItemPick?)  // The only item to ask for, and one to keep.
   | rename_topic(TopicPick)
   | add_paper(ItemPick)
   | remove_paper(AttachedPick)
@@ -63,6 +64,7 @@ fn cause_of(step: Step) -> Str? {
     :withdraw(_) => "item_withdrawn"
     :go_away(_, _) | :come_back(_) => "absences_changed"
     :merge(_, _) => "topics_merged"
+    :make_room(_, _) => "room_made"
     :write_minutes(_, _) => "minutes_written"
     else => none
   }
@@ -185,6 +187,7 @@ fn Run.send(edit self, step: Step) {
       @reply = chair.post("/topics/{id}/merge", with_int("into", into))
       @model.merge(id, into)
     }
+    :make_room(only, kept) => @make_room(only, kept)
     :rename_topic(id) => {
       @reply = chair.patch("/topics/{id}", `{"title":"Renamed"}`)
       @model.rename_topic(id)
@@ -240,6 +243,21 @@ fn Run.send(edit self, step: Step) {
       @approved[id] = chair.get("/meetings/{id}/minutes").body
     }
   }
+}
+
+// A preview comes first, and has to give the same reply.
+fn Run.make_room(edit self, only: Int?, kept: Int?) {
+  items: List<Int>? = if only is some(id) { [id] } else { none }
+  keep: List<Int> = if kept is some(id) { [id] } else { [] }
+  (chair, path) = (copy @committee.chair, "/unplaced/make-room")
+  body = json.object().put("items", items).put("keep", keep)
+  preview = chair.post(path, body.put("preview", true).finish())
+  reply = chair.post(path, body.finish())
+  expect reply.body == preview.body
+
+  @reply = reply
+  left = @model.make_room(items, keep)
+  expect reply.json_at("still_unplaced") == json.encode(left)
 }
 
 fn Run.member(self, id: Presenter) -> scenarios.TestClient {
@@ -328,7 +346,7 @@ fn Run.compare_histories(self) {
   }
 }
 
-// Only a move by hand or a joint meeting may take an item back in time.
+// Only a move by hand, a joint meeting or making room may take an item back in time.
 fn note_starts(edit last_starts: Map<Int, Moment>, seen: Seen, may_go_back: Bool) {
   for meeting in seen.meetings {
     for item in meeting.agenda {
@@ -369,7 +387,11 @@ pub fn run_steps(steps: [Step]) {
       before = replace(edit seen, audit.look(committee))
       if not is_accepted { expect seen == before }
       run.compare(seen)
-      note_starts(edit last_starts, seen, step is :move(_, _) | :combine(_, _, _))
+      note_starts(
+        edit last_starts,
+        seen,
+        step is :move(_, _) | :combine(_, _, _) | :make_room(_, _),
+      )
       seen.check(run.model.unfinished(), last_starts, run.model.finished())
     }
 
