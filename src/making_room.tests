@@ -1,4 +1,6 @@
-import ./samples { agenda, day, needs, plan_of, unplaced }
+import random
+import ./model { Model }
+import ./samples { agenda, day, day_of, needs, plan_of, unplaced }
 
 fn ids_of(numbers: [Int]) -> Set<ItemId> { Set.of(numbers.map(id => ItemId(id))) }
 
@@ -102,4 +104,87 @@ test "an item that found no room can still get the time that a later one frees" 
   before = Plan.new(sample.now, sample.meetings, Map.of_pairs(away), sample.items, sample.finished)
   after = with_room(before, [3, 4])
   expect agenda(after, 1) == [1, 4] and agenda(after, 2) == [3] and unplaced(after) == [2]
+}
+
+// ## Drawn plans
+
+// The meeting on day 0 has begun, one of the five after it is canceled, and member 2 misses one.
+// Item 98 is withdrawn.
+fn crowded_plan(edit rng: random.Rng) -> Plan {
+  var items = List<(Int?, Needs)>()
+  for id in 1..=14 {
+    after = (List.filled_by(id - 1, at => at + 1) + [99]).filter(_ => rng.below(9) == 0)
+    wanted = needs(
+      10 + 10 * rng.below(4),
+      if rng.below(40) == 0 { after + [98] } else { after },
+      by_day: if rng.below(3) == 0 { rng.below(6) } else { none },
+      presenter: 1 + rng.below(2),
+    )
+    items.push((if rng.below(4) == 0 { none } else { rng.below(6) }, wanted))
+  }
+
+  (off, away_on) = (1 + rng.below(5), 1 + rng.below(5))
+  away = [Absence { starts_at: day(away_on), ends_at: day(away_on) + 1h }]
+  var sample = plan_of([0, 1, 2, 3, 4, 5].filter(n => n != off), items, away)
+  sample.refile()
+  sample
+}
+
+fn model_of(sample: Plan) -> Model {
+  var plain = Model { now: sample.now, survivors: Map() }
+  for id, meeting in sample.meetings {
+    plain.meetings[Int(id)] = model.Meeting {
+      starts_at: meeting.starts_at,
+      minutes: meeting.minutes,
+      agenda: agenda(sample, Int(id)),
+    }
+  }
+
+  for at, away in sample.absences[MemberId(2)] {
+    plain.absences[at] = model.Absence {
+      member_id: 2,
+      starts_at: away.starts_at,
+      ends_at: away.ends_at,
+    }
+  }
+
+  for id, item in sample.items {
+    wanted = model.Needs {
+      minutes: item.needs.minutes,
+      presenter_id: Int(item.needs.presenter_id),
+      deadline: item.needs.deadline,
+      prerequisites: item.needs.prerequisites.map(first => Int(first)),
+    }
+
+    plain.items[Int(id)] = model.Item {
+      topic_id: 1,
+      needs: wanted,
+      last_start: item.not_before,
+      last_turn: item.last_position else 0,
+    }
+  }
+
+  plain.items[98] = model.Item { ..copy plain.items[1], state: :withdrawn }
+  plain.items[99] = model.Item { ..copy plain.items[1], state: :finished }
+  plain
+}
+
+test "on any plan, room is made as the plain model makes it, and at no firm item's cost" (
+  seed: u32,
+) {
+  var rng = random.new(seed)
+  for _ in 0..10 {
+    before = crowded_plan(edit rng)
+    var plain = model_of(before)
+    asked = plain.due_and_unplaced().filter(_ => rng.below(5) > 0)
+    keep = plain.unfinished().filter(id => plain.is_scheduled(id) and rng.below(8) == 0)
+    after = with_room(before, asked, keep)
+
+    expect keep.all(id => day_of(after, id) == day_of(before, id))
+    expect plain.firm(keep).all(id => (day_of(after, id) else 9) <= (day_of(before, id) else 9))
+    expect after.items == before.items or asked.any(id => day_of(after, id) is not none)
+
+    _ = plain.make_room(asked, keep)
+    for n, meeting in plain.meetings { expect agenda(after, n) == meeting.agenda }
+  }
 }
