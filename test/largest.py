@@ -1,37 +1,12 @@
 #!/usr/bin/env python3
 """Fills every quota of the built server, and then sends the requests that have the most to do."""
-import http.client
-import json
-import os
-import subprocess
-import tempfile
+import sys
 import time
 from concurrent.futures import ThreadPoolExecutor
-from datetime import datetime, timedelta, timezone
+from datetime import datetime, timezone
 
-ADMIN = "admin-token-for-this-script"
-TITLE = "\N{SLEEPING FACE}" * 200
-
-
-def call(token, method, path, body=None, expect=(200, 201, 204)):
-    connection = http.client.HTTPConnection("127.0.0.1", int(os.environ["PORT"]), timeout=60)
-    headers = {"authorization": f"Bearer {token}", "content-type": "application/json"}
-    sent = None if body is None else json.dumps(body, ensure_ascii=False).encode()
-    connection.request(method, path, sent, headers)
-    response = connection.getresponse()
-    text = response.read()
-    connection.close()
-    assert response.status in expect, (method, path, response.status, text[:200])
-    return json.loads(text) if text else None
-
-
-def join(role):
-    member = call(ADMIN, "POST", "/members", {"name": TITLE, "role": role})["id"]
-    return call(ADMIN, "POST", f"/members/{member}/token")["token"]
-
-
-def in_days(days):
-    return (datetime.now(timezone.utc) + timedelta(days=days)).isoformat()
+sys.dont_write_bytecode = True
+from serving import TITLE, call, in_days, join, with_server
 
 
 def run():
@@ -108,23 +83,4 @@ def run():
     assert len(timed("GET", f"/meetings/{soon}/minutes")["entries"]) == 500
 
 
-def wait_until_up():
-    for _ in range(600):
-        try:
-            return call(ADMIN, "GET", "/members")
-        except ConnectionError:
-            time.sleep(0.1)
-    raise SystemExit("the server didn't start")
-
-
-log = tempfile.TemporaryFile("w+")
-environment = {**os.environ, "ADMIN_TOKEN": ADMIN}
-server = subprocess.Popen([os.environ["PROGRAM"]], env=environment, stderr=log)
-try:
-    wait_until_up()
-    run()
-finally:
-    server.terminate()
-    server.wait()
-    log.seek(0)
-    print("".join(line for line in log if " audit: " not in line))
+with_server(run)
