@@ -133,9 +133,36 @@ fn Plan.needed_by(self, ids: [ItemId], except: Set<ItemId> = Set()) -> Set<ItemI
     if result.has(id) { rules.is_needed(self, id) }
   }
 
+  claim every id, item in @items {
+    if ids.has(id) or result.has(id) {
+      every first in item.needs.prerequisites {
+        result.has(first) or except.has(first) or not @items.has(first)
+      }
+    }
+  }
+
   var needed = Set<ItemId>(), pending = copy ids
   while pending.pop() is some(id) {
-    for first in @items[id].needs.prerequisites {
+    invariant every other, item in @items {
+      if (ids.has(other) or needed.has(other)) and not pending.has(other) {
+        every first in item.needs.prerequisites {
+          needed.has(first) or except.has(first) or not @items.has(first)
+        }
+      }
+    }
+
+    spec (was_needed, was_pending) = (needed, pending)
+    for at, first in @items[id].needs.prerequisites {
+      invariant every other: ItemId {
+        (if was_needed.has(other) { needed.has(other) })
+          and (if was_pending.has(other) { pending.has(other) })
+          and (if needed.has(other) { was_needed.has(other) or pending.has(other) })
+      }
+
+      invariant every done in @items[id].needs.prerequisites[..at] {
+        needed.has(done) or except.has(done) or not @items.has(done)
+      }
+
       if except.has(first) or needed.has(first) or not @items.has(first) { continue }
       needed.add(first)
       pending.push(first)

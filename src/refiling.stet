@@ -13,6 +13,7 @@ pub fn Plan.refile(edit self) {
   claim rules.nothing_waits_needlessly(self)
   claim rules.nothing_goes_back(old self, self)
   claim if rules.is_sound(old self) { rules.keeps_places(old self, self) }
+  claim if rules.is_at_rest(old self) { rules.moves_nothing(old self, self) }
 
   @refile_in_order(@by_urgency(), Map())
 }
@@ -29,6 +30,7 @@ fn Plan.refile_in_order(edit self, order: [ItemId], joining: Joining) {
   claim if joining.is_empty() { rules.nothing_waits_needlessly(self) }
   claim if joining.is_empty() { rules.nothing_goes_back(old self, self) }
   claim if rules.is_sound(old self) { rules.keeps_places(old self, self) }
+  claim if joining.is_empty() and rules.is_at_rest(old self) { rules.moves_nothing(old self, self) }
 
   before = copy self
   if not @is_sound() { @clear_agendas() }
@@ -46,6 +48,7 @@ fn Plan.fill_agendas(edit self, before: Plan, order: [ItemId], joining: Joining)
   claim every id: ItemId { joining.has(id) or rules.went_to_first_fit(before, self, id) }
   claim if joining.is_empty() { rules.nothing_waits_needlessly(self) }
   claim if joining.is_empty() { rules.nothing_goes_back(before, self) }
+  claim if joining.is_empty() and progress.is_idle(before, old self) { identical(self, old self) }
 
   calendar = @calendar()
   for at, meeting_id in calendar {
@@ -53,6 +56,9 @@ fn Plan.fill_agendas(edit self, before: Plan, order: [ItemId], joining: Joining)
     invariant progress.is_under_way(before, self, joining)
     invariant at == calendar.size
       or progress.is_new_only_before(before, self, @meetings[calendar[at]].starts_at)
+    invariant if joining.is_empty() and progress.is_idle(before, old self) {
+      identical(self, old self)
+    }
 
     // The meetings that have been settled need no second look.
     invariant every i in 0..at { progress.is_final(before, self, joining, calendar[i]) }
@@ -74,6 +80,7 @@ fn Plan.settle(edit self, before: Plan, order: [ItemId], joining: Joining, meeti
   claim progress.is_under_way(before, self, joining)
   claim progress.adds_to(old self, self, meeting_id)
   claim progress.is_final(before, self, joining, meeting_id)
+  claim if joining.is_empty() and progress.is_idle(before, old self) { identical(self, old self) }
 
   // One round of each is enough for items in this order. The last finds nothing, which shows that
   // it was.
@@ -108,6 +115,7 @@ fn Plan.give_places_back(edit self, before: Plan, order: [ItemId], meeting_id: M
   proved require rules.is_sound(self)
   claim rules.is_sound(self)
   claim progress.gives_back(before, old self, self, meeting_id)
+  claim if progress.is_idle(before, old self) { not result }
   claim result
     or (identical(self, old self)
       and every id in order { not progress.could_go_back(before, self, id, meeting_id) })
@@ -148,6 +156,7 @@ fn Plan.place_waiting(
   claim progress.is_under_way(before, self, joining)
   claim progress.adds_to(old self, self, meeting_id)
   claim progress.has_kept_what_fits(before, self, meeting_id)
+  claim if joining.is_empty() and progress.is_idle(before, old self) { not result }
   claim result
     or (identical(self, old self) and every id in order {
       joining.has(id) or not progress.could_go_to(self, id, meeting_id)
@@ -196,6 +205,10 @@ fn Plan.may_go(self, id: ItemId, joining: Joining, meeting_id: MeetingId) -> Boo
 pub fn Plan.move_item(edit self, id: ItemId, meeting_id: MeetingId) {
   require @items.has(id), not @awaits_minutes(@items[id])
   claim if succeeds { rules.is_on(@items[id], meeting_id) }
+  claim if succeeds {
+    rules.suits(self, @items[id]) and rules.has_enough_time(self, meeting_id)
+  }
+
   claim if fails {
     @items[id].slot is none and not rules.can_take(self, meeting_id, @items[id].needs)
   }
@@ -347,6 +360,8 @@ fn Plan.is_sound(self) -> Bool {
 
 // A meeting that has begun keeps all of its items.
 fn Plan.clear_agendas(edit self, except: Set<ItemId> = Set()) {
+  proved require except.is_empty()
+    or (rules.is_sound(self) and progress.has_prerequisites(self, except))
   claim every id, was in (old self).items {
     @items.get(id)
       == if rules.has_begun(self, was) or except.has(id) { was } else { Item { ..was, slot: none } }
@@ -367,6 +382,10 @@ fn Plan.clear_agendas(edit self, except: Set<ItemId> = Set()) {
     }
 
     if not except.has(id) and not @awaits_minutes(@items[id]) { @take_off(id) }
+  }
+
+  prove every meeting_id, _ in @meetings { rules.has_enough_time(self, meeting_id) } by {
+    progress.booked_time_shrinks(old self, self, meeting_id)
   }
 }
 
@@ -398,6 +417,7 @@ fn Plan.place(edit self, id: ItemId, meeting_id: MeetingId, least_position: Int 
     and slot.meeting_id == meeting_id
     and slot.position >= least_position
   claim @items[id].slot is some(slot) and rules.overtakes_nothing(old self, slot)
+  claim rules.suits(self, @items[id]) and rules.has_enough_time(self, meeting_id)
   claim rules.changes_only(old self, self, id)
   claim if rules.is_sound(old self) { rules.is_sound(self) }
 
@@ -413,6 +433,7 @@ fn Plan.put(edit self, id: ItemId, slot: Slot) {
     and rules.booked_minutes(self, slot.meeting_id) + item.needs.minutes
       <= @meetings[slot.meeting_id].minutes
   claim @items[id].slot == slot
+  claim rules.suits(self, @items[id]) and rules.has_enough_time(self, slot.meeting_id)
   claim rules.changes_only(old self, self, id)
   claim if rules.is_sound(old self) { rules.is_sound(self) }
 

@@ -137,6 +137,9 @@ pub spec fn nothing_waits_needlessly(plan: Plan) -> Bool {
   every id, _ in plan.items { is_settled(plan, id) }
 }
 
+// This is how every request leaves the plan.
+pub spec fn is_at_rest(plan: Plan) -> Bool { is_sound(plan) and nothing_waits_needlessly(plan) }
+
 pub spec fn keeps_places(before: Plan, after: Plan) -> Bool {
   every id, was in before.items { was.slot is none or after.items.get(id) == was }
 }
@@ -244,6 +247,38 @@ pub spec fn unplaces_nothing(before: Plan, after: Plan) -> Bool {
   every id, was in before.items {
     was.slot is none or (after.items.get(id) is some(item) and item.slot is not none)
   }
+}
+
+// Whether the item has a deadline or is to be kept, or an unfinished item that's either waits for
+// it, through a chain of at most this many links.
+pub spec fn is_firm(plan: Plan, keep: Set<ItemId>, id: ItemId, links: Int) -> Bool {
+  item = plan.items.get(id) else return false
+  if item.needs.deadline is not none or keep.has(id) { return true }
+  links > 0 and any other_id, other in plan.items {
+    other.needs.prerequisites.has(id) and is_firm(plan, keep, other_id, links - 1)
+  }
+}
+
+// If the item had a place, it has the same one, or one at an earlier meeting.
+pub spec fn is_no_worse_off(before: Plan, after: Plan, id: ItemId) -> Bool {
+  was = before.items.get(id) else return true
+  slot = was.slot else return true
+  item = after.items.get(id) else return false
+  item == was
+    or (before.meetings.get(slot.meeting_id) is some(meeting)
+      and is_at_earlier_meeting(after, item, meeting))
+}
+
+pub spec fn keeps_place(before: Plan, after: Plan, id: ItemId) -> Bool {
+  before.items.get(id)?.slot is none or after.items.get(id) == before.items.get(id)
+}
+
+pub spec fn gains_a_place(before: Plan, after: Plan, id: ItemId) -> Bool {
+  before.items.get(id)?.slot is none and after.items.get(id)?.slot is not none
+}
+
+pub spec fn moves_nothing(before: Plan, after: Plan) -> Bool {
+  every id, was in before.items { after.items.get(id) == was }
 }
 
 pub spec fn has_begun(plan: Plan, item: Item) -> Bool {
