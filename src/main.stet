@@ -19,6 +19,7 @@ import ./meetings
 import ./members
 import ./minutes
 import ./papers
+import ./plan_store
 import ./room
 import ./topics
 
@@ -46,6 +47,9 @@ claim never uses access.Contributor.absences_of except [
   absences.add_absence,
   absences.remove_absence,
 ]
+
+// Only these save a plan, and each claims that it started from the one that it loaded.
+claim never uses plan_store.apply except [plan_store.change, room.make_room]
 
 fn add_routes(edit router: http.Router<Text>) {
   members.add_routes(edit router)

@@ -108,6 +108,15 @@ pub fn change<E>(edit tx: Tx, cause: Cause, step: pure fn(edit Plan) fails E) ->
 pub fn apply(edit tx: Tx, cause: Cause, before: Plan, after: Plan) -> List<Move> {
   proved require rules.is_sound(after), rules.only_moves_items(before, after)
   proved require rules.nothing_waits_needlessly(after)
+  claim if succeeds {
+    every move: Move { result.has(move) == rules.is_move(before, after, move) }
+  }
+
+  claim if succeeds {
+    every move in result { history.record_move(_, move, cause) returned _ }
+  }
+
+  claim before history.record_move(_, move, _) { last save returned saved and saved.has(move) }
 
   moves = save(edit tx, before, after)
   for move in moves { history.record_move(edit tx, move, cause) }

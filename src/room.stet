@@ -25,7 +25,21 @@ Wanted is Json { expected as "expect" }
 data RoomMade is Json { moves: List<Move>, still_unplaced: List<ItemId> }
 
 fn make_room(_: Officer, edit tx: Tx, body: http.Body, sent: http.Later<Wanted>) -> RoomMade {
-  wanted = if body.bytes.is_empty() { Wanted {} } else { sent.read() }
+  carry_out(edit tx, if body.bytes.is_empty() { Wanted {} } else { sent.read() })
+}
+
+fn carry_out(edit tx: Tx, wanted: Wanted) -> RoomMade {
+  claim if wanted.preview { db.Db.write never called }
+  claim before plan_store.apply(_, cause, was, _) {
+    cause is :room_made and (last plan_store.load returned loaded and identical(was, loaded))
+  }
+
+  claim if succeeds and not wanted.preview {
+    plan_store.apply.calls.size == 1
+      and (last plan_store.apply returned saved
+        and every move: Move { result.moves.has(move) == saved.has(move) })
+  }
+
   before = plan_store.load(edit tx)
   asked = items_asked_for(before, wanted)
   keep = items_to_keep(before, wanted)
