@@ -2,7 +2,8 @@
 
 An HTTP service, on Postgres, that keeps a committee's agendas and refiles their business when
 meetings are canceled or combined. Papers and open actions go along with their items, the chair sees
-what no longer fits, and members read each topic's history. One database keeps one committee.
+what no longer fits, and members read each topic's history. An officer can preview and then make
+room for business that has a deadline. One database keeps one committee.
 
 ## Running it
 It needs Postgres 14 or later, and makes its own tables. `HOST` and `PORT` say where it listens
@@ -102,6 +103,19 @@ forward then applies to the refiling that follows. Of those moves themselves, th
 - Bringing merged topics together moves no item back, and leaves no placed item unplaced. That it
   moves any, and to the first meeting that can take them, is only tested.
 
+Making room takes places from items that still fit, and can bring others back to earlier meetings.
+So what's said above about keeping a place and going forward doesn't apply to it. In its place, this
+is proved, if the plan that it loads has agendas that fit and no item waiting needlessly, which is
+how every refiling leaves one:
+- No firm item is unplaced or put at a later meeting, and one in `keep` stays exactly where it is.
+- Nothing moves unless an item that was asked for gains a place.
+- A preview sends no write. Any other request that succeeds saves the moves that it reports, and
+  hands each to the history as `room_made`.
+
+That room is made at all, at which meeting, which items give way and where they go, is only tested.
+So are the reading of `items`, `keep` and `expect`, what's `still_unplaced`, and that a preview's
+moves are those of the same request without it.
+
 The proofs stop at the SQL. They don't say that a statement reads or writes the right rows.
 
 **Checked by the database on every commit:**
@@ -123,5 +137,7 @@ Random sequences of requests go to the server and to a plain model (src/model.te
 request the two have to agree on its answer and its `moves`, on every agenda, and on papers, open
 actions and minutes. At the end they have to agree on every topic's history. The model follows the
 same steps as the server, so src/plan.tests also draws plans, and checks the outcome of merging,
-reordering and canceling, and what time new business gets, without those steps. test/largest.py
-fills every quota of the built server.
+reordering and canceling, and what time new business gets, without those steps.
+src/making_room.tests makes room on drawn plans, and compares that with the model. test/largest.py
+fills every quota of the built server, and test/largest_room.py times making room among 500 items
+and 100 meetings.
