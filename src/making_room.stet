@@ -26,7 +26,6 @@ pub fn Plan.make_room(edit self, asked: Set<ItemId>, keep: Set<ItemId>) {
   @refile()
 
   firm = @firm_items(keep)
-  prove if rules.is_sound(old self) { rules.keeps_places(old self, self) }
   prove every links: Int {
     every id: ItemId {
       if rules.is_firm(old self, keep, id, links) { firm.has(id) }

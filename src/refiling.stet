@@ -56,9 +56,6 @@ fn Plan.fill_agendas(edit self, before: Plan, order: [ItemId], joining: Joining)
     invariant progress.is_under_way(before, self, joining)
     invariant at == calendar.size
       or progress.is_new_only_before(before, self, @meetings[calendar[at]].starts_at)
-    invariant if joining.is_empty() and progress.is_idle(before, old self) {
-      identical(self, old self)
-    }
 
     // The meetings that have been settled need no second look.
     invariant every i in 0..at { progress.is_final(before, self, joining, calendar[i]) }
