@@ -1,10 +1,10 @@
 # Notes
 
 ## Open questions
-- **When room is made, does a chain of prerequisites go on through a finished item?** Here it
-  doesn't, as in refiling's order. If A is due and needs B, and B was finished although its own
-  prerequisite C was carried over, then C isn't firm, and doesn't have to come with A. A chain does
-  go on through an item that awaits its minutes.
+- **Should minutes show an action's new owner and date?** The ticket says "wherever it's shown", but
+  rules 4 and 6 outrank it. So approved minutes keep the owner and date that they were approved
+  with, and a draft follows the secretary's change but not the chair's. The action itself changes
+  either way. If the chair's change should reach a draft too, rule 6 needs that exception.
 
 ## Rules that must always hold
 1. No business is lost or listed twice: every unfinished item is on exactly one future agenda, or on
@@ -26,6 +26,10 @@
     still fits afterward.
 11. A preview changes nothing, and shows exactly the moves that the same request would make at that
     moment.
+12. An action has one owner at a time, and only that member or an officer can tick it off or reopen
+    it.
+13. Only an officer changes an action's owner or date.
+14. A refused request changes nothing, not even whether an action is done.
 
 ## Other rules
 - Refiling follows every change that could make an item fit or stop fitting. An item goes to the end
@@ -61,6 +65,9 @@
   one it tries. If one of those is in `keep`, that meeting won't do. They go, in the same order, to
   the end of the first agenda that can take them all, counting only its firm items against its
   length. If there's none, they stay as they were.
+- A chain of prerequisites stops at a finished item, both in refiling's order and when room is made.
+  So what lies behind that item isn't firm, and doesn't have to come along. A chain does go on
+  through an item that awaits its minutes.
 - Refiling follows, in which an overfull meeting's time goes to its firm items first. Each of its
   other items, in refiling's order, keeps its turn if it still fits. The rest, and what depends on
   them, go forward or become unplaced.
@@ -85,6 +92,17 @@
 - A paper is a title and a link. The documents are kept elsewhere.
 - An open action whose item is finished or withdrawn is a matter arising at the meeting that's under
   way or next. If there's none, it's on the unplaced list.
+- Any open action can be given another owner or date, however it was added and whatever has become
+  of its item, and the same request may tick it off. A done one gets 409 `action_done`, unless the
+  request reopens it. A 403 or a 400 comes before that. Nothing is refiled, and the history gets no
+  event.
+- A member who isn't an officer gets 403 for sending `owner_id` or `due_on`, whatever its value,
+  even an invalid one. An officer's are checked as for a new action. A null `due_on` removes the
+  date, and a null `owner_id` or `is_done` gets a 400.
+- Minutes keep their own copy of an action's owner and date. When the secretary sends either, a
+  draft takes both from the action, and its revision rises if that changes it. So the secretary can
+  bring the chair's change into a draft by sending it again. Everywhere else shows the action as it
+  is now.
 - Writing draft minutes finishes or refiles the items at once, without waiting for approval. Every
   member can read a draft. It keeps the titles, names and papers as they were when first written.
 - Correcting a draft can reopen an item, or finish one that hasn't since been withdrawn or come up
