@@ -66,9 +66,14 @@ pub fn insert(
   new: NewAction,
 ) -> Int {
   members.check_exists(edit tx, "owner_id", new.owner_id)
+  minuted_owner_id = meeting_id.map(_ => new.owner_id)
+  minuted_due_on = if meeting_id is none { none } else { new.due_on }
   id = row.required(tx.execute_one<Int>("""
-    insert into {officer.actions()} (item_id, meeting_id, text, owner_id, due_on)
-    values ({item_id}, {meeting_id}, {new.text}, {new.owner_id}, {new.due_on}) returning id
+    insert into {officer.actions()}
+      (item_id, meeting_id, text, owner_id, due_on, minuted_owner_id, minuted_due_on)
+    values ({item_id}, {meeting_id}, {new.text}, {new.owner_id}, {new.due_on}, {minuted_owner_id},
+      {minuted_due_on})
+    returning id
     """))
   check_quota(edit tx)
   id

@@ -320,5 +320,32 @@ pub Migrations is db.Schema {
           check (meeting_id is null or position is not null)
         """,
     ).ignorable(),
+    // Minutes keep their own copy of an action's owner and date. An older build would show the
+    // action's instead, and so would alter approved minutes.
+    db.step(
+      "add_minuted_owner_and_date",
+      """
+        alter table action add column minuted_owner_id bigint references member;
+        alter table action add column minuted_due_on date;
+        alter table action add constraint minuted_action_has_an_owner
+          check ((meeting_id is null) = (minuted_owner_id is null)) not valid;
+        update action set minuted_owner_id = owner_id, minuted_due_on = due_on
+        where meeting_id is not null
+        """,
+    ).block_rollback(),
+    db.step(
+      "validate_minuted_owner",
+      "alter table action validate constraint minuted_action_has_an_owner",
+    ),
+    db_rules.on_update(
+      "approved_action_is_final",
+      "action",
+      """
+        (new.minuted_owner_id, new.minuted_due_on)
+            is not distinct from (old.minuted_owner_id, old.minuted_due_on)
+          or not exists (
+            select 1 from minutes where meeting_id = old.meeting_id and approved_at is not null)
+        """,
+    ),
   ]
 }

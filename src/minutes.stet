@@ -54,7 +54,8 @@ data EntryRow is Row {
   note: Text,
 }
 
-// Whether it's done is left out, since that goes on changing.
+// The owner and the date are the minutes' own copies. Whether it's done is left out, since that
+// goes on changing.
 data AgreedAction is Row { id: Int, item_id: ItemId, text: Text, owner_id: MemberId, due_on: Date? }
 AgreedAction is Json { writes_null = true }
 
@@ -89,9 +90,11 @@ fn entries_of(edit tx: Tx, id: MeetingId) -> List<EntryRow> {
 
 fn show_minutes(_: Member, edit tx: Tx, id: MeetingId) -> Document {
   heading = error.found(find_heading(edit tx, id))
-  agreed = tx.all<AgreedAction>(
-    "select * from {access.actions()} where meeting_id = {id} order by id"
-  ).group_by(action => action.item_id)
+  agreed = tx.all<AgreedAction>("""
+    select id, item_id, text, minuted_owner_id as owner_id, minuted_due_on as due_on
+    from {access.actions()} where meeting_id = {id} order by id
+    """)
+    .group_by(action => action.item_id)
   entries = entries_of(edit tx, id).map(row => Entry {
     subject: Flat(row.subject),
     papers: row.papers.value,

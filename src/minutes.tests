@@ -1,5 +1,8 @@
 import keys
 import server/scenarios { wait }
+import server/test_db
+import ./database
+import ./main
 import ./scenes {
   Committee, item_body, minutes_body, moves, refusal, refused_by, skip, with_committee,
 }
@@ -224,9 +227,64 @@ test "an agreed action is in the minutes, which stay the same when it's done" {
     expect refusal(secretary.delete("/meetings/1/minutes/actions/1")) == "409 approved"
     expect refused_by("update action set text = 'Forged'") == "action_is_only_ticked_off"
     expect refused_by("delete from action") == "approved_action_is_kept"
-    expect refused_by(
-      "insert into action (item_id, meeting_id, text, owner_id) values (1, 1, 'A', 1)"
-    ) == "action_joins_a_draft"
+    expect refused_by("""
+      insert into action (item_id, meeting_id, text, owner_id, minuted_owner_id)
+      values (1, 1, 'A', 1, 1)
+      """)
+      == "action_joins_a_draft"
     expect chair.get("/meetings/1/minutes").body == approved.body
+  })
+}
+
+// Action 1 is in the draft minutes of meeting 1. It's member 3's, and is due on 2040-03-01.
+fn with_agreed_action(scene: fn(Committee)) {
+  after_a_meeting(committee => {
+    _ = committee.secretary.put("/meetings/1/minutes", minutes_body(first_draft))
+    action = `{"text":"Order pads","owner_id":3,"due_on":"2040-03-01"}`
+    added = committee.secretary.post("/meetings/1/minutes/items/1/actions", action)
+    expect added.int_at("revision") == 2
+    scene(committee)
+  })
+}
+
+test "the database itself keeps the owner and the date that approved minutes show" {
+  with_agreed_action(committee => {
+    expect refused_by("update action set minuted_owner_id = null") == "a value is invalid"
+    expect refused_by("update action set minuted_owner_id = 2, minuted_due_on = null") is none
+    _ = committee.chair.post("/meetings/1/minutes/approve", `{"revision":2}`)
+
+    expect refused_by("update action set minuted_owner_id = 3") == "approved_action_is_final"
+    expect refused_by("update action set minuted_due_on = '2040-03-01'")
+      == "approved_action_is_final"
+    expect committee.nurse.get("/meetings/1/minutes").json_at("entries.0.actions")
+      == `[{"id":1,"item_id":1,"text":"Order pads","owner_id":2,"due_on":null}]`
+  })
+}
+
+// Approved minutes with two actions, and a third action that's in none. A rule is checked at the
+// commit, so the approval comes after one.
+const older_rows: List<Sql> = [
+  """
+    insert into member (name, role) values ('Cleo', 'chair'), ('Max', 'member');
+    insert into meeting (starts_at, minutes, state) values ('2027-02-01T10:00Z', 60, 'held');
+    insert into topic (title) values ('Doors');
+    insert into item (topic_id, title, minutes, presenter_id, state)
+    values (1, 'Closers', 10, 2, 'finished');
+    insert into minutes (meeting_id, starts_at, notes) values (1, '2027-02-01T10:00Z', '');
+    insert into entry values (1, 1, 0, 'Closers', 1, 'Doors', 2, 'Max', '[]', 'finished', '');
+    insert into action (item_id, meeting_id, text, owner_id, due_on, is_done)
+    values (1, 1, 'A', 2, '2040-03-01', false), (1, 1, 'B', 1, null, true), (1, null, 'C', 2, null, false)
+    """,
+  "update minutes set approved_by = 1, approved_at = now()",
+]
+
+test "minutes that an older build approved keep their actions' owners and dates" {
+  older_steps = database.Migrations.steps[..38]  // Up to keep_last_position.
+  test_db.run(main.main, older_steps, inserts: older_rows, () => {
+    secretary = scenes.join("Sam", "secretary")
+    expect secretary.get("/meetings/1/minutes").json_at("entries.0.actions")
+      == `[{"id":1,"item_id":1,"text":"A","owner_id":2,"due_on":"2040-03-01"},`
+        + `{"id":2,"item_id":1,"text":"B","owner_id":1,"due_on":null}]`
+    expect secretary.get("/actions").int_at("items.size") == 3
   })
 }
