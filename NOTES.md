@@ -99,6 +99,7 @@
 - A member who isn't an officer gets 403 for sending `owner_id` or `due_on`, whatever its value,
   even an invalid one. An officer's are checked as for a new action. A null `due_on` removes the
   date, and a null `owner_id` or `is_done` gets a 400.
+- An action's date may be in the past. One in the year 0000 gets a 400 that names `due_on`.
 - Minutes keep their own copy of an action's owner and date. When the secretary sends either, a
   draft takes both from the action, and its revision rises if that changes it. So the secretary can
   bring the chair's change into a draft by sending it again. Everywhere else shows the action as it

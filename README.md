@@ -62,7 +62,7 @@ A 409 has a `code` that says why.
 | `GET /items/:id` | member | Its `status` is `scheduled`, `unplaced`, `awaiting_minutes`, `finished` or `withdrawn` |
 | `POST /items/:id/papers`, `DELETE /papers/:id` | officer | `title`, `url` |
 | `POST /items/:id/actions`, `DELETE /actions/:id` | officer | `text`, `owner_id`, `due_on?` (a date) |
-| `PATCH /actions/:id` | its owner, officer | `is_done` |
+| `PATCH /actions/:id` | its owner, officer | `is_done?`, and from an officer only, `owner_id?` and `due_on?` (null removes it). A done action has to be reopened to take those |
 | `GET /actions` | member | Filter by `item_id`, `owner_id` or `is_done` |
 | `PUT /meetings/:id/minutes` | secretary | `notes?`, and `entries`: for each item its `item_id`, `note?` and `outcome` (`finished`, `carried_over` or `not_reached`) |
 | `POST /meetings/:id/minutes/items/:id/actions` | secretary | An action that was agreed there, as above |

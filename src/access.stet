@@ -65,9 +65,7 @@ pub check Officer { pub id: MemberId }
 pub Officer is verbs.Caller<Text> {
   checks = ["member", "officer"]
   fn admit(take by: SignedIn<Text>, _given: (), edit tx: Tx) -> Officer {
-    member = take_turn(by, edit tx)
-    if not member.is_officer() { fail error.forbidden("only the chair or the secretary may") }
-    Officer { id: member.id }
+    take_turn(by, edit tx).as_officer()
   }
 }
 
@@ -94,6 +92,12 @@ pub Chair is verbs.Caller<Text> {
 }
 
 fn Contributor.is_officer(self) -> Bool { @role is :chair | :secretary }
+
+// Fails with 403 for anyone else.
+pub fn Contributor.as_officer(self) -> Officer {
+  if not @is_officer() { fail error.forbidden("only the chair or the secretary may") }
+  Officer { id: @id }
+}
 
 type Committee {}
 Committee is auth.TenantKind { name = "committee" }
@@ -183,16 +187,20 @@ pub type Actions {}
 
 Actions is tables.Shared {
   name = "action"
-  fixed = ["item_id", "text", "owner_id", "due_on"]
+  fixed = ["item_id", "text"]
 }
 
 pub fn actions() -> Rows<Actions> { Actions.rows().read_only() }
 pub fn Officer.actions(self) -> Writable<Actions, Everyone> { Actions.rows() }
 
-// An officer may tick off anyone's actions, and a member only their own.
-pub fn Contributor.actions_of(self, id: MemberId) -> Writable<Actions, Everyone> {
-  if id != @id and not @is_officer() { fail error.forbidden("that's another member's action") }
-  Actions.rows().where("owner_id = {id}")
+// An officer may tick off or reopen anyone's action, and a member only their own. That's all that a
+// member may change in one, so they get a statement and not the rows.
+pub fn Contributor.ticking(self, id: Int, owner_id: MemberId, is_done: Bool) -> sql.Statement {
+  if owner_id != @id and not @is_officer() {
+    fail error.forbidden("that's another member's action")
+  }
+
+  "update {Actions.rows()} set is_done = {is_done} where id = {id} and owner_id = {owner_id}"
 }
 
 pub type MinuteBook {}

@@ -17,7 +17,7 @@ import ./quotas
 pub fn add_routes(edit router: http.Router<Text>) {
   router.query("GET /actions", list_actions)
   router.change("POST /items/:item_id/actions", add_action)
-  router.change("PATCH /actions/:id", set_done)
+  router.change("PATCH /actions/:id", edit_action)
   router.change("DELETE /actions/:id", remove_action)
 }
 
@@ -50,7 +50,10 @@ fn list_actions(_: Member, edit tx: Tx, filter: Filter, paging: Paging) -> Page<
 type Task = Text
   where it.char_count() <= 1000 and not it.is_blank(), "must have 1 to 1,000 characters"
 
-pub data NewAction is Json { text: Task, owner_id: MemberId, due_on: Date? = none }
+// The database has no year 0000, and wouldn't name the field.
+type DueOn = Date where it.year >= 1, "must be in the years 0001 to 9999"
+
+pub data NewAction is Json { text: Task, owner_id: MemberId, due_on: DueOn? = none }
 data Added is Json { id: Int }
 
 fn add_action(officer: Officer, edit tx: Tx, item_id: ItemId, new: NewAction) -> Created<Added> {
@@ -84,16 +87,51 @@ fn check_quota(edit tx: Tx) {
   quotas.check(count, quotas.open_actions, "too many actions are open")
 }
 
-data Progress is Json { is_done: Bool }
+// Each is none if it's left out. Only `due_on` may be null.
+data Changes { is_done: Bool? = none, owner_id: MemberId? = none, due_on: DueOn?? = none }
+Changes is Json { null_is_none = false }
 
-fn set_done(caller: Contributor, edit tx: Tx, id: Int, progress: Progress) {
+fn edit_action(
+  caller: Contributor,
+  edit tx: Tx,
+  id: Int,
+  sent: http.Later<json.Doc>,
+  changes: http.Later<Changes>,
+) {
+  // A member may not send these at all, so that's refused before their values are checked.
+  body = sent.read()
+  if ["owner_id", "due_on"].any(name => body.root().get(name) is not none) {
+    _ = caller.as_officer()
+  }
+
+  apply(caller, edit tx, id, changes.read())
+}
+
+fn apply(caller: Contributor, edit tx: Tx, id: Int, changes: Changes) {
   action = error.found(tx.find<Action>(access.actions(), id))
-  tx.save(caller.actions_of(action.owner_id), action, Action {
-    ..copy action,
-    is_done: progress.is_done,
-  })
+  tx.must_change(caller.ticking(id, action.owner_id, changes.is_done else action.is_done))
+  if changes.owner_id is not none or changes.due_on is not none {
+    reassign(caller.as_officer(), edit tx, action, changes)
+  }
 
   check_quota(edit tx)
+}
+
+// `action` is as it was before the request.
+fn reassign(officer: Officer, edit tx: Tx, action: Action, changes: Changes) {
+  if changes.owner_id is some(owner_id) { members.check_exists(edit tx, "owner_id", owner_id) }
+  if action.is_done and changes.is_done != false {
+    fail error.conflict("the action is done", code: "action_done")
+  }
+
+  tx.save(officer.actions(), action, Action {
+    ..copy action,
+    owner_id: changes.owner_id else action.owner_id,
+    due_on: match changes.due_on {
+      some(due_on) => due_on
+      none => action.due_on
+    },
+  })
 }
 
 fn remove_action(officer: Officer, edit tx: Tx, id: Int) {

@@ -347,5 +347,15 @@ pub Migrations is db.Schema {
             select 1 from minutes where meeting_id = old.meeting_id and approved_at is not null)
         """,
     ),
+    // The action's own owner and date may now change, and nothing else that the old rule kept.
+    db_rules.on_update(
+      "action_keeps_its_text_and_item",
+      "action",
+      """
+        (new.id, new.item_id, new.meeting_id, new.text)
+          is not distinct from (old.id, old.item_id, old.meeting_id, old.text)
+        """,
+    ),
+    db_rules.drop("action_is_only_ticked_off"),
   ]
 }

@@ -4,7 +4,7 @@ import keys
 import time
 import server/scenarios { Reply }
 import ./audit
-import ./scenes { Committee, item_body, moves, refusal, refused_by, with_committee }
+import ./scenes { Committee, blamed, item_body, moves, refusal, refused_by, with_committee }
 
 with scenarios
 with Keys, keys.KeyChecks = scenes.fake_keys()
@@ -18,9 +18,6 @@ fn meeting(starts_at: Str) -> Text {
 }
 
 fn deadline(at: Str) -> Text { json.object().put("deadline", at).finish() }
-
-// The reply's status, and the field that it blames.
-fn blamed(reply: Reply) -> Text { "{reply.status()} {reply.text_at("field")}" }
 
 test "an absence can't end after the year 9999" {
   with_committee(committee => {

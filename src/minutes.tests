@@ -225,7 +225,7 @@ test "an agreed action is in the minutes, which stay the same when it's done" {
     expect committee.nurse.patch("/actions/1", `{"is_done":true}`).status() == 204
     expect refusal(secretary.post(path, action)) == "409 approved"
     expect refusal(secretary.delete("/meetings/1/minutes/actions/1")) == "409 approved"
-    expect refused_by("update action set text = 'Forged'") == "action_is_only_ticked_off"
+    expect refused_by("update action set text = 'Forged'") == "action_keeps_its_text_and_item"
     expect refused_by("delete from action") == "approved_action_is_kept"
     expect refused_by("""
       insert into action (item_id, meeting_id, text, owner_id, minuted_owner_id)
@@ -261,6 +261,22 @@ test "the database itself keeps the owner and the date that approved minutes sho
   })
 }
 
+test "approved minutes stay the same when their action gets another owner and date" {
+  with_agreed_action(committee => {
+    _ = committee.chair.post("/meetings/1/minutes/approve", `{"revision":2}`)
+    approved = committee.nurse.get("/meetings/1/minutes")
+    expect approved.text_at("entries.0.actions.0.due_on") == "2040-03-01"
+
+    officer = if each(true, false) { committee.secretary } else { committee.chair }
+    expect officer.patch("/actions/1", `{"owner_id":2,"due_on":null}`).status() == 204
+    expect committee.nurse.get("/meetings/2").json_at("matters_arising")
+      == `[{"id":1,"item_id":1,"text":"Order pads",`
+        + `"owner_id":2,"due_on":null,"is_done":false,"meeting_id":1}]`
+    expect committee.nurse.patch("/actions/1", `{"is_done":true}`).status() == 403
+    expect committee.nurse.get("/meetings/1/minutes").body == approved.body
+  })
+}
+
 // Approved minutes with two actions, and a third action that's in none. A rule is checked at the
 // commit, so the approval comes after one.
 const older_rows: List<Sql> = [
@@ -282,9 +298,14 @@ test "minutes that an older build approved keep their actions' owners and dates"
   older_steps = database.Migrations.steps[..38]  // Up to keep_last_position.
   test_db.run(main.main, older_steps, inserts: older_rows, () => {
     secretary = scenes.join("Sam", "secretary")
+    for id in 1..=3 {
+      body = `{"owner_id":3,"due_on":"2041-01-01","is_done":false}`
+      expect secretary.patch("/actions/{id}", body).status() == 204
+    }
+
     expect secretary.get("/meetings/1/minutes").json_at("entries.0.actions")
       == `[{"id":1,"item_id":1,"text":"A","owner_id":2,"due_on":"2040-03-01"},`
         + `{"id":2,"item_id":1,"text":"B","owner_id":1,"due_on":null}]`
-    expect secretary.get("/actions").int_at("items.size") == 3
+    expect secretary.get("/actions?owner_id=3").int_at("items.size") == 3
   })
 }

@@ -107,6 +107,9 @@ pub fn moves(reply: Reply) -> List<Text> {
 // The reply's status, and the code that says why.
 pub fn refusal(reply: Reply) -> Text { "{reply.status()} {reply.text_at("code")}" }
 
+// The reply's status, and the field that it blames.
+pub fn blamed(reply: Reply) -> Text { "{reply.status()} {reply.text_at("field")}" }
+
 // Sends a statement past the server, and returns the name of the rule that refused it, if one did.
 pub fn refused_by(statement: Sql) -> Text? {
   with db.Pool = db.new_pool(), db.Db = test_db.of_scene() {
