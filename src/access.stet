@@ -74,9 +74,7 @@ pub check Secretary { pub officer: Officer }
 pub Secretary is verbs.Caller<Text> {
   checks = ["member", "officer", "secretary"]
   fn admit(take by: SignedIn<Text>, _given: (), edit tx: Tx) -> Secretary {
-    member = take_turn(by, edit tx)
-    if member.role is not :secretary { fail error.forbidden("only the secretary may") }
-    Secretary { officer: Officer { id: member.id } }
+    take_turn(by, edit tx).as_secretary() else fail error.forbidden("only the secretary may")
   }
 }
 
@@ -97,6 +95,10 @@ fn Contributor.is_officer(self) -> Bool { @role is :chair | :secretary }
 pub fn Contributor.as_officer(self) -> Officer {
   if not @is_officer() { fail error.forbidden("only the chair or the secretary may") }
   Officer { id: @id }
+}
+
+pub fn Contributor.as_secretary(self) -> Secretary? {
+  if @role is :secretary { Secretary { officer: Officer { id: @id } } } else { none }
 }
 
 type Committee {}

@@ -12,6 +12,7 @@ import ./access { Contributor, Member, Officer }
 import ./fields { ItemId, MeetingId, MemberId, Paging }
 import ./items
 import ./members
+import ./minutes
 import ./quotas
 
 pub fn add_routes(edit router: http.Router<Text>) {
@@ -112,6 +113,11 @@ fn apply(caller: Contributor, edit tx: Tx, id: Int, changes: Changes) {
   tx.must_change(caller.ticking(id, action.owner_id, changes.is_done else action.is_done))
   if changes.owner_id is not none or changes.due_on is not none {
     reassign(caller.as_officer(), edit tx, action, changes)
+
+    // Only the secretary writes the minutes, so the chair's change leaves them alone.
+    if action.meeting_id is some(meeting_id) and caller.as_secretary() is some(secretary) {
+      minutes.follow_action(secretary, edit tx, meeting_id, id)
+    }
   }
 
   check_quota(edit tx)

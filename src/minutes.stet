@@ -261,6 +261,20 @@ fn remove_action(secretary: Secretary, edit tx: Tx, id: MeetingId, action_id: In
   Revised { revision }
 }
 
+// Gives a draft the owner and the date that its action has now. Approved minutes keep their own.
+pub fn follow_action(secretary: Secretary, edit tx: Tx, id: MeetingId, action_id: Int) {
+  heading = find_heading(edit tx, id) else panic("an action's minutes are never deleted")
+  if heading.approved_at is not none { return }
+
+  changed = tx.execute_one<Int>("""
+    update {secretary.officer.actions()} set minuted_owner_id = owner_id, minuted_due_on = due_on
+    where id = {action_id} and meeting_id = {id}
+      and (minuted_owner_id, minuted_due_on) is distinct from (owner_id, due_on)
+    returning id
+    """)
+  if changed is not none { _ = revise(secretary, edit tx, heading) }
+}
+
 // ## Approving
 
 fn Heading.check_is_draft(self) {

@@ -277,6 +277,49 @@ test "approved minutes stay the same when their action gets another owner and da
   })
 }
 
+// The minutes' revision, and the owner and the date that they give that action.
+fn Committee.minuted(self) -> Text {
+  shown = @nurse.get("/meetings/1/minutes")
+  action = "entries.0.actions.0"
+  "{shown.int_at("revision")} {shown.int_at("{action}.owner_id")} {shown.json_at("{action}.due_on")}"
+}
+
+test "a draft follows the secretary's change to an action, and the chair can't approve it unseen" {
+  with_agreed_action(committee => {
+    (secretary, chair) = (committee.secretary, committee.chair)
+    for (body, status, minuted) in [
+      (`{"owner_id":2}`, 204, `3 2 "2040-03-01"`),
+      (`{"owner_id":2,"due_on":"2040-03-01"}`, 204, `3 2 "2040-03-01"`),
+      (`{"owner_id":99,"due_on":null}`, 400, `3 2 "2040-03-01"`),
+      (`{"due_on":null,"is_done":true}`, 204, `4 2 null`),
+      (`{"owner_id":3}`, 409, `4 2 null`),
+      (`{"is_done":false}`, 204, `4 2 null`),
+    ] {
+      expect secretary.patch("/actions/1", body).status() == status
+      expect committee.minuted() == minuted
+    }
+
+    approve = "/meetings/1/minutes/approve"
+    expect refusal(chair.post(approve, `{"revision":2}`)) == "409 stale_revision"
+    expect chair.post(approve, `{"revision":4}`).status() == 204
+    expect secretary.patch("/actions/1", `{"owner_id":3}`).status() == 204
+    expect committee.minuted() == `4 2 null`
+  })
+}
+
+test "the chair's change to an action reaches a draft only when the secretary sends it too" {
+  with_agreed_action(committee => {
+    draft = committee.nurse.get("/meetings/1/minutes").body
+    expect committee.chair.patch("/actions/1", `{"owner_id":1,"due_on":null}`).status() == 204
+    expect committee.nurse.get("/actions").int_at("items.0.owner_id") == 1
+    expect committee.secretary.patch("/actions/1", `{"is_done":false}`).status() == 204
+    expect committee.nurse.get("/meetings/1/minutes").body == draft
+
+    expect committee.secretary.patch("/actions/1", `{"owner_id":1}`).status() == 204
+    expect committee.minuted() == `3 1 null`
+  })
+}
+
 // Approved minutes with two actions, and a third action that's in none. A rule is checked at the
 // commit, so the approval comes after one.
 const older_rows: List<Sql> = [
