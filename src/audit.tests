@@ -3,7 +3,8 @@
 import json { Json }
 import ./scenes { Committee }
 
-pub data Attached is Json { id: Int }
+pub data Paper is Json { id: Int }
+pub data Action is Json { id: Int, owner_id: Int, due_on: Text? }
 
 pub data Item is Json {
   id: Int,
@@ -13,8 +14,8 @@ pub data Item is Json {
   deadline: Moment?,
   prerequisites: List<Int>,
   meeting_id: Int?,
-  papers: List<Attached>,
-  open_actions: List<Attached>,
+  papers: List<Paper>,
+  open_actions: List<Action>,
 }
 
 pub data Meeting is Json {
@@ -23,11 +24,11 @@ pub data Meeting is Json {
   minutes: Int,
   state: Text,
   agenda: List<Item> = [],
-  matters_arising: List<Attached> = [],
+  matters_arising: List<Action> = [],
 }
 
 pub data Absence is Json { id: Int, member_id: Int, starts_at: Moment, ends_at: Moment }
-pub data Unplaced is Json { items: List<Item>, matters_arising: List<Attached> }
+pub data Unplaced is Json { items: List<Item>, matters_arising: List<Action> }
 data Listed<T> { items: List<T> }
 Listed<T: Json> is Json
 
@@ -55,9 +56,9 @@ pub fn Seen.listed(self) -> List<Item> {
   @future().flat_map(meeting => meeting.agenda) + @unplaced.items
 }
 
-pub fn Seen.open_actions(self) -> List<Int> {
+pub fn Seen.open_actions(self) -> List<Action> {
   arising = @meetings.flat_map(meeting => meeting.matters_arising) + @unplaced.matters_arising
-  (@listed().flat_map(item => item.open_actions) + arising).map(action => action.id).sorted()
+  (@listed().flat_map(item => item.open_actions) + arising).sorted_by(action => action.id)
 }
 
 // Whether the item could come after the first `count` items of this meeting.

@@ -38,6 +38,21 @@ test "the rules hold when room is made after any requests" (steps: Steps) {
   run_steps(start + steps + [:make_room(none, none)])
 }
 
+// Nor do they often change one action twice. Action 7 is in the minutes, and action 1 isn't.
+type Edits = List<sequences.Edit> where it.size <= 5
+
+test "the rules hold after any changes to an action, before and after its minutes are approved" (
+  in_draft: Edits,
+  afterward: Edits,
+) {
+  set_time_limit(10m)
+  var steps: List<Step> = [:pass_days, :write_minutes(1, :even), :agree_action(1, 2, 3)]
+  for asked in in_draft { steps += [:edit_action(7, asked), :edit_action(1, asked)] }
+  steps.push(:approve(1))
+  for asked in afterward { steps.push(:edit_action(7, asked)) }
+  run_steps(steps)
+}
+
 // ## Requests at the same time, and failures
 
 // Items 1 and 2 fill meeting 1. Meetings 2 and 3 each have time for one.

@@ -1,5 +1,6 @@
 // A plain committee, written from NOTES.md, that says what the server has to answer and where each
 // item has to be. It shares no code with the server. A request that it refuses changes nothing.
+import json { Json }
 
 // The status, and the code if it's a 409.
 pub data Refused { answer: Text }
@@ -33,13 +34,28 @@ pub data Item {
 pub data Absence { member_id: Int, starts_at: Moment, ends_at: Moment }
 
 // `meeting_id` is the meeting whose minutes record it, if any do.
-pub data Action { item_id: Int, owner_id: Int, meeting_id: Int? = none, is_done: Bool = false }
+pub data Action {
+  item_id: Int,
+  owner_id: Int,
+  due_on: Text? = none,
+  meeting_id: Int? = none,
+  is_done: Bool = false,
+}
+
+// What a request to change an action gives.
+pub data ActionEdit { is_done: Bool? = none, owner_id: Int? = none, due_on: Text?? = none }
+pub ActionEdit is Json
+
+// The committee is these two and member 3.
+const secretary_id = 1
+const chair_id = 2
 
 pub data Minutes {
   items: List<Int>,
   finished: List<Int>,
   revision: Int = 1,
   is_approved: Bool = false,
+  agreed: Map<Int, (Int, Text?)> = Map(),  // The owner and the date that they give each action.
 }
 
 pub data Model {
@@ -445,16 +461,34 @@ pub fn Model.add_action(edit self, id: Int, new: Action) {
     @check_draft(meeting_id)
     refuse_if(not @minutes[meeting_id].items.has(new.item_id), "404")
     @minutes[meeting_id].revision += 1
+    @minutes[meeting_id].agreed[id] = (new.owner_id, new.due_on)
   }
 
   refuse_if(not @items.has(new.item_id), "404")
   @actions[id] = new
 }
 
-pub fn Model.set_done(edit self, id: Int, is_done: Bool, caller_id: Int, is_officer: Bool) {
+pub fn Model.edit_action(edit self, id: Int, caller_id: Int, sent: ActionEdit) {
+  is_officer = caller_id == secretary_id or caller_id == chair_id
+  reassigns = sent.owner_id is not none or sent.due_on is not none
+  refuse_if(reassigns and not is_officer, "403")
   refuse_if(not @actions.has(id), "404")
-  refuse_if(@actions[id].owner_id != caller_id and not is_officer, "403")
-  @actions[id].is_done = is_done
+  var action = copy @actions[id]
+  refuse_if(action.owner_id != caller_id and not is_officer, "403")
+  refuse_if(sent.owner_id is some(owner_id) and owner_id > 3, "400")
+  was_done = action.is_done
+  if sent.is_done is some(is_done) { action.is_done = is_done }
+  refuse_if(reassigns and was_done and action.is_done, "409 action_done")
+  if sent.owner_id is some(owner_id) { action.owner_id = owner_id }
+  if sent.due_on is some(due_on) { action.due_on = due_on }
+  @actions[id] = action
+
+  edit minutes = @minutes[action.meeting_id else return]
+  may_write = reassigns and caller_id == secretary_id and not minutes.is_approved
+  if may_write and minutes.agreed[id] != (action.owner_id, action.due_on) {
+    minutes.agreed[id] = (action.owner_id, action.due_on)
+    minutes.revision += 1
+  }
 }
 
 // An action that's in a meeting's minutes is removed through those.

@@ -2,9 +2,9 @@
 import json { Json }
 import time
 import server/scenarios { Reply }
-import ./audit { Attached, Seen }
+import ./audit { Seen }
 import ./ledger { Event, Move }
-import ./model { Absence, Action, Meeting, Model, Needs }
+import ./model { Absence, Action, ActionEdit, Meeting, Model, Needs }
 import ./scenes { Committee, item_body, minutes_body, skip, with_committee }
 
 // A run starts with four meetings and six items, so most of these name something.
@@ -13,11 +13,16 @@ type ItemPick = Int where 1 <= it <= 8
 type AttachedPick = Int where 1 <= it <= 9  // A paper or an action.
 type TopicPick = Int where 1 <= it <= 3
 type Presenter = Int where 2 <= it <= 3
+type Caller = Int where 1 <= it <= 3
+type Owner = Int where 1 <= it <= 4   // Nobody is member 4.
 type Length = Int where 1 <= it <= 8  // In tens of minutes.
 type Day = Int where 2 <= it <= 28
 
 // Which of a meeting's items were finished.
 pub type Finished = even | odd | all | nothing
+
+// Who asks to change an action, and what they send.
+pub data Edit { caller_id: Caller, is_done: Bool?, owner_id: Owner?, due_on: Day?? }
 
 pub type Step =
   | add_meeting(Day, Length)
@@ -41,6 +46,7 @@ pub type Step =
   | remove_paper(AttachedPick)
   | add_action(ItemPick, Presenter)
   | set_done(AttachedPick, Bool, Presenter)
+  | edit_action(AttachedPick, Edit)
   | remove_action(AttachedPick)
   | pass_days
   | begin_next_meeting
@@ -207,8 +213,9 @@ fn Run.send(edit self, step: Step) {
     :set_done(id, is_done, caller_id) => {
       body = json.object().put("is_done", is_done).finish()
       @reply = @member(caller_id).patch("/actions/{id}", body)
-      @model.set_done(id, is_done, caller_id, is_officer: caller_id == 2)
+      @model.edit_action(id, caller_id, ActionEdit { is_done })
     }
+    :edit_action(id, asked) => @edit_action(id, asked)
     :remove_action(id) => {
       @reply = chair.delete("/actions/{id}")
       @model.remove_action(id, none)
@@ -260,8 +267,19 @@ fn Run.make_room(edit self, only: Int?, kept: Int?) {
   expect reply.json_at("still_unplaced") == json.encode(left)
 }
 
-fn Run.member(self, id: Presenter) -> scenarios.TestClient {
-  if id == 2 { @committee.chair } else { @committee.nurse }
+fn Run.edit_action(edit self, id: Int, asked: Edit) {
+  due_on: Text?? = asked.due_on.map(given => given.map(on => "2040-03-{on.zero_pad(2)}"))
+  sent = ActionEdit { is_done: asked.is_done, owner_id: asked.owner_id, due_on }
+  @reply = @member(asked.caller_id).patch("/actions/{id}", json.encode(sent))
+  @model.edit_action(id, asked.caller_id, sent)
+}
+
+fn Run.member(self, id: Caller) -> scenarios.TestClient {
+  match id {
+    1 => @committee.secretary
+    2 => @committee.chair
+    else => @committee.nurse
+  }
 }
 
 fn answer_of(reply: Reply) -> Text {
@@ -310,18 +328,24 @@ fn Run.compare(self, seen: Seen) {
     expect Needs { minutes, presenter_id, deadline, prerequisites } == @model.items[item.id].needs
     expect item.meeting_id == @model.place_of(item.id)
     expect (item.status == "awaiting_minutes") == @model.awaits_minutes(item.id)
-    expect ids_of(item.papers) == @model.papers.keys().filter(id => @model.papers[id] == item.id)
+    expect item.papers.map(paper => paper.id)
+      == @model.papers.keys().filter(id => @model.papers[id] == item.id)
     expect ids_of(item.open_actions)
       == @model.actions_where(action => action.item_id == item.id and not action.is_done)
   }
 
-  expect seen.open_actions() == @model.actions_where(action => not action.is_done)
+  expect ids_of(seen.open_actions()) == @model.actions_where(action => not action.is_done)
+  for shown in seen.open_actions() {
+    action = @model.actions[shown.id]
+    expect shown.owner_id == action.owner_id and shown.due_on == action.due_on
+  }
+
   for id in @model.minutes.keys() { @compare_minutes(id) }
 }
 
-fn ids_of(list: [Attached]) -> List<Int> { list.map(attached => attached.id) }
+fn ids_of(actions: [audit.Action]) -> List<Int> { actions.map(action => action.id) }
 
-data Entry is Json { item_id: Int, outcome: Text, actions: List<Attached> }
+data Entry is Json { item_id: Int, outcome: Text, actions: List<audit.Action> }
 data Document is Json { revision: Int, approved_by: Int?, entries: List<Entry> }
 
 fn Run.compare_minutes(self, id: Int) {
@@ -336,6 +360,9 @@ fn Run.compare_minutes(self, id: Int) {
     expect (entry.outcome == "finished") == minutes.finished.has(entry.item_id)
     expect ids_of(entry.actions)
       == @model.actions_where(action => action.meeting_id == id and action.item_id == entry.item_id)
+    for action in entry.actions {
+      expect (action.owner_id, action.due_on) == minutes.agreed[action.id]
+    }
   }
 }
 
