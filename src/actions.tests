@@ -1,5 +1,6 @@
 import json
 import keys
+import tasks
 import server/scenarios { TestClient, wait }
 import ./scenes { Committee, blamed, item_body, refusal, skip, with_committee }
 
@@ -216,5 +217,31 @@ test "an action has its new owner and date wherever it goes, and after a restart
     expect max.get("/meetings/2").json_at("matters_arising") == listed(4, "2040-06-01")
     skip(1m)
     expect max.get("/meetings/2").json_at("matters_arising") == listed(4, "2040-06-01")
+  })
+}
+
+test "of a handover and its old owner's tick at once, only one succeeds" {
+  with_action((committee, max) => {
+    first = each(0, 1)
+    statuses = tasks.map_index(2, at => if at == first {
+      committee.secretary.patch("/actions/1", `{"owner_id":3}`).status()
+    } else {
+      max.patch("/actions/1", `{"is_done":true}`).status()
+    })
+
+    outcome = (statuses[first], statuses[1 - first], committee.actions())
+    expect outcome == (204, 403, listed(3, "2040-03-01"))
+      or outcome == (409, 204, listed(4, "2040-03-01", is_done: true))
+  })
+}
+
+test "when one officer changes the owner and the other the date at once, both are kept" {
+  with_action((committee, _) => {
+    statuses = tasks.map_index(2, at => match at {
+      0 => committee.secretary.patch("/actions/1", `{"owner_id":3}`).status()
+      else => committee.chair.patch("/actions/1", `{"due_on":null}`).status()
+    })
+
+    expect statuses == [204, 204] and committee.actions() == listed(3, none)
   })
 }

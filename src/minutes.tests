@@ -1,4 +1,5 @@
 import keys
+import tasks
 import server/scenarios { wait }
 import server/test_db
 import ./database
@@ -317,6 +318,22 @@ test "the chair's change to an action reaches a draft only when the secretary se
 
     expect committee.secretary.patch("/actions/1", `{"owner_id":1}`).status() == 204
     expect committee.minuted() == `3 1 null`
+  })
+}
+
+test "when an action is handed over as its minutes are approved, the chair approves what they read" {
+  with_agreed_action(committee => {
+    first = each(0, 1)
+    statuses = tasks.map_index(2, at => if at == first {
+      committee.chair.post("/meetings/1/minutes/approve", `{"revision":2}`).status()
+    } else {
+      committee.secretary.patch("/actions/1", `{"owner_id":1}`).status()
+    })
+
+    expect statuses[1 - first] == 204
+    expect committee.nurse.get("/actions").int_at("items.0.owner_id") == 1
+    outcome = (statuses[first], committee.minuted())
+    expect outcome == (204, `2 3 "2040-03-01"`) or outcome == (409, `3 1 "2040-03-01"`)
   })
 }
 

@@ -49,6 +49,15 @@ def run():
         list(pool.map(lambda id: [post(f"/items/{id}/papers", paper) for _ in range(20)], ids[1:]))
     fill(2000, f"/items/{ids[0]}/actions", lambda _: {"text": TITLE * 5, "owner_id": 1})
 
+    # An action can change hands at the quota, but a request that reopens one is refused whole.
+    timed("PATCH", "/actions/1", {"owner_id": 2, "due_on": "9999-12-31"})
+    timed("PATCH", "/actions/1", {"owner_id": 1, "is_done": True})
+    post(f"/items/{ids[0]}/actions", {"text": TITLE * 5, "owner_id": 1})
+    reopening = {"owner_id": 2, "due_on": None, "is_done": False}
+    assert call(secretary, "PATCH", "/actions/1", reopening, [409])["code"] == "over_quota"
+    [done] = call(secretary, "GET", "/actions?is_done=true")["items"]
+    assert (done["id"], done["owner_id"], done["due_on"]) == (1, 1, "9999-12-31")
+
     assert len(timed("GET", "/meetings/1")["agenda"]) == 500
     timed("PATCH", "/meetings/1", {"minutes": 1})
     assert len(timed("GET", "/unplaced")["items"]) == 500
@@ -78,9 +87,19 @@ def run():
     time.sleep(max(begins + 0.1 - time.time(), 0))
     for outcome in ["finished", "carried_over"]:
         entries = [{"item_id": id, "outcome": outcome, "note": "x" * 3900} for id in ids]
-        revision = timed("PUT", f"/meetings/{soon}/minutes", {"entries": entries})["revision"]
-    timed("POST", f"/meetings/{soon}/minutes/approve", {"revision": revision}, chair)
-    assert len(timed("GET", f"/meetings/{soon}/minutes")["entries"]) == 500
+        timed("PUT", f"/meetings/{soon}/minutes", {"entries": entries})
+
+    # Every open action is now one that was agreed there.
+    for action in call(secretary, "GET", f"/items/{ids[0]}")["open_actions"]:
+        call(secretary, "DELETE", f"/actions/{action['id']}")
+    agreed = fill(2000, f"/meetings/{soon}/minutes/items/{ids[0]}/actions",
+                  lambda _: {"text": TITLE * 5, "owner_id": 1})[-1]
+    timed("PATCH", f"/actions/{agreed['id']}", {"owner_id": 2})
+    timed("POST", f"/meetings/{soon}/minutes/approve", {"revision": agreed["revision"] + 1}, chair)
+    timed("PATCH", f"/actions/{agreed['id']}", {"owner_id": 1})
+    entries = timed("GET", f"/meetings/{soon}/minutes")["entries"]
+    owners = [action["owner_id"] for entry in entries for action in entry["actions"]]
+    assert len(entries) == 500 and owners == [1] * 1999 + [2]
 
 
 with_server(run)
