@@ -50,7 +50,7 @@ pub Member is verbs.Caller<Text> {
 }
 
 // Anyone on the committee, who has come to change something of their own.
-pub check Contributor { id: MemberId, role: Role }
+pub check Contributor { pub id: MemberId, pub role: Role }
 
 pub Contributor is verbs.Caller<Text> {
   checks = ["member"]
@@ -93,11 +93,15 @@ fn Contributor.is_officer(self) -> Bool { @role is :chair | :secretary }
 
 // Fails with 403 for anyone else.
 pub fn Contributor.as_officer(self) -> Officer {
+  claim fails == (@role is :member)
+
   if not @is_officer() { fail error.forbidden("only the chair or the secretary may") }
   Officer { id: @id }
 }
 
 pub fn Contributor.as_secretary(self) -> Secretary? {
+  claim (result is not none) == (@role is :secretary)
+
   if @role is :secretary { Secretary { officer: Officer { id: @id } } } else { none }
 }
 
@@ -198,6 +202,8 @@ pub fn Officer.actions(self) -> Writable<Actions, Everyone> { Actions.rows() }
 // An officer may tick off or reopen anyone's action, and a member only their own. That's all that a
 // member may change in one, so they get a statement and not the rows.
 pub fn Contributor.ticking(self, id: Int, owner_id: MemberId, is_done: Bool) -> sql.Statement {
+  claim fails == (@role is :member and owner_id != @id)
+
   if owner_id != @id and not @is_officer() {
     fail error.forbidden("that's another member's action")
   }

@@ -109,6 +109,16 @@ fn edit_action(
 }
 
 fn apply(caller: Contributor, edit tx: Tx, id: Int, changes: Changes) {
+  // A member who isn't an officer never gets to write an owner or a date.
+  claim if caller.role is :member { access.Officer.actions never called }
+  claim if caller.role is :member and succeeds {
+    changes.owner_id is none and changes.due_on is none
+  }
+
+  // Nobody but the secretary reaches the minutes this way.
+  claim if caller.role is not :secretary { minutes.follow_action never called }
+  claim never uses access.events_to_add
+
   action = error.found(tx.find<Action>(access.actions(), id))
   tx.must_change(caller.ticking(id, action.owner_id, changes.is_done else action.is_done))
   if changes.owner_id is not none or changes.due_on is not none {
