@@ -3,7 +3,8 @@
 An HTTP service, on Postgres, that keeps a committee's agendas and refiles their business when
 meetings are canceled or combined. Papers and open actions go along with their items, the chair sees
 what no longer fits, and members read each topic's history. An officer can preview and then make
-room for business that has a deadline. One database keeps one committee.
+room for business that has a deadline, and can give an action another owner or date. One database
+keeps one committee.
 
 ## Running it
 It needs Postgres 14 or later, and makes its own tables. `HOST` and `PORT` say where it listens
@@ -12,6 +13,9 @@ It needs Postgres 14 or later, and makes its own tables. `HOST` and `PORT` say w
     stet build
     export ADMIN_TOKEN=$(openssl rand -hex 16) DATABASE_URL=postgres://localhost/committee
     tmp/main &
+
+To upgrade from a build that couldn't change an action's owner, stop all of its copies first. They
+would show the new owner in approved minutes, so they won't start once the database is migrated.
 
 The administrator adds a secretary, who plans two meetings and an item, and cancels the first:
 
@@ -68,7 +72,7 @@ A 409 has a `code` that says why.
 | `POST /meetings/:id/minutes/items/:id/actions` | secretary | An action that was agreed there, as above |
 | `DELETE /meetings/:id/minutes/actions/:id` | secretary | |
 | `POST /meetings/:id/minutes/approve` | chair | The `revision` that they read |
-| `GET /meetings/:id/minutes` | member | |
+| `GET /meetings/:id/minutes` | member | A draft follows the secretary's changes to an action's owner and date, but not the chair's. Approved minutes follow neither |
 
 ## What's proved, and what isn't
 **Proved,** of the plan that's loaded from the database, and of each one that refiling saves:
@@ -116,10 +120,20 @@ That room is made at all, at which meeting, which items give way and where they 
 So are the reading of `items`, `keep` and `expect`, what's `still_unplaced`, and that a preview's
 moves are those of the same request without it.
 
+Of a request to change an action, once its body has been read, this is proved:
+- It fails if it gives an owner or a date and doesn't come from an officer.
+- The statement that ticks an action off or reopens it is given only to an officer, or to the member
+  who's named as its owner. That the stored owner is the one named is only tested.
+- It goes on to update the minutes only if it comes from the secretary, and adds nothing to the
+  history.
+
+What the action and its minutes then show, and the order of the refusals, are only tested.
+
 The proofs stop at the SQL. They don't say that a statement reads or writes the right rows.
 
 **Checked by the database on every commit:**
-- Approved minutes don't change.
+- Approved minutes don't change, including the owners and dates that they give their actions.
+- An action has one owner, and keeps its id, text and item.
 - No agenda is too long, and no item is placed after its deadline. On a future agenda, each item has
   its presenter free and comes after its unfinished prerequisites.
 - A placed item records its meeting's start, and an unplaced one keeps that of its last meeting.
@@ -130,8 +144,9 @@ together, and each placed item records its meeting's start and its position.
 
 **Only tested:** loading, saving and showing the plan; which of several items gets a meeting's time,
 and in what order they're added to its agenda; which requests are refused, and the reasons given;
-that a reopened item remembers its turn; the range of times, and how they're shown; papers, actions,
-roles, and writing and reading the history; requests at the same time, crashes and retries.
+that a reopened item remembers its turn; the range of times, and how they're shown; papers, the rest
+of actions and roles, and writing and reading the history; requests at the same time, crashes and
+retries.
 
 Random sequences of requests go to the server and to a plain model (src/model.tests). After each
 request the two have to agree on its answer and its `moves`, on every agenda, and on papers, open
