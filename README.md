@@ -75,61 +75,65 @@ A 409 has a `code` that says why.
 | `GET /meetings/:id/minutes` | member | A draft follows the secretary's changes to an action's owner and date, but not the chair's. Approved minutes follow neither |
 
 ## What's proved, and what isn't
-**Proved,** of the plan that's loaded from the database, and of each one that refiling saves:
-- An unfinished item is listed once: on one future agenda, or else on the unplaced list. Refiling
-  adds and drops no item, and leaves alone the agenda of a meeting that has begun.
-- Every future agenda that's saved fits its meeting's length. Each item on it has its presenter
-  free and is by its deadline. Each of its prerequisites is finished or placed earlier, which may be
-  at a meeting that still awaits its minutes.
+The *plan* is the planned meetings, the absences, and the unfinished items with their places. An
+item's *turn* is its position on an agenda. A request loads the plan, works out a new one, and saves
+that. The proofs cover the working out, and two things around it are only tested:
+- That the right rows are read and written, so that what's stored is what was worked out.
+- That each request asks for the right change, with the values that it was sent. For example, that
+  canceling a meeting only refiles, and that making room is given the request's `keep`.
+
+**Proved of every new plan:**
+- An unfinished item is listed once: on one future agenda, or else on the unplaced list. No item is
+  added or dropped, and the agenda of a meeting that has begun is left alone.
+- Every future agenda fits its meeting's length. Each item on it has its presenter free and is by
+  its deadline. Each of its prerequisites is finished or placed earlier, which may be at a meeting
+  that still awaits its minutes.
 - No item is left without a meeting while one could take it that's no earlier than its last.
-- An item keeps its place and its turn if they still suit it, with its prerequisites where they end
-  up, and there's time for it beside the others that stayed. That holds when a meeting is canceled
-  too. If every agenda already fits, no placed item moves. That an item which only needs a later
-  turn stays at its meeting is only tested.
+- Except in a preview, a reply's `moves` are just the changes of meeting from the old plan to the
+  new. Each of them, and no other, is handed to the history.
+
+**Proved of refiling:**
+- It follows the last write of every route that writes a meeting, an item, a prerequisite or an
+  absence. The compiler refuses those tables to any other route.
+- An item keeps its meeting and its turn if they still suit it, and there's time for it beside the
+  others that stayed. Its prerequisites count where they end up. If every agenda already fits, no
+  placed item moves.
 - Any other item goes forward, never to a meeting before its last, and passes by none that still has
-  room for it and suits it. An item that's placed records that meeting's start, and one that's left
-  waiting keeps the start and the turn that it had.
-- The turn that's worked out for an item at the end of an agenda is later than any that an
-  unfinished item remembers there, even one that has left it.
-- In the order that refiling is given, an item that has never been on an agenda comes after each one
-  that has, and after each that was added before it, unless it's due sooner or an unfinished item
-  needs it. That a meeting's time is then handed out in that order is only tested.
-- Every route that writes a meeting, an item, a prerequisite or an absence refiles after its last
-  write, and the compiler refuses those tables to any other route. Its `moves` are just the changes
-  of meeting between the plan that it loaded and the one that it saved. Each of them, and no other,
-  is handed to the history.
+  room for it and suits it. One that's left waiting remembers its last meeting and its turn there.
+- The turn that's worked out for a newcomer to an agenda comes after every turn that an unfinished
+  item has or remembers there.
+- New business is ranked after each item that has been on an agenda, and after each that was added
+  before it, unless it's due sooner or an unfinished item needs it. That a meeting's time is then
+  handed out by that ranking is only tested.
 
-Three requests make moves of their own first. What's said above about keeping a place and going
-forward then applies to the refiling that follows. Of those moves themselves, this is proved:
+**Proved of the moves that three requests make before they refile:**
 - A move by hand touches only that item, and finds an obstacle only if the meeting can't take it.
-- Combining keeps the same two rules, except that the combined meeting's items may go to the joint
-  one. That they do is only tested.
-- Bringing merged topics together moves no item back, and leaves no placed item unplaced. That it
-  moves any, and to the first meeting that can take them, is only tested.
+- Combining keeps items' places and sends the rest forward as refiling does, except that the
+  combined meeting's items may go to the joint one. That they do is only tested.
+- Merging topics moves no item to an earlier meeting. That it leaves no placed item unplaced is
+  checked on every call, and nothing moves if it would. That it brings any items together, and at
+  the first meeting that can take them, is only tested.
 
-Making room takes places from items that still fit, and can bring others back to earlier meetings.
-So what's said above about keeping a place and going forward doesn't apply to it. In its place, this
-is proved, if the plan that it loads has agendas that fit and no item waiting needlessly, which is
-how every refiling leaves one:
+**Proved of making room,** which can take places from items that still fit, and bring others to
+earlier meetings. An unfinished item is *firm* if it has a deadline, is in `keep`, or is a
+prerequisite of a firm item. Starting from a plan as refiling leaves one:
 - No firm item is unplaced or put at a later meeting, and one in `keep` stays exactly where it is.
 - Nothing moves unless an item that was asked for gains a place.
-- A preview sends no write. Any other request that succeeds saves the moves that it reports, and
-  hands each to the history as `room_made`.
+- A preview writes nothing to the plan or the history.
 
 That room is made at all, at which meeting, which items give way and where they go, is only tested.
-So are the reading of `items`, `keep` and `expect`, what's `still_unplaced`, and that a preview's
-moves are those of the same request without it.
+So are `expect`, what's `still_unplaced`, and that a preview shows the moves that the request would
+really make.
 
-Of a request to change an action, once its body has been read, this is proved:
-- It fails if it gives an owner or a date and doesn't come from an officer.
-- The statement that ticks an action off or reopens it is given only to an officer, or to the member
-  who's named as its owner. That the stored owner is the one named is only tested.
-- It goes on to update the minutes only if it comes from the secretary, and adds nothing to the
-  history.
+**Proved of changing an action:**
+- Only an officer can change its owner or date.
+- Only an officer or its owner can tick it off or reopen it.
+- Nothing is added to the history.
+- Only the secretary's request runs the step that updates a draft. That the chair's change doesn't
+  alter a draft in some other way is only tested.
 
-What the action and its minutes then show, and the order of the refusals, are only tested.
-
-The proofs stop at the SQL. They don't say that a statement reads or writes the right rows.
+Reading the request, looking up the caller's role and the action's owner, the order of the refusals,
+and what the action and its minutes then show are only tested.
 
 **Checked by the database on every commit:**
 - Approved minutes don't change, including the owners and dates that they give their actions.
@@ -142,11 +146,11 @@ The proofs stop at the SQL. They don't say that a statement reads or writes the 
 **Checked whenever the plan is loaded,** since the proofs rely on it: no two meetings start
 together, and each placed item records its meeting's start and its position.
 
-**Only tested:** loading, saving and showing the plan; which of several items gets a meeting's time,
-and in what order they're added to its agenda; which requests are refused, and the reasons given;
-that a reopened item remembers its turn; the range of times, and how they're shown; papers, the rest
-of actions and roles, and writing and reading the history; requests at the same time, crashes and
-retries.
+**Also only tested:** showing the plan; which of several items gets a meeting's time, and in what
+order they're added to its agenda; that an item which only needs a later turn stays at its meeting;
+which requests are refused, and the reasons given; that a reopened item remembers its turn; the
+range of times, and how they're shown; papers, the rest of actions and roles, and writing and
+reading the history; requests at the same time, crashes and retries.
 
 Random sequences of requests go to the server and to a plain model (src/model.tests). After each
 request the two have to agree on its answer and its `moves`, on every agenda, and on papers, open
