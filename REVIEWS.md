@@ -50,3 +50,67 @@ weren't run on them. None is in the program, but README.md read as if the proofs
 - The route for making room drops a `keep` that has one item.
 - Saving a plan skips each item that became unplaced, though its move is reported.
 - The chair's change of an action's owner is written to the draft's copy too.
+
+## 2027-01-09, at be31460
+**One bug found,** in combining meetings. Three more things are left for the owner to decide.
+
+### Bug: a combined item passes by a joint meeting that has room for it
+Another item can then be left unplaced, and new business can get the time that was added for them.
+
+**Input.** Meetings 1, 2 and 3 are in the future, in that order, and last 110, 90 and 60 minutes.
+1. Add P (10 minutes, with a deadline between meetings 2 and 3), A (50), B (20) and C (30). They
+   fill meeting 1.
+2. Add K (40), with P as its prerequisite, and move it to meeting 3. That leaves 20 minutes there.
+3. Send `POST /meetings/1/combine` with `{"into": 3}`.
+
+**The right answer.** Meeting 3 has K and B, meeting 2 has P, A and C, and nothing is unplaced.
+NOTES.md says that a combined meeting's items try the joint meeting first. K keeps its place, P is
+due sooner, A is too long for the 20 minutes, and B fits them. NOTES.md's exception is for an item
+whose prerequisite can't go to the joint meeting, and B has none. The program gives this answer if K
+has no prerequisite, though K stays where it is either way.
+
+**What it did.** It replied 200. Meeting 3 has only K, with 40 of its 60 minutes booked. Meeting 2
+has P, A and B, and **C is unplaced** with `no_time`. Moving B to meeting 3 by hand is then accepted,
+and C gets meeting 2.
+
+**The same input can break rule 7.** Start meeting 3 at 40 minutes. After step 2, add W (20), whose
+presenter is away for meeting 2, so that it has never had a place. Combine with
+`{"into": 3, "minutes": 60}`. The added time should go to B, but meeting 3 gets K and **W**, and C is
+unplaced. None of B, C and W has a deadline or a prerequisite.
+
+It's rare: none of 1,016 random combinations showed it. By my reading, src/model.tests takes the
+same steps, so agreeing with the model won't show that it's mended.
+
+### What else was tried
+All of it was on the built server, with Postgres, and meetings began by the real clock. None of it
+showed a bug.
+- 507 merges on random plans, with the meeting that the items should reach worked out separately.
+- Combining 250 items into a meeting whose 249 items each wait for one of them, with 100 meetings
+  and 100 absences. It took about a second at worst.
+- About 7,000 requests from 16 callers while a meeting began and its minutes were written. None got
+  a 5xx, and no item was lost or doubled.
+- Cutting the database's connections ten times a second amid 360 writes. Retries with the same
+  `idempotency-key` saved each once. One key on other routes, from other members and after a demotion.
+- A body that stalls, which holds up nobody else. A token revoked during one: the request went
+  through 2 seconds later, and was refused 20 seconds later.
+- `pg_dump` and a restore, with approved minutes. A database set to London time and day-first dates,
+  with meetings across both clock changes. Times finer than a millisecond, and bad page cursors.
+- Reading after 12,000 items and 45,000 events had built up, and README.md's example as it's written.
+
+### For the owner to decide
+1. **NOTES.md's way to change a meeting's start can cost it its business.** The only meeting holds A,
+   and W has never had a place. Each takes 60 minutes, as does the meeting. Add a meeting of 60
+   minutes on the next day, and combine the first into it. W takes the new meeting as soon as it's
+   added, so A ends up unplaced. The last review's first question offered this as the safe way, and
+   it isn't. Nor can it put a meeting back by half an hour, since adding the new one gets 409
+   `overlap`. Should there be one request that changes a start?
+2. **Minutes can cite a paper that the meeting never had, and leave out the one that it did.** Once
+   the meeting has begun, delete its item's paper, add another, and merge its topic away. Minutes
+   that are first written after that cite only the new paper, and name the surviving topic. A
+   correction can't change those. NOTES.md does say "as they were when first written", but the item
+   itself can't be edited in that time. Should its papers be held too?
+3. **A correction rewrites what the history said before it.** A draft carries A over, so it moves to
+   meeting 2, and a correction then finishes it. The history reads "minuted: finished, moved to
+   meeting 2, minuted: finished", so nothing explains the move. If A's topic was merged in between,
+   the last event has the survivor's `topic_id` with the old topic's `topic_title`. Should an event
+   keep the outcome that it was recorded with?
