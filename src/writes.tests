@@ -1,8 +1,9 @@
 // No write is carried out with part of its query or body ignored.
 import keys
-import server/scenarios
+import server/scenarios { TestClient }
+import server/test_db
 import ./audit
-import ./scenes { blamed, item_body, march, moves, with_committee }
+import ./scenes { Committee, blamed, item_body, march, moves, skip, with_committee }
 
 with scenarios
 with Keys, keys.KeyChecks = scenes.fake_keys()
@@ -46,5 +47,143 @@ test "a preview of a request that has none is refused, and changes nothing" {
     expect audit.look(committee) == before
     expect moves(chair.post("/meetings/1/cancel", `{}`)) == ["1:1>2"]
     expect chair.get("/meetings?preview=true").status() == 200
+  })
+}
+
+// ## Every write
+
+// A request that works, once those before it have. Each id in its path is 1, unless `id` is given.
+data Write { route: Text, body: Text = "", id: Int = 1 }
+
+const before_meeting: List<Write> = [
+  Write { route: "POST /members", body: `{"name":"Max","role":"member"}` },
+  Write { route: "PUT /members/:id/role", id: 4, body: `{"role":"chair"}` },
+  Write { route: "POST /members/:id/token", id: 4 },
+  Write { route: "DELETE /members/:id/token", id: 4 },
+  Write {
+    route: "POST /members/:member_id/absences",
+    body: `{"starts_at":"2040-01-01T00:00:00Z","ends_at":"2040-01-02T00:00:00Z"}`,
+  },
+  Write { route: "DELETE /members/:member_id/absences/:id" },
+  Write { route: "POST /meetings", body: `{"starts_at":"2040-01-01T00:00:00Z","minutes":60}` },
+  Write { route: "PATCH /meetings/:id", body: `{"minutes":90}` },
+  Write { route: "POST /meetings/:id/cancel", id: 2 },
+  Write { route: "POST /meetings/:id/combine", id: 3, body: `{"into":1}` },
+  Write { route: "POST /topics", body: `{"title":"Noise"}` },
+  Write { route: "PATCH /topics/:id", body: `{"title":"Quiet doors"}` },
+  Write { route: "POST /topics/:id/merge", id: 2, body: `{"into":1}` },
+  Write { route: "POST /items", body: `{"topic_id":1,"title":"B","minutes":5,"presenter_id":1}` },
+  Write { route: "PATCH /items/:id", body: `{"minutes":5}` },
+  Write { route: "POST /items/:id/move", body: `{"meeting_id":1}` },
+  Write { route: "POST /items/:id/withdraw", id: 2 },
+  Write { route: "POST /unplaced/make-room", body: `{"keep":[1]}` },
+  Write { route: "POST /items/:item_id/papers", body: `{"title":"A","url":"https://example.org"}` },
+  Write { route: "DELETE /papers/:id" },
+  Write { route: "POST /items/:item_id/actions", body: `{"text":"Ask","owner_id":1}` },
+  Write { route: "PATCH /actions/:id", body: `{"owner_id":2}` },
+  Write { route: "DELETE /actions/:id" },
+]
+
+const after_meeting: List<Write> = [
+  Write {
+    route: "PUT /meetings/:id/minutes",
+    body: `{"entries":[{"item_id":1,"outcome":"finished"}]}`,
+  },
+  Write {
+    route: "POST /meetings/:id/minutes/items/:item_id/actions",
+    body: `{"text":"Ask","owner_id":1}`,
+  },
+  Write { route: "DELETE /meetings/:id/minutes/actions/:action_id" },
+  Write { route: "POST /meetings/:id/minutes/approve", body: `{"revision":3}` },
+]
+
+fn Write.send(self, client: TestClient, query: Str, body: Str) -> scenarios.Reply {
+  [method, pattern] = @route.words().list() else panic("a route is a method and a path")
+  parts: List<Text> = pattern.split('/').map(part => match part {
+    ":action_id" => "2"
+    else => if part.starts_with(":") { "{@id}" } else { "{part}" }
+  })
+
+  client.call(method, parts.join("/") + query, body)
+}
+
+fn Write.sender(self, committee: Committee) -> TestClient {
+  if @route.contains("/members") and not @route.contains("/absences") { return scenes.admin() }
+  if @route.ends_with("/approve") { committee.chair } else { committee.secretary }
+}
+
+// Every row that a request can write.
+fn stored() -> List<List<Text?>> {
+  test_db.rows("""
+    select t::text from member t union all select t::text from absence t
+    union all select t::text from meeting t union all select t::text from topic t
+    union all select t::text from item t union all select t::text from prerequisite t
+    union all select t::text from paper t union all select t::text from action t
+    union all select t::text from minutes t union all select t::text from entry t
+    union all select t::text from event t order by 1
+    """)
+}
+
+// `spoil` sends each write in ways that have to change nothing. It's then sent as it should be.
+fn try_every_write(no_body: Str, spoil: fn(Committee, Write)) {
+  with_committee(committee => {
+    for on in [2, 9] { _ = committee.add_meeting(on) }
+    _ = committee.add_item(item_body(committee.add_topic("Doors"), 20))
+    served = scenarios.served_routes().filter(route => route.0 != "GET")
+    expect (before_meeting + after_meeting).map(write => write.route).sorted()
+      == served.map(((method, pattern)) => "{method} {pattern}").sorted()
+
+    for at, write in before_meeting + after_meeting {
+      if at == before_meeting.size { skip(2 * 24h) }
+      before = stored()
+      spoil(committee, write)
+      expect stored() == before
+
+      body = if write.body.is_empty() { no_body } else { write.body[..] }
+      expect write.send(write.sender(committee), "", body).status() is 200..=204
+    }
+  })
+}
+
+test "every write refuses any query, and names its first parameter" {
+  try_every_write("", (committee, write) => {
+    for (query, field) in [
+      ("?preview=true", "preview"),
+      ("?limit=1&after=", "limit"),
+      ("?dry_run", "dry_run"),
+      ("?&z=&a=1&z=2", "z"),
+      ("?dry+r%75n=%zz", "dry run"),
+    ] {
+      expect blamed(write.send(write.sender(committee), query, write.body)) == "400 {field}"
+    }
+
+    for query in ["?=1", "?%zz", "?%ff%00=1"] {
+      expect write.send(write.sender(committee), query, write.body).status() == 400
+    }
+  })
+}
+
+test "every write refuses any body that it wouldn't read in full" {
+  try_every_write(`{ }`, (committee, write) => {
+    sender = write.sender(committee)
+    rest = if write.body.is_empty() { "}" } else { ",{write.body[1..]}" }
+    for value in ["true", "null", `{}`] {
+      expect blamed(write.send(sender, "", `{"dry_run":` + value + rest)) == "400 dry_run"
+    }
+
+    for body in ["null", "[]", "true", `""`, " ", "preview=true", `{}{}`, write.body + "x"] {
+      expect write.send(sender, "", body).status() == 400
+    }
+  })
+}
+
+test "every write refuses a stranger, or the wrong role, before its query or its body" {
+  try_every_write(`{}`, (committee, write) => {
+    outsider = if write.route.contains("/absences") { scenes.admin() } else { copy committee.nurse }
+    body = if write.body.is_empty() { `{"preview":true}` } else { write.body[..] }
+    for query in ["", "?preview=true"] {
+      expect write.send(scenarios.anonymous(), query, body).status() == 401
+      expect write.send(outsider, query, body).status() == 403
+    }
   })
 }
