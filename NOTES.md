@@ -30,8 +30,12 @@
     it.
 13. Only an officer changes an action's owner or date.
 14. A refused request changes nothing, not even whether an action is done.
+15. A write is never carried out with part of its query or body ignored.
 
 ## Other rules
+- A write's query is refused before its body, and before any 404 or 409 that depends on the data.
+  The 403 for another member's action or absence comes after both, but the one for sending an
+  action's `owner_id` or `due_on` is for the caller's role, and comes first. A bare `?` is no query.
 - Refiling follows every change that could make an item fit or stop fitting. An item goes to the end
   of the first agenda that can take it. It's a first fit, and not a search for the best packing.
 - The nearest deadline goes first. Where deadlines don't decide, items go in the order of their old

@@ -33,6 +33,9 @@ The administrator adds a secretary, who plans two meetings and an item, and canc
 ## Routes
 Bodies are JSON, and `?` marks a field that may be left out. Times are RFC 3339, and have to be in
 the years 0000 to 9999 in UTC. An *officer* is the chair or the secretary.
+A write that has a query parameter gets a 400 whose `field` names the first, and so does one whose
+body has an unknown field. A write that takes no body accepts none, or `{}`. A 401, or a 403 for the
+caller's role, comes first. Only making room has a preview.
 A change that refiles anything replies with its `moves`, where null is the unplaced list.
 A write that's repeated with the same `idempotency-key` header gets its first reply,
 except that a repeated request for a token makes another, and the first stops working.
@@ -157,6 +160,6 @@ request the two have to agree on its answer and its `moves`, on every agenda, an
 actions and minutes. At the end they have to agree on every topic's history. The model follows the
 same steps as the server, so src/plan.tests also draws plans, and checks the outcome of merging,
 reordering and canceling, and what time new business gets, without those steps.
-src/making_room.tests makes room on drawn plans, and compares that with the model. test/largest.py
-fills every quota of the built server, and test/largest_room.py times making room among 500 items
-and 100 meetings.
+src/making_room.tests makes room on drawn plans, and compares that with the model. src/writes.tests
+sends every write a query and a body that it has to refuse. test/largest.py fills every quota of the
+built server, and test/largest_room.py times making room among 500 items and 100 meetings.

@@ -11,6 +11,7 @@ import ./fields { MemberId, Paging, Time }
 import ./members
 import ./plan_store { Move, Refiled }
 import ./quotas
+import ./writes { NoBody }
 
 pub fn add_routes(edit router: http.Router<Text>) {
   router.query("GET /absences", list_absences)
@@ -51,7 +52,13 @@ fn add_absence(
   Created(Added { id, moves: plan_store.refile(edit tx, :absences_changed) })
 }
 
-fn remove_absence(caller: Contributor, edit tx: Tx, member_id: MemberId, id: Int) -> Refiled {
+fn remove_absence(
+  caller: Contributor,
+  edit tx: Tx,
+  member_id: MemberId,
+  id: Int,
+  _: NoBody,
+) -> Refiled {
   claim if succeeds { plan_store.ends_by_refiling(result.moves) }
 
   tx.must_change("delete from {caller.absences_of(member_id)} where id = {id}")

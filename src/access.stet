@@ -12,6 +12,7 @@ import server/owned
 import server/tables
 import server/verbs
 import ./fields { MeetingId, MemberId }
+import ./writes
 
 // ## Callers
 
@@ -49,14 +50,60 @@ pub Member is verbs.Caller<Text> {
   fn admit(take by: SignedIn<Text>, _given: (), edit tx: Tx) -> Member { member_of(by, edit tx) }
 }
 
+// What a caller who may write is admitted with.
+pub data Arriving { request: http.Request }
+
+pub check Admin {}
+
+pub Admin is verbs.Caller<Text> {
+  checks = []
+  fn admit(take _by: Staff<Text>, given: Arriving, edit _tx: Tx) -> Admin {
+    writes.check_no_query(given.request)
+    Admin {}
+  }
+}
+
 // Anyone on the committee, who has come to change something of their own.
 pub check Contributor { pub id: MemberId, pub role: Role }
 
 pub Contributor is verbs.Caller<Text> {
   checks = ["member"]
-  fn admit(take by: SignedIn<Text>, _given: (), edit tx: Tx) -> Contributor {
-    take_turn(by, edit tx)
+  fn admit(take by: SignedIn<Text>, given: Arriving, edit tx: Tx) -> Contributor {
+    contributor = take_turn(by, edit tx)
+    writes.check_no_query(given.request)
+    contributor
   }
+}
+
+// Anyone on the committee, who has come to change an action. The role that they need depends on
+// the body, which `admit` can't see, so `sending` finishes admitting them.
+pub check ActionEditor { caller: Contributor }
+
+pub ActionEditor is verbs.Caller<Text> {
+  checks = ["member"]
+  fn admit(take by: SignedIn<Text>, _given: (), edit tx: Tx) -> ActionEditor {
+    ActionEditor { caller: take_turn(by, edit tx) }
+  }
+}
+
+// A member may not send an owner or a date at all, so that's refused before the query is, and
+// before their values are checked.
+pub fn ActionEditor.sending(
+  self,
+  request: http.Request,
+  sent: http.Later<json.Doc>,
+) -> Contributor {
+  body = sent.read() catch not_json {
+    writes.check_no_query(request)
+    fail not_json
+  }
+
+  if ["owner_id", "due_on"].any(name => body.root().get(name) is not none) {
+    _ = @caller.as_officer()
+  }
+
+  writes.check_no_query(request)
+  @caller
 }
 
 // The chair or the secretary.
@@ -64,8 +111,10 @@ pub check Officer { pub id: MemberId }
 
 pub Officer is verbs.Caller<Text> {
   checks = ["member", "officer"]
-  fn admit(take by: SignedIn<Text>, _given: (), edit tx: Tx) -> Officer {
-    take_turn(by, edit tx).as_officer()
+  fn admit(take by: SignedIn<Text>, given: Arriving, edit tx: Tx) -> Officer {
+    officer = take_turn(by, edit tx).as_officer()
+    writes.check_no_query(given.request)
+    officer
   }
 }
 
@@ -73,8 +122,11 @@ pub check Secretary { pub officer: Officer }
 
 pub Secretary is verbs.Caller<Text> {
   checks = ["member", "officer", "secretary"]
-  fn admit(take by: SignedIn<Text>, _given: (), edit tx: Tx) -> Secretary {
-    take_turn(by, edit tx).as_secretary() else fail error.forbidden("only the secretary may")
+  fn admit(take by: SignedIn<Text>, given: Arriving, edit tx: Tx) -> Secretary {
+    secretary =
+      take_turn(by, edit tx).as_secretary() else fail error.forbidden("only the secretary may")
+    writes.check_no_query(given.request)
+    secretary
   }
 }
 
@@ -82,9 +134,10 @@ pub check Chair { pub id: MemberId }
 
 pub Chair is verbs.Caller<Text> {
   checks = ["member", "officer", "chair"]
-  fn admit(take by: SignedIn<Text>, _given: (), edit tx: Tx) -> Chair {
+  fn admit(take by: SignedIn<Text>, given: Arriving, edit tx: Tx) -> Chair {
     member = take_turn(by, edit tx)
     if member.role is not :chair { fail error.forbidden("only the chair may") }
+    writes.check_no_query(given.request)
     Chair { id: member.id }
   }
 }
@@ -135,7 +188,7 @@ pub type Members {}
 Members is tables.Shared { name = "member" }
 
 pub fn members() -> Rows<Members> { Members.rows().read_only() }
-pub fn members_for_admin(_: Staff<Text>) -> Writable<Members, Everyone> { Members.rows() }
+pub fn members_for_admin(_: Admin) -> Writable<Members, Everyone> { Members.rows() }
 
 pub type Meetings {}
 

@@ -8,12 +8,13 @@ import server/db { Page, Tx }
 import server/http { Created }
 import server/row
 import server/verbs { Verbs }
-import ./access { Contributor, Member, Officer }
+import ./access { ActionEditor, Contributor, Member, Officer }
 import ./fields { ItemId, MeetingId, MemberId, Paging }
 import ./items
 import ./members
 import ./minutes
 import ./quotas
+import ./writes { NoBody }
 
 pub fn add_routes(edit router: http.Router<Text>) {
   router.query("GET /actions", list_actions)
@@ -93,18 +94,14 @@ data Changes { is_done: Bool? = none, owner_id: MemberId? = none, due_on: DueOn?
 Changes is Json { null_is_none = false }
 
 fn edit_action(
-  caller: Contributor,
+  editor: ActionEditor,
   edit tx: Tx,
   id: Int,
+  request: http.Request,
   sent: http.Later<json.Doc>,
   changes: http.Later<Changes>,
 ) {
-  // A member may not send these at all, so that's refused before their values are checked.
-  body = sent.read()
-  if ["owner_id", "due_on"].any(name => body.root().get(name) is not none) {
-    _ = caller.as_officer()
-  }
-
+  caller = editor.sending(request, sent)
   apply(caller, edit tx, id, changes.read())
 }
 
@@ -150,7 +147,7 @@ fn reassign(officer: Officer, edit tx: Tx, action: Action, changes: Changes) {
   })
 }
 
-fn remove_action(officer: Officer, edit tx: Tx, id: Int) {
+fn remove_action(officer: Officer, edit tx: Tx, id: Int, _: NoBody) {
   if error.found(tx.find<Action>(access.actions(), id)).meeting_id is not none {
     fail error.conflict("the action is part of a meeting's minutes", code: "minuted")
   }

@@ -138,6 +138,11 @@ test "only an officer may send an owner or a date, whatever its value" {
     ] {
       expect max.patch("/actions/1", body).status() == 403
       expect committee.nurse.patch("/actions/1", body).status() == 403
+      expect max.patch("/actions/1?preview=true", body).status() == 403
+    }
+
+    for body in [`{"is_done":true}`, "", "\{"] {
+      expect blamed(max.patch("/actions/1?preview=true", body)) == "400 preview"
     }
 
     expect committee.nurse.patch("/actions/1", `{}`).status() == 403

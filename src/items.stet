@@ -14,6 +14,7 @@ import ./plan { Obstacle }
 import ./plan_store { Move, Refiled }
 import ./quotas
 import ./topics
+import ./writes { NoBody }
 
 pub fn add_routes(edit router: http.Router<Text>) {
   router.change("POST /items", add_item)
@@ -148,7 +149,7 @@ table error_for(obstacle: Obstacle) -> error.Error {
 }
 
 // An item that must be discussed first can't just be dropped from under those that wait for it.
-fn withdraw(officer: Officer, edit tx: Tx, id: ItemId) -> Refiled {
+fn withdraw(officer: Officer, edit tx: Tx, id: ItemId, _: NoBody) -> Refiled {
   claim if succeeds { plan_store.ends_by_refiling(result.moves) }
 
   check_changeable(edit tx, id)

@@ -9,6 +9,7 @@ import ./access { Member, Officer }
 import ./fields { MeetingId, Minutes, Paging, Time }
 import ./plan_store { Move, Refiled }
 import ./quotas
+import ./writes { NoBody }
 
 pub fn add_routes(edit router: http.Router<Text>) {
   router.query("GET /meetings", list_meetings)
@@ -110,7 +111,7 @@ fn overlap() -> error.Error {
 }
 
 // A meeting can be canceled after its start too, as when too few members came.
-fn cancel(officer: Officer, edit tx: Tx, id: MeetingId) -> Refiled {
+fn cancel(officer: Officer, edit tx: Tx, id: MeetingId, _: NoBody) -> Refiled {
   claim if succeeds { plan_store.ends_by_refiling(result.moves) }
 
   meeting = find_planned(edit tx, id)

@@ -4,11 +4,12 @@ import json { Json }
 import sql { Row }
 import server/auth
 import server/db { Page, Tx }
-import server/http { Created, SignedIn, Staff }
+import server/http { Created, SignedIn }
 import server/row
 import server/verbs { Verbs }
-import ./access { Member, Role }
+import ./access { Admin, Member, Role }
 import ./fields { MemberId, Paging, Title }
+import ./writes { NoBody }
 
 pub fn add_routes(edit router: http.Router<Text>) {
   router.query("GET /me", show_self)
@@ -34,7 +35,7 @@ fn list_members(_: SignedIn<Text>, edit tx: Tx, paging: Paging) -> Page<Person> 
 data NewMember is Json { name: Title, role: Role }
 data Added is Json { id: MemberId }
 
-fn add_member(admin: Staff<Text>, edit tx: Tx, new: NewMember) -> Created<Added> {
+fn add_member(admin: Admin, edit tx: Tx, new: NewMember) -> Created<Added> {
   id = row.required(tx.execute_one<MemberId>("""
     insert into {access.members_for_admin(admin)} (name, role) values ({new.name}, {new.role})
     returning id
@@ -44,12 +45,12 @@ fn add_member(admin: Staff<Text>, edit tx: Tx, new: NewMember) -> Created<Added>
 
 data NewRole is Json { role: Role }
 
-fn set_role(admin: Staff<Text>, edit tx: Tx, id: MemberId, new: NewRole) {
+fn set_role(admin: Admin, edit tx: Tx, id: MemberId, new: NewRole) {
   tx.must_change("update {access.members_for_admin(admin)} set role = {new.role} where id = {id}")
 }
 
 // The member's last token stops working.
-fn replace_token(admin: Staff<Text>, edit tx: Tx, id: MemberId) -> http.Response {
+fn replace_token(admin: Admin, edit tx: Tx, id: MemberId, _: NoBody) -> http.Response {
   token = auth.new_token()
   tx.must_change(
     "update {access.members_for_admin(admin)} set token_hash = {token.hash} where id = {id}"
@@ -58,7 +59,7 @@ fn replace_token(admin: Staff<Text>, edit tx: Tx, id: MemberId) -> http.Response
 }
 
 // Someone who leaves keeps their row, since the committee's records name them.
-fn revoke_token(admin: Staff<Text>, edit tx: Tx, id: MemberId) {
+fn revoke_token(admin: Admin, edit tx: Tx, id: MemberId, _: NoBody) {
   tx.must_change("update {access.members_for_admin(admin)} set token_hash = null where id = {id}")
 }
 

@@ -16,6 +16,7 @@ import ./items
 import ./meetings
 import ./papers
 import ./plan_store { Move }
+import ./writes { NoBody }
 
 pub fn add_routes(edit router: http.Router<Text>) {
   router.query("GET /meetings/:id/minutes", show_minutes)
@@ -253,7 +254,13 @@ fn add_action(
   })
 }
 
-fn remove_action(secretary: Secretary, edit tx: Tx, id: MeetingId, action_id: Int) -> Revised {
+fn remove_action(
+  secretary: Secretary,
+  edit tx: Tx,
+  id: MeetingId,
+  action_id: Int,
+  _: NoBody,
+) -> Revised {
   revision = revise(secretary, edit tx, error.found(find_heading(edit tx, id)))
   tx.must_change(
     "delete from {secretary.officer.actions()} where id = {action_id} and meeting_id = {id}"

@@ -10,6 +10,7 @@ import ./access { Officer }
 import ./fields { ItemId, Title }
 import ./items
 import ./quotas
+import ./writes { NoBody }
 
 pub fn add_routes(edit router: http.Router<Text>) {
   router.change("POST /items/:item_id/papers", add_paper)
@@ -35,7 +36,7 @@ fn add_paper(officer: Officer, edit tx: Tx, item_id: ItemId, new: NewPaper) -> C
   Created(Added { id })
 }
 
-fn remove_paper(officer: Officer, edit tx: Tx, id: Int) {
+fn remove_paper(officer: Officer, edit tx: Tx, id: Int, _: NoBody) {
   tx.must_change("delete from {officer.papers()} where id = {id}")
 }
 

@@ -47,6 +47,7 @@ test "a preview of a request that has none is refused, and changes nothing" {
     expect audit.look(committee) == before
     expect moves(chair.post("/meetings/1/cancel", `{}`)) == ["1:1>2"]
     expect chair.get("/meetings?preview=true").status() == 200
+    expect chair.delete("/papers/1?").status() == 204  // That query has no parameter.
   })
 }
 
@@ -155,6 +156,7 @@ test "every write refuses any query, and names its first parameter" {
       ("?dry+r%75n=%zz", "dry run"),
     ] {
       expect blamed(write.send(write.sender(committee), query, write.body)) == "400 {field}"
+      expect blamed(write.send(write.sender(committee), query, `{"other":1}`)) == "400 {field}"
     }
 
     for query in ["?=1", "?%zz", "?%ff%00=1"] {
