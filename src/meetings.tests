@@ -176,6 +176,42 @@ test "a meeting can be combined into an earlier one, which is made longer" {
   })
 }
 
+// Items 1 to 4 fill meeting 1, and the first is due before meeting 3. Item 5 needs it, and takes 40
+// minutes of meeting 3.
+fn with_joint_item_waiting(joint_minutes: Int, scene: fn(Committee)) {
+  with_committee(committee => {
+    for (on, minutes) in [(2, 110), (12, 90), (22, joint_minutes)] {
+      _ = committee.add_meeting(on, minutes)
+    }
+
+    topic = committee.add_topic("Doors")
+    first = committee.add_item(item_body(topic, 10).put("deadline", march(17)))
+    for minutes in [50, 20, 30] { _ = committee.add_item(item_body(topic, minutes)) }
+    _ = committee.add_item(item_body(topic, 40, after: [first]))
+    expect committee.chair.post("/items/5/move", `{"meeting_id":3}`).status() == 200
+    scene(committee)
+  })
+}
+
+test "a combined item gets the time that the joint meeting's own items leave" {
+  with_joint_item_waiting(60, committee => {
+    expect committee.chair.post("/meetings/1/combine", `{"into":3}`).status() == 200
+    expect committee.agenda(2) == [1, 2, 4] and committee.agenda(3) == [5, 3]
+    expect committee.unplaced() == []
+  })
+}
+
+test "new business doesn't get that time, if it was added for the combined items" {
+  with_joint_item_waiting(40, committee => {
+    away = `{"starts_at":"2027-03-12T00:00:00Z","ends_at":"2027-03-13T00:00:00Z"}`
+    _ = committee.chair.post("/members/2/absences", away)
+    new = committee.add_item(item_body(1, 20, presenter: 2))
+    expect committee.chair.post("/meetings/1/combine", `{"into":3,"minutes":60}`).status() == 200
+    expect committee.agenda(2) == [1, 2, 4] and committee.agenda(3) == [5, 3]
+    expect committee.unplaced() == [new]
+  })
+}
+
 // ## Displaced business and new business
 
 // Meetings 1 and 2 are full with items 1 and 2. Item 3 is as long, and has never had a meeting.
