@@ -228,6 +228,8 @@ pub fn Plan.combine(edit self, source_id: MeetingId, joint_id: MeetingId) {
       or rules.went_to_first_fit(old self, self, id)
   }
 
+  claim rules.fills_joint(old self, self, source_id, joint_id)
+
   order = @by_urgency()
   var ids = @agenda(source_id)
   loop {

@@ -237,6 +237,68 @@ pub spec fn new_business_comes_last(plan: Plan, order: [ItemId]) -> Bool {
   }
 }
 
+// Whether each item that was on the meeting's agenda still is.
+pub spec fn keeps_agenda(before: Plan, after: Plan, meeting_id: MeetingId) -> Bool {
+  every id, was in before.items {
+    if is_on(was, meeting_id) {
+      after.items.get(id) is some(item) and is_on(item, meeting_id)
+    }
+  }
+}
+
+// Whether it waits for nothing, and nothing waits for it.
+pub spec fn stands_alone(plan: Plan, id: ItemId) -> Bool {
+  item = plan.items.get(id) else return false
+  not is_needed(plan, id) and every first in item.needs.prerequisites {
+    plan.finished.has(first) and not plan.items.has(first)
+  }
+}
+
+// The meeting's booked time, apart from the new business that has to give way to this item.
+pub spec fn minutes_booked_against(
+  before: Plan,
+  after: Plan,
+  meeting_id: MeetingId,
+  id: ItemId,
+) -> Int {
+  before.items.keys().sum(other => {
+    if after.items.get(other) is some(item)
+        and is_on(item, meeting_id)
+        and not gives_way(before, other, id) {
+      Int(item.needs.minutes)
+    } else {
+      0
+    }
+  })
+}
+
+// Whether the item isn't at the joint meeting, although that suits it and has time left for it.
+pub spec fn passed_by_joint(before: Plan, after: Plan, id: ItemId, joint_id: MeetingId) -> Bool {
+  item = after.items.get(id) else return false
+  joint = after.meetings.get(joint_id) else return false
+  not is_on(item, joint_id)
+    and after.now < joint.starts_at
+    and is_available(after, item.needs.presenter_id, joint)
+    and is_by_deadline(joint, item.needs)
+    and minutes_booked_against(before, after, joint_id, id) + item.needs.minutes <= joint.minutes
+}
+
+// If the joint meeting has kept its own items, no combined item that stands alone has passed it by.
+pub spec fn fills_joint(
+  before: Plan,
+  after: Plan,
+  source_id: MeetingId,
+  joint_id: MeetingId,
+) -> Bool {
+  every id, was in before.items {
+    if is_on(was, source_id)
+        and stands_alone(before, id)
+        and keeps_agenda(before, after, joint_id) {
+      not passed_by_joint(before, after, id, joint_id)
+    }
+  }
+}
+
 pub spec fn changes_only(before: Plan, after: Plan, id: ItemId) -> Bool {
   every other: ItemId {
     other == id or after.items.get(other) == before.items.get(other)
