@@ -31,6 +31,9 @@
 13. Only an officer changes an action's owner or date.
 14. A refused request changes nothing, not even whether an action is done.
 15. A write is never carried out with part of its query or body ignored.
+16. If everything already on the joint agenda stays there, a combined item that neither has nor is a
+    prerequisite never passes by a joint meeting that suits it and has time left for it. Time given
+    to new business counts as left, unless a deadline or a prerequisite put it there.
 
 ## Other rules
 - A write's query is refused before its body, and before any 404 or 409 that depends on the data.
@@ -58,7 +61,11 @@
 - A combined meeting's items try the joint meeting first, and are otherwise refiled as usual.
 - A joint meeting's time needn't go strictly by urgency. An item whose prerequisite can't go there
   may lose it to a less urgent one, if a meeting before the joint one can take the item and its
-  prerequisite. It's then discussed sooner.
+  prerequisite. It's then discussed sooner. Where other items wait for combined ones, any combined
+  item that an earlier meeting can take may do so, within rule 16.
+- An item that rule 16 sends to the joint meeting takes its usual turn there. If its leaving an
+  earlier meeting would bring a more urgent item to take that time, it goes ahead of that item, and
+  of every other newcomer to the agenda.
 - Room is made for unplaced items that have a deadline, once each, in refiling's order as it stood
   before the request. A firm item never gives way, even to a nearer deadline. Any other item may.
 - Such an item starts from the latest of its own last meeting and those of its unfinished

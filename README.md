@@ -112,7 +112,11 @@ that. The proofs cover the working out, and two things around it are only tested
 **Proved of the moves that three requests make before they refile:**
 - A move by hand touches only that item, and finds an obstacle only if the meeting can't take it.
 - Combining keeps items' places and sends the rest forward as refiling does, except that the
-  combined meeting's items may go to the joint one. That they do is only tested.
+  combined meeting's items may go to the joint one. If that keeps all of its own items, a combined
+  item that neither has nor is a prerequisite goes there whenever it suits the item and has time
+  left. Time given to new business counts as left, unless that's due sooner or is a prerequisite.
+  Combining checks this on every call, and tries again until it holds. That the tries come to an
+  end, and that the other combined items go to the joint meeting, is only tested.
 - Merging topics moves no item to an earlier meeting. That it leaves no placed item unplaced is
   checked on every call, and nothing moves if it would. That it brings any items together, and at
   the first meeting that can take them, is only tested.
@@ -162,4 +166,5 @@ same steps as the server, so src/plan.tests also draws plans, and checks the out
 reordering and canceling, and what time new business gets, without those steps.
 src/making_room.tests makes room on drawn plans, and compares that with the model. src/writes.tests
 sends every write a query and a body that it has to refuse. test/largest.py fills every quota of the
-built server, and test/largest_room.py times making room among 500 items and 100 meetings.
+built server. test/largest_room.py and test/largest_combine.py time making room and combining among
+500 items and 100 meetings.

@@ -38,6 +38,27 @@ test "the rules hold when room is made after any requests" (steps: Steps) {
   run_steps(start + steps + [:make_room(none, none)])
 }
 
+// Nor do they often leave a joint meeting's item waiting for one that can't join it. Here item 3
+// waits for item 1, and leaves time for item 2, but not for item 7.
+type FewSteps = List<Step> where it.size <= 3
+
+test "the rules hold when a joint meeting has room for only some of the combined items" (
+  steps: FewSteps,
+) {
+  set_time_limit(10m)
+  start: List<Step> = [
+    :lengthen(1, 1),
+    :set_deadline(1, 9),
+    :resize(1, 7),
+    :add_item(1, 4, 2, none, none),
+    :move(2, 1),
+    :move(3, 4),
+    :resize(2, 8),
+    :resize(3, 8),
+  ]
+  run_steps(start + steps + [:combine(1, 4, 5)])
+}
+
 // Nor do they often change one action twice. Action 7 is in the minutes, and action 1 isn't.
 type Edits = List<sequences.Edit> where it.size <= 5
 

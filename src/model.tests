@@ -165,10 +165,16 @@ fn Model.add_in_order(self, id: Int, ranked: [Int], edit order: List<Int>) {
   order.push(id)
 }
 
-// The items in `joining` try the joint meeting and no other. A meeting's time goes to those of its
-// own that are `firm` first.
-fn Model.refile(edit self, joining: [Int] = [], joint_id: Int? = none, firm: [Int] = []) {
-  order = @by_urgency()
+// The items in `joining` try the joint meeting and no other, and those that were `promised` it go
+// first. A meeting's time goes to those of its own that are `firm` first.
+fn Model.refile(
+  edit self,
+  joining: [Int] = [],
+  joint_id: Int? = none,
+  promised: [Int] = [],
+  firm: [Int] = [],
+) {
+  order = copy promised + @by_urgency().filter(id => not promised.has(id))
   for _, edit meeting in @meetings {
     if meeting.state is not :planned { meeting.agenda = [] }
   }
@@ -241,12 +247,20 @@ pub fn Model.combine(edit self, id: Int, into: Int, minutes: Int?) {
   @meetings[id].state = :off
   if minutes is some(length) { @meetings[into].minutes = length }
 
-  var joining = copy @meetings[id].agenda
+  var joining = copy @meetings[id].agenda, retried = List<Int>(), promised = List<Int>()
   loop {
     var trial = copy self
-    trial.refile(joining, into)
+    trial.refile(joining, into, promised)
     missed = joining.filter(item => trial.place_of(item) != into)
-    if missed.is_empty() { break }
+    if missed.is_empty() {
+      passing = @passing_by(id, into, trial.meetings[into].agenda)
+      if passing.is_empty() { break }
+      promised = passing.filter(item => retried.has(item)) + promised
+      retried += passing
+      joining += passing
+      continue
+    }
+
     hopeless = missed.filter(item => {
       trial.obstacle_at_end(Needs { ..copy @items[item].needs, prerequisites: [] }, into)
         is not none
@@ -257,7 +271,28 @@ pub fn Model.combine(edit self, id: Int, into: Int, minutes: Int?) {
     )
   }
 
-  @refile(joining, into)
+  @refile(joining, into, promised)
+}
+
+// The meeting's items that neither have nor are a prerequisite, and that the joint meeting would
+// have time for, if this were its agenda. Less urgent new business doesn't count.
+fn Model.passing_by(self, id: Int, into: Int, agenda: [Int]) -> List<Int> {
+  order = @by_urgency()
+  var passing = List<Int>()
+  for at, item in order {
+    is_linked = order.any(other => @waits_for(item, other) or @waits_for(other, item))
+    if not @meetings[id].agenda.has(item) or agenda.has(item) or is_linked { continue }
+    booked = order.filter(other => {
+      gives_way = @items[other].last_start is none and order[at..].has(other)
+      @meetings[into].agenda.has(other)
+        or passing.has(other)
+        or (agenda.has(other) and not gives_way)
+    })
+
+    if @obstacle(@items[item].needs, into, [], booked) is none { passing.push(item) }
+  }
+
+  passing
 }
 
 pub fn Model.add_absence(edit self, id: Int, new: Absence) {

@@ -283,20 +283,28 @@ pub spec fn passed_by_joint(before: Plan, after: Plan, id: ItemId, joint_id: Mee
     and minutes_booked_against(before, after, joint_id, id) + item.needs.minutes <= joint.minutes
 }
 
-// If the joint meeting has kept its own items, no combined item that stands alone has passed it by.
+// If the joint meeting has kept its own items, a combined item that stands alone hasn't passed it
+// by.
+pub spec fn had_its_chance(
+  before: Plan,
+  after: Plan,
+  id: ItemId,
+  source_id: MeetingId,
+  joint_id: MeetingId,
+) -> Bool {
+  was = before.items.get(id) else return true
+  if is_on(was, source_id) and stands_alone(before, id) and keeps_agenda(before, after, joint_id) {
+    not passed_by_joint(before, after, id, joint_id)
+  }
+}
+
 pub spec fn fills_joint(
   before: Plan,
   after: Plan,
   source_id: MeetingId,
   joint_id: MeetingId,
 ) -> Bool {
-  every id, was in before.items {
-    if is_on(was, source_id)
-        and stands_alone(before, id)
-        and keeps_agenda(before, after, joint_id) {
-      not passed_by_joint(before, after, id, joint_id)
-    }
-  }
+  every id, _ in before.items { had_its_chance(before, after, id, source_id, joint_id) }
 }
 
 pub spec fn changes_only(before: Plan, after: Plan, id: ItemId) -> Bool {
