@@ -1,6 +1,6 @@
 import keys
 import server/scenarios
-import ./scenes { item_body, minutes_body, skip, with_committee }
+import ./scenes { Committee, item_body, minutes_body, moves, skip, with_committee }
 
 with scenarios
 with Keys, keys.KeyChecks = scenes.fake_keys()
@@ -51,5 +51,68 @@ test "the history tells when a correction finishes an item that had been refiled
     kinds = List.filled_by(read.int_at("items.size"), at => read.text_at("items.{at}.kind"))
     expect kinds.join(" ") == "added placed minuted moved minuted"
     expect read.text_at("items.4.outcome") == "finished" and read.int_at("items.4.meeting_id") == 1
+  })
+}
+
+// ## Corrections
+
+// Item 1, of topic 1, fills meeting 1. That has been held, and its draft has carried the item over
+// to meeting 2.
+fn with_item_carried_over(scene: fn(Committee)) {
+  with_committee(committee => {
+    for on in [1, 11] { _ = committee.add_meeting(on) }
+    for title in ["Noise", "Doors"] { _ = committee.add_topic(title) }
+    _ = committee.add_item(item_body(1, 60))
+    scenarios.wait(2h)
+    expect committee.write_outcome("carried_over") == ["1:1>2"]
+    scene(committee)
+  })
+}
+
+fn Committee.write_outcome(self, outcome: Str) -> List<Text> {
+  moves(@secretary.put("/meetings/1/minutes", minutes_body([(1, outcome)])))
+}
+
+// What topic 1's history shows in this field, for each of the `minuted` events.
+fn Committee.minuted(self, field: Str) -> Text {
+  read = @nurse.get("/topics/1/history")
+  List
+    .filled_by(read.int_at("items.size"), at => at)
+    .filter(at => read.text_at("items.{at}.kind") == "minuted")
+    .map(at => read.json_at("items.{at}.{field}").replace(`"`, ""))
+    .join(" ")
+}
+
+test "each correction's outcome stays in the history, and only the last is approved" {
+  with_item_carried_over(committee => {
+    expect committee.write_outcome("finished") == []
+    other = committee.add_item(item_body(2, 60))
+    expect committee.write_outcome("carried_over") == [] and committee.agenda(2) == [other]
+    noted = `{"entries":[{"item_id":1,"outcome":"carried_over","note":"Later"}]}`
+    expect committee.secretary.put("/meetings/1/minutes", noted).int_at("revision") == 4
+
+    read = committee.nurse.get("/topics/1/history")
+    kinds = List.filled_by(read.int_at("items.size"), at => read.text_at("items.{at}.kind"))
+    expect kinds.join(" ") == "added placed minuted moved minuted minuted"
+    expect committee.minuted("outcome") == "carried_over finished carried_over"
+    expect committee.minuted("note") == "Later Later Later"
+    expect committee.minuted("is_approved") == "false false false"
+
+    _ = committee.chair.post("/meetings/1/minutes/approve", `{"revision":4}`)
+    expect committee.minuted("is_approved") == "false false true"
+  })
+}
+
+test "after a merge, a correction's event names the topic as its minutes do" {
+  with_item_carried_over(committee => {
+    _ = committee.chair.post("/topics/1/merge", `{"into":2}`)
+    expect committee.write_outcome("not_reached") == [] and committee.agenda(2) == [1]
+    expect committee.minuted("outcome") == "carried_over not_reached"
+
+    _ = committee.write_outcome("finished")
+    expect committee.minuted("topic_id") == "1 1 1"
+    expect committee.minuted("topic_title") == "Noise Noise Noise"
+    expect committee.nurse.get("/topics/2/history").body
+      == committee.nurse.get("/topics/1/history").body
   })
 }
