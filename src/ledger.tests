@@ -19,11 +19,14 @@ pub fn moves_between(before: Model, after: Model) -> List<Move> {
 pub data Event is Json {
   kind: Text,
   topic_id: Int,
+  topic_title: Text? = none,
   merged_into: Int? = none,
   item_id: Int? = none,
   from_meeting_id: Int? = none,
   meeting_id: Int? = none,
   cause: Text? = none,
+  outcome: Text? = none,
+  is_approved: Bool? = none,
 }
 
 fn about(model: Model, item_id: Int, kind: Str, meeting_id: Int? = none) -> Event {
@@ -41,9 +44,10 @@ pub fn events_between(before: Model, after: Model, cause: Str?) -> List<Event> {
 
   for meeting_id, minutes in after.minutes {
     for id in minutes.items {
-      is_news = before.minutes.get(meeting_id) is not some(draft)
-        or (minutes.finished.has(id) and not draft.finished.has(id))
-      if is_news { events.push(about(after, id, "minuted", meeting_id)) }
+      outcome = minutes.outcome(id)
+      if before.minutes.get(meeting_id) is some(draft) and draft.outcome(id) == outcome { continue }
+      (topic_id, topic_title) = minutes.topics[id]
+      events.push(Event { kind: "minuted", topic_id, topic_title, item_id: id, meeting_id, outcome })
     }
   }
 
@@ -64,6 +68,25 @@ pub fn events_between(before: Model, after: Model, cause: Str?) -> List<Event> {
   }
 
   events
+}
+
+// Adds the two things that may change after an event: its topic's title, unless minutes gave it one,
+// and whether it's what was approved.
+pub fn as_shown(events: [Event], model: Model) -> List<Event> {
+  var shown = copy events
+  for at, edit event in shown {
+    if event.kind == "minuted" and event.meeting_id is some(meeting_id) {
+      is_corrected = events[at + 1..].any(later => {
+        later.kind == "minuted" and later.item_id == event.item_id and later.meeting_id == meeting_id
+      })
+
+      event.is_approved = model.minutes[meeting_id].is_approved and not is_corrected
+    } else {
+      event.topic_title = model.titles[event.topic_id]
+    }
+  }
+
+  shown
 }
 
 data Page is Json { items: List<Event>, next: Text? }

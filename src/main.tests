@@ -21,13 +21,22 @@ test "the rules hold after any requests" (steps: Steps) {
 // Random steps seldom get as far as minutes, so the next two start from some.
 test "the rules hold after any requests that follow draft minutes" (steps: Steps) {
   set_time_limit(10m)
-  start: List<Step> = [:begin_next_meeting, :write_minutes(1, :even), :agree_action(1, 1, 2)]
+  start: List<Step> = [
+    :begin_next_meeting,
+    :write_minutes(1, :even, :carried_over),
+    :agree_action(1, 1, 2),
+  ]
   run_steps(start + steps)
 }
 
 test "the rules hold after any requests that follow approved minutes" (steps: Steps) {
   set_time_limit(10m)
-  start: List<Step> = [:pass_days, :write_minutes(1, :even), :agree_action(1, 2, 3), :approve(1)]
+  start: List<Step> = [
+    :pass_days,
+    :write_minutes(1, :even, :carried_over),
+    :agree_action(1, 2, 3),
+    :approve(1),
+  ]
   run_steps(start + steps)
 }
 
@@ -59,6 +68,30 @@ test "the rules hold when a joint meeting has room for only some of the combined
   run_steps(start + steps + [:combine(1, 4, 5)])
 }
 
+// Nor do they often correct a draft more than once, with other things happening in between.
+data Correction {
+  meanwhile: Step,
+  is_merged: Bool,
+  finished: sequences.Finished,
+  others: sequences.Others,
+}
+
+type Corrections = List<Correction> where it.size <= 4
+
+test "the rules hold after any corrections to a draft, and its approval" (
+  corrections: Corrections,
+) {
+  set_time_limit(10m)
+  var steps: List<Step> = [:begin_next_meeting, :write_minutes(1, :even, :carried_over)]
+  for Correction { meanwhile, is_merged, finished, others } in corrections {
+    steps.push(meanwhile)
+    if is_merged { steps.push(:merge(2, 1)) }
+    steps.push(:write_minutes(1, finished, others))
+  }
+
+  run_steps(steps + [:approve(1)])
+}
+
 // Nor do they often change one action twice. Action 7 is in the minutes, and action 1 isn't.
 type Edits = List<sequences.Edit> where it.size <= 5
 
@@ -67,7 +100,11 @@ test "the rules hold after any changes to an action, before and after its minute
   afterward: Edits,
 ) {
   set_time_limit(10m)
-  var steps: List<Step> = [:pass_days, :write_minutes(1, :even), :agree_action(1, 2, 3)]
+  var steps: List<Step> = [
+    :pass_days,
+    :write_minutes(1, :even, :carried_over),
+    :agree_action(1, 2, 3),
+  ]
   for asked in in_draft { steps += [:edit_action(7, asked), :edit_action(1, asked)] }
   steps.push(:approve(1))
   for asked in afterward { steps.push(:edit_action(7, asked)) }

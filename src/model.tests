@@ -53,14 +53,19 @@ const chair_id = 2
 pub data Minutes {
   items: List<Int>,
   finished: List<Int>,
+  others: Text,  // The outcome of the rest.
+  topics: Map<Int, (Int, Text)>,  // The id and the title that they give each item's topic.
   revision: Int = 1,
   is_approved: Bool = false,
   agreed: Map<Int, (Int, Text?)> = Map(),  // The owner and the date that they give each action.
 }
 
+pub fn Minutes.outcome(self, id: Int) -> Text { if @finished.has(id) { "finished" } else { @others } }
+
 pub data Model {
   now: Moment,
   survivors: Map<Int, Int>,  // The topic that has each one's business.
+  titles: Map<Int, Text> = Map(),  // Each topic's.
   meetings: Map<Int, Meeting> = Map(),
   items: Map<Int, Item> = Map(),
   absences: Map<Int, Absence> = Map(),
@@ -372,7 +377,10 @@ pub fn Model.withdraw(edit self, id: Int) {
   @refile()
 }
 
-pub fn Model.rename_topic(self, id: Int) { refuse_if(@survivors[id] != id, "409 merged") }
+pub fn Model.rename_topic(edit self, id: Int, title: Str) {
+  refuse_if(@survivors[id] != id, "409 merged")
+  @titles[id] = title
+}
 
 // The topic's items on the first future agenda that has any.
 fn Model.next_discussion(self, topic_id: Int) -> List<Int> {
@@ -562,14 +570,17 @@ fn Model.check_draft(self, id: Int) {
   refuse_if(@minutes[id].is_approved, "409 approved")
 }
 
-pub fn Model.write_minutes(edit self, id: Int, finished: [Int]) {
+pub fn Model.write_minutes(edit self, id: Int, finished: [Int], others: Str) {
   if @minutes.has(id) {
     @correct(id, finished)
+    @minutes[id].others = others
   } else {
     @check_planned(id)
     refuse_if(@meetings[id].starts_at > @now, "409 not_begun")
     @meetings[id].state = :held
-    @minutes[id] = Minutes { items: @meetings[id].agenda, finished: copy finished }
+    items = copy @meetings[id].agenda
+    topics = Map.of(items, item => (item, (@items[item].topic_id, copy @titles[@items[item].topic_id])))
+    @minutes[id] = Minutes { items, finished: copy finished, others, topics }
     for item in finished { @finish(item) }
   }
 

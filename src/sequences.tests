@@ -21,6 +21,9 @@ type Day = Int where 2 <= it <= 28
 // Which of a meeting's items were finished.
 pub type Finished = even | odd | all | nothing
 
+// What became of the rest.
+pub type Others = carried_over | not_reached
+
 // Who asks to change an action, and what they send.
 pub data Edit { caller_id: Caller, is_done: Bool?, owner_id: Owner?, due_on: Day?? }
 
@@ -50,7 +53,7 @@ pub type Step =
   | remove_action(AttachedPick)
   | pass_days
   | begin_next_meeting
-  | write_minutes(MeetingPick, Finished)
+  | write_minutes(MeetingPick, Finished, Others)
   | agree_action(MeetingPick, ItemPick, Presenter)
   | strike_action(MeetingPick)
   | approve(MeetingPick)
@@ -71,7 +74,7 @@ fn cause_of(step: Step) -> Str? {
     :go_away(_, _) | :come_back(_) => "absences_changed"
     :merge(_, _) => "topics_merged"
     :make_room(_, _) => "room_made"
-    :write_minutes(_, _) => "minutes_written"
+    :write_minutes(_, _, _) => "minutes_written"
     else => none
   }
 }
@@ -196,7 +199,7 @@ fn Run.send(edit self, step: Step) {
     :make_room(only, kept) => @make_room(only, kept)
     :rename_topic(id) => {
       @reply = chair.patch("/topics/{id}", `{"title":"Renamed"}`)
-      @model.rename_topic(id)
+      @model.rename_topic(id, "Renamed")
     }
     :add_paper(item_id) => {
       id = @note(chair.post("/items/{item_id}/papers", paper_body))
@@ -224,14 +227,14 @@ fn Run.send(edit self, step: Step) {
     :begin_next_meeting => if @model.future().first() is some(id) {
       skip(@model.meetings[id].starts_at + 5m - Clock.now())
     }
-    :write_minutes(id, which) => {
+    :write_minutes(id, which, others) => {
       ids = @model.to_minute(id)
       finished =
         ids.filter(item => which is :all or which == if item % 2 == 0 { :even } else { :odd })
       outcomes =
-        ids.map(item => (item, if finished.has(item) { "finished" } else { "carried_over" }))
+        ids.map(item => (item, if finished.has(item) { "finished" } else { others.name }))
       @reply = secretary.put("/meetings/{id}/minutes", minutes_body(outcomes))
-      @model.write_minutes(id, finished)
+      @model.write_minutes(id, finished, others.name)
     }
     :agree_action(meeting_id, item_id, owner_id) => {
       path = "/meetings/{meeting_id}/minutes/items/{item_id}/actions"
@@ -357,7 +360,7 @@ fn Run.compare_minutes(self, id: Int) {
   expect (shown.approved_by is not none) == minutes.is_approved
   expect shown.entries.map(entry => entry.item_id) == minutes.items
   for entry in shown.entries {
-    expect (entry.outcome == "finished") == minutes.finished.has(entry.item_id)
+    expect entry.outcome == minutes.outcome(entry.item_id)
     expect ids_of(entry.actions)
       == @model.actions_where(action => action.meeting_id == id and action.item_id == entry.item_id)
     for action in entry.actions {
@@ -367,9 +370,10 @@ fn Run.compare_minutes(self, id: Int) {
 }
 
 fn Run.compare_histories(self) {
+  events = ledger.as_shown(@events, @model)
   for topic_id, survivor in @model.survivors {
     expect ledger.read_history(@committee.nurse, topic_id)
-      == @events.filter(event => @model.survivors[event.topic_id] == survivor)
+      == events.filter(event => @model.survivors[event.topic_id] == survivor)
   }
 }
 
@@ -399,10 +403,10 @@ const opening: List<Step> = [
 // The brief's rules are checked on what the server shows too, in case the model shares a mistake.
 pub fn run_steps(steps: [Step]) {
   with_committee(committee => {
-    topics = ["Doors", "Alarms", "Bins"].map(title => committee.add_topic(title))
+    titles: Map<Int, Text> = Map.of(["Doors", "Alarms", "Bins"], title => (committee.add_topic(title), "{title}"))
     var run = Run {
       committee,
-      model: Model { now: Clock.now(), survivors: Map.of(topics, id => (id, id)) },
+      model: Model { now: Clock.now(), survivors: Map.of(titles.keys(), id => (id, id)), titles },
     }
 
     for step in opening { expect run.take_step(step) }
