@@ -34,6 +34,7 @@
 16. If everything already on the joint agenda stays there, a combined item that neither has nor is a
     prerequisite never passes by a joint meeting that suits it and has time left for it. Time given
     to new business counts as left, unless a deadline or a prerequisite put it there.
+17. No correction changes the outcome of an event that has been recorded.
 
 ## Other rules
 - A write's query is refused before its body, and before any 404 or 409 that depends on the data.
@@ -118,8 +119,12 @@
 - Writing draft minutes finishes or refiles the items at once, without waiting for approval. Every
   member can read a draft. It keeps the titles, names and papers as they were when first written.
 - Correcting a draft can reopen an item, or finish one that hasn't since been withdrawn or come up
-  at another meeting. Finishing one adds a second `minuted` event to its history. Each change to a
-  draft raises its revision.
+  at another meeting. Each change to a draft raises its revision.
+- A correction that changes an item's outcome adds a `minuted` event, before any move that follows.
+  Only the item's latest one for that meeting can have `is_approved` true. Each names the topic as
+  its minutes do, by id and by title, and shows the note that they have now.
+- An event from a build that didn't store outcomes keeps the outcome and the topic that it showed at
+  the upgrade.
 - Only a change of meeting is a move. A new turn on the same agenda isn't, and nor is being finished
   or withdrawn.
 - When two topics are merged, their items stay separate items. Those on each topic's next agenda are

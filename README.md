@@ -14,8 +14,8 @@ It needs Postgres 14 or later, and makes its own tables. `HOST` and `PORT` say w
     export ADMIN_TOKEN=$(openssl rand -hex 16) DATABASE_URL=postgres://localhost/committee
     tmp/main &
 
-To upgrade from a build that couldn't change an action's owner, stop all of its copies first. They
-would show the new owner in approved minutes, so they won't start once the database is migrated.
+To upgrade from a build whose history didn't keep each corrected outcome, stop all of its copies
+first. They can't read or add to the new history, so they won't start once the database is migrated.
 
 The administrator adds a secretary, who plans two meetings and an item, and cancels the first:
 
@@ -61,7 +61,7 @@ A 409 has a `code` that says why.
 | `POST /unplaced/make-room` | officer | `items?` to make room for, and scheduled ones to `keep?` at their meetings (item ids). A `preview?` changes nothing, and `expect?` takes its `moves`, to refuse any others. The reply lists what's `still_unplaced` |
 | `POST /topics`, `PATCH /topics/:id` | officer | `title` |
 | `POST /topics/:id/merge` | officer | `into` |
-| `GET /topics`, `/topics/:id/items`, `/topics/:id/history` | member | The history has each move and its cause, and what each meeting minuted |
+| `GET /topics`, `/topics/:id/items`, `/topics/:id/history` | member | The history has each move and its cause, and what each meeting minuted, with each correction of an outcome |
 | `POST /items` | officer | `topic_id`, `title`, `minutes`, `presenter_id`, `deadline?`, `prerequisites?` (item ids) |
 | `PATCH /items/:id` | officer | Any of those but `topic_id` |
 | `POST /items/:id/move` | officer | `meeting_id` |
@@ -145,6 +145,7 @@ and what the action and its minutes then show are only tested.
 **Checked by the database on every commit:**
 - Approved minutes don't change, including the owners and dates that they give their actions.
 - An action has one owner, and keeps its id, text and item.
+- An event in the history is never altered, and each `minuted` one has an outcome of its own.
 - No agenda is too long, and no item is placed after its deadline. On a future agenda, each item has
   its presenter free and comes after its unfinished prerequisites.
 - A placed item records its meeting's start, and an unplaced one keeps that of its last meeting.

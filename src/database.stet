@@ -357,5 +357,30 @@ pub Migrations is db.Schema {
         """,
     ),
     db_rules.drop("action_is_only_ticked_off"),
+    // An event keeps its own outcome. Those already stored keep the one that they've been showing.
+    // An older build would record none.
+    db.step(
+      "add_event_outcome",
+      """
+        alter table event add column outcome text;
+        alter table event add constraint minuted_event_has_an_outcome
+          check ((kind = 'minuted') = (outcome is not null)) not valid;
+        update event set outcome = entry.outcome from entry
+        where event.kind = 'minuted'
+          and entry.meeting_id = event.meeting_id and entry.item_id = event.item_id
+        """,
+    ).block_rollback(),
+    db.step(
+      "validate_event_outcome",
+      "alter table event validate constraint minuted_event_has_an_outcome",
+    ),
+    db.step(
+      "index_minuted_events",
+      """
+        create index concurrently if not exists minuted_event on event (meeting_id, item_id, id)
+        where kind = 'minuted'
+        """,
+    ),
+    db_rules.on_update("event_is_final", "event", "false"),
   ]
 }

@@ -38,10 +38,24 @@ pub Cause is Json, Row
 
 // ## Recording
 
-pub fn record(edit tx: Tx, kind: Kind, item_id: ItemId, meeting_id: MeetingId? = none) {
+pub fn record(edit tx: Tx, kind: Kind, item_id: ItemId) {
   tx.execute("""
-    insert into {access.events_to_add()} (kind, topic_id, item_id, meeting_id)
-    values ({kind}, (select topic_id from {access.items()} where id = {item_id}), {item_id}, {meeting_id})
+    insert into {access.events_to_add()} (kind, topic_id, item_id)
+    values ({kind}, (select topic_id from {access.items()} where id = {item_id}), {item_id})
+    """)
+}
+
+// `topic_id` is the one that the minutes give, even if that has since been merged.
+pub fn record_outcome(
+  edit tx: Tx,
+  meeting_id: MeetingId,
+  item_id: ItemId,
+  topic_id: TopicId,
+  outcome: Outcome,
+) {
+  tx.execute("""
+    insert into {access.events_to_add()} (kind, topic_id, item_id, meeting_id, outcome)
+    values ('minuted', {topic_id}, {item_id}, {meeting_id}, {outcome})
     """)
 }
 
@@ -75,7 +89,7 @@ data Event is Json, Row {
   id: Int,
   at: Moment,
   kind: Kind,
-  topic_id: TopicId,  // The item's topic at the time.
+  topic_id: TopicId,  // The item's topic at the time, or the one that its minutes give.
   topic_title: Text,
   merged_into: TopicId?,
   item_id: ItemId?,
@@ -84,9 +98,9 @@ data Event is Json, Row {
   meeting_id: MeetingId?,
   meeting_starts_at: Moment?,
   cause: Cause?,
-  outcome: Outcome?,
-  note: Text?,
-  is_approved: Bool?,
+  outcome: Outcome?,   // As it was recorded.
+  note: Text?,         // As the minutes have it now.
+  is_approved: Bool?,  // False if a correction has replaced the outcome.
 }
 
 // This takes in every topic that has been merged with this one.
@@ -95,9 +109,13 @@ fn show_history(_: Member, edit tx: Tx, id: TopicId, paging: Paging) -> Page<Eve
   events: sql.Rows<Event> = """
     select event.*, coalesce(entry.topic_title, topic.title) as topic_title,
       coalesce(entry.title, item.title) as item_title, meeting.starts_at as meeting_starts_at,
-      entry.outcome, entry.note,
-      (select approved_at is not null from {access.minutes()} where meeting_id = entry.meeting_id)
-        as is_approved
+      entry.note, (
+        select approved_at is not null and not exists (
+          select 1 from {access.events()} later
+          where later.kind = 'minuted' and later.meeting_id = event.meeting_id
+            and later.item_id = event.item_id and later.id > event.id)
+        from {access.minutes()} where meeting_id = entry.meeting_id
+      ) as is_approved
     from {access.events()}
     join {access.topics()} on topic.id = event.topic_id
     left join {access.items()} on item.id = event.item_id

@@ -1,6 +1,9 @@
 import keys
 import server/scenarios
-import ./scenes { Committee, item_body, minutes_body, moves, skip, with_committee }
+import server/test_db
+import ./database
+import ./main
+import ./scenes { Committee, item_body, minutes_body, moves, refused_by, skip, with_committee }
 
 with scenarios
 with Keys, keys.KeyChecks = scenes.fake_keys()
@@ -114,5 +117,37 @@ test "after a merge, a correction's event names the topic as its minutes do" {
     expect committee.minuted("topic_title") == "Noise Noise Noise"
     expect committee.nurse.get("/topics/2/history").body
       == committee.nurse.get("/topics/1/history").body
+  })
+}
+
+test "the database itself keeps an event's outcome" {
+  with_item_carried_over(_ => {
+    expect refused_by("update event set outcome = 'finished' where kind = 'minuted'")
+      == "event_is_final"
+    expect refused_by("insert into event (kind, topic_id) values ('minuted', 1)")
+      == "a value is invalid"
+  })
+}
+
+// A draft that has carried item 1 over, with no other meeting to go to.
+const older_rows: Sql = """
+  insert into member (name, role) values ('Max', 'member');
+  insert into meeting (starts_at, minutes, state) values ('2027-02-01T10:00Z', 60, 'held');
+  insert into topic (title) values ('Noise');
+  insert into item (topic_id, title, minutes, presenter_id) values (1, 'Closers', 10, 1);
+  insert into minutes (meeting_id, starts_at, notes) values (1, '2027-02-01T10:00Z', '');
+  insert into entry values (1, 1, 0, 'Closers', 1, 'Noise', 1, 'Max', '[]', 'carried_over', '');
+  insert into event (kind, topic_id, item_id, meeting_id)
+  values ('placed', 1, 1, 1), ('minuted', 1, 1, 1)
+  """
+
+test "an event that an older build stored keeps the outcome that it was showing" {
+  older_steps = database.Migrations.steps[..43]  // Up to the drop of action_is_only_ticked_off.
+  test_db.run(main.main, older_steps, inserts: [older_rows], () => {
+    secretary = scenes.join("Sam", "secretary")
+    committee = Committee { secretary, chair: secretary, nurse: secretary }
+    expect committee.minuted("outcome") == "carried_over"
+    _ = committee.write_outcome("finished")
+    expect committee.minuted("outcome") == "carried_over finished"
   })
 }

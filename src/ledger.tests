@@ -47,7 +47,14 @@ pub fn events_between(before: Model, after: Model, cause: Str?) -> List<Event> {
       outcome = minutes.outcome(id)
       if before.minutes.get(meeting_id) is some(draft) and draft.outcome(id) == outcome { continue }
       (topic_id, topic_title) = minutes.topics[id]
-      events.push(Event { kind: "minuted", topic_id, topic_title, item_id: id, meeting_id, outcome })
+      events.push(Event {
+        kind: "minuted",
+        topic_id,
+        topic_title,
+        item_id: id,
+        meeting_id,
+        outcome,
+      })
     }
   }
 
@@ -70,14 +77,16 @@ pub fn events_between(before: Model, after: Model, cause: Str?) -> List<Event> {
   events
 }
 
-// Adds the two things that may change after an event: its topic's title, unless minutes gave it one,
-// and whether it's what was approved.
+// Adds the two things that may change after an event: its topic's title, unless minutes gave it
+// one, and whether it's what was approved.
 pub fn as_shown(events: [Event], model: Model) -> List<Event> {
   var shown = copy events
   for at, edit event in shown {
     if event.kind == "minuted" and event.meeting_id is some(meeting_id) {
       is_corrected = events[at + 1..].any(later => {
-        later.kind == "minuted" and later.item_id == event.item_id and later.meeting_id == meeting_id
+        later.kind == "minuted"
+          and later.item_id == event.item_id
+          and later.meeting_id == meeting_id
       })
 
       event.is_approved = model.minutes[meeting_id].is_approved and not is_corrected

@@ -159,7 +159,7 @@ fn write_first(secretary: Secretary, edit tx: Tx, id: MeetingId, draft: Draft) {
 
     row = EntryRow { meeting_id: id, position, subject, papers: json.AsText(cited), outcome, note }
     tx.insert(secretary.entries(), row)
-    history.record(edit tx, :minuted, item_id, id)
+    history.record_outcome(edit tx, id, item_id, subject.topic_id, outcome)
     if outcome is :finished {
       items.set_state(secretary.officer, edit tx, item_id, :finished)
     }
@@ -187,12 +187,13 @@ fn correct(secretary: Secretary, edit tx: Tx, heading: Heading, draft: Draft) {
       update {secretary.entries()} set outcome = {outcome}, note = {note}
       where meeting_id = {id} and item_id = {item_id}
       """)
+    if outcome != row.outcome {
+      history.record_outcome(edit tx, id, item_id, row.subject.topic_id, outcome)
+    }
+
     if outcome is :finished and row.outcome is not :finished {
       check_untouched_since(edit tx, item_id, heading.starts_at)
       items.set_state(secretary.officer, edit tx, item_id, :finished)
-
-      // Its history would otherwise end with its move to an agenda that it has now left.
-      history.record(edit tx, :minuted, item_id, id)
     } else if outcome is not :finished and row.outcome is :finished {
       items.set_state(secretary.officer, edit tx, item_id, :open)
     }

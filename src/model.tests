@@ -53,18 +53,20 @@ const chair_id = 2
 pub data Minutes {
   items: List<Int>,
   finished: List<Int>,
-  others: Text,  // The outcome of the rest.
+  others: Text,                   // The outcome of the rest.
   topics: Map<Int, (Int, Text)>,  // The id and the title that they give each item's topic.
   revision: Int = 1,
   is_approved: Bool = false,
   agreed: Map<Int, (Int, Text?)> = Map(),  // The owner and the date that they give each action.
 }
 
-pub fn Minutes.outcome(self, id: Int) -> Text { if @finished.has(id) { "finished" } else { @others } }
+pub fn Minutes.outcome(self, id: Int) -> Text {
+  if @finished.has(id) { "finished" } else { @others }
+}
 
 pub data Model {
   now: Moment,
-  survivors: Map<Int, Int>,  // The topic that has each one's business.
+  survivors: Map<Int, Int>,        // The topic that has each one's business.
   titles: Map<Int, Text> = Map(),  // Each topic's.
   meetings: Map<Int, Meeting> = Map(),
   items: Map<Int, Item> = Map(),
@@ -579,7 +581,8 @@ pub fn Model.write_minutes(edit self, id: Int, finished: [Int], others: Str) {
     refuse_if(@meetings[id].starts_at > @now, "409 not_begun")
     @meetings[id].state = :held
     items = copy @meetings[id].agenda
-    topics = Map.of(items, item => (item, (@items[item].topic_id, copy @titles[@items[item].topic_id])))
+    topics =
+      Map.of(items, item => (item, (@items[item].topic_id, copy @titles[@items[item].topic_id])))
     @minutes[id] = Minutes { items, finished: copy finished, others, topics }
     for item in finished { @finish(item) }
   }

@@ -231,8 +231,7 @@ fn Run.send(edit self, step: Step) {
       ids = @model.to_minute(id)
       finished =
         ids.filter(item => which is :all or which == if item % 2 == 0 { :even } else { :odd })
-      outcomes =
-        ids.map(item => (item, if finished.has(item) { "finished" } else { others.name }))
+      outcomes = ids.map(item => (item, if finished.has(item) { "finished" } else { others.name }))
       @reply = secretary.put("/meetings/{id}/minutes", minutes_body(outcomes))
       @model.write_minutes(id, finished, others.name)
     }
@@ -403,7 +402,8 @@ const opening: List<Step> = [
 // The brief's rules are checked on what the server shows too, in case the model shares a mistake.
 pub fn run_steps(steps: [Step]) {
   with_committee(committee => {
-    titles: Map<Int, Text> = Map.of(["Doors", "Alarms", "Bins"], title => (committee.add_topic(title), "{title}"))
+    titles: Map<Int, Text> =
+      Map.of(["Doors", "Alarms", "Bins"], title => (committee.add_topic(title), "{title}"))
     var run = Run {
       committee,
       model: Model { now: Clock.now(), survivors: Map.of(titles.keys(), id => (id, id)), titles },
