@@ -321,6 +321,28 @@ test "the chair's change to an action reaches a draft only when the secretary se
   })
 }
 
+test "a draft takes only the fields of an action that the secretary sends" {
+  after_a_meeting(committee => {
+    (secretary, chair) = (committee.secretary, committee.chair)
+    _ = scenes.join("Max", "member")
+    _ = secretary.put("/meetings/1/minutes", minutes_body(first_draft))
+    _ = secretary.post("/meetings/1/minutes/items/1/actions", `{"text":"Order pads","owner_id":4}`)
+    expect committee.minuted() == "2 4 null"
+
+    _ = chair.patch("/actions/1", `{"owner_id":3}`)
+    _ = secretary.patch("/actions/1", `{"due_on":"2040-05-01"}`)
+    expect chair.get("/actions").int_at("items.0.owner_id") == 3
+    expect committee.minuted() == `3 4 "2040-05-01"`
+
+    _ = chair.patch("/actions/1", `{"due_on":"2040-06-01"}`)
+    for _ in 0..2 {
+      _ = secretary.patch("/actions/1", `{"owner_id":3}`)
+      expect committee.minuted() == `4 3 "2040-05-01"`
+      expect chair.get("/actions").text_at("items.0.due_on") == "2040-06-01"
+    }
+  })
+}
+
 test "when an action is handed over as its minutes are approved, the chair approves what they read" {
   with_agreed_action(committee => {
     first = each(0, 1)
