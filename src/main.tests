@@ -111,6 +111,24 @@ test "the rules hold after any changes to an action, before and after its minute
   run_steps(steps)
 }
 
+test "the rules hold whatever the secretary sends of an action that the chair has changed" {
+  set_time_limit(10m)
+  owner_id: Int? = each(none, 2, 3)
+  due_on: Int?? = each(none, some(none), some(some(9)))
+  run_steps([
+    :pass_days,
+    :write_minutes(1, :even, :carried_over),
+    :agree_action(1, 2, 3),
+    :edit_action(7, sequences.Edit {
+      caller_id: 2,
+      is_done: none,
+      owner_id: 2,
+      due_on: some(some(9)),
+    }),
+    :edit_action(7, sequences.Edit { caller_id: 1, is_done: none, owner_id, due_on }),
+  ])
+}
+
 // ## Requests at the same time, and failures
 
 // Items 1 and 2 fill meeting 1. Meetings 2 and 3 each have time for one.

@@ -529,11 +529,11 @@ pub fn Model.edit_action(edit self, id: Int, caller_id: Int, sent: ActionEdit) {
   @actions[id] = action
 
   edit minutes = @minutes[action.meeting_id else return]
-  may_write = reassigns and caller_id == secretary_id and not minutes.is_approved
-  if may_write and minutes.agreed[id] != (action.owner_id, action.due_on) {
-    minutes.agreed[id] = (action.owner_id, action.due_on)
-    minutes.revision += 1
-  }
+  if caller_id != secretary_id or minutes.is_approved { return }
+  was = copy minutes.agreed[id]
+  if sent.owner_id is some(owner_id) { minutes.agreed[id].0 = owner_id }
+  if sent.due_on is some(due_on) { minutes.agreed[id].1 = due_on }
+  if minutes.agreed[id] != was { minutes.revision += 1 }
 }
 
 // An action that's in a meeting's minutes is removed through those.
