@@ -112,10 +112,9 @@
   even an invalid one. An officer's are checked as for a new action. A null `due_on` removes the
   date, and a null `owner_id` or `is_done` gets a 400.
 - An action's date may be in the past. One in the year 0000 gets a 400 that names `due_on`.
-- Minutes keep their own copy of an action's owner and date. When the secretary sends either, a
-  draft takes both from the action, and its revision rises if that changes it. So the secretary can
-  bring the chair's change into a draft by sending it again. Everywhere else shows the action as it
-  is now.
+- Minutes keep their own copy of an action's owner and date. A draft takes only the fields that the
+  secretary sends, and its revision rises if that changes it. So the secretary can bring the chair's
+  change into a draft by sending it again. Everywhere else shows the action as it is now.
 - Writing draft minutes finishes or refiles the items at once, without waiting for approval. Every
   member can read a draft. It keeps the titles, names and papers as they were when first written.
 - Correcting a draft can reopen an item, or finish one that hasn't since been withdrawn or come up

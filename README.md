@@ -75,7 +75,7 @@ A 409 has a `code` that says why.
 | `POST /meetings/:id/minutes/items/:id/actions` | secretary | An action that was agreed there, as above |
 | `DELETE /meetings/:id/minutes/actions/:id` | secretary | |
 | `POST /meetings/:id/minutes/approve` | chair | The `revision` that they read |
-| `GET /meetings/:id/minutes` | member | A draft follows the secretary's changes to an action's owner and date, but not the chair's. Approved minutes follow neither |
+| `GET /meetings/:id/minutes` | member | A draft takes an action's owner or date when the secretary sends that field, and never from the chair. Approved minutes take neither |
 
 ## What's proved, and what isn't
 The *plan* is the planned meetings, the absences, and the unfinished items with their places. An

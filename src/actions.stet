@@ -90,8 +90,21 @@ fn check_quota(edit tx: Tx) {
 }
 
 // Each is none if it's left out. Only `due_on` may be null.
-data Changes { is_done: Bool? = none, owner_id: MemberId? = none, due_on: DueOn?? = none }
+pub data Changes { is_done: Bool? = none, owner_id: MemberId? = none, due_on: DueOn?? = none }
 Changes is Json { null_is_none = false }
+
+// An action's owner and date, or a draft's copy of them.
+pub data Assignment is Row { owner_id: MemberId, due_on: Date? }
+
+pub fn Changes.applied_to(self, was: Assignment) -> Assignment {
+  Assignment {
+    owner_id: @owner_id else was.owner_id,
+    due_on: match @due_on {
+      some(due_on) => due_on
+      none => was.due_on
+    },
+  }
+}
 
 fn edit_action(
   editor: ActionEditor,
@@ -123,7 +136,7 @@ fn apply(caller: Contributor, edit tx: Tx, id: Int, changes: Changes) {
 
     // Only the secretary writes the minutes, so the chair's change leaves them alone.
     if action.meeting_id is some(meeting_id) and caller.as_secretary() is some(secretary) {
-      minutes.follow_action(secretary, edit tx, meeting_id, id)
+      minutes.follow_action(secretary, edit tx, meeting_id, id, changes)
     }
   }
 
@@ -137,13 +150,11 @@ fn reassign(officer: Officer, edit tx: Tx, action: Action, changes: Changes) {
     fail error.conflict("the action is done", code: "action_done")
   }
 
+  new = changes.applied_to(Assignment { owner_id: action.owner_id, due_on: action.due_on })
   tx.save(officer.actions(), action, Action {
     ..copy action,
-    owner_id: changes.owner_id else action.owner_id,
-    due_on: match changes.due_on {
-      some(due_on) => due_on
-      none => action.due_on
-    },
+    owner_id: new.owner_id,
+    due_on: new.due_on,
   })
 }
 

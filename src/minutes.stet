@@ -9,7 +9,7 @@ import server/db { Tx }
 import server/http { Created }
 import server/verbs { Verbs }
 import ./access { Chair, Member, Secretary }
-import ./actions { NewAction }
+import ./actions { Assignment, NewAction }
 import ./fields { ItemId, MeetingId, MemberId, TopicId }
 import ./history
 import ./items
@@ -269,18 +269,31 @@ fn remove_action(
   Revised { revision }
 }
 
-// Gives a draft the owner and the date that its action has now. Approved minutes keep their own.
-pub fn follow_action(secretary: Secretary, edit tx: Tx, id: MeetingId, action_id: Int) {
+// Gives a draft the owner or the date that the secretary has sent for one of its actions. The
+// action itself may have the chair's. Approved minutes keep their own.
+pub fn follow_action(
+  secretary: Secretary,
+  edit tx: Tx,
+  id: MeetingId,
+  action_id: Int,
+  sent: actions.Changes,
+) {
   heading = find_heading(edit tx, id) else panic("an action's minutes are never deleted")
   if heading.approved_at is not none { return }
 
-  changed = tx.execute_one<Int>("""
-    update {secretary.officer.actions()} set minuted_owner_id = owner_id, minuted_due_on = due_on
-    where id = {action_id} and meeting_id = {id}
-      and (minuted_owner_id, minuted_due_on) is distinct from (owner_id, due_on)
-    returning id
+  was = tx.one<Assignment>("""
+    select minuted_owner_id as owner_id, minuted_due_on as due_on
+    from {access.actions()} where id = {action_id} and meeting_id = {id}
     """)
-  if changed is not none { _ = revise(secretary, edit tx, heading) }
+    else panic("the action is in these minutes")
+  new = sent.applied_to(was)
+  if new == was { return }
+
+  tx.must_change("""
+    update {secretary.officer.actions()}
+    set minuted_owner_id = {new.owner_id}, minuted_due_on = {new.due_on} where id = {action_id}
+    """)
+  _ = revise(secretary, edit tx, heading)
 }
 
 // ## Approving

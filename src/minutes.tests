@@ -317,7 +317,9 @@ test "the chair's change to an action reaches a draft only when the secretary se
     expect committee.nurse.get("/meetings/1/minutes").body == draft
 
     expect committee.secretary.patch("/actions/1", `{"owner_id":1}`).status() == 204
-    expect committee.minuted() == `3 1 null`
+    expect committee.minuted() == `3 1 "2040-03-01"`
+    expect committee.secretary.patch("/actions/1", `{"due_on":null}`).status() == 204
+    expect committee.minuted() == `4 1 null`
   })
 }
 
