@@ -96,8 +96,10 @@
 - A presenter has to be free for the whole meeting.
 - Revoking a member's token moves none of their items, and they can still be given more. To move
   them, change the presenter, or give the member a long absence.
-- A meeting's start can't be changed: add another, and combine it into that. One that has begun can
-  still be canceled or combined, until its minutes are written.
+- A meeting's start can't be changed. Add another with a length of 1 minute, so that unplaced business
+  doesn't fill it, and combine the old one into it, giving the real length as `minutes`. The new
+  meeting can't start during the old one.
+- A meeting that has begun can still be canceled or combined, until its minutes are written.
 - An item whose meeting has begun is on the unplaced list, as `awaiting_minutes`, until the minutes
   are written or the meeting is called off. Meanwhile it can't be moved, edited or withdrawn, and it
   still counts as placed earlier for the items that depend on it.

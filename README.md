@@ -30,6 +30,13 @@ The administrator adds a secretary, who plans two meetings and an item, and canc
     api /meetings/1/cancel -X POST    # {"moves":[{"item_id":1,"from_meeting_id":1,"to_meeting_id":2}]}
     api /topics/1/history
 
+To change a meeting's start, add another with a length of 1 minute, and combine the old one into it,
+giving the real length as `minutes`. If it were added at full length, unplaced business would take
+it first. The new meeting can't start during the old one.
+
+    api /meetings --json '{"starts_at": "2040-04-03T09:30:00Z", "minutes": 1}'
+    api /meetings/2/combine --json '{"into": 3, "minutes": 60}'
+
 ## Routes
 Bodies are JSON, and `?` marks a field that may be left out. Times are RFC 3339, and have to be in
 the years 0000 to 9999 in UTC. An *officer* is the chair or the secretary.

@@ -256,3 +256,34 @@ test "new business that displaced business needs goes before other new business"
     expect committee.agenda(1) == [1, 4] and committee.unplaced() == [2, 3]
   })
 }
+
+// ## Changing a meeting's start
+
+// Item 1 fills the only meeting, which starts at ten. Item 2 is as long, and has never had a place.
+fn with_one_full_meeting(scene: fn(Committee)) {
+  with_committee(committee => {
+    (_, topic) = (committee.add_meeting(2), committee.add_topic("Doors"))
+    for _ in 0..2 { _ = committee.add_item(item_body(topic, 60)) }
+    scene(committee)
+  })
+}
+
+test "a meeting keeps its business if it's combined into a new one of a minute, which is lengthened" {
+  with_one_full_meeting(committee => {
+    chair = committee.chair
+    during = chair.post("/meetings", `{"starts_at":"2027-03-02T10:30:00Z","minutes":1}`)
+    expect refusal(during) == "409 overlap"
+
+    id = chair.post("/meetings", `{"starts_at":"2027-03-02T09:30:00Z","minutes":1}`).int_at("id")
+    _ = chair.post("/meetings/1/combine", "\{\"into\":{id},\"minutes\":60}")
+    expect committee.agenda(id) == [1] and committee.unplaced() == [2]
+  })
+}
+
+test "new business gets a meeting that's earlier than the one that was canceled" {
+  with_one_full_meeting(committee => {
+    _ = committee.chair.post("/meetings/1/cancel", "")
+    _ = committee.chair.post("/meetings", `{"starts_at":"2027-03-02T09:00:00Z","minutes":60}`)
+    expect committee.agenda(2) == [2] and committee.unplaced() == [1]
+  })
+}
