@@ -1,10 +1,7 @@
 # Notes
 
 ## Open questions
-- **Should minutes show an action's new owner and date?** The ticket says "wherever it's shown", but
-  rules 4 and 6 outrank it. So approved minutes keep the owner and date that they were approved
-  with, and a draft follows the secretary's change but not the chair's. The action itself changes
-  either way. If the chair's change should reach a draft too, rule 6 needs that exception.
+None.
 
 ## Rules that must always hold
 1. No business is lost or listed twice: every unfinished item is on exactly one future agenda, or on
@@ -12,12 +9,15 @@
 2. An item is only put on a meeting that has time for it, that its presenter can attend, and that
    starts by its deadline, and only if each of its prerequisites is finished or placed earlier.
 3. An item doesn't wait on the unplaced list while a later meeting could take it.
-4. Approved minutes never change, whatever is merged, edited or removed afterward.
+4. Approved minutes never change, whatever is merged, edited or removed afterward. They keep an
+   action's owner and date.
 5. Papers and open actions stay with their item, wherever it goes.
 6. Only the chair and the secretary change meetings, topics and items. Only the secretary writes the
-   minutes, and only the chair approves them.
+   minutes, and only the chair approves them. So the chair's change to an action doesn't reach a
+   draft.
 7. Unless a deadline or a prerequisite says otherwise, refiling offers a meeting's time to business
-   that has been on an agenda before business that never has.
+   that has been on an agenda before business that never has. The exception is that refiling never
+   goes earlier than an item's last meeting, even if new business then gets the time.
 8. Every time that the service accepts is shown in RFC 3339.
 9. Making room never unplaces a firm item, or puts it at a later meeting. An item is *firm* if it
    has a deadline, is in the request's `keep`, or is a prerequisite, directly or through others, of
@@ -95,7 +95,7 @@
   that's taken out of its prerequisites.
 - A presenter has to be free for the whole meeting.
 - Revoking a member's token moves none of their items, and they can still be given more. To move
-  them, change the presenter, or give the member a long absence.
+  them, change the presenter, or give the member a long absence. They can be given an action too.
 - A meeting's start can't be changed. Add another with a length of 1 minute, so that unplaced business
   doesn't fill it, and combine the old one into it, giving the real length as `minutes`. The new
   meeting can't start during the old one.
@@ -103,7 +103,8 @@
 - An item whose meeting has begun is on the unplaced list, as `awaiting_minutes`, until the minutes
   are written or the meeting is called off. Meanwhile it can't be moved, edited or withdrawn, and it
   still counts as placed earlier for the items that depend on it.
-- A paper is a title and a link. The documents are kept elsewhere.
+- A paper is a title and a link. The documents are kept elsewhere. An item's papers can change after
+  its meeting has begun, and the minutes cite those that it has when their first draft is written.
 - An open action whose item is finished or withdrawn is a matter arising at the meeting that's under
   way or next. If there's none, it's on the unplaced list.
 - Any open action can be given another owner or date, however it was added and whatever has become

@@ -74,7 +74,7 @@ A 409 has a `code` that says why.
 | `POST /items/:id/move` | officer | `meeting_id` |
 | `POST /items/:id/withdraw` | officer | |
 | `GET /items/:id` | member | Its `status` is `scheduled`, `unplaced`, `awaiting_minutes`, `finished` or `withdrawn` |
-| `POST /items/:id/papers`, `DELETE /papers/:id` | officer | `title`, `url` |
+| `POST /items/:id/papers`, `DELETE /papers/:id` | officer | `title`, `url`. Some papers are tabled at the meeting, so an item's papers can change until the first draft of the minutes is written. Later changes don't reach those minutes |
 | `POST /items/:id/actions`, `DELETE /actions/:id` | officer | `text`, `owner_id`, `due_on?` (a date) |
 | `PATCH /actions/:id` | its owner, officer | `is_done?`, and from an officer only, `owner_id?` and `due_on?` (null removes it). A done action has to be reopened to take those |
 | `GET /actions` | member | Filter by `item_id`, `owner_id` or `is_done` |

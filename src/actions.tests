@@ -123,6 +123,15 @@ test "an action's date is changed or removed, and what's left out stays" {
   })
 }
 
+test "an action can be given to a member whose token is revoked" {
+  with_action((committee, _) => {
+    _ = scenes.admin().delete("/members/1/token")
+    expect committee.chair.patch("/actions/1", `{"owner_id":1}`).status() == 204
+    expect committee.actions() == listed(1, "2040-03-01")
+    expect committee.chair.post("/items/1/actions", `{"text":"Ask","owner_id":1}`).status() == 201
+  })
+}
+
 test "only an officer may send an owner or a date, whatever its value" {
   with_action((committee, max) => {
     for body in [

@@ -47,6 +47,18 @@ test "writing the minutes finishes some items and refiles the rest" {
   })
 }
 
+test "minutes cite the papers that an item has when their first draft is written" {
+  after_a_meeting(committee => {
+    (secretary, tabled) = (committee.secretary, `{"title":"Tabled","url":"https://example.org/t"}`)
+    expect secretary.delete("/papers/1").status() == 204
+    for _ in 0..2 {
+      expect secretary.post("/items/1/papers", tabled).status() == 201
+      _ = secretary.put("/meetings/1/minutes", minutes_body(first_draft))
+      expect secretary.get("/meetings/1/minutes").json_at("entries.0.papers") == "[{tabled}]"
+    }
+  })
+}
+
 test "minutes cover the whole agenda of a meeting that has begun" {
   after_a_meeting(committee => {
     secretary = committee.secretary
