@@ -63,7 +63,7 @@ None.
 - A joint meeting's time needn't go strictly by urgency. An item whose prerequisite can't go there
   may lose it to a less urgent one, if a meeting before the joint one can take the item and its
   prerequisite. It's then discussed sooner. Where other items wait for combined ones, any combined
-  item that an earlier meeting can take may do so, within rule 16.
+  item that an earlier meeting can take may lose it too, as far as rule 16 allows.
 - An item that rule 16 sends to the joint meeting takes its usual turn there. If its leaving an
   earlier meeting would bring a more urgent item to take that time, it goes ahead of that item, and
   of every other newcomer to the agenda.

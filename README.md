@@ -40,9 +40,9 @@ it first. The new meeting can't start during the old one.
 ## Routes
 Bodies are JSON, and `?` marks a field that may be left out. Times are RFC 3339, and have to be in
 the years 0000 to 9999 in UTC. An *officer* is the chair or the secretary.
-A write that has a query parameter gets a 400 whose `field` names the first, and so does one whose
-body has an unknown field. A write that takes no body accepts none, or `{}`. A 401, or a 403 for the
-caller's role, comes first. Only making room has a preview.
+A write that has any query parameter, or an unknown field in its body, gets a 400 whose `field` names
+the first. A write that takes no body accepts none, or `{}`, and refuses any other. A 401, or a 403
+for the caller's role, comes before these. Only making room has a preview.
 A change that refiles anything replies with its `moves`, where null is the unplaced list.
 A write that's repeated with the same `idempotency-key` header gets its first reply,
 except that a repeated request for a token makes another, and the first stops working.
