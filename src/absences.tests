@@ -1,14 +1,9 @@
-import json
 import keys
 import server/scenarios
-import ./scenes { item_body, march, moves, with_committee }
+import ./scenes { away, item_body, moves, with_committee }
 
 with scenarios
 with Keys, keys.KeyChecks = scenes.fake_keys()
-
-fn away(from: Int, until: Int) -> Text {
-  json.object().put("starts_at", march(from)).put("ends_at", march(until)).finish()
-}
 
 test "an item follows its presenter's absences" {
   with_committee(committee => {

@@ -2,7 +2,7 @@
 // refused is beside the nearest one that's fair.
 import keys
 import server/scenarios
-import ./scenes { Committee, item_body, moves, refused_by, skip, with_committee }
+import ./scenes { Committee, away, item_body, moves, refused_by, skip, with_committee }
 
 with scenarios
 with Keys, keys.KeyChecks = scenes.fake_keys()
@@ -128,8 +128,7 @@ test "once a meeting has begun, its presenter may be called away and a prerequis
     expect moves(chair.post("/items/1/move", `{"meeting_id":1}`)) == ["1:2>1"]
     skip(8 * 24h + 90m)
 
-    away = `{"starts_at":"2027-03-09T00:00:00Z","ends_at":"2027-03-10T00:00:00Z"}`
-    expect moves(chair.post("/members/3/absences", away)) == []
+    expect moves(chair.post("/members/3/absences", away(8, 10))) == []
     expect moves(chair.post("/meetings/1/cancel", "")) == ["1:1>3"]
     _ = committee.add_topic("Noise")
     expect moves(chair.post("/topics/1/merge", `{"into":2}`)) == []

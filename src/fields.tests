@@ -4,14 +4,12 @@ import keys
 import time
 import server/scenarios { Reply }
 import ./audit
-import ./scenes { Committee, blamed, item_body, moves, refusal, refused_by, with_committee }
+import ./scenes {
+  Committee, absence_body, blamed, item_body, moves, refusal, refused_by, with_committee,
+}
 
 with scenarios
 with Keys, keys.KeyChecks = scenes.fake_keys()
-
-fn absence(starts_at: Str, ends_at: Str) -> Text {
-  json.object().put("starts_at", starts_at).put("ends_at", ends_at).finish()
-}
 
 fn meeting(starts_at: Str) -> Text {
   json.object().put("starts_at", starts_at).put("minutes", 60).finish()
@@ -22,10 +20,11 @@ fn deadline(at: Str) -> Text { json.object().put("deadline", at).finish() }
 test "an absence can't end after the year 9999" {
   with_committee(committee => {
     (nurse, path, from) = (committee.nurse, "/members/3/absences", "2040-01-01T00:00:00Z")
-    expect blamed(nurse.post(path, absence(from, "9999-12-31T23:59:59-05:00"))) == "400 ends_at"
+    expect blamed(nurse.post(path, absence_body(from, "9999-12-31T23:59:59-05:00")))
+      == "400 ends_at"
     expect nurse.get("/absences").int_at("items.size") == 0
 
-    expect nurse.post(path, absence(from, "9999-12-31T23:59:59Z")).status() == 201
+    expect nurse.post(path, absence_body(from, "9999-12-31T23:59:59Z")).status() == 201
     expect nurse.get("/absences").text_at("items.0.ends_at") == "9999-12-31T23:59:59.000Z"
   })
 }
@@ -124,8 +123,8 @@ fn Use.send(self, committee: Committee, at: Str) -> Reply {
     :new_item => chair.post("/items", item_body(1, 5).put("deadline", at).finish())
     :edited_item => chair.patch("/items/1", deadline(at))
     :meeting_start => chair.post("/meetings", meeting(at))
-    :absence_start => chair.post("/members/2/absences", absence(at, last_time))
-    :absence_end => chair.post("/members/2/absences", absence("2040-01-01T00:00:00Z", at))
+    :absence_start => chair.post("/members/2/absences", absence_body(at, last_time))
+    :absence_end => chair.post("/members/2/absences", absence_body("2040-01-01T00:00:00Z", at))
   }
 }
 

@@ -1,6 +1,6 @@
 import keys
 import server/scenarios { Reply, wait }
-import ./scenes { Committee, item_body, march, moves, refusal, with_committee }
+import ./scenes { Committee, away, blamed, item_body, march, moves, refusal, with_committee }
 
 with scenarios
 with Keys, keys.KeyChecks = scenes.fake_keys()
@@ -33,7 +33,7 @@ test "an item names a real topic, presenter and prerequisites" {
       ("minutes", item_body(topic, 0).finish()),
     ] {
       reply = committee.secretary.post("/items", body)
-      expect reply.status() == 400 and reply.text_at("field") == field
+      expect blamed(reply) == "400 {field}"
     }
 
     expect committee.nurse.post("/items", item_body(topic, 5).finish()).status() == 403
@@ -144,8 +144,7 @@ test "a move by hand is refused for each reason, and then changes nothing" {
     _ = committee.add_item(item_body(topic, 60))
     first = committee.add_item(item_body(topic, 20))
     item = committee.add_item(item_body(topic, 20, after: [first]).put("deadline", march(25)))
-    away = `{"starts_at":"2027-03-20T00:00:00Z","ends_at":"2027-03-25T00:00:00Z"}`
-    _ = committee.nurse.post("/members/3/absences", away)
+    _ = committee.nurse.post("/members/3/absences", away(20, 25))
 
     expect refusal(move(committee, item, 1)) == "409 prerequisite_not_earlier"
     expect refusal(move(committee, item, 3)) == "409 no_time"

@@ -3,7 +3,7 @@ import keys
 import tasks
 import server/scenarios { wait }
 import ./audit
-import ./scenes { Committee, item_body, minutes_body, with_committee }
+import ./scenes { Committee, away, item_body, minutes_body, with_committee }
 import ./sequences { Step, run_steps }
 
 with scenarios
@@ -153,11 +153,10 @@ test "when two items are moved to the last free time at once, only one gets it" 
 
 test "cancellations, an absence and a new item at once leave the rules intact" {
   with_full_meeting(committee => {
-    away = `{"starts_at":"2027-03-16T00:00:00Z","ends_at":"2027-03-17T00:00:00Z"}`
     replies = tasks.map_index(4, at => match at {
       0 => committee.chair.post("/meetings/1/cancel", "")
       1 => committee.secretary.post("/meetings/2/cancel", "")
-      2 => committee.nurse.post("/members/3/absences", away)
+      2 => committee.nurse.post("/members/3/absences", away(15, 17))
       else => committee.secretary.post("/items", item_body(1, 30, presenter: 2).finish())
     })
 

@@ -1,6 +1,6 @@
 import keys
 import server/scenarios { wait }
-import ./scenes { Committee, item_body, march, moves, refusal, with_committee }
+import ./scenes { Committee, away, item_body, march, moves, refusal, with_committee }
 
 with scenarios
 with Keys, keys.KeyChecks = scenes.fake_keys()
@@ -203,8 +203,7 @@ test "a combined item gets the time that the joint meeting's own items leave" {
 
 test "new business doesn't get that time, if it was added for the combined items" {
   with_joint_item_waiting(40, committee => {
-    away = `{"starts_at":"2027-03-12T00:00:00Z","ends_at":"2027-03-13T00:00:00Z"}`
-    _ = committee.chair.post("/members/2/absences", away)
+    _ = committee.chair.post("/members/2/absences", away(11, 13))
     new = committee.add_item(item_body(1, 20, presenter: 2))
     expect committee.chair.post("/meetings/1/combine", `{"into":3,"minutes":60}`).status() == 200
     expect committee.agenda(2) == [1, 2, 4] and committee.agenda(3) == [5, 3]

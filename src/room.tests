@@ -3,7 +3,9 @@ import keys
 import tasks
 import server/scenarios { Reply, wait }
 import ./ledger
-import ./scenes { Committee, item_body, march, minutes_body, moves, refusal, skip, with_committee }
+import ./scenes {
+  Committee, away, blamed, item_body, march, minutes_body, moves, refusal, skip, with_committee,
+}
 
 with scenarios
 with Keys, keys.KeyChecks = scenes.fake_keys()
@@ -134,8 +136,7 @@ test "case 6: an item goes back to the latest meeting that can take it" {
     committee.cancel(3)
     expect committee.unplaced() == [a]
     if is_away {
-      away = json.object().put("starts_at", march(4)).put("ends_at", march(5)).finish()
-      expect committee.chair.post("/members/2/absences", away).status() == 201
+      expect committee.chair.post("/members/2/absences", away(4, 5)).status() == 201
     }
 
     expect committee.make_room().status() == 200
@@ -160,8 +161,6 @@ test "case 7: a firm item doesn't give way to a nearer deadline" {
   })
 }
 
-fn bad_field(reply: Reply) -> Text { "{reply.status()} {reply.text_at("field")}" }
-
 test "case 8: a refusal changes nothing, and nor does an empty list" {
   after_cancellation(committee => {
     before = committee.snapshot()
@@ -170,11 +169,11 @@ test "case 8: a refusal changes nothing, and nor does an empty list" {
     }
 
     for body in [`{"items":[3]}`, `{"items":[1,99]}`] {
-      expect bad_field(committee.make_room(body)) == "400 items"
+      expect blamed(committee.make_room(body)) == "400 items"
     }
 
     for body in [`{"keep":[1]}`, `{"keep":[3,99]}`] {
-      expect bad_field(committee.make_room(body)) == "400 keep"
+      expect blamed(committee.make_room(body)) == "400 keep"
     }
 
     for body in [`{"items":1}`, `{"item":[1]}`, " "] {
@@ -201,7 +200,7 @@ test "neither list takes an item that awaits its minutes, or is finished or with
 
       for field in ["items", "keep"] {
         for id in 1..=3 {
-          expect bad_field(committee.make_room(json.object().put(field, [id]).finish()))
+          expect blamed(committee.make_room(json.object().put(field, [id]).finish()))
             == "400 {field}"
         }
       }

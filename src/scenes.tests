@@ -75,6 +75,13 @@ pub fn Committee.add_item(self, take body: json.Writer) -> Int {
   @secretary.post("/items", body.finish()).int_at("id")
 }
 
+pub fn absence_body(starts_at: Str, ends_at: Str) -> Text {
+  json.object().put("starts_at", starts_at).put("ends_at", ends_at).finish()
+}
+
+// An absence from the start of a meeting on one day of March to the start of one on another.
+pub fn away(from: Int, until: Int) -> Text { absence_body(march(from), march(until)) }
+
 pub fn Committee.agenda(self, meeting: Int) -> List<Int> {
   reply = @nurse.get("/meetings/{meeting}")
   List.filled_by(reply.int_at("agenda.size"), at => reply.int_at("agenda.{at}.id"))

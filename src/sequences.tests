@@ -5,7 +5,7 @@ import server/scenarios { Reply }
 import ./audit { Seen }
 import ./ledger { Event, Move }
 import ./model { Absence, Action, ActionEdit, Meeting, Model, Needs }
-import ./scenes { Committee, item_body, minutes_body, skip, with_committee }
+import ./scenes { Committee, away, item_body, minutes_body, skip, with_committee }
 
 // A run starts with four meetings and six items, so most of these name something.
 type MeetingPick = Int where 1 <= it <= 6
@@ -183,8 +183,7 @@ fn Run.send(edit self, step: Step) {
       @model.withdraw(id)
     }
     :go_away(member_id, on) => {
-      body = json.object().put("starts_at", scenes.march(on)).put("ends_at", scenes.march(on + 3))
-      id = @note(@member(member_id).post("/members/{member_id}/absences", body.finish()))
+      id = @note(@member(member_id).post("/members/{member_id}/absences", away(on, on + 3)))
       @model.add_absence(id, Absence { member_id, starts_at: march(on), ends_at: march(on + 3) })
     }
     :come_back(member_id) => {

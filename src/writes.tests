@@ -3,7 +3,7 @@ import keys
 import server/scenarios { TestClient }
 import server/test_db
 import ./audit
-import ./scenes { Committee, blamed, item_body, march, moves, skip, with_committee }
+import ./scenes { Committee, away, blamed, item_body, march, moves, skip, with_committee }
 
 with scenarios
 with Keys, keys.KeyChecks = scenes.fake_keys()
@@ -61,10 +61,7 @@ const before_meeting: List<Write> = [
   Write { route: "PUT /members/:id/role", id: 4, body: `{"role":"chair"}` },
   Write { route: "POST /members/:id/token", id: 4 },
   Write { route: "DELETE /members/:id/token", id: 4 },
-  Write {
-    route: "POST /members/:member_id/absences",
-    body: `{"starts_at":"2040-01-01T00:00:00Z","ends_at":"2040-01-02T00:00:00Z"}`,
-  },
+  Write { route: "POST /members/:member_id/absences", body: away(20, 21) },
   Write { route: "DELETE /members/:member_id/absences/:id" },
   Write { route: "POST /meetings", body: `{"starts_at":"2040-01-01T00:00:00Z","minutes":60}` },
   Write { route: "PATCH /meetings/:id", body: `{"minutes":90}` },
