@@ -3,9 +3,8 @@ import json
 import keys
 import time
 import server/scenarios { Reply }
-import ./audit
 import ./scenes {
-  Committee, absence_body, blamed, item_body, moves, refusal, refused_by, with_committee,
+  Committee, absence_body, blamed, item_body, moves, refusal, refused_by, stored, with_committee,
 }
 
 with scenarios
@@ -131,10 +130,10 @@ fn Use.send(self, committee: Committee, at: Str) -> Reply {
 fn check_use(use: Use, near: NearEnd) {
   with_committee(committee => {
     _ = committee.add_item(item_body(committee.add_topic("Doors"), 5))
-    before = audit.look(committee)
+    before = stored()
     reply = use.send(committee, near.written())
     if not near.is_in_range() {
-      expect blamed(reply) == "400 {use.field}" and audit.look(committee) == before
+      expect blamed(reply) == "400 {use.field}" and stored() == before
       return
     }
 

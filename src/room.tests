@@ -4,7 +4,8 @@ import tasks
 import server/scenarios { Reply, wait }
 import ./ledger
 import ./scenes {
-  Committee, away, blamed, item_body, march, minutes_body, moves, refusal, skip, with_committee,
+  Committee, away, blamed, item_body, march, minutes_body, moves, refusal, skip, stored,
+  with_committee,
 }
 
 with scenarios
@@ -36,14 +37,6 @@ fn Committee.cancel(self, id: Int) {
   expect @chair.post("/meetings/{id}/cancel", "").status() == 200
 }
 
-// Every agenda, the unplaced list and the history, as they're shown.
-fn Committee.snapshot(self) -> List<Text> {
-  paths = [
-    "/meetings/1", "/meetings/2", "/meetings/3", "/meetings/4", "/unplaced", "/topics/1/history",
-  ]
-  paths.map(path => @nurse.get(path).body)
-}
-
 // A, B, C and D are items 1 to 4. Meeting 2 has C and D, meeting 3 has B, and A is unplaced.
 fn after_cancellation(scene: fn(Committee)) {
   with_meetings(4, committee => {
@@ -62,10 +55,10 @@ fn expecting(preview: Reply) -> Text { "\{\"expect\":{preview.json_at("moves")}}
 
 test "case 1: room is made as the preview showed, and the history says so" {
   after_cancellation(committee => {
-    at_first = committee.snapshot()
+    at_first = stored()
     preview = committee.preview()
     expect moves(preview) == ["1:->2", "4:2>3"] and preview.json_at("still_unplaced") == "[]"
-    expect committee.snapshot() == at_first
+    expect stored() == at_first
 
     reply = committee.make_room(expecting(preview))
     expect reply.status() == 200 and reply.body == preview.body
@@ -75,17 +68,17 @@ test "case 1: room is made as the preview showed, and the history says so" {
     expect events.map(event => (event.item_id, event.from_meeting_id, event.meeting_id))
       == [(some(1), none, some(2)), (some(4), some(2), some(3))]
 
-    before = committee.snapshot()
+    before = stored()
     expect committee.make_room().body == `{"moves":[],"still_unplaced":[]}`
-    expect committee.snapshot() == before
+    expect stored() == before
   })
 }
 
 test "case 2: a kept item doesn't give way" {
   after_cancellation(committee => {
-    before = committee.snapshot()
+    before = stored()
     expect committee.make_room(`{"keep":[3,4]}`).body == `{"moves":[],"still_unplaced":[1]}`
-    expect committee.snapshot() == before
+    expect stored() == before
 
     expect moves(committee.make_room(`{"keep":[4]}`)) == ["1:->2", "3:2>3"]
     expect committee.agenda(2) == [4, 1] and committee.agenda(3) == [2, 3]
@@ -96,9 +89,9 @@ test "case 3: a preview goes stale when the moves would be others" {
   after_cancellation(committee => {
     preview = committee.preview()
     _ = committee.add()
-    before = committee.snapshot()
+    before = stored()
     expect refusal(committee.make_room(expecting(preview))) == "409 stale_preview"
-    expect committee.snapshot() == before and committee.unplaced() == [1]
+    expect stored() == before and committee.unplaced() == [1]
     expect moves(committee.make_room()) == ["1:->2", "4:2>4"]
   })
 }
@@ -163,7 +156,7 @@ test "case 7: a firm item doesn't give way to a nearer deadline" {
 
 test "case 8: a refusal changes nothing, and nor does an empty list" {
   after_cancellation(committee => {
-    before = committee.snapshot()
+    before = stored()
     for body in [`{}`, `{"preview":true}`] {
       expect committee.nurse.post("/unplaced/make-room", body).status() == 403
     }
@@ -181,7 +174,7 @@ test "case 8: a refusal changes nothing, and nor does an empty list" {
     }
 
     expect committee.make_room(`{"items":[]}`).body == `{"moves":[],"still_unplaced":[]}`
-    expect committee.snapshot() == before
+    expect stored() == before
   })
 }
 

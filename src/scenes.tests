@@ -117,6 +117,18 @@ pub fn refusal(reply: Reply) -> Text { "{reply.status()} {reply.text_at("code")}
 // The reply's status, and the field that it blames.
 pub fn blamed(reply: Reply) -> Text { "{reply.status()} {reply.text_at("field")}" }
 
+// Every row that a request can write. To see that nothing changed, compare this before and after.
+pub fn stored() -> List<List<Text?>> {
+  test_db.rows("""
+    select t::text from member t union all select t::text from absence t
+    union all select t::text from meeting t union all select t::text from topic t
+    union all select t::text from item t union all select t::text from prerequisite t
+    union all select t::text from paper t union all select t::text from action t
+    union all select t::text from minutes t union all select t::text from entry t
+    union all select t::text from event t order by 1
+    """)
+}
+
 // Sends a statement past the server, and returns the name of the rule that refused it, if one did.
 pub fn refused_by(statement: Sql) -> Text? {
   with db.Pool = db.new_pool(), db.Db = test_db.of_scene() {

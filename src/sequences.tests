@@ -5,7 +5,7 @@ import server/scenarios { Reply }
 import ./audit { Seen }
 import ./ledger { Event, Move }
 import ./model { Absence, Action, ActionEdit, Meeting, Model, Needs }
-import ./scenes { Committee, away, item_body, minutes_body, skip, with_committee }
+import ./scenes { Committee, away, item_body, minutes_body, skip, stored, with_committee }
 
 // A run starts with four meetings and six items, so most of these name something.
 type MeetingPick = Int where 1 <= it <= 6
@@ -410,12 +410,14 @@ pub fn run_steps(steps: [Step]) {
 
     for step in opening { expect run.take_step(step) }
 
-    var seen = audit.look(committee), last_starts = Map<Int, Moment>()
-    note_starts(edit last_starts, seen, false)
+    var last_starts = Map<Int, Moment>()
+    note_starts(edit last_starts, audit.look(committee), false)
     for step in steps {
+      before = stored()
       is_accepted = run.take_step(step)
-      before = replace(edit seen, audit.look(committee))
-      if not is_accepted { expect seen == before }
+      if not is_accepted { expect stored() == before }
+
+      seen = audit.look(committee)
       run.compare(seen)
       note_starts(
         edit last_starts,

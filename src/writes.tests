@@ -1,9 +1,7 @@
 // No write is carried out with part of its query or body ignored.
 import keys
 import server/scenarios { TestClient }
-import server/test_db
-import ./audit
-import ./scenes { Committee, away, blamed, item_body, march, moves, skip, with_committee }
+import ./scenes { Committee, away, blamed, item_body, march, moves, skip, stored, with_committee }
 
 with scenarios
 with Keys, keys.KeyChecks = scenes.fake_keys()
@@ -14,13 +12,13 @@ test "a preview that's asked for in the query doesn't make room" {
     _ = committee.add_item(item_body(topic, 60))
     _ = committee.add_item(item_body(topic, 60).put("deadline", march(5)))
     (chair, path) = (committee.chair, "/unplaced/make-room")
-    history = chair.get("/topics/1/history").body
+    before = stored()
     for body in ["", `{}`] {
       expect blamed(chair.post("{path}?preview=true", body)) == "400 preview"
     }
 
     expect moves(chair.post(path, `{"preview":true}`)) == ["1:1>-", "2:->1"]
-    expect committee.agenda(1) == [1] and chair.get("/topics/1/history").body == history
+    expect committee.agenda(1) == [1] and stored() == before
   })
 }
 
@@ -30,7 +28,7 @@ test "a preview of a request that has none is refused, and changes nothing" {
     _ = committee.add_item(item_body(committee.add_topic("Doors"), 20))
     (chair, preview) = (committee.chair, `{"preview":true}`)
     _ = chair.post("/items/1/papers", `{"title":"Survey","url":"https://example.org/s"}`)
-    before = audit.look(committee)
+    before = stored()
     for (method, path, body, field) in [
       ("POST", "/meetings/1/cancel", preview, "preview"),
       ("POST", "/meetings/1/cancel?preview=true", "", "preview"),
@@ -44,7 +42,7 @@ test "a preview of a request that has none is refused, and changes nothing" {
       expect committee.nurse.call(method, path, body).status() == 403
     }
 
-    expect audit.look(committee) == before
+    expect stored() == before
     expect moves(chair.post("/meetings/1/cancel", `{}`)) == ["1:1>2"]
     expect chair.get("/meetings?preview=true").status() == 200
     expect chair.delete("/papers/1?").status() == 204  // That query has no parameter.
@@ -108,18 +106,6 @@ fn Write.send(self, client: TestClient, query: Str, body: Str) -> scenarios.Repl
 fn Write.sender(self, committee: Committee) -> TestClient {
   if @route.contains("/members") and not @route.contains("/absences") { return scenes.admin() }
   if @route.ends_with("/approve") { committee.chair } else { committee.secretary }
-}
-
-// Every row that a request can write.
-fn stored() -> List<List<Text?>> {
-  test_db.rows("""
-    select t::text from member t union all select t::text from absence t
-    union all select t::text from meeting t union all select t::text from topic t
-    union all select t::text from item t union all select t::text from prerequisite t
-    union all select t::text from paper t union all select t::text from action t
-    union all select t::text from minutes t union all select t::text from entry t
-    union all select t::text from event t order by 1
-    """)
 }
 
 // `spoil` sends each write in ways that have to change nothing. It's then sent as it should be.
