@@ -3,7 +3,7 @@ import keys
 import tasks
 import server/scenarios { wait }
 import ./audit
-import ./scenes { Committee, away, item_body, minutes_body, with_committee }
+import ./scenes { Committee, away, item_body, minutes_body, with_business, with_committee }
 import ./sequences { Step, run_steps }
 
 with scenarios
@@ -131,18 +131,11 @@ test "the rules hold whatever the secretary sends of an action that the chair ha
 
 // ## Requests at the same time, and failures
 
-// Items 1 and 2 fill meeting 1. Meetings 2 and 3 each have time for one.
-fn with_full_meeting(scene: fn(Committee)) {
-  with_committee(committee => {
-    for (on, minutes) in [(1, 60), (9, 30), (16, 30)] { _ = committee.add_meeting(on, minutes) }
-    topic = committee.add_topic("Doors")
-    for _ in 0..2 { _ = committee.add_item(item_body(topic, 30)) }
-    scene(committee)
-  })
-}
+// Two items of 30 minutes fill the first of these, and each of the others has time for one.
+const three_meetings = [(1, 60), (9, 30), (16, 30)]
 
 test "when two items are moved to the last free time at once, only one gets it" {
-  with_full_meeting(committee => {
+  with_business(three_meetings, items: [30, 30], committee => {
     statuses = tasks.map_index(2, at => {
       committee.chair.post("/items/{at + 1}/move", `{"meeting_id":2}`).status()
     })
@@ -152,7 +145,7 @@ test "when two items are moved to the last free time at once, only one gets it" 
 }
 
 test "cancellations, an absence and a new item at once leave the rules intact" {
-  with_full_meeting(committee => {
+  with_business(three_meetings, items: [30, 30], committee => {
     replies = tasks.map_index(4, at => match at {
       0 => committee.chair.post("/meetings/1/cancel", "")
       1 => committee.secretary.post("/meetings/2/cancel", "")
@@ -168,7 +161,7 @@ test "cancellations, an absence and a new item at once leave the rules intact" {
 }
 
 test "of an approval and a correction at once, only one succeeds" {
-  with_full_meeting(committee => {
+  with_business(three_meetings, items: [30, 30], committee => {
     wait(2h)
     (secretary, path) = (committee.secretary, "/meetings/1/minutes")
     _ = secretary.put(path, minutes_body([(1, "finished"), (2, "finished")]))
@@ -185,7 +178,7 @@ test "of an approval and a correction at once, only one succeeds" {
 
 test "whatever fails, a cancellation happens wholly or not at all, and a retry finishes it" {
   set_time_limit(5m)
-  with_full_meeting(committee => {
+  with_business(three_meetings, items: [30, 30], committee => {
     chair = committee.chair.with_header("idempotency-key", "cancel the first")
     _ = simulate(() => chair.post("/meetings/1/cancel", ""))
 
@@ -244,7 +237,7 @@ const secretarys_routes = [
 ]
 
 test "only the committee reads its business" {
-  with_full_meeting(committee => {
+  with_business(three_meetings, items: [30, 30], committee => {
     wait(2h)
     _ = committee.secretary.put("/meetings/1/minutes", minutes_body([
       (1, "finished"),

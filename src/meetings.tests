@@ -1,6 +1,6 @@
 import keys
 import server/scenarios { wait }
-import ./scenes { Committee, away, item_body, march, moves, refusal, with_committee }
+import ./scenes { Committee, away, item_body, march, moves, refusal, with_business, with_committee }
 
 with scenarios
 with Keys, keys.KeyChecks = scenes.fake_keys()
@@ -212,35 +212,26 @@ test "new business doesn't get that time, if it was added for the combined items
 }
 
 // ## Displaced business and new business
-
-// Meetings 1 and 2 are full with items 1 and 2. Item 3 is as long, and has never had a meeting.
-fn with_new_business_waiting(scene: fn(Committee)) {
-  with_committee(committee => {
-    for on in [2, 9] { _ = committee.add_meeting(on) }
-    topic = committee.add_topic("Doors")
-    for _ in 0..3 { _ = committee.add_item(item_body(topic, 60)) }
-    scene(committee)
-  })
-}
+// In each scene the first items fill the meetings, and the rest have never had one.
 
 const combine_and_lengthen: Str = `{"into":2,"minutes":120}`
 
 test "the time that's added to a joint meeting goes to the combined business" {
-  with_new_business_waiting(committee => {
+  with_business(meetings: [(2, 60), (9, 60)], items: [60, 60, 60], committee => {
     expect moves(committee.secretary.post("/meetings/1/combine", combine_and_lengthen)) == ["1:1>2"]
     expect committee.agenda(2) == [2, 1] and committee.unplaced() == [3]
   })
 }
 
 test "a meeting that's added after a cancellation goes to the canceled business" {
-  with_new_business_waiting(committee => {
+  with_business(meetings: [(2, 60), (9, 60)], items: [60, 60, 60], committee => {
     _ = committee.secretary.post("/meetings/1/cancel", "")
     expect committee.agenda(committee.add_meeting(16)) == [1] and committee.unplaced() == [3]
   })
 }
 
 test "new business that has a deadline goes before displaced business that has none" {
-  with_new_business_waiting(committee => {
+  with_business(meetings: [(2, 60), (9, 60)], items: [60, 60, 60], committee => {
     _ = committee.secretary.patch("/items/3", `{"deadline":"2027-03-20T00:00:00Z"}`)
     _ = committee.secretary.post("/meetings/1/combine", combine_and_lengthen)
     expect committee.agenda(2) == [2, 3] and committee.unplaced() == [1]
@@ -248,27 +239,17 @@ test "new business that has a deadline goes before displaced business that has n
 }
 
 test "new business that displaced business needs goes before other new business" {
-  with_committee(committee => {
-    (_, topic) = (committee.add_meeting(2), committee.add_topic("Doors"))
-    for _ in 0..4 { _ = committee.add_item(item_body(topic, 30)) }
+  with_business(meetings: [(2, 60)], items: [30, 30, 30, 30], committee => {
     _ = committee.secretary.patch("/items/2", `{"prerequisites":[4]}`)
     expect committee.agenda(1) == [1, 4] and committee.unplaced() == [2, 3]
   })
 }
 
 // ## Changing a meeting's start
-
-// Item 1 fills the only meeting, which starts at ten. Item 2 is as long, and has never had a place.
-fn with_one_full_meeting(scene: fn(Committee)) {
-  with_committee(committee => {
-    (_, topic) = (committee.add_meeting(2), committee.add_topic("Doors"))
-    for _ in 0..2 { _ = committee.add_item(item_body(topic, 60)) }
-    scene(committee)
-  })
-}
+// Item 1 fills the only meeting, which starts at ten, and item 2 has never had a place.
 
 test "a meeting keeps its business if it's combined into a new one of a minute, which is lengthened" {
-  with_one_full_meeting(committee => {
+  with_business(meetings: [(2, 60)], items: [60, 60], committee => {
     chair = committee.chair
     during = chair.post("/meetings", `{"starts_at":"2027-03-02T10:30:00Z","minutes":1}`)
     expect refusal(during) == "409 overlap"
@@ -280,7 +261,7 @@ test "a meeting keeps its business if it's combined into a new one of a minute, 
 }
 
 test "new business gets a meeting that's earlier than the one that was canceled" {
-  with_one_full_meeting(committee => {
+  with_business(meetings: [(2, 60)], items: [60, 60], committee => {
     _ = committee.chair.post("/meetings/1/cancel", "")
     _ = committee.chair.post("/meetings", `{"starts_at":"2027-03-02T09:00:00Z","minutes":60}`)
     expect committee.agenda(2) == [2] and committee.unplaced() == [1]

@@ -75,6 +75,17 @@ pub fn Committee.add_item(self, take body: json.Writer) -> Int {
   @secretary.post("/items", body.finish()).int_at("id")
 }
 
+// Takes each meeting's day and length, and each item's length. Both are numbered from 1, and the
+// items are of topic 1.
+pub fn with_business(meetings: [(Int, Int)], items: [Int], scene: fn(Committee)) {
+  with_committee(committee => {
+    for (day, minutes) in meetings { _ = committee.add_meeting(day, minutes) }
+    topic = committee.add_topic("Doors")
+    for minutes in items { _ = committee.add_item(item_body(topic, minutes)) }
+    scene(committee)
+  })
+}
+
 pub fn absence_body(starts_at: Str, ends_at: Str) -> Text {
   json.object().put("starts_at", starts_at).put("ends_at", ends_at).finish()
 }
