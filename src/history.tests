@@ -2,11 +2,14 @@ import keys
 import server/scenarios
 import server/test_db
 import ./database
+import ./ledger { Event, read_history }
 import ./main
 import ./scenes { Committee, item_body, minutes_body, moves, refused_by, skip, with_committee }
 
 with scenarios
 with Keys, keys.KeyChecks = scenes.fake_keys()
+
+fn kinds(events: [Event]) -> Text { events.map(event => event.kind).join(" ") }
 
 test "a member reads a topic's history across meetings, and across a merge" {
   with_committee(committee => {
@@ -23,16 +26,14 @@ test "a member reads a topic's history across meetings, and across a merge" {
     _ = chair.post("/topics/1/merge", `{"into":2}`)
     _ = chair.post("/items/1/withdraw", "")
 
-    read = committee.nurse.get("/topics/2/history")
-    kinds = List.filled_by(read.int_at("items.size"), at => read.text_at("items.{at}.kind"))
-    expect kinds.join(" ") == "added placed moved minuted unplaced added merged withdrawn"
-    expect read.text_at("items.2.cause") == "meeting_canceled"
-    expect read.int_at("items.2.from_meeting_id") == 1 and read.int_at("items.2.meeting_id") == 2
-    expect read.text_at("items.3.note") == "Item 1 was carried_over."
-    expect read.json_at("items.3.is_approved") == "true"
-    expect read.text_at("items.3.topic_title") == "Doors"
-    expect read.text_at("items.7.topic_title") == "Noise"
-    expect committee.nurse.get("/topics/1/history").body == read.body
+    events = read_history(committee.nurse, 2)
+    expect kinds(events) == "added placed moved minuted unplaced added merged withdrawn"
+    expect events[2].cause == "meeting_canceled"
+    expect events[2].from_meeting_id == 1 and events[2].meeting_id == 2
+    expect events[3].note == "Item 1 was carried_over." and events[3].is_approved == true
+    expect events[3].topic_title == "Doors" and events[7].topic_title == "Noise"
+    expect committee.nurse.get("/topics/1/history").body
+      == committee.nurse.get("/topics/2/history").body
     expect committee.nurse.get("/topics/9/history").status() == 404
 
     next = committee.nurse.get("/topics/2/history?limit=3").text_at("next")
@@ -50,10 +51,9 @@ test "the history tells when a correction finishes an item that had been refiled
       _ = committee.secretary.put("/meetings/1/minutes", minutes_body([(1, outcome)]))
     }
 
-    read = committee.nurse.get("/topics/1/history")
-    kinds = List.filled_by(read.int_at("items.size"), at => read.text_at("items.{at}.kind"))
-    expect kinds.join(" ") == "added placed minuted moved minuted"
-    expect read.text_at("items.4.outcome") == "finished" and read.int_at("items.4.meeting_id") == 1
+    events = read_history(committee.nurse, 1)
+    expect kinds(events) == "added placed minuted moved minuted"
+    expect events[4].outcome == "finished" and events[4].meeting_id == 1
   })
 }
 
@@ -76,14 +76,11 @@ fn Committee.write_outcome(self, outcome: Str) -> List<Text> {
   moves(@secretary.put("/meetings/1/minutes", minutes_body([(1, outcome)])))
 }
 
-// What topic 1's history shows in this field, for each of the `minuted` events.
-fn Committee.minuted(self, field: Str) -> Text {
-  read = @nurse.get("/topics/1/history")
-  List
-    .filled_by(read.int_at("items.size"), at => at)
-    .filter(at => read.text_at("items.{at}.kind") == "minuted")
-    .map(at => read.json_at("items.{at}.{field}").replace(`"`, ""))
-    .join(" ")
+// What topic 1's history shows in one field, for each of the `minuted` events.
+fn Committee.minuted_events<T: Copy + Owned>(self, field: fn(Event) -> T?) -> List<T> {
+  read_history(@nurse, 1)
+    .filter(event => event.kind == "minuted")
+    .map(event => field(event) else panic("a minuted event has that field"))
 }
 
 test "each correction's outcome stays in the history, and only the last is approved" {
@@ -94,15 +91,14 @@ test "each correction's outcome stays in the history, and only the last is appro
     noted = `{"entries":[{"item_id":1,"outcome":"carried_over","note":"Later"}]}`
     expect committee.secretary.put("/meetings/1/minutes", noted).int_at("revision") == 4
 
-    read = committee.nurse.get("/topics/1/history")
-    kinds = List.filled_by(read.int_at("items.size"), at => read.text_at("items.{at}.kind"))
-    expect kinds.join(" ") == "added placed minuted moved minuted minuted"
-    expect committee.minuted("outcome") == "carried_over finished carried_over"
-    expect committee.minuted("note") == "Later Later Later"
-    expect committee.minuted("is_approved") == "false false false"
+    expect kinds(read_history(committee.nurse, 1)) == "added placed minuted moved minuted minuted"
+    expect committee.minuted_events(event => event.outcome)
+      == ["carried_over", "finished", "carried_over"]
+    expect committee.minuted_events(event => event.note) == ["Later", "Later", "Later"]
+    expect committee.minuted_events(event => event.is_approved) == [false, false, false]
 
     _ = committee.chair.post("/meetings/1/minutes/approve", `{"revision":4}`)
-    expect committee.minuted("is_approved") == "false false true"
+    expect committee.minuted_events(event => event.is_approved) == [false, false, true]
   })
 }
 
@@ -110,11 +106,11 @@ test "after a merge, a correction's event names the topic as its minutes do" {
   with_item_carried_over(committee => {
     _ = committee.chair.post("/topics/1/merge", `{"into":2}`)
     expect committee.write_outcome("not_reached") == [] and committee.agenda(2) == [1]
-    expect committee.minuted("outcome") == "carried_over not_reached"
+    expect committee.minuted_events(event => event.outcome) == ["carried_over", "not_reached"]
 
     _ = committee.write_outcome("finished")
-    expect committee.minuted("topic_id") == "1 1 1"
-    expect committee.minuted("topic_title") == "Noise Noise Noise"
+    expect committee.minuted_events(event => event.topic_id) == [1, 1, 1]
+    expect committee.minuted_events(event => event.topic_title) == ["Noise", "Noise", "Noise"]
     expect committee.nurse.get("/topics/2/history").body
       == committee.nurse.get("/topics/1/history").body
   })
@@ -146,8 +142,8 @@ test "an event that an older build stored keeps the outcome that it was showing"
   test_db.run(main.main, older_steps, inserts: [older_rows], () => {
     secretary = scenes.join("Sam", "secretary")
     committee = Committee { secretary, chair: secretary, nurse: secretary }
-    expect committee.minuted("outcome") == "carried_over"
+    expect committee.minuted_events(event => event.outcome) == ["carried_over"]
     _ = committee.write_outcome("finished")
-    expect committee.minuted("outcome") == "carried_over finished"
+    expect committee.minuted_events(event => event.outcome) == ["carried_over", "finished"]
   })
 }

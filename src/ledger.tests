@@ -1,4 +1,5 @@
 // Works out from the plain model what each reply's `moves` and each topic's history have to say.
+// It also reads a history from the server, for any test.
 import json { Json }
 import server/scenarios { TestClient }
 import ./model { Model }
@@ -27,7 +28,12 @@ pub data Event is Json {
   cause: Text? = none,
   outcome: Text? = none,
   is_approved: Bool? = none,
+  item_title: Text? = none,
+  note: Text? = none,
 }
+
+// The model keeps neither an item's title nor a note.
+pub fn Event.as_modeled(self) -> Event { Event { ..copy self, item_title: none, note: none } }
 
 fn about(model: Model, item_id: Int, kind: Str, meeting_id: Int? = none) -> Event {
   Event { kind, topic_id: model.items[item_id].topic_id, item_id, meeting_id }

@@ -291,7 +291,7 @@ test "approved minutes stay the same when their action gets another owner and da
 }
 
 // The minutes' revision, and the owner and the date that they give that action.
-fn Committee.minuted(self) -> Text {
+fn Committee.action_in_minutes(self) -> Text {
   shown = @nurse.get("/meetings/1/minutes")
   action = "entries.0.actions.0"
   "{shown.int_at("revision")} {shown.int_at("{action}.owner_id")} {shown.json_at("{action}.due_on")}"
@@ -309,14 +309,14 @@ test "a draft follows the secretary's change to an action, and the chair can't a
       (`{"is_done":false}`, 204, `4 2 null`),
     ] {
       expect secretary.patch("/actions/1", body).status() == status
-      expect committee.minuted() == minuted
+      expect committee.action_in_minutes() == minuted
     }
 
     approve = "/meetings/1/minutes/approve"
     expect refusal(chair.post(approve, `{"revision":2}`)) == "409 stale_revision"
     expect chair.post(approve, `{"revision":4}`).status() == 204
     expect secretary.patch("/actions/1", `{"owner_id":3}`).status() == 204
-    expect committee.minuted() == `4 2 null`
+    expect committee.action_in_minutes() == `4 2 null`
   })
 }
 
@@ -329,9 +329,9 @@ test "the chair's change to an action reaches a draft only when the secretary se
     expect committee.nurse.get("/meetings/1/minutes").body == draft
 
     expect committee.secretary.patch("/actions/1", `{"owner_id":1}`).status() == 204
-    expect committee.minuted() == `3 1 "2040-03-01"`
+    expect committee.action_in_minutes() == `3 1 "2040-03-01"`
     expect committee.secretary.patch("/actions/1", `{"due_on":null}`).status() == 204
-    expect committee.minuted() == `4 1 null`
+    expect committee.action_in_minutes() == `4 1 null`
   })
 }
 
@@ -341,17 +341,17 @@ test "a draft takes only the fields of an action that the secretary sends" {
     _ = scenes.join("Max", "member")
     _ = secretary.put("/meetings/1/minutes", minutes_body(first_draft))
     _ = secretary.post("/meetings/1/minutes/items/1/actions", `{"text":"Order pads","owner_id":4}`)
-    expect committee.minuted() == "2 4 null"
+    expect committee.action_in_minutes() == "2 4 null"
 
     _ = chair.patch("/actions/1", `{"owner_id":3}`)
     _ = secretary.patch("/actions/1", `{"due_on":"2040-05-01"}`)
     expect chair.get("/actions").int_at("items.0.owner_id") == 3
-    expect committee.minuted() == `3 4 "2040-05-01"`
+    expect committee.action_in_minutes() == `3 4 "2040-05-01"`
 
     _ = chair.patch("/actions/1", `{"due_on":"2040-06-01"}`)
     for _ in 0..2 {
       _ = secretary.patch("/actions/1", `{"owner_id":3}`)
-      expect committee.minuted() == `4 3 "2040-05-01"`
+      expect committee.action_in_minutes() == `4 3 "2040-05-01"`
       expect chair.get("/actions").text_at("items.0.due_on") == "2040-06-01"
     }
   })
@@ -368,7 +368,7 @@ test "when an action is handed over as its minutes are approved, the chair appro
 
     expect statuses[1 - first] == 204
     expect committee.nurse.get("/actions").int_at("items.0.owner_id") == 1
-    outcome = (statuses[first], committee.minuted())
+    outcome = (statuses[first], committee.action_in_minutes())
     expect outcome == (204, `2 3 "2040-03-01"`) or outcome == (409, `3 1 "2040-03-01"`)
   })
 }

@@ -370,7 +370,7 @@ fn Run.compare_minutes(self, id: Int) {
 fn Run.compare_histories(self) {
   events = ledger.as_shown(@events, @model)
   for topic_id, survivor in @model.survivors {
-    expect ledger.read_history(@committee.nurse, topic_id)
+    expect ledger.read_history(@committee.nurse, topic_id).map(event => event.as_modeled())
       == events.filter(event => @model.survivors[event.topic_id] == survivor)
   }
 }
