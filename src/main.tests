@@ -193,49 +193,6 @@ test "whatever fails, a cancellation happens wholly or not at all, and a retry f
 
 // ## Roles
 
-test "each route that changes something refuses the roles that it isn't for" {
-  with_committee(committee => {
-    Committee { secretary, chair, nurse } = committee
-    for (routes, refused) in [
-      (officers_routes[..], [nurse][..]),
-      (secretarys_routes[..], [nurse, chair][..]),
-      (["POST /meetings/1/minutes/approve"][..], [nurse, secretary][..]),
-    ] {
-      for route in routes {
-        [method, path] = route.words().list() else panic("a route is a method and a path")
-        for client in refused { expect client.call(method, path, "\{}").status() == 403 }
-        expect scenes.admin().call(method, path, "\{}").status() == 403
-        expect scenarios.anonymous().call(method, path, "\{}").status() == 401
-      }
-    }
-  })
-}
-
-const officers_routes = [
-  "POST /meetings",
-  "PATCH /meetings/1",
-  "POST /meetings/1/cancel",
-  "POST /meetings/1/combine",
-  "POST /topics",
-  "PATCH /topics/1",
-  "POST /topics/1/merge",
-  "POST /items",
-  "PATCH /items/1",
-  "POST /items/1/move",
-  "POST /items/1/withdraw",
-  "POST /unplaced/make-room",
-  "POST /items/1/papers",
-  "DELETE /papers/1",
-  "POST /items/1/actions",
-  "DELETE /actions/1",
-]
-
-const secretarys_routes = [
-  "PUT /meetings/1/minutes",
-  "POST /meetings/1/minutes/items/1/actions",
-  "DELETE /meetings/1/minutes/actions/1",
-]
-
 test "only the committee reads its business" {
   with_business(three_meetings, items: [30, 30], committee => {
     wait(2h)

@@ -1,4 +1,4 @@
-// No write is carried out with part of its query or body ignored.
+// No write is carried out for the wrong role, or with part of its query or body ignored.
 import keys
 import server/scenarios { TestClient }
 import ./scenes { Committee, away, blamed, item_body, march, moves, skip, stored, with_committee }
@@ -51,16 +51,18 @@ test "a preview of a request that has none is refused, and changes nothing" {
 
 // ## Every write
 
+type Who = administrator | member | officer | secretary | chair
+
 // A request that works, once those before it have. Each id in its path is 1, unless `id` is given.
-data Write { route: Text, body: Text = "", id: Int = 1 }
+data Write { route: Text, who: Who = :officer, body: Text = "", id: Int = 1 }
 
 const before_meeting: List<Write> = [
-  Write { route: "POST /members", body: `{"name":"Max","role":"member"}` },
-  Write { route: "PUT /members/:id/role", id: 4, body: `{"role":"chair"}` },
-  Write { route: "POST /members/:id/token", id: 4 },
-  Write { route: "DELETE /members/:id/token", id: 4 },
-  Write { route: "POST /members/:member_id/absences", body: away(20, 21) },
-  Write { route: "DELETE /members/:member_id/absences/:id" },
+  Write { route: "POST /members", who: :administrator, body: `{"name":"Max","role":"member"}` },
+  Write { route: "PUT /members/:id/role", who: :administrator, id: 4, body: `{"role":"chair"}` },
+  Write { route: "POST /members/:id/token", who: :administrator, id: 4 },
+  Write { route: "DELETE /members/:id/token", who: :administrator, id: 4 },
+  Write { route: "POST /members/:member_id/absences", who: :member, body: away(20, 21) },
+  Write { route: "DELETE /members/:member_id/absences/:id", who: :member },
   Write { route: "POST /meetings", body: `{"starts_at":"2040-01-01T00:00:00Z","minutes":60}` },
   Write { route: "PATCH /meetings/:id", body: `{"minutes":90}` },
   Write { route: "POST /meetings/:id/cancel", id: 2 },
@@ -76,21 +78,23 @@ const before_meeting: List<Write> = [
   Write { route: "POST /items/:item_id/papers", body: `{"title":"A","url":"https://example.org"}` },
   Write { route: "DELETE /papers/:id" },
   Write { route: "POST /items/:item_id/actions", body: `{"text":"Ask","owner_id":1}` },
-  Write { route: "PATCH /actions/:id", body: `{"owner_id":2}` },
+  Write { route: "PATCH /actions/:id", who: :member, body: `{"owner_id":2}` },
   Write { route: "DELETE /actions/:id" },
 ]
 
 const after_meeting: List<Write> = [
   Write {
     route: "PUT /meetings/:id/minutes",
+    who: :secretary,
     body: `{"entries":[{"item_id":1,"outcome":"finished"}]}`,
   },
   Write {
     route: "POST /meetings/:id/minutes/items/:item_id/actions",
+    who: :secretary,
     body: `{"text":"Ask","owner_id":1}`,
   },
-  Write { route: "DELETE /meetings/:id/minutes/actions/:action_id" },
-  Write { route: "POST /meetings/:id/minutes/approve", body: `{"revision":3}` },
+  Write { route: "DELETE /meetings/:id/minutes/actions/:action_id", who: :secretary },
+  Write { route: "POST /meetings/:id/minutes/approve", who: :chair, body: `{"revision":3}` },
 ]
 
 fn Write.send(self, client: TestClient, query: Str, body: Str) -> scenarios.Reply {
@@ -104,8 +108,23 @@ fn Write.send(self, client: TestClient, query: Str, body: Str) -> scenarios.Repl
 }
 
 fn Write.sender(self, committee: Committee) -> TestClient {
-  if @route.contains("/members") and not @route.contains("/absences") { return scenes.admin() }
-  if @route.ends_with("/approve") { committee.chair } else { committee.secretary }
+  match @who {
+    :administrator => scenes.admin()
+    :member | :officer | :secretary => committee.secretary
+    :chair => committee.chair
+  }
+}
+
+// Everyone with a token whose role it isn't for.
+fn Write.outsiders(self, committee: Committee) -> List<TestClient> {
+  Committee { secretary, chair, nurse } = copy committee
+  match @who {
+    :administrator => [nurse, secretary, chair]
+    :member => [scenes.admin()]
+    :officer => [scenes.admin(), nurse]
+    :secretary => [scenes.admin(), nurse, chair]
+    :chair => [scenes.admin(), nurse, secretary]
+  }
 }
 
 // `spoil` sends each write in ways that have to change nothing. It's then sent as it should be.
@@ -162,13 +181,28 @@ test "every write refuses any body that it wouldn't read in full" {
   })
 }
 
+test "every write refuses the roles that it isn't for, even if what it names doesn't exist" {
+  with_committee(committee => {
+    for write in before_meeting + after_meeting {
+      expect write.send(scenarios.anonymous(), "", `{}`).status() == 401
+      for outsider in write.outsiders(committee) {
+        expect write.send(outsider, "", `{}`).status() == 403
+      }
+    }
+  })
+}
+
 test "every write refuses a stranger, or the wrong role, before its query or its body" {
   try_every_write(`{}`, (committee, write) => {
-    outsider = if write.route.contains("/absences") { scenes.admin() } else { copy committee.nurse }
+    var outsiders = write.outsiders(committee)
+
+    // Only an officer may send the owner that's in this one's body.
+    if write.route == "PATCH /actions/:id" { outsiders.push(committee.nurse) }
+
     body = if write.body.is_empty() { `{"preview":true}` } else { write.body[..] }
     for query in ["", "?preview=true"] {
       expect write.send(scenarios.anonymous(), query, body).status() == 401
-      expect write.send(outsider, query, body).status() == 403
+      for outsider in outsiders { expect write.send(outsider, query, body).status() == 403 }
     }
   })
 }
