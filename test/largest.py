@@ -6,25 +6,17 @@ from concurrent.futures import ThreadPoolExecutor
 from datetime import datetime, timezone
 
 sys.dont_write_bytecode = True
-from serving import TITLE, call, in_days, join, with_server
+from serving import TITLE, in_days, join, with_server
 
 
 def run():
     secretary, chair = join("secretary"), join("chair")
-
-    def post(path, body=None):
-        return call(secretary, "POST", path, body)
+    post, timed = secretary.post, secretary.timed
 
     def fill(count, path, body):
         added = [post(path, body(n)) for n in range(count)]
-        assert call(secretary, "POST", path, body(count), [409])["code"] == "over_quota"
+        assert secretary.call("POST", path, body(count), [409])["code"] == "over_quota"
         return added
-
-    def timed(method, path, body=None, token=secretary):
-        began = time.monotonic()
-        reply = call(token, method, path, body)
-        print(f"{time.monotonic() - began:6.2f} s  {method} {path}", flush=True)
-        return reply
 
     # The first meeting can take every item, and the others are too short for any.
     fill(100, "/meetings", lambda n: {"starts_at": in_days(2 + 2 * n), "minutes": 1 if n else 1440})
@@ -41,7 +33,7 @@ def run():
         ids = list(pool.map(lambda n: post("/items", item(n))["id"], range(250)))
     while len(ids) < 500:
         ids.append(post("/items", item(len(ids), ids[-50:]))["id"])
-    assert call(secretary, "POST", "/items", item(0), [409])["code"] == "over_quota"
+    assert secretary.call("POST", "/items", item(0), [409])["code"] == "over_quota"
 
     paper = {"title": TITLE, "url": "https://" + "x" * 1992}
     fill(20, f"/items/{ids[0]}/papers", lambda _: paper)
@@ -54,8 +46,8 @@ def run():
     timed("PATCH", "/actions/1", {"owner_id": 1, "is_done": True})
     post(f"/items/{ids[0]}/actions", {"text": TITLE * 5, "owner_id": 1})
     reopening = {"owner_id": 2, "due_on": None, "is_done": False}
-    assert call(secretary, "PATCH", "/actions/1", reopening, [409])["code"] == "over_quota"
-    [done] = call(secretary, "GET", "/actions?is_done=true")["items"]
+    assert secretary.call("PATCH", "/actions/1", reopening, [409])["code"] == "over_quota"
+    [done] = secretary.get("/actions?is_done=true")["items"]
     assert (done["id"], done["owner_id"], done["due_on"]) == (1, 1, "9999-12-31")
 
     assert len(timed("GET", "/meetings/1")["agenda"]) == 500
@@ -74,7 +66,7 @@ def run():
     timed("POST", f"/items/{ids[-1]}/move", {"meeting_id": 4})
     timed("POST", "/topics/1/merge", {"into": 2})
     for meeting in range(5, 99):  # The merge tries each of these, and is a minute short.
-        call(secretary, "PATCH", f"/meetings/{meeting}", {"minutes": 999})
+        secretary.call("PATCH", f"/meetings/{meeting}", {"minutes": 999})
     assert len(timed("POST", "/topics/2/merge", {"into": last})["moves"]) == 500
     assert len(timed("GET", f"/topics/{last}/history")["items"]) == 100
     assert len(timed("GET", f"/topics/{last}/items")["items"]) == 100
@@ -90,12 +82,12 @@ def run():
         timed("PUT", f"/meetings/{soon}/minutes", {"entries": entries})
 
     # Every open action is now one that was agreed there.
-    for action in call(secretary, "GET", f"/items/{ids[0]}")["open_actions"]:
-        call(secretary, "DELETE", f"/actions/{action['id']}")
+    for action in secretary.get(f"/items/{ids[0]}")["open_actions"]:
+        secretary.call("DELETE", f"/actions/{action['id']}")
     agreed = fill(2000, f"/meetings/{soon}/minutes/items/{ids[0]}/actions",
                   lambda _: {"text": TITLE * 5, "owner_id": 1})[-1]
     timed("PATCH", f"/actions/{agreed['id']}", {"owner_id": 2})
-    timed("POST", f"/meetings/{soon}/minutes/approve", {"revision": agreed["revision"] + 1}, chair)
+    chair.timed("POST", f"/meetings/{soon}/minutes/approve", {"revision": agreed["revision"] + 1})
     timed("PATCH", f"/actions/{agreed['id']}", {"owner_id": 1})
     entries = timed("GET", f"/meetings/{soon}/minutes")["entries"]
     owners = [action["owner_id"] for entry in entries for action in entry["actions"]]

@@ -1,24 +1,21 @@
 #!/usr/bin/env python3
 """Combines two meetings among 500 items and 100 meetings, where 240 items need a second try."""
 import sys
-import time
 
 sys.dont_write_bytecode = True
-from serving import TITLE, call, in_days, join, with_server
+from serving import TITLE, in_days, join, with_server
 
 
 def run():
     secretary = join("secretary")
-
-    def post(path, body):
-        return call(secretary, "POST", path, body)
+    post, timed = secretary.post, secretary.timed
 
     def add_items(count, minutes, **more):
         item = {"topic_id": 1, "title": TITLE, "minutes": minutes, "presenter_id": 1, **more}
         return [post("/items", item)["id"] for _ in range(count)]
 
     def agenda(meeting):
-        return [item["id"] for item in call(secretary, "GET", f"/meetings/{meeting}")["agenda"]]
+        return [item["id"] for item in secretary.get(f"/meetings/{meeting}")["agenda"]]
 
     # Meeting n is on day 2n. Those after the second are too short for any item, until the last.
     for n in range(1, 101):
@@ -37,11 +34,9 @@ def run():
         post(f"/items/{item}/move", {"meeting_id": 100})
     new = add_items(4, 1440)
 
-    began = time.monotonic()
-    post("/meetings/1/combine", {"into": 100, "minutes": 410 + 480})
-    print(f"{time.monotonic() - began:6.2f} s  combining", flush=True)
+    timed("POST", "/meetings/1/combine", {"into": 100, "minutes": 410 + 480})
     assert agenda(100) == own + short and agenda(2) == due + long
-    assert [item["id"] for item in call(secretary, "GET", "/unplaced")["items"]] == new
+    assert [item["id"] for item in secretary.get("/unplaced")["items"]] == new
 
 
 with_server(run)

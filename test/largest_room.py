@@ -1,17 +1,14 @@
 #!/usr/bin/env python3
 """Fills the quotas that making room depends on, and checks that it answers within five seconds."""
 import sys
-import time
 
 sys.dont_write_bytecode = True
-from serving import ADMIN, TITLE, call, in_days, join, with_server
+from serving import ADMIN, TITLE, in_days, join, with_server
 
 
 def run():
     secretary = join("secretary")
-
-    def post(path, body):
-        return call(secretary, "POST", path, body)
+    post, timed = secretary.post, secretary.timed
 
     def go_away(member, start, end):
         post(f"/members/{member}/absences", {"starts_at": in_days(start), "ends_at": in_days(end)})
@@ -21,12 +18,7 @@ def run():
         return post("/items", {**item, **more})["id"]
 
     def make_room(what, body):
-        began = time.monotonic()
-        reply = post("/unplaced/make-room", body)
-        took = time.monotonic() - began
-        print(f"{took:6.2f} s  {what}", flush=True)
-        assert took < 5
-        return reply
+        return timed("POST", "/unplaced/make-room", body, what, within=5)
 
     def preview_and_make(what, body):
         preview = make_room(f"{what} (preview)", {**body, "preview": True})
@@ -36,7 +28,7 @@ def run():
     # Meeting n is on day 2n. Each guest can only come to one, and the first guest's is meeting 99.
     guests = []
     for meeting in range(99, 0, -1):
-        guests.append(call(ADMIN, "POST", "/members", {"name": TITLE, "role": "member"})["id"])
+        guests.append(ADMIN.post("/members", {"name": TITLE, "role": "member"})["id"])
         go_away(guests[-1], 0, 2 * meeting - 1)
         go_away(guests[-1], 2 * meeting + 1.5, 900)
     for _ in range(100):
@@ -61,10 +53,10 @@ def run():
     assert len(reply["moves"]) == 401 and reply["still_unplaced"] == talks
 
     for meeting in range(1, 100):
-        call(secretary, "PATCH", f"/meetings/{meeting}", {"minutes": 1440})
+        secretary.call("PATCH", f"/meetings/{meeting}", {"minutes": 1440})
     reply = preview_and_make("each guest takes the chain one meeting back", {})
     assert len(reply["moves"]) == 500 and reply["still_unplaced"] == []
-    agenda = call(secretary, "GET", "/meetings/1")["agenda"]
+    agenda = secretary.get("/meetings/1")["agenda"]
     assert [item["id"] for item in agenda] == chain + talks[-1:]
 
 
