@@ -2,10 +2,15 @@
 // refused is beside the nearest one that's fair.
 import keys
 import server/scenarios
-import ./scenes { Committee, away, item_body, moves, refused_by, skip, with_committee }
+import ./scenes {
+  Committee, after_a_meeting, away, first_draft, item_body, minutes_body, moves, refused_by, skip,
+  with_agreed_action, with_committee,
+}
 
 with scenarios
 with Keys, keys.KeyChecks = scenes.fake_keys()
+
+// ## Agendas
 
 // Meetings 1, 2 and 3 are on the 2nd, 9th and 16th, at ten o'clock. Meeting 2 has items 1 and 2,
 // and the second depends on the first. Item 3 is unplaced. Member 3 presents them all.
@@ -133,5 +138,66 @@ test "once a meeting has begun, its presenter may be called away and a prerequis
     _ = committee.add_topic("Noise")
     expect moves(chair.post("/topics/1/merge", `{"into":2}`)) == []
     expect committee.agenda(2) == [2]
+  })
+}
+
+// ## Minutes and the history
+
+test "the database itself refuses to change approved minutes, or to overfill an agenda" {
+  after_a_meeting(committee => {
+    _ = committee.secretary.put("/meetings/1/minutes", minutes_body(first_draft))
+    expect refused_by("update entry set note = 'Amended'") is none
+    expect refused_by("update minutes set notes = 'Amended'") is none
+    _ = committee.chair.post("/meetings/1/minutes/approve", `{"revision":1}`)
+
+    expect refused_by("update entry set note = 'Forged'") == "approved_entry_is_final"
+    expect refused_by("update minutes set approved_at = null, approved_by = null")
+      == "approved_minutes_are_final"
+    expect refused_by("delete from entry") == "entries_are_kept"
+    expect refused_by(
+      "insert into entry values (1, 4, 9, 'A', 1, 'B', 1, 'C', '[]', 'finished', '')"
+    ) == "entry_joins_a_draft"
+    expect refused_by("update item set minutes = 21 where id = 4") == "agenda_has_time"
+    expect refused_by("update meeting set state = 'canceled' where id = 2")
+      == "only_planned_meetings_have_items"
+  })
+}
+
+test "the database itself keeps the actions that approved minutes record" {
+  with_agreed_action(committee => {
+    _ = committee.chair.post("/meetings/1/minutes/approve", `{"revision":2}`)
+    approved = committee.chair.get("/meetings/1/minutes")
+    expect refused_by("update action set text = 'Forged'") == "action_keeps_its_text_and_item"
+    expect refused_by("delete from action") == "approved_action_is_kept"
+    expect refused_by("""
+      insert into action (item_id, meeting_id, text, owner_id, minuted_owner_id)
+      values (1, 1, 'A', 1, 1)
+      """)
+      == "action_joins_a_draft"
+    expect committee.chair.get("/meetings/1/minutes").body == approved.body
+  })
+}
+
+test "the database itself keeps the owner and the date that approved minutes show" {
+  with_agreed_action(committee => {
+    expect refused_by("update action set minuted_owner_id = null") == "a value is invalid"
+    expect refused_by("update action set minuted_owner_id = 2, minuted_due_on = null") is none
+    _ = committee.chair.post("/meetings/1/minutes/approve", `{"revision":2}`)
+
+    expect refused_by("update action set minuted_owner_id = 3") == "approved_action_is_final"
+    expect refused_by("update action set minuted_due_on = '2040-03-01'")
+      == "approved_action_is_final"
+    expect committee.nurse.get("/meetings/1/minutes").json_at("entries.0.actions")
+      == `[{"id":1,"item_id":1,"text":"Order pads","owner_id":2,"due_on":null}]`
+  })
+}
+
+test "the database itself keeps an event's outcome" {
+  after_a_meeting(committee => {
+    _ = committee.secretary.put("/meetings/1/minutes", minutes_body(first_draft))
+    expect refused_by("update event set outcome = 'finished' where kind = 'minuted'")
+      == "event_is_final"
+    expect refused_by("insert into event (kind, topic_id) values ('minuted', 1)")
+      == "a value is invalid"
   })
 }

@@ -4,7 +4,7 @@ import server/test_db
 import ./database
 import ./ledger { Event, read_history }
 import ./main
-import ./scenes { Committee, item_body, minutes_body, moves, refused_by, skip, with_committee }
+import ./scenes { Committee, item_body, minutes_body, moves, skip, with_committee }
 
 with scenarios
 with Keys, keys.KeyChecks = scenes.fake_keys()
@@ -113,15 +113,6 @@ test "after a merge, a correction's event names the topic as its minutes do" {
     expect committee.minuted_events(event => event.topic_title) == ["Noise", "Noise", "Noise"]
     expect committee.nurse.get("/topics/2/history").body
       == committee.nurse.get("/topics/1/history").body
-  })
-}
-
-test "the database itself keeps an event's outcome" {
-  with_item_carried_over(_ => {
-    expect refused_by("update event set outcome = 'finished' where kind = 'minuted'")
-      == "event_is_final"
-    expect refused_by("insert into event (kind, topic_id) values ('minuted', 1)")
-      == "a value is invalid"
   })
 }
 

@@ -5,27 +5,12 @@ import server/test_db
 import ./database
 import ./main
 import ./scenes {
-  Committee, item_body, minutes_body, moves, refusal, refused_by, skip, with_committee,
+  Committee, after_a_meeting, first_draft, item_body, minutes_body, moves, refusal, skip,
+  with_agreed_action, with_committee,
 }
 
 with scenarios
 with Keys, keys.KeyChecks = scenes.fake_keys()
-
-// Items 1, 2 and 3 are on meeting 1, which has begun. Item 4 is on meeting 2, and depends on
-// item 1.
-fn after_a_meeting(scene: fn(Committee)) {
-  with_committee(committee => {
-    for on in [1, 9, 16] { _ = committee.add_meeting(on) }
-    topic = committee.add_topic("Doors")
-    for _ in 0..3 { _ = committee.add_item(item_body(topic, 20)) }
-    _ = committee.add_item(item_body(topic, 20, after: [1]))
-    _ = committee.chair.post("/items/1/papers", `{"title":"Survey","url":"https://example.org/s"}`)
-    wait(2h)
-    scene(committee)
-  })
-}
-
-const first_draft = [(1, "finished"), (2, "carried_over"), (3, "not_reached")]
 
 test "writing the minutes finishes some items and refiles the rest" {
   after_a_meeting(committee => {
@@ -197,26 +182,6 @@ test "the chair approves the revision that they read, and it never changes after
   })
 }
 
-test "the database itself refuses to change approved minutes, or to overfill an agenda" {
-  after_a_meeting(committee => {
-    _ = committee.secretary.put("/meetings/1/minutes", minutes_body(first_draft))
-    expect refused_by("update entry set note = 'Amended'") is none
-    expect refused_by("update minutes set notes = 'Amended'") is none
-    _ = committee.chair.post("/meetings/1/minutes/approve", `{"revision":1}`)
-
-    expect refused_by("update entry set note = 'Forged'") == "approved_entry_is_final"
-    expect refused_by("update minutes set approved_at = null, approved_by = null")
-      == "approved_minutes_are_final"
-    expect refused_by("delete from entry") == "entries_are_kept"
-    expect refused_by(
-      "insert into entry values (1, 4, 9, 'A', 1, 'B', 1, 'C', '[]', 'finished', '')"
-    ) == "entry_joins_a_draft"
-    expect refused_by("update item set minutes = 21 where id = 4") == "agenda_has_time"
-    expect refused_by("update meeting set state = 'canceled' where id = 2")
-      == "only_planned_meetings_have_items"
-  })
-}
-
 test "an agreed action is in the minutes, which stay the same when it's done" {
   after_a_meeting(committee => {
     (secretary, chair) = (committee.secretary, committee.chair)
@@ -238,39 +203,7 @@ test "an agreed action is in the minutes, which stay the same when it's done" {
     expect committee.nurse.patch("/actions/1", `{"is_done":true}`).status() == 204
     expect refusal(secretary.post(path, action)) == "409 approved"
     expect refusal(secretary.delete("/meetings/1/minutes/actions/1")) == "409 approved"
-    expect refused_by("update action set text = 'Forged'") == "action_keeps_its_text_and_item"
-    expect refused_by("delete from action") == "approved_action_is_kept"
-    expect refused_by("""
-      insert into action (item_id, meeting_id, text, owner_id, minuted_owner_id)
-      values (1, 1, 'A', 1, 1)
-      """)
-      == "action_joins_a_draft"
     expect chair.get("/meetings/1/minutes").body == approved.body
-  })
-}
-
-// Action 1 is in the draft minutes of meeting 1. It's member 3's, and is due on 2040-03-01.
-fn with_agreed_action(scene: fn(Committee)) {
-  after_a_meeting(committee => {
-    _ = committee.secretary.put("/meetings/1/minutes", minutes_body(first_draft))
-    action = `{"text":"Order pads","owner_id":3,"due_on":"2040-03-01"}`
-    added = committee.secretary.post("/meetings/1/minutes/items/1/actions", action)
-    expect added.int_at("revision") == 2
-    scene(committee)
-  })
-}
-
-test "the database itself keeps the owner and the date that approved minutes show" {
-  with_agreed_action(committee => {
-    expect refused_by("update action set minuted_owner_id = null") == "a value is invalid"
-    expect refused_by("update action set minuted_owner_id = 2, minuted_due_on = null") is none
-    _ = committee.chair.post("/meetings/1/minutes/approve", `{"revision":2}`)
-
-    expect refused_by("update action set minuted_owner_id = 3") == "approved_action_is_final"
-    expect refused_by("update action set minuted_due_on = '2040-03-01'")
-      == "approved_action_is_final"
-    expect committee.nurse.get("/meetings/1/minutes").json_at("entries.0.actions")
-      == `[{"id":1,"item_id":1,"text":"Order pads","owner_id":2,"due_on":null}]`
   })
 }
 

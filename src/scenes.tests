@@ -114,6 +114,33 @@ pub fn minutes_body(outcomes: [(Int, Str)]) -> Text {
   json.object().put("notes", "All were present.").put("entries", entries).finish()
 }
 
+// Items 1, 2 and 3 are on meeting 1, which has begun. Item 4 is on meeting 2, and depends on
+// item 1.
+pub fn after_a_meeting(scene: fn(Committee)) {
+  with_committee(committee => {
+    for on in [1, 9, 16] { _ = committee.add_meeting(on) }
+    topic = committee.add_topic("Doors")
+    for _ in 0..3 { _ = committee.add_item(item_body(topic, 20)) }
+    _ = committee.add_item(item_body(topic, 20, after: [1]))
+    _ = committee.chair.post("/items/1/papers", `{"title":"Survey","url":"https://example.org/s"}`)
+    scenarios.wait(2h)
+    scene(committee)
+  })
+}
+
+pub const first_draft = [(1, "finished"), (2, "carried_over"), (3, "not_reached")]
+
+// Action 1 is in the draft minutes of meeting 1. It's member 3's, and is due on 2040-03-01.
+pub fn with_agreed_action(scene: fn(Committee)) {
+  after_a_meeting(committee => {
+    _ = committee.secretary.put("/meetings/1/minutes", minutes_body(first_draft))
+    action = `{"text":"Order pads","owner_id":3,"due_on":"2040-03-01"}`
+    added = committee.secretary.post("/meetings/1/minutes/items/1/actions", action)
+    expect added.int_at("revision") == 2
+    scene(committee)
+  })
+}
+
 // Each of a reply's moves, as "item:from>to", with a dash for no meeting.
 pub fn moves(reply: Reply) -> List<Text> {
   json.decode<Refiled>(reply.body).moves.map(move => {
