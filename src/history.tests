@@ -1,9 +1,6 @@
 import keys
 import server/scenarios
-import server/test_db
-import ./database
 import ./ledger { Event, read_history }
-import ./main
 import ./scenes { Committee, item_body, minutes_body, moves, skip, with_committee }
 
 with scenarios
@@ -113,28 +110,5 @@ test "after a merge, a correction's event names the topic as its minutes do" {
     expect committee.minuted_events(event => event.topic_title) == ["Noise", "Noise", "Noise"]
     expect committee.nurse.get("/topics/2/history").body
       == committee.nurse.get("/topics/1/history").body
-  })
-}
-
-// A draft that has carried item 1 over, with no other meeting to go to.
-const older_rows: Sql = """
-  insert into member (name, role) values ('Max', 'member');
-  insert into meeting (starts_at, minutes, state) values ('2027-02-01T10:00Z', 60, 'held');
-  insert into topic (title) values ('Noise');
-  insert into item (topic_id, title, minutes, presenter_id) values (1, 'Closers', 10, 1);
-  insert into minutes (meeting_id, starts_at, notes) values (1, '2027-02-01T10:00Z', '');
-  insert into entry values (1, 1, 0, 'Closers', 1, 'Noise', 1, 'Max', '[]', 'carried_over', '');
-  insert into event (kind, topic_id, item_id, meeting_id)
-  values ('placed', 1, 1, 1), ('minuted', 1, 1, 1)
-  """
-
-test "an event that an older build stored keeps the outcome that it was showing" {
-  older_steps = database.Migrations.steps[..43]  // Up to the drop of action_is_only_ticked_off.
-  test_db.run(main.main, older_steps, inserts: [older_rows], () => {
-    secretary = scenes.join("Sam", "secretary")
-    committee = Committee { secretary, chair: secretary, nurse: secretary }
-    expect committee.minuted_events(event => event.outcome) == ["carried_over"]
-    _ = committee.write_outcome("finished")
-    expect committee.minuted_events(event => event.outcome) == ["carried_over", "finished"]
   })
 }

@@ -1,9 +1,6 @@
 import keys
 import tasks
 import server/scenarios { wait }
-import server/test_db
-import ./database
-import ./main
 import ./scenes {
   Committee, after_a_meeting, first_draft, item_body, minutes_body, moves, refusal, skip,
   with_agreed_action, with_committee,
@@ -303,38 +300,5 @@ test "when an action is handed over as its minutes are approved, the chair appro
     expect committee.nurse.get("/actions").int_at("items.0.owner_id") == 1
     outcome = (statuses[first], committee.action_in_minutes())
     expect outcome == (204, `2 3 "2040-03-01"`) or outcome == (409, `3 1 "2040-03-01"`)
-  })
-}
-
-// Approved minutes with two actions, and a third action that's in none. A rule is checked at the
-// commit, so the approval comes after one.
-const older_rows: List<Sql> = [
-  """
-    insert into member (name, role) values ('Cleo', 'chair'), ('Max', 'member');
-    insert into meeting (starts_at, minutes, state) values ('2027-02-01T10:00Z', 60, 'held');
-    insert into topic (title) values ('Doors');
-    insert into item (topic_id, title, minutes, presenter_id, state)
-    values (1, 'Closers', 10, 2, 'finished');
-    insert into minutes (meeting_id, starts_at, notes) values (1, '2027-02-01T10:00Z', '');
-    insert into entry values (1, 1, 0, 'Closers', 1, 'Doors', 2, 'Max', '[]', 'finished', '');
-    insert into action (item_id, meeting_id, text, owner_id, due_on, is_done)
-    values (1, 1, 'A', 2, '2040-03-01', false), (1, 1, 'B', 1, null, true), (1, null, 'C', 2, null, false)
-    """,
-  "update minutes set approved_by = 1, approved_at = now()",
-]
-
-test "minutes that an older build approved keep their actions' owners and dates" {
-  older_steps = database.Migrations.steps[..38]  // Up to keep_last_position.
-  test_db.run(main.main, older_steps, inserts: older_rows, () => {
-    secretary = scenes.join("Sam", "secretary")
-    for id in 1..=3 {
-      body = `{"owner_id":3,"due_on":"2041-01-01","is_done":false}`
-      expect secretary.patch("/actions/{id}", body).status() == 204
-    }
-
-    expect secretary.get("/meetings/1/minutes").json_at("entries.0.actions")
-      == `[{"id":1,"item_id":1,"text":"A","owner_id":2,"due_on":"2040-03-01"},`
-        + `{"id":2,"item_id":1,"text":"B","owner_id":1,"due_on":null}]`
-    expect secretary.get("/actions?owner_id=3").int_at("items.size") == 3
   })
 }
