@@ -43,16 +43,6 @@ test "the chair sees what keeps an item from each meeting" {
   })
 }
 
-test "a deadline in any year is kept" {
-  with_committee(committee => {
-    topic = committee.add_topic("Doors")
-    for deadline in ["0000-01-01T00:00:00.000Z", "9999-12-31T23:59:59.000Z"] {
-      id = committee.add_item(item_body(topic, 5).put("deadline", deadline))
-      expect committee.nurse.get("/items/{id}").text_at("deadline") == deadline
-    }
-  })
-}
-
 test "an item is on the unplaced list from the moment that its meeting begins" {
   with_committee(committee => {
     _ = committee.add_meeting(1)

@@ -18,7 +18,7 @@ test "the rules hold after any requests" (steps: Steps) {
   run_steps(steps)
 }
 
-// Random steps seldom get as far as minutes, so the next two start from some.
+// Random steps seldom get as far as a draft, so this starts from one.
 test "the rules hold after any requests that follow draft minutes" (steps: Steps) {
   set_time_limit(10m)
   start: List<Step> = [
@@ -29,6 +29,7 @@ test "the rules hold after any requests that follow draft minutes" (steps: Steps
   run_steps(start + steps)
 }
 
+// Random steps seldom get as far as an approval, so this starts from one.
 test "the rules hold after any requests that follow approved minutes" (steps: Steps) {
   set_time_limit(10m)
   start: List<Step> = [
@@ -40,17 +41,17 @@ test "the rules hold after any requests that follow approved minutes" (steps: St
   run_steps(start + steps)
 }
 
-// Nor do they often leave an item that's due waiting behind others, as this start does.
+// Random steps seldom leave an item that's due waiting behind others, as this start does.
 test "the rules hold when room is made after any requests" (steps: Steps) {
   set_time_limit(10m)
   start: List<Step> = [:add_item(1, 3, 2, none, 4), :add_item(2, 4, 3, 6, 9), :cancel(3)]
   run_steps(start + steps + [:make_room(none, none)])
 }
 
-// Nor do they often leave a joint meeting's item waiting for one that can't join it. Here item 3
-// waits for item 1, and leaves time for item 2, but not for item 7.
 type FewSteps = List<Step> where it.size <= 3
 
+// Random steps seldom leave a joint meeting's item waiting for one that can't join it. Here item 3
+// waits for item 1, and leaves time for item 2, but not for item 7.
 test "the rules hold when a joint meeting has room for only some of the combined items" (
   steps: FewSteps,
 ) {
@@ -68,7 +69,6 @@ test "the rules hold when a joint meeting has room for only some of the combined
   run_steps(start + steps + [:combine(1, 4, 5)])
 }
 
-// Nor do they often correct a draft more than once, with other things happening in between.
 data Correction {
   meanwhile: Step,
   is_merged: Bool,
@@ -78,6 +78,7 @@ data Correction {
 
 type Corrections = List<Correction> where it.size <= 4
 
+// Random steps seldom correct a draft more than once, with other things happening in between.
 test "the rules hold after any corrections to a draft, and its approval" (
   corrections: Corrections,
 ) {
@@ -92,9 +93,9 @@ test "the rules hold after any corrections to a draft, and its approval" (
   run_steps(steps + [:approve(1)])
 }
 
-// Nor do they often change one action twice. Action 7 is in the minutes, and action 1 isn't.
 type Edits = List<sequences.Edit> where it.size <= 5
 
+// Random steps seldom change one action twice. Action 7 is in the minutes, and action 1 isn't.
 test "the rules hold after any changes to an action, before and after its minutes are approved" (
   in_draft: Edits,
   afterward: Edits,

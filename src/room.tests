@@ -53,7 +53,7 @@ fn Committee.preview(self) -> Reply { @make_room(`{"preview":true}`) }
 
 fn expecting(preview: Reply) -> Text { "\{\"expect\":{preview.json_at("moves")}}" }
 
-test "case 1: room is made as the preview showed, and the history says so" {
+test "room is made as the preview showed, and the history says so" {
   after_cancellation(committee => {
     at_first = stored()
     preview = committee.preview()
@@ -74,7 +74,7 @@ test "case 1: room is made as the preview showed, and the history says so" {
   })
 }
 
-test "case 2: a kept item doesn't give way" {
+test "a kept item doesn't give way" {
   after_cancellation(committee => {
     before = stored()
     expect committee.make_room(`{"keep":[3,4]}`).body == `{"moves":[],"still_unplaced":[1]}`
@@ -85,7 +85,7 @@ test "case 2: a kept item doesn't give way" {
   })
 }
 
-test "case 3: a preview goes stale when the moves would be others" {
+test "a preview goes stale when the moves would be others" {
   after_cancellation(committee => {
     preview = committee.preview()
     _ = committee.add()
@@ -96,7 +96,7 @@ test "case 3: a preview goes stale when the moves would be others" {
   })
 }
 
-test "case 4: each other item keeps its turn if it still fits" {
+test "an item that could give way keeps its turn if it still fits" {
   with_meetings(1, committee => {
     (b, c, d) = (committee.add(20), committee.add(30), committee.add(10))
     a = committee.add(due_by: 1)
@@ -106,7 +106,7 @@ test "case 4: each other item keeps its turn if it still fits" {
   })
 }
 
-test "case 5: a prerequisite comes too, unless it's kept" {
+test "a prerequisite comes too, unless it's kept" {
   with_meetings(3, committee => {
     (p, b) = (committee.add(40), committee.add(20))
     a = committee.add(20, due_by: 2, after: [p])
@@ -121,7 +121,7 @@ test "case 5: a prerequisite comes too, unless it's kept" {
   })
 }
 
-test "case 6: an item goes back to the latest meeting that can take it" {
+test "an item goes back to the latest meeting that can take it" {
   is_away = each(false, true)
   with_meetings(4, committee => {
     (b, c, d, e) = (committee.add(), committee.add(), committee.add(), committee.add())
@@ -138,7 +138,7 @@ test "case 6: an item goes back to the latest meeting that can take it" {
   })
 }
 
-test "case 7: a firm item doesn't give way to a nearer deadline" {
+test "a firm item doesn't give way to a nearer deadline" {
   names_y = each(false, true)
   with_meetings(3, committee => {
     (b, c) = (committee.add(due_by: 3), committee.add())
@@ -154,7 +154,7 @@ test "case 7: a firm item doesn't give way to a nearer deadline" {
   })
 }
 
-test "case 8: a refusal changes nothing, and nor does an empty list" {
+test "a refused request for room changes nothing, and nor does one for no items" {
   after_cancellation(committee => {
     before = stored()
     for body in [`{}`, `{"preview":true}`] {
