@@ -1,14 +1,37 @@
-// The times that a request may give, which are those that can be shown in RFC 3339.
+// The texts, lengths and times that a request may give.
 import json
 import keys
 import time
 import server/scenarios { Reply }
 import ./scenes {
-  Committee, absence_body, blamed, item_body, moves, refusal, refused_by, stored, with_committee,
+  Committee, absence_body, blamed, item_body, moves, refusal, refused_by, stored, with_business,
+  with_committee,
 }
 
 with scenarios
 with Keys, keys.KeyChecks = scenes.fake_keys()
+
+test "a text is limited by its characters and not its bytes, and an item lasts a day at most" {
+  with_business(meetings: [(1, 60)], items: [20], committee => {
+    secretary = committee.secretary
+    scenarios.wait(2h)
+    for (over, added, written) in [(0, 201, 200), (1, 400, 400)] {
+      topic = json.object().put("title", "é".repeat(200 + over))
+      expect secretary.post("/topics", topic.finish()).status() == added
+
+      action = json.object().put("text", "é".repeat(1000 + over)).put("owner_id", 1)
+      expect secretary.post("/items/1/actions", action.finish()).status() == added
+
+      note = "é".repeat(10_000 + over)
+      draft = `{"entries":[{"item_id":1,"outcome":"finished","note":"` + note + `"}]}`
+      expect secretary.put("/meetings/1/minutes", draft).status() == written
+
+      expect secretary.post("/items", item_body(1, 1440 + over).finish()).status() == added
+    }
+  })
+}
+
+// ## Times, which have to be those that RFC 3339 can show
 
 fn meeting(starts_at: Str) -> Text {
   json.object().put("starts_at", starts_at).put("minutes", 60).finish()

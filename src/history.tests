@@ -112,3 +112,34 @@ test "after a merge, a correction's event names the topic as its minutes do" {
       == committee.nurse.get("/topics/1/history").body
   })
 }
+
+test "a draft and its events keep the titles and the presenter that it was first written with" {
+  with_committee(committee => {
+    secretary = committee.secretary
+    (_, _) = (committee.add_meeting(1), committee.add_topic("Noise"))
+    _ = scenes.join("Max", "member")
+    _ = secretary.post("/items", `{"topic_id":1,"title":"A","minutes":20,"presenter_id":1}`)
+    scenarios.wait(2h)
+    _ = committee.write_outcome("carried_over")
+    expect secretary.patch("/items/1", `{"title":"B","presenter_id":4}`).status() == 200
+    expect secretary.patch("/topics/1", `{"title":"Doors"}`).status() == 204
+    _ = committee.write_outcome("finished")
+
+    draft = secretary.get("/meetings/1/minutes")
+    expect draft.text_at("entries.0.title") == "A"
+    expect draft.text_at("entries.0.topic_title") == "Noise"
+    expect draft.text_at("entries.0.presenter_name") == "Sam"
+
+    events = read_history(secretary, 1)
+    expect kinds(events) == "added placed minuted unplaced minuted"
+    for event in events {
+      (item_title, topic_title) = if event.kind == "minuted" {
+        ("A", "Noise")
+      } else {
+        ("B", "Doors")
+      }
+
+      expect event.item_title == item_title and event.topic_title == topic_title
+    }
+  })
+}

@@ -1,6 +1,9 @@
 import keys
 import server/scenarios { wait }
-import ./scenes { Committee, away, item_body, march, moves, refusal, with_business, with_committee }
+import ./scenes {
+  Committee, away, item_body, march, minutes_body, moves, refusal, stored, with_business,
+  with_committee,
+}
 
 with scenarios
 with Keys, keys.KeyChecks = scenes.fake_keys()
@@ -173,6 +176,33 @@ test "a meeting can be combined into an earlier one, which is made longer" {
     expect moves(chair.post("/meetings/2/combine", `{"into":1,"minutes":100}`))
       == ["2:2>1", "3:2>-"]
     expect refusal(chair.post("/meetings/1/combine", `{"into":2}`)) == "409 not_planned"
+  })
+}
+
+test "a meeting that has begun can be combined into another, but can't be the joint one" {
+  with_business(meetings: [(1, 60), (11, 60), (21, 60)], items: [40], committee => {
+    secretary = committee.secretary
+    wait(90m)
+    expect refusal(secretary.post("/items/1/move", `{"meeting_id":3}`)) == "409 awaiting_minutes"
+    expect refusal(secretary.post("/meetings/2/combine", `{"into":1}`)) == "409 not_upcoming"
+    expect moves(secretary.post("/meetings/1/combine", `{"into":3}`)) == ["1:1>3"]
+    expect refusal(secretary.put("/meetings/1/minutes", minutes_body([(1, "finished")])))
+      == "409 not_planned"
+  })
+}
+
+test "nothing is combined if the joint meeting's new length would overlap the next" {
+  with_business(meetings: [(2, 60), (12, 60)], items: [60], committee => {
+    secretary = committee.secretary
+    next = `{"starts_at":"2027-03-12T11:30:00Z","minutes":30}`
+    expect secretary.post("/meetings", next).status() == 201
+
+    before = stored()
+    expect refusal(secretary.post("/meetings/1/combine", `{"into":2,"minutes":91}`))
+      == "409 overlap"
+    expect stored() == before
+    expect secretary.get("/meetings/1").text_at("state") == "planned" and committee.agenda(1) == [1]
+    expect moves(secretary.post("/meetings/1/combine", `{"into":2,"minutes":90}`)) == ["1:1>2"]
   })
 }
 

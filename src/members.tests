@@ -1,6 +1,6 @@
 import keys
 import server/scenarios { anonymous }
-import ./scenes { admin, join, with_server, with_token }
+import ./scenes { admin, item_body, join, with_business, with_server, with_token }
 
 with scenarios
 with Keys, keys.KeyChecks = scenes.fake_keys()
@@ -36,5 +36,29 @@ test "a token stops working when it's replaced or revoked" {
     expect ann.get("/me").status() == 401 and again.get("/me").status() == 200
     expect admin().delete("/members/1/token").status() == 204
     expect again.get("/me").status() == 401
+  })
+}
+
+test "a repeated request for a token makes another, and the first stops working" {
+  with_server(() => {
+    max = join("Max", "member")
+    repeating = admin().with_header("idempotency-key", "a token for Max")
+    replies = List.filled_by(2, _ => repeating.post("/members/1/token", ""))
+    expect replies.map(reply => reply.status()) == [201, 201]
+    expect max.get("/me").status() == 401
+    expect replies.map(reply => with_token("Max", reply.text_at("token")).get("/me").status())
+      == [401, 200]
+  })
+}
+
+test "a member whose token is revoked keeps their items, and can be given more" {
+  with_business(meetings: [(2, 60)], items: [], committee => {
+    _ = join("Max", "member")
+    first = committee.add_item(item_body(1, 20, presenter: 4))
+    expect admin().delete("/members/4/token").status() == 204
+    expect committee.agenda(1) == [first]
+
+    second = committee.add_item(item_body(1, 20, presenter: 4))
+    expect committee.agenda(1) == [first, second]
   })
 }

@@ -233,6 +233,20 @@ test "the expected moves may be in any order, but there can't be more or fewer" 
   })
 }
 
+test "a preview that's repeated with the same key gets its first reply" {
+  with_meetings(1, committee => {
+    (a, d) = (committee.add(60), committee.add(60, due_by: 1))
+    (path, body) = ("/unplaced/make-room", `{"preview":true}`)
+    first = committee.secretary.with_header("idempotency-key", "first")
+    expect moves(first.post(path, body)) == ["{a}:1>-", "{d}:->1"]
+
+    expect committee.secretary.post("/items/{d}/withdraw", "").status() == 200
+    expect moves(first.post(path, body)) == ["{a}:1>-", "{d}:->1"]
+    expect moves(committee.secretary.with_header("idempotency-key", "other").post(path, body)) == []
+    expect committee.agenda(1) == [a]
+  })
+}
+
 // ## Requests at the same time, and failures
 
 test "when two officers act on the same preview at once, its moves are made once" {

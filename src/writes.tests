@@ -1,7 +1,9 @@
 // No write is carried out for the wrong role, or with part of its query or body ignored.
 import keys
 import server/scenarios { TestClient }
-import ./scenes { Committee, away, blamed, item_body, march, moves, skip, stored, with_committee }
+import ./scenes {
+  Committee, away, blamed, item_body, march, moves, skip, stored, with_business, with_committee,
+}
 
 with scenarios
 with Keys, keys.KeyChecks = scenes.fake_keys()
@@ -46,6 +48,29 @@ test "a preview of a request that has none is refused, and changes nothing" {
     expect moves(chair.post("/meetings/1/cancel", `{}`)) == ["1:1>2"]
     expect chair.get("/meetings?preview=true").status() == 200
     expect chair.delete("/papers/1?").status() == 204  // That query has no parameter.
+  })
+}
+
+test "a query is refused first, then a body, and then what's another member's or doesn't exist" {
+  with_business(meetings: [], items: [20], committee => {
+    (max, secretary) = (scenes.join("Max", "member"), committee.secretary)
+    expect max.post("/members/4/absences", away(2, 9)).status() == 201
+    expect secretary.post("/items/1/actions", `{"text":"Ask","owner_id":4}`).status() == 201
+
+    for (method, path, body, with_extra) in [
+      ("DELETE", "/members/4/absences/1", "", `{"y":1}`),
+      ("PATCH", "/actions/1", `{"is_done":true}`, `{"is_done":true,"y":1}`),
+    ] {
+      for sent in [body, with_extra] {
+        expect blamed(committee.nurse.call(method, "{path}?x=1", sent)) == "400 x"
+      }
+
+      expect blamed(committee.nurse.call(method, path, with_extra)) == "400 y"
+      expect committee.nurse.call(method, path, body).status() == 403
+    }
+
+    expect blamed(secretary.post("/meetings/9/cancel?x=1", "")) == "400 x"
+    expect secretary.post("/meetings/9/cancel", "").status() == 404
   })
 }
 
