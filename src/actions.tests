@@ -159,6 +159,18 @@ test "only an officer may send an owner or a date, whatever its value" {
   })
 }
 
+test "a change to an action is looked at as a repeat, and for its path, before its role and query" {
+  with_action((committee, _) => {
+    chair = committee.chair.with_header("idempotency-key", "hand it over")
+    expect chair.patch("/actions/1", `{"owner_id":3}`).status() == 204
+    expect scenes.admin().put("/members/2/role", `{"role":"member"}`).status() == 204
+
+    expect chair.patch("/actions/1", `{"owner_id":3}`).status() == 204
+    expect refusal(chair.patch("/actions/1?x=1", `{"owner_id":3}`)) == "409 key_reused"
+    expect committee.nurse.patch("/actions/one?x=1", `{"owner_id":3}`).status() == 404
+  })
+}
+
 test "an owner and a date are checked as for a new action, before whether it's done" {
   with_action((committee, _) => {
     secretary = committee.secretary
