@@ -50,9 +50,112 @@ pub Member is verbs.Caller<Text> {
   fn admit(take by: SignedIn<Text>, _given: (), edit tx: Tx) -> Member { member_of(by, edit tx) }
 }
 
+// ## Writers
+// A write is refused for the first of these that applies:
+// 1. It has no token that's known (401), which `sign_in` finds.
+// 2. The caller's role doesn't allow it (403), which `Applicant.admit` finds.
+// 3. It has a query (400), which `Applicant.admit` finds too.
+// 4. Its path or its body doesn't fit the handler's inputs (404 or 400).
+// 5. The data doesn't allow it, as when it's about another member's action, which the handler
+//    finds.
+
 // What a caller who may write is admitted with.
 pub data Arriving { request: http.Request }
 
+// A member who has come to write, and holds the committee's lock. A new kind of writer starts from
+// one of these.
+type Applicant { member: Contributor }
+
+type Committee {}
+Committee is auth.TenantKind { name = "committee" }
+
+// Nearly every change reads the whole plan, so members' writes run one at a time, across every copy
+// of the server. This comes before their handler reads anything.
+fn lock_committee(by: SignedIn<Text>, edit tx: Tx) -> Applicant {
+  tx.lock(owned.any_tenant<Committee>("only"))
+  member = member_of(by, edit tx)
+  Applicant { member: Contributor { id: member.id, role: member.role } }
+}
+
+// `in_role` gives the kind of writer that the route takes, or fails with 403.
+fn Applicant.admit<W>(
+  self,
+  request: http.Request,
+  in_role: fn(Contributor) -> W fails error.Error,
+) -> W {
+  writer = in_role(@member)
+  writes.check_no_query(request)
+  writer
+}
+
+// Anyone on the committee, who has come to change something of their own.
+pub check Contributor { pub id: MemberId, pub role: Role }
+
+pub Contributor is verbs.Caller<Text> {
+  checks = ["member"]
+  fn admit(take by: SignedIn<Text>, given: Arriving, edit tx: Tx) -> Contributor {
+    lock_committee(by, edit tx).admit(given.request, member => member)
+  }
+}
+
+// The chair or the secretary.
+pub check Officer { pub id: MemberId }
+
+pub Officer is verbs.Caller<Text> {
+  checks = ["member", "officer"]
+  fn admit(take by: SignedIn<Text>, given: Arriving, edit tx: Tx) -> Officer {
+    lock_committee(by, edit tx).admit(given.request, member => member.as_officer())
+  }
+}
+
+pub check Secretary { pub officer: Officer }
+
+pub Secretary is verbs.Caller<Text> {
+  checks = ["member", "officer", "secretary"]
+  fn admit(take by: SignedIn<Text>, given: Arriving, edit tx: Tx) -> Secretary {
+    lock_committee(by, edit tx).admit(given.request, member => {
+      member.as_secretary() else fail error.forbidden("only the secretary may")
+    })
+  }
+}
+
+pub check Chair { pub id: MemberId }
+
+pub Chair is verbs.Caller<Text> {
+  checks = ["member", "officer", "chair"]
+  fn admit(take by: SignedIn<Text>, given: Arriving, edit tx: Tx) -> Chair {
+    lock_committee(by, edit tx).admit(given.request, member => {
+      if member.role is not :chair { fail error.forbidden("only the chair may") }
+      Chair { id: member.id }
+    })
+  }
+}
+
+// Anyone on the committee, who has come to change an action. The role that they need depends on
+// the body, which `admit` can't see, so the handler takes steps 2 and 3 by calling
+// `finish_admitting`. By then the library has read the path, and has answered any repeat.
+pub check ActionEditor { applicant: Applicant }
+
+pub ActionEditor is verbs.Caller<Text> {
+  checks = ["member"]
+  fn admit(take by: SignedIn<Text>, _given: (), edit tx: Tx) -> ActionEditor {
+    ActionEditor { applicant: lock_committee(by, edit tx) }
+  }
+}
+
+pub fn ActionEditor.finish_admitting(
+  self,
+  request: http.Request,
+  needs_officer: Bool,
+) -> Contributor {
+  @applicant.admit(request, member => {
+    if needs_officer { _ = member.as_officer() }
+    member
+  })
+}
+
+// The one writer who isn't an Applicant. The library checks their rank, and they take no lock,
+// since they only write members' rows, which the plan isn't loaded from.
 pub check Admin {}
 
 pub Admin is verbs.Caller<Text> {
@@ -63,84 +166,7 @@ pub Admin is verbs.Caller<Text> {
   }
 }
 
-// Anyone on the committee, who has come to change something of their own.
-pub check Contributor { pub id: MemberId, pub role: Role }
-
-pub Contributor is verbs.Caller<Text> {
-  checks = ["member"]
-  fn admit(take by: SignedIn<Text>, given: Arriving, edit tx: Tx) -> Contributor {
-    contributor = take_turn(by, edit tx)
-    writes.check_no_query(given.request)
-    contributor
-  }
-}
-
-// Anyone on the committee, who has come to change an action. The role that they need depends on
-// the body, which `admit` can't see, so `sending` finishes admitting them.
-pub check ActionEditor { caller: Contributor }
-
-pub ActionEditor is verbs.Caller<Text> {
-  checks = ["member"]
-  fn admit(take by: SignedIn<Text>, _given: (), edit tx: Tx) -> ActionEditor {
-    ActionEditor { caller: take_turn(by, edit tx) }
-  }
-}
-
-// A member may not send an owner or a date at all, so that's refused before the query is, and
-// before their values are checked.
-pub fn ActionEditor.sending(
-  self,
-  request: http.Request,
-  sent: http.Later<json.Doc>,
-) -> Contributor {
-  body = sent.read() catch not_json {
-    writes.check_no_query(request)
-    fail not_json
-  }
-
-  if ["owner_id", "due_on"].any(name => body.root().get(name) is not none) {
-    _ = @caller.as_officer()
-  }
-
-  writes.check_no_query(request)
-  @caller
-}
-
-// The chair or the secretary.
-pub check Officer { pub id: MemberId }
-
-pub Officer is verbs.Caller<Text> {
-  checks = ["member", "officer"]
-  fn admit(take by: SignedIn<Text>, given: Arriving, edit tx: Tx) -> Officer {
-    officer = take_turn(by, edit tx).as_officer()
-    writes.check_no_query(given.request)
-    officer
-  }
-}
-
-pub check Secretary { pub officer: Officer }
-
-pub Secretary is verbs.Caller<Text> {
-  checks = ["member", "officer", "secretary"]
-  fn admit(take by: SignedIn<Text>, given: Arriving, edit tx: Tx) -> Secretary {
-    secretary =
-      take_turn(by, edit tx).as_secretary() else fail error.forbidden("only the secretary may")
-    writes.check_no_query(given.request)
-    secretary
-  }
-}
-
-pub check Chair { pub id: MemberId }
-
-pub Chair is verbs.Caller<Text> {
-  checks = ["member", "officer", "chair"]
-  fn admit(take by: SignedIn<Text>, given: Arriving, edit tx: Tx) -> Chair {
-    member = take_turn(by, edit tx)
-    if member.role is not :chair { fail error.forbidden("only the chair may") }
-    writes.check_no_query(given.request)
-    Chair { id: member.id }
-  }
-}
+// ## Roles
 
 fn Contributor.is_officer(self) -> Bool { @role is :chair | :secretary }
 
@@ -156,17 +182,6 @@ pub fn Contributor.as_secretary(self) -> Secretary? {
   claim (result is not none) == (@role is :secretary)
 
   if @role is :secretary { Secretary { officer: Officer { id: @id } } } else { none }
-}
-
-type Committee {}
-Committee is auth.TenantKind { name = "committee" }
-
-// Nearly every change reads the whole plan, so they all take turns, across every copy of the
-// server. Each caller who may write is admitted through here, before their handler reads anything.
-fn take_turn(by: SignedIn<Text>, edit tx: Tx) -> Contributor {
-  tx.lock(owned.any_tenant<Committee>("only"))
-  member = member_of(by, edit tx)
-  Contributor { id: member.id, role: member.role }
 }
 
 // The role is read in the request's own transaction, so a change of role applies at once.

@@ -106,16 +106,38 @@ pub fn Changes.applied_to(self, was: Assignment) -> Assignment {
   }
 }
 
+// The body of a request to change an action. Its caller's role depends on which fields it names,
+// whatever their values, so what's wrong with it is held back until they've been admitted.
+data SentChanges { names_owner_or_date: Bool, reading: Reading }
+type Reading = valid(Changes) | invalid(error.Error)
+
+SentChanges is http.Input {
+  source = :body
+  fn read(request: http.Request, _name: Str) -> SentChanges {
+    sent = request.any_sent()
+    doc = sent.read<json.Doc>() catch not_json {
+      return SentChanges { names_owner_or_date: false, reading: :invalid(not_json) }
+    }
+
+    SentChanges {
+      names_owner_or_date: ["owner_id", "due_on"].any(name => doc.root().get(name) is not none),
+      reading: Reading.valid(sent.read<Changes>()) catch refusal { Reading.invalid(refusal) },
+    }
+  }
+}
+
 fn edit_action(
   editor: ActionEditor,
   edit tx: Tx,
   id: Int,
   request: http.Request,
-  sent: http.Later<json.Doc>,
-  changes: http.Later<Changes>,
+  sent: SentChanges,
 ) {
-  caller = editor.sending(request, sent)
-  apply(caller, edit tx, id, changes.read())
+  caller = editor.finish_admitting(request, needs_officer: sent.names_owner_or_date)
+  match sent.reading {
+    :valid(changes) => apply(caller, edit tx, id, changes)
+    :invalid(refusal) => fail refusal
+  }
 }
 
 fn apply(caller: Contributor, edit tx: Tx, id: Int, changes: Changes) {

@@ -83,7 +83,7 @@ fn main() {
   http_config.validate(host)
 
   // What a handler has checked is still true when it commits, because of the lock that admits its
-  // caller (`take_turn` in access.stet).
+  // caller (`lock_committee` in access.stet).
   var opened = db.open_from_settings(db.all_read_committed())
   opened.migrate<database.Migrations>()
 

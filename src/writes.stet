@@ -5,7 +5,7 @@ import json { Json }
 import url
 import server/http
 
-// No write takes a query. Each caller who may write is checked by this, after their role.
+// No write takes a query. access.stet calls this as it admits a writer.
 pub fn check_no_query(request: http.Request) {
   query = request.target().cut('?').1 else return
   if url.parse_query(query).first() is some(first) {
