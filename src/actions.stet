@@ -1,6 +1,7 @@
 // The routes for actions. An open action is reviewed along with its item, wherever that goes. Once
 // the item is finished or withdrawn, the action is a matter arising at the next meeting.
 import error
+import format { Flat }
 import json { Json }
 import sql { Row }
 import time { Date }
@@ -23,12 +24,15 @@ pub fn add_routes(edit router: http.Router<Text>) {
   router.change("DELETE /actions/:id", remove_action)
 }
 
+// Who is to do an action, and by when. Minutes keep a copy of their own (agreed_actions.stet).
+pub data Assignment is Row { owner_id: MemberId, due_on: Date? }
+pub Assignment is Json { writes_null = true }
+
 pub data Action is Row {
   id: Int,
   item_id: ItemId,
   text: Text,
-  owner_id: MemberId,
-  due_on: Date?,
+  assignment: Flat<Assignment>,
   is_done: Bool,
   meeting_id: MeetingId?,  // The meeting whose minutes record it, if any do.
 }
@@ -56,35 +60,27 @@ type Task = Text
 type DueOn = Date where it.year >= 1, "must be in the years 0001 to 9999"
 
 pub data NewAction is Json { text: Task, owner_id: MemberId, due_on: DueOn? = none }
+
+// Fails with 400 if its owner isn't a member.
+pub fn NewAction.checked_assignment(self, edit tx: Tx) -> Assignment {
+  members.check_exists(edit tx, "owner_id", @owner_id)
+  Assignment { owner_id: @owner_id, due_on: @due_on }
+}
+
 data Added is Json { id: Int }
 
 fn add_action(officer: Officer, edit tx: Tx, item_id: ItemId, new: NewAction) -> Created<Added> {
   _ = items.find_state(edit tx, item_id)
-  Created(Added { id: insert(officer, edit tx, item_id, none, new) })
-}
-
-pub fn insert(
-  officer: Officer,
-  edit tx: Tx,
-  item_id: ItemId,
-  meeting_id: MeetingId?,
-  new: NewAction,
-) -> Int {
-  members.check_exists(edit tx, "owner_id", new.owner_id)
-  minuted_owner_id = meeting_id.map(_ => new.owner_id)
-  minuted_due_on = if meeting_id is none { none } else { new.due_on }
+  assignment = new.checked_assignment(edit tx)
   id = row.required(tx.execute_one<Int>("""
-    insert into {officer.actions()}
-      (item_id, meeting_id, text, owner_id, due_on, minuted_owner_id, minuted_due_on)
-    values ({item_id}, {meeting_id}, {new.text}, {new.owner_id}, {new.due_on}, {minuted_owner_id},
-      {minuted_due_on})
-    returning id
+    insert into {officer.actions()} (item_id, text, owner_id, due_on)
+    values ({item_id}, {new.text}, {assignment.owner_id}, {assignment.due_on}) returning id
     """))
   check_quota(edit tx)
-  id
+  Created(Added { id })
 }
 
-fn check_quota(edit tx: Tx) {
+pub fn check_quota(edit tx: Tx) {
   count = tx.one<Int>("select count(*) from {access.actions()} where not is_done")
   quotas.check(count, quotas.open_actions, "too many actions are open")
 }
@@ -92,9 +88,6 @@ fn check_quota(edit tx: Tx) {
 // Each is none if it's left out. Only `due_on` may be null.
 pub data Changes { is_done: Bool? = none, owner_id: MemberId? = none, due_on: DueOn?? = none }
 Changes is Json { null_is_none = false }
-
-// An action's owner and date, or a draft's copy of them.
-pub data Assignment is Row { owner_id: MemberId, due_on: Date? }
 
 pub fn Changes.applied_to(self, was: Assignment) -> Assignment {
   Assignment {
@@ -148,17 +141,19 @@ fn apply(caller: Contributor, edit tx: Tx, id: Int, changes: Changes) {
   }
 
   // Nobody but the secretary reaches the minutes this way.
-  claim if caller.role is not :secretary { minutes.follow_action never called }
+  claim if caller.role is not :secretary { minutes.amend_agreed_action never called }
   claim never uses access.events_to_add
 
   action = error.found(tx.find<Action>(access.actions(), id))
-  tx.must_change(caller.ticking(id, action.owner_id, changes.is_done else action.is_done))
+  tx.must_change(
+    caller.ticking(id, action.assignment.value.owner_id, changes.is_done else action.is_done)
+  )
   if changes.owner_id is not none or changes.due_on is not none {
     reassign(caller.as_officer(), edit tx, action, changes)
 
     // Only the secretary writes the minutes, so the chair's change leaves them alone.
     if action.meeting_id is some(meeting_id) and caller.as_secretary() is some(secretary) {
-      minutes.follow_action(secretary, edit tx, meeting_id, id, changes)
+      minutes.amend_agreed_action(secretary, edit tx, meeting_id, id, changes)
     }
   }
 
@@ -172,12 +167,8 @@ fn reassign(officer: Officer, edit tx: Tx, action: Action, changes: Changes) {
     fail error.conflict("the action is done", code: "action_done")
   }
 
-  new = changes.applied_to(Assignment { owner_id: action.owner_id, due_on: action.due_on })
-  tx.save(officer.actions(), action, Action {
-    ..copy action,
-    owner_id: new.owner_id,
-    due_on: new.due_on,
-  })
+  assignment = Flat(changes.applied_to(action.assignment.value))
+  tx.save(officer.actions(), action, Action { ..copy action, assignment })
 }
 
 fn remove_action(officer: Officer, edit tx: Tx, id: Int, _: NoBody) {

@@ -1,12 +1,14 @@
 // The routes for minutes. An entry keeps its own copy of the titles, names and papers that it
 // mentions, so nothing that happens to those later can alter it.
+part agreed_actions
+
 import error
 import format { Flat }
 import json { Json }
 import sql { Row }
-import time { Date }
 import server/db { Tx }
 import server/http { Created }
+import server/row
 import server/verbs { Verbs }
 import ./access { Chair, Member, Secretary }
 import ./actions { Assignment, NewAction }
@@ -20,8 +22,8 @@ import ./writes { NoBody }
 
 pub fn add_routes(edit router: http.Router<Text>) {
   router.query("GET /meetings/:id/minutes", show_minutes)
-  router.change("POST /meetings/:id/minutes/items/:item_id/actions", add_action)
-  router.change("DELETE /meetings/:id/minutes/actions/:action_id", remove_action)
+  router.change("POST /meetings/:id/minutes/items/:item_id/actions", add_agreed_action)
+  router.change("DELETE /meetings/:id/minutes/actions/:action_id", remove_agreed_action)
   router.change("POST /meetings/:id/minutes/approve", approve)
   router.with(http.Options { max_body: 2_000_000 }, group => {
     group.change("PUT /meetings/:id/minutes", write_minutes)
@@ -55,11 +57,6 @@ data EntryRow is Row {
   note: Text,
 }
 
-// The owner and the date are the minutes' own copies. Whether it's done is left out, since that
-// goes on changing.
-data AgreedAction is Row { id: Int, item_id: ItemId, text: Text, owner_id: MemberId, due_on: Date? }
-AgreedAction is Json { writes_null = true }
-
 data Entry is Json {
   subject: Flat<Subject>,
   papers: List<CitedPaper>,
@@ -91,10 +88,7 @@ fn entries_of(edit tx: Tx, id: MeetingId) -> List<EntryRow> {
 
 fn show_minutes(_: Member, edit tx: Tx, id: MeetingId) -> Document {
   heading = error.found(find_heading(edit tx, id))
-  agreed = tx.all<AgreedAction>("""
-    select id, item_id, text, minuted_owner_id as owner_id, minuted_due_on as due_on
-    from {access.actions()} where meeting_id = {id} order by id
-    """)
+  agreed = tx.all<AgreedAction>("select * from {agreed_at(id)} order by id")
     .group_by(action => action.item_id)
   entries = entries_of(edit tx, id).map(row => Entry {
     subject: Flat(row.subject),
@@ -229,71 +223,6 @@ fn in_agenda_order(draft: Draft, agenda: [ItemId]) -> List<DraftEntry> {
   }
 
   found
-}
-
-// ## Actions that were agreed
-
-data ActionAdded is Json { id: Int, revision: Int }
-data Revised is Json { revision: Int }
-
-fn add_action(
-  secretary: Secretary,
-  edit tx: Tx,
-  id: MeetingId,
-  item_id: ItemId,
-  new: NewAction,
-) -> Created<ActionAdded> {
-  revision = revise(secretary, edit tx, error.found(find_heading(edit tx, id)))
-  _ = error.found(
-    tx.one<ItemId>(
-      "select item_id from {access.entries()} where meeting_id = {id} and item_id = {item_id}"
-    )
-  )
-  Created(ActionAdded {
-    id: actions.insert(secretary.officer, edit tx, item_id, id, new),
-    revision,
-  })
-}
-
-fn remove_action(
-  secretary: Secretary,
-  edit tx: Tx,
-  id: MeetingId,
-  action_id: Int,
-  _: NoBody,
-) -> Revised {
-  revision = revise(secretary, edit tx, error.found(find_heading(edit tx, id)))
-  tx.must_change(
-    "delete from {secretary.officer.actions()} where id = {action_id} and meeting_id = {id}"
-  )
-  Revised { revision }
-}
-
-// Gives a draft the owner or the date that the secretary has sent for one of its actions. The
-// action itself may have the chair's. Approved minutes keep their own.
-pub fn follow_action(
-  secretary: Secretary,
-  edit tx: Tx,
-  id: MeetingId,
-  action_id: Int,
-  sent: actions.Changes,
-) {
-  heading = find_heading(edit tx, id) else panic("an action's minutes are never deleted")
-  if heading.approved_at is not none { return }
-
-  was = tx.one<Assignment>("""
-    select minuted_owner_id as owner_id, minuted_due_on as due_on
-    from {access.actions()} where id = {action_id} and meeting_id = {id}
-    """)
-    else panic("the action is in these minutes")
-  new = sent.applied_to(was)
-  if new == was { return }
-
-  tx.must_change("""
-    update {secretary.officer.actions()}
-    set minuted_owner_id = {new.owner_id}, minuted_due_on = {new.due_on} where id = {action_id}
-    """)
-  _ = revise(secretary, edit tx, heading)
 }
 
 // ## Approving
