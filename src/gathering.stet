@@ -35,7 +35,7 @@ pub fn Plan.gather(edit self, first: [ItemId], second: [ItemId]) {
 // The items of the future meetings that start by this time. They're in the order of discussion,
 // which puts prerequisites first.
 fn Plan.business_until(self, time: Moment) -> List<ItemId> {
-  claim every id in result { @items.get(id)?.not_before is some(start) and start <= time }
+  claim every id in result { @items.get(id)?.last_start is some(start) and start <= time }
 
   var ids = List<ItemId>()
   for meeting_id in @calendar() {
@@ -65,7 +65,7 @@ fn Plan.has_any_on(self, ids: [ItemId], meeting_id: MeetingId) -> Bool {
 fn Plan.move_all(edit self, ids: [ItemId], meeting_id: MeetingId) {
   proved require @meetings.has(meeting_id)
   proved require every id in ids {
-    @items.get(id)?.not_before is some(start) and start <= @meetings[meeting_id].starts_at
+    @items.get(id)?.last_start is some(start) and start <= @meetings[meeting_id].starts_at
   }
 
   claim if succeeds { rules.nothing_goes_back(old self, self) }

@@ -133,7 +133,7 @@ fn move_item(_: Officer, edit tx: Tx, id: ItemId, to: Destination) -> Refiled {
   claim if succeeds { plan_store.ends_by_refiling(result.moves) }
 
   check_changeable(edit tx, id)
-  moves = plan_store.change(edit tx, :item_moved, plan => {
+  moves = plan_store.move_and_refile(edit tx, :item_moved, plan => {
     plan.move_item(id, to.meeting_id) catch obstacle { fail error_for(obstacle) }
   })
 

@@ -20,7 +20,7 @@ import ./members
 import ./minutes
 import ./papers
 import ./plan_store
-import ./room
+import ./make_room_route
 import ./topics
 
 // Only these handlers write to the tables that the plan is loaded from. Before you add one, have it
@@ -49,7 +49,10 @@ claim never uses access.Contributor.absences_of except [
 ]
 
 // Only these save a plan, and each claims that it started from the one that it loaded.
-claim never uses plan_store.apply except [plan_store.change, room.make_room]
+claim never uses plan_store.save_refiled except [
+  plan_store.move_and_refile,
+  make_room_route.make_room,
+]
 
 fn add_routes(edit router: http.Router<Text>) {
   members.add_routes(edit router)
@@ -57,7 +60,7 @@ fn add_routes(edit router: http.Router<Text>) {
   topics.add_routes(edit router)
   items.add_routes(edit router)
   agendas.add_routes(edit router)
-  room.add_routes(edit router)
+  make_room_route.add_routes(edit router)
   absences.add_routes(edit router)
   papers.add_routes(edit router)
   actions.add_routes(edit router)

@@ -154,7 +154,7 @@ fn Plan.find_room(
 // Going back comes last, and as little as possible, since papers may not be ready any sooner.
 fn Plan.meetings_to_try(self, ids: [ItemId]) -> List<MeetingId> {
   calendar = @calendar()
-  latest = ids.filter_map(id => @items[id].not_before).max() else return calendar
+  latest = ids.filter_map(id => @items[id].last_start).max() else return calendar
   later = calendar.filter(id => @meetings[id].starts_at >= latest)
   earlier = calendar.filter(id => @meetings[id].starts_at < latest)
   later + earlier.reversed()

@@ -159,8 +159,8 @@ fn model_of(sample: Plan) -> Model {
     plain.items[Int(id)] = model.Item {
       topic_id: 1,
       needs: wanted,
-      last_start: item.not_before,
-      last_turn: item.last_position else 0,
+      last_start: item.last_start,
+      last_position: item.last_position else 0,
     }
   }
 

@@ -139,7 +139,11 @@ fn combine(officer: Officer, edit tx: Tx, id: MeetingId, asked: Combination) -> 
 
   if asked.minutes is some(minutes) { set_length(officer, edit tx, joint, minutes) }
   Refiled {
-    moves: plan_store.change(edit tx, :meetings_combined, plan => plan.combine(id, joint.id)),
+    moves: plan_store.move_and_refile(
+      edit tx,
+      :meetings_combined,
+      plan => plan.combine(id, joint.id),
+    ),
   }
 }
 

@@ -68,7 +68,7 @@ test "a correction reopens or finishes an item" {
   })
 }
 
-test "an item that a correction reopens remembers its turn" {
+test "an item that a correction reopens remembers its position" {
   with_committee(committee => {
     (_, topic) = (committee.add_meeting(1), committee.add_topic("Doors"))
     for _ in 0..2 { _ = committee.add_item(item_body(topic, 30)) }

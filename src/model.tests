@@ -28,7 +28,7 @@ pub data Item {
   needs: Needs,
   state: ItemState = :open,
   last_start: Moment? = none,
-  last_turn: Int = 0,
+  last_position: Int = 0,
 }
 
 pub data Absence { member_id: Int, starts_at: Moment, ends_at: Moment }
@@ -140,14 +140,14 @@ fn Model.append(edit self, id: Int, meeting_id: Int) {
   ahead = @unfinished().filter(other => @items[other].last_start == starts_at)
   @meetings[meeting_id].agenda.push(id)
   @items[id].last_start = starts_at
-  @items[id].last_turn = 1 + (ahead.map(other => @items[other].last_turn).max() else 0)
+  @items[id].last_position = 1 + (ahead.map(other => @items[other].last_position).max() else 0)
 }
 
 fn Model.by_urgency(self) -> List<Int> {
   far_off = @now + 1000 * 24h  // This is after every deadline and meeting in the tests.
   ranked = @unfinished().sorted_by(id => {
     item = @items[id]
-    (item.needs.deadline else far_off, item.last_start else far_off, item.last_turn, id)
+    (item.needs.deadline else far_off, item.last_start else far_off, item.last_position, id)
   })
 
   var order = List<Int>()
@@ -190,8 +190,8 @@ fn Model.refile(
     Meeting { starts_at, agenda, .. } = copy @meetings[meeting_id]
     var kept = List<Int>()
     for id in order.sorted_by(id => not firm.has(id)) {
-      turn = agenda.find(id) else continue
-      ahead = agenda[..turn].filter(other => kept.has(other))
+      position = agenda.find(id) else continue
+      ahead = agenda[..position].filter(other => kept.has(other))
       if @obstacle(@items[id].needs, meeting_id, ahead, kept) is none { kept.push(id) }
     }
 

@@ -28,7 +28,7 @@ pub data Slot { meeting_id: MeetingId, position: Int }
 pub data Item {
   needs: Needs,
   slot: Slot? = none,
-  not_before: Moment? = none,  // The start of the last meeting that it was placed on.
+  last_start: Moment? = none,  // The start of the last meeting that it was placed on.
   last_position: Int? = none,  // Its position there.
 }
 
@@ -65,7 +65,7 @@ pub fn Plan.new(
   require items.all((_, item) => {
     slot = item.slot else return true
     meeting = meetings.get(slot.meeting_id) else return true
-    item.not_before == meeting.starts_at and item.last_position == slot.position
+    item.last_start == meeting.starts_at and item.last_position == slot.position
   })
 
   Plan { now, meetings, absences, items, finished }

@@ -85,7 +85,7 @@ test "an item keeps its place if its prerequisite is refiled to a meeting that's
   expect agenda(after, 2) == [4, 1] and agenda(after, 3) == [2] and unplaced(after) == [3]
 }
 
-test "it also keeps its turn on the agenda" {
+test "it also keeps its position on the agenda" {
   after = refiled(plan_of([2, 3], [(1, needs(20)), (3, needs(20, after: [1])), (3, needs(20))]))
   expect agenda(after, 2) == [1] and agenda(after, 3) == [2, 3]
 }
@@ -117,17 +117,17 @@ test "items that wait for each other are unplaced" {
   expect unplaced(after) == [1, 2]
 }
 
-type Turn = Int where 0 <= it <= 6
+type Index = Int where 0 <= it <= 6
 
 test "if every agenda would fit in some order, no item loses its meeting to one that's waiting" (
   business: Business,
-  turns: [Turn; 7],
+  ranks: [Index; 7],
   waiting: Drawn,
 ) {
   drawn = drawn_plan(business)
   var items = copy drawn.items
   for id, edit item in items {
-    position = 10 * turns[Int(id) - 1] + Int(id)
+    position = 10 * ranks[Int(id) - 1] + Int(id)
     item.slot = item.slot.map(slot => Slot { ..slot, position })
     item.last_position = position
   }
@@ -147,8 +147,8 @@ type Stopover = straight_on | shortened(Minutes) | no_meeting
 
 test "a canceled agenda keeps its order, behind an urgent item and what that needs" (
   business: Business,
-  put_last: List<Turn>,
-  urgent: Turn,
+  put_last: List<Index>,
+  urgent: Index,
   stopover: Stopover,
 ) {
   items: List<(Int?, Needs)> = List.filled_by(business.size, at => {
@@ -159,8 +159,8 @@ test "a canceled agenda keeps its order, behind an urgent item and what that nee
   })
 
   var sample = with_only(plan_of([], items), 1, 1440)
-  for turn in put_last {
-    sample.move_item(ItemId(1 + turn % business.size), MeetingId(1))
+  for index in put_last {
+    sample.move_item(ItemId(1 + index % business.size), MeetingId(1))
     sample.refile()
   }
 
@@ -216,7 +216,7 @@ test "an item that can't go back to the joint meeting doesn't go back to another
   expect agenda(after, 1) == [] and agenda(after, 2) == [1] and agenda(after, 4) == [2]
 }
 
-test "an item that gets a second try keeps its turn among the combined items" {
+test "an item that gets a second try keeps its order among the combined items" {
   business: List<(Int?, Needs)> = [
     (1, needs(5, by_day: 2)),
     (1, needs(5)),

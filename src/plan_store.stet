@@ -1,7 +1,8 @@
 // Loads the Plan from the tables, and saves what refiling did to it.
 //
-// A route that could make an item fit or stop fitting writes its own rows first, and then calls
-// `refile` in the same transaction.
+// A route that could make an item fit or stop fitting writes its own rows first. In the same
+// transaction it then calls `refile`, or `move_and_refile` if it has moves of its own to make. Only
+// a route that has to see the new plan before it's saved calls `load` and `save_refiled` itself.
 import json { Json }
 import sql { Row }
 import server/db { Tx }
@@ -33,12 +34,13 @@ data ItemRow is Row {
   not_before: Moment?,
 }
 
+// The columns `not_before` and `position` are the item's `last_start` and `last_position`.
 fn ItemRow.item(self) -> Item {
   slot = @meeting_id.map(meeting_id => {
     Slot { meeting_id, position: @position else panic("the table gives a placed item a position") }
   })
 
-  Item { needs: @needs, slot, not_before: @not_before, last_position: @position }
+  Item { needs: @needs, slot, last_start: @not_before, last_position: @position }
 }
 
 pub fn load(edit tx: Tx) -> Plan {
@@ -74,38 +76,45 @@ pub fn load(edit tx: Tx) -> Plan {
 // What a handler that writes to the plan's tables claims of itself: it has refiled once, has sent
 // no statement since, and replies with those moves.
 pub spec fn ends_by_refiling(moves: [Move]) -> Bool {
-  change.calls.size == 1
-    and (last change returned saved and saved == moves)
-    and after change returned _ { not db.Db.write called }
+  move_and_refile.calls.size == 1
+    and (last move_and_refile returned saved and saved == moves)
+    and after move_and_refile returned _ { not db.Db.write called }
 }
 
 pub fn refile(edit tx: Tx, cause: Cause) -> List<Move> {
-  claim before save(_, was, now) {
+  claim before update_places(_, was, now) {
     rules.keeps_what_fits(was, now) and every id: ItemId { rules.went_to_first_fit(was, now, id) }
   }
 
-  change(edit tx, cause, _ => {})
+  move_and_refile(edit tx, cause, _ => {})
 }
 
 // Like `refile`, but first lets `step` make moves of its own. Nothing is saved if that fails.
-pub fn change<E>(edit tx: Tx, cause: Cause, step: pure fn(edit Plan) fails E) -> List<Move> {
-  claim before save(_, was, _) { last load returned loaded and identical(was, loaded) }
-  claim if succeeds { last save returned saved and result == saved }
+pub fn move_and_refile<E>(
+  edit tx: Tx,
+  cause: Cause,
+  step: pure fn(edit Plan) fails E,
+) -> List<Move> {
+  claim before update_places(_, was, _) { last load returned loaded and identical(was, loaded) }
+  claim if succeeds { last update_places returned saved and result == saved }
   claim if succeeds {
     every move in result { history.record_move(_, move, cause) returned _ }
   }
 
-  claim before history.record_move(_, move, _) { last save returned saved and saved.has(move) }
+  claim before history.record_move(_, move, _) {
+    last update_places returned saved and saved.has(move)
+  }
 
   before = load(edit tx)
   var after = copy before
   step(edit after)
   after.refile()
-  apply(edit tx, cause, before, after)
+  save_refiled(edit tx, cause, before, after)
 }
 
-// Saves what has become of the plan that was loaded, and records each move in the history.
-pub fn apply(edit tx: Tx, cause: Cause, before: Plan, after: Plan) -> List<Move> {
+// Saves a plan that has already been refiled, and records each move in the history. `before` is the
+// plan as it was loaded.
+pub fn save_refiled(edit tx: Tx, cause: Cause, before: Plan, after: Plan) -> List<Move> {
   proved require rules.is_sound(after), rules.only_moves_items(before, after)
   proved require rules.nothing_waits_needlessly(after)
   claim if succeeds {
@@ -116,15 +125,17 @@ pub fn apply(edit tx: Tx, cause: Cause, before: Plan, after: Plan) -> List<Move>
     every move in result { history.record_move(_, move, cause) returned _ }
   }
 
-  claim before history.record_move(_, move, _) { last save returned saved and saved.has(move) }
+  claim before history.record_move(_, move, _) {
+    last update_places returned saved and saved.has(move)
+  }
 
-  moves = save(edit tx, before, after)
+  moves = update_places(edit tx, before, after)
   for move in moves { history.record_move(edit tx, move, cause) }
 
   moves
 }
 
-fn save(edit tx: Tx, before: Plan, after: Plan) -> List<Move> {
+fn update_places(edit tx: Tx, before: Plan, after: Plan) -> List<Move> {
   proved require rules.is_sound(after), rules.only_moves_items(before, after)
   proved require rules.nothing_waits_needlessly(after)
   claim if succeeds {
@@ -137,7 +148,7 @@ fn save(edit tx: Tx, before: Plan, after: Plan) -> List<Move> {
     tx.must_change("""
       update {access.items_to_refile()}
       set meeting_id = {item.slot?.meeting_id}, position = {item.last_position},
-        not_before = {item.not_before}
+        not_before = {item.last_start}
       where id = {item_id}
       """)
   }

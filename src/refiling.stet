@@ -90,7 +90,8 @@ fn Plan.settle(edit self, before: Plan, order: [ItemId], joining: Joining, meeti
   proof progress.all_booked_is_kept(before, self, meeting_id)
   prove progress.has_kept_what_fits(before, self, meeting_id)
 
-  // An item that only stood ahead of its prerequisite gets a later turn before any newcomer does.
+  // An item that only stood ahead of its prerequisite gets a later position before any newcomer
+  // does.
   own = order.filter(id => before.items[id].is_on(meeting_id))
   while @place_waiting(before, own, joining, meeting_id)
       or @place_waiting(before, order, joining, meeting_id) {
@@ -194,7 +195,7 @@ fn Plan.place_waiting(
 // Business only goes forward by itself, since its papers may not be ready any sooner.
 fn Plan.may_go(self, id: ItemId, joining: Joining, meeting_id: MeetingId) -> Bool {
   if joining.get(id) is some(joint_id) { return joint_id == meeting_id }
-  @items[id].not_before is not some(start) or start <= @meetings[meeting_id].starts_at
+  @items[id].last_start is not some(start) or start <= @meetings[meeting_id].starts_at
 }
 
 // Moves an item to the end of an agenda, which may be its own. What depends on it may then need
@@ -221,7 +222,7 @@ pub fn Plan.move_item(edit self, id: ItemId, meeting_id: MeetingId) {
 // joint one, and those that don't get in are then refiled as usual.
 pub fn Plan.combine(edit self, source_id: MeetingId, joint_id: MeetingId) {
   require not @meetings.has(source_id)
-  require @items.all((_, item) => not item.is_on(source_id) or item.not_before is not none)
+  require @items.all((_, item) => not item.is_on(source_id) or item.last_start is not none)
   claim rules.is_sound(self)
   claim rules.keeps_what_fits(old self, self)
   claim every id, was in (old self).items {
@@ -293,7 +294,7 @@ fn Plan.passing_by(
   // These have a better claim to the time than the next item in the order.
   var ahead = Set.of(ids.filter(id => {
     @items[id].is_on(joint_id)
-      or (trial.items[id].is_on(joint_id) and @items[id].not_before is not none)
+      or (trial.items[id].is_on(joint_id) and @items[id].last_start is not none)
   }))
 
   var passing = List<ItemId>()
@@ -353,8 +354,8 @@ fn Plan.by_urgency(self) -> List<ItemId> {
     (
       item.needs.deadline is none,
       item.needs.deadline else @now,
-      item.not_before is none,
-      item.not_before else @now,
+      item.last_start is none,
+      item.last_start else @now,
       item.last_position else 0,
       Int(id),
     )
@@ -510,11 +511,11 @@ fn Plan.put(edit self, id: ItemId, slot: Slot) {
   claim if rules.is_sound(old self) { rules.is_sound(self) }
 
   @items[id].slot = slot
-  @items[id].not_before = @meetings[slot.meeting_id].starts_at
+  @items[id].last_start = @meetings[slot.meeting_id].starts_at
   @items[id].last_position = slot.position
 }
 
-// This counts the items that have left the agenda too, since they remember their turn on it.
+// This counts the items that have left the agenda too, since they remember their position on it.
 fn Plan.next_position(self, meeting_id: MeetingId) -> Int {
   proved require @meetings.has(meeting_id)
   claim every _, item in @items {
@@ -526,7 +527,7 @@ fn Plan.next_position(self, meeting_id: MeetingId) -> Int {
   starts_at = @meetings[meeting_id].starts_at
   var next = 1
   for _, item in @items {
-    if item.not_before == starts_at and item.last_position is some(position) {
+    if item.last_start == starts_at and item.last_position is some(position) {
       next = max(next, position + 1)
     }
   }

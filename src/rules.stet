@@ -101,24 +101,24 @@ pub spec fn places_are_recorded(
 ) -> Bool {
   every _, item in items {
     if item.slot is some(slot) and meetings.get(slot.meeting_id) is some(meeting) {
-      item.not_before == meeting.starts_at and item.last_position == slot.position
+      item.last_start == meeting.starts_at and item.last_position == slot.position
     }
   }
 }
 
-// Whether the slot comes after the turn of each item whose last meeting started when its own does,
-// even one that has since left the agenda.
+// Whether the slot comes after the position of each item whose last meeting started when its own
+// does, even one that has since left the agenda.
 pub spec fn overtakes_nothing(plan: Plan, slot: Slot) -> Bool {
   meeting = plan.meetings.get(slot.meeting_id) else return false
   every _, item in plan.items {
-    if item.not_before == meeting.starts_at and item.last_position is some(turn) {
-      turn < slot.position
+    if item.last_start == meeting.starts_at and item.last_position is some(position) {
+      position < slot.position
     }
   }
 }
 
 spec fn is_no_earlier(item: Item, meeting: Meeting) -> Bool {
-  if item.not_before is some(start) { start <= meeting.starts_at } else { true }
+  if item.last_start is some(start) { start <= meeting.starts_at } else { true }
 }
 
 pub spec fn could_refile_to(plan: Plan, meeting_id: MeetingId, item: Item) -> Bool {
@@ -175,7 +175,7 @@ pub spec fn keeps_what_fits(before: Plan, after: Plan) -> Bool {
 // same last meeting and position as before.
 pub spec fn went_forward(after: Plan, was: Item, item: Item) -> Bool {
   slot = item.slot
-    else return item.not_before == was.not_before and item.last_position == was.last_position
+    else return item.last_start == was.last_start and item.last_position == was.last_position
   item == was
     or (after.meetings.get(slot.meeting_id) is some(meeting) and is_no_earlier(was, meeting))
 }
@@ -199,14 +199,14 @@ pub spec fn went_to_first_fit(before: Plan, after: Plan, id: ItemId) -> Bool {
 // No item's last meeting is earlier than it was.
 pub spec fn nothing_goes_back(before: Plan, after: Plan) -> Bool {
   every id, was in before.items {
-    if was.not_before is some(start) {
-      after.items.get(id)?.not_before is some(new_start) and start <= new_start
+    if was.last_start is some(start) {
+      after.items.get(id)?.last_start is some(new_start) and start <= new_start
     }
   }
 }
 
-// It has never been on an agenda, so it remembers no meeting and no turn.
-spec fn is_new(item: Item) -> Bool { item.not_before is none and item.last_position is none }
+// It has never been on an agenda, so it remembers no meeting and no position.
+spec fn is_new(item: Item) -> Bool { item.last_start is none and item.last_position is none }
 
 pub spec fn is_needed(plan: Plan, id: ItemId) -> Bool {
   any _, item in plan.items { item.needs.prerequisites.has(id) }
@@ -218,7 +218,7 @@ pub spec fn gives_way(plan: Plan, later_id: ItemId, first_id: ItemId) -> Bool {
   later = plan.items.get(later_id) else return false
   first = plan.items.get(first_id) else return false
   is_new(later)
-    and (first.not_before is not none or (is_new(first) and Int(first_id) < Int(later_id)))
+    and (first.last_start is not none or (is_new(first) and Int(first_id) < Int(later_id)))
     and not is_due_sooner(later.needs, first.needs)
     and not is_needed(plan, later_id)
 }

@@ -26,7 +26,7 @@ pub fn plan_of(days: [Int], items: [(Int?, Needs)], away: [Absence] = []) -> Pla
     by_id[ItemId(index + 1)] = Item {
       needs: wanted,
       slot: meeting.map(n => Slot { meeting_id: MeetingId(n), position: index }),
-      not_before: meeting.map(n => day(n)),
+      last_start: meeting.map(n => day(n)),
       last_position: meeting.map(_ => index),
     }
   }

@@ -73,7 +73,9 @@ fn merge(officer: Officer, edit tx: Tx, id: TopicId, merger: Merger) -> Refiled 
   )
   tx.execute("update {officer.items()} set topic_id = {into} where topic_id = {id}")
   history.record_merge(edit tx, id, into)
-  Refiled { moves: plan_store.change(edit tx, :topics_merged, plan => plan.gather(absorbed, kept)) }
+  Refiled {
+    moves: plan_store.move_and_refile(edit tx, :topics_merged, plan => plan.gather(absorbed, kept)),
+  }
 }
 
 fn open_items(edit tx: Tx, id: TopicId) -> List<ItemId> {

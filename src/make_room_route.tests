@@ -96,7 +96,7 @@ test "a preview goes stale when the moves would be others" {
   })
 }
 
-test "an item that could give way keeps its turn if it still fits" {
+test "an item that could give way keeps its position if it still fits" {
   with_meetings(1, committee => {
     (b, c, d) = (committee.add(20), committee.add(30), committee.add(10))
     a = committee.add(due_by: 1)

@@ -1,4 +1,5 @@
-// The route that makes room for business that has a deadline. The rules are in making_room.stet.
+// The route that makes room for business that has a deadline. The new plan is worked out in
+// making_room.stet.
 import error
 import json { Json }
 import server/db { Tx }
@@ -30,13 +31,13 @@ fn make_room(_: Officer, edit tx: Tx, body: http.Body, sent: http.Later<Wanted>)
 
 fn carry_out(edit tx: Tx, wanted: Wanted) -> RoomMade {
   claim if wanted.preview { db.Db.write never called }
-  claim before plan_store.apply(_, cause, was, _) {
+  claim before plan_store.save_refiled(_, cause, was, _) {
     cause is :room_made and (last plan_store.load returned loaded and identical(was, loaded))
   }
 
   claim if succeeds and not wanted.preview {
-    plan_store.apply.calls.size == 1
-      and (last plan_store.apply returned saved
+    plan_store.save_refiled.calls.size == 1
+      and (last plan_store.save_refiled returned saved
         and every move: Move { result.moves.has(move) == saved.has(move) })
   }
 
@@ -51,7 +52,10 @@ fn carry_out(edit tx: Tx, wanted: Wanted) -> RoomMade {
     fail error.conflict("the moves aren't those that were expected", code: "stale_preview")
   }
 
-  if not wanted.preview { _ = plan_store.apply(edit tx, :room_made, before, after) }
+  if not wanted.preview {
+    _ = plan_store.save_refiled(edit tx, :room_made, before, after)
+  }
+
   RoomMade {
     moves,
     still_unplaced: asked.keys()
