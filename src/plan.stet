@@ -1,6 +1,6 @@
 // The committee's unfinished business, and where each item of it is placed. This is plain data, and
 // knows nothing of SQL or HTTP. The terms that its claims use are in rules.stet.
-part gathering, making_room, refiling
+part combining, gathering, making_room, placing, ranking, refiling
 
 import json { Json }
 import ./fields { ItemId, MeetingId, MemberId, Minutes }
@@ -88,6 +88,18 @@ pub fn Plan.next_meeting(self) -> MeetingId? {
   @meetings.keys()
     .filter(id => @meetings[id].ends_at() > @now)
     .min_by(id => @meetings[id].starts_at)
+}
+
+// The meetings that are still to come, soonest first.
+pub fn Plan.calendar(self) -> List<MeetingId> {
+  claim every id: MeetingId { result.has(id) == rules.is_future(self, id) }
+  claim every j in 0..result.size {
+    every i in 0..j {
+      @meetings[result[i]].starts_at < @meetings[result[j]].starts_at
+    }
+  }
+
+  @meetings.keys().filter(id => @is_upcoming(id)).sorted_by(id => @meetings[id].starts_at)
 }
 
 // In the order of discussion.
@@ -194,6 +206,25 @@ pub fn Plan.obstacle(self, needs: Needs, meeting_id: MeetingId) -> Obstacle? {
   if not @follows_prerequisites(needs, meeting_id, none) { return :prerequisite_not_earlier }
   if not @has_time(meeting_id, needs) { return :no_time }
   none
+}
+
+fn Plan.is_sound(self) -> Bool {
+  claim result == rules.is_sound(self)
+
+  @items.all((_, item) => @suits(item)) and @meetings.all((id, meeting) => {
+    meeting.starts_at <= @now or @booked_minutes(id) <= meeting.minutes
+  })
+}
+
+fn Plan.suits(self, item: Item) -> Bool {
+  claim result == rules.suits(self, item)
+
+  slot = item.slot else return true
+  meeting = @meetings.get(slot.meeting_id) else return false
+  if meeting.starts_at <= @now { return true }
+  not is_too_late(meeting, item.needs)
+    and not @is_away(item.needs.presenter_id, meeting)
+    and @follows_prerequisites(item.needs, slot.meeting_id, slot.position)
 }
 
 fn Plan.has_time(self, meeting_id: MeetingId, needs: Needs) -> Bool {
