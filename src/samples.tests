@@ -35,6 +35,17 @@ pub fn plan_of(days: [Int], items: [(Int?, Needs)], away: [Absence] = []) -> Pla
   Plan.new(day(0), meetings, Map.of_pairs([(MemberId(2), copy away)]), by_id, Set.of([ItemId(99)]))
 }
 
+// Where an item is at a meeting that the plan doesn't have, that meeting has been canceled.
+pub fn refiled(take sample: Plan) -> Plan {
+  sample.refile()
+  sample
+}
+
+pub fn combined(take sample: Plan, source: Int, joint: Int) -> Plan {
+  sample.combine(MeetingId(source), MeetingId(joint))
+  sample
+}
+
 pub fn agenda(plan: Plan, meeting: Int) -> List<Int> {
   plan.agenda(MeetingId(meeting)).map(id => Int(id))
 }
