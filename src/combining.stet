@@ -1,4 +1,6 @@
-// When a meeting is combined into another, its items try that joint meeting before any other.
+// When a meeting is combined into another, its items try that joint meeting before any other. That
+// takes rounds of two steps. The first turns items away until the rest get in. What kept an item
+// out may by then have gone elsewhere, so the second calls back any that would now fit.
 part of plan
 
 // Refiles the business of a meeting that's off. Its items pass by every other meeting to try the
@@ -15,42 +17,104 @@ pub fn Plan.combine(edit self, source_id: MeetingId, joint_id: MeetingId) {
 
   claim rules.fills_joint(old self, self, source_id, joint_id)
 
-  var order = @by_urgency(), ids = @agenda(source_id), retried = Set<ItemId>()
+  urgency = @by_urgency()
+  var joining = @agenda(source_id)
+  var recalled = Set<ItemId>()   // Those that have been called back.
+  var promised = List<ItemId>()  // Those that have been called back twice.
+
+  // Every round but the last calls an item back, and none is called back more than twice. So this
+  // ends.
   loop {
-    invariant every id in ids {
-      @items.get(id) is some(item) and rules.is_on(item, source_id)
+    invariant progress.are_combined(self, joining, source_id)
+    invariant progress.are_combined(self, promised, source_id)
+
+    trial = @refiled_with(edit joining, @with_first(promised, urgency), joint_id)
+    passing = @passing_by(trial, urgency, source_id, joint_id)
+    if passing.is_empty() {
+      self = trial
+      return
     }
 
-    invariant rules.new_business_comes_last(self, order)
-    invariant every id: ItemId { order.has(id) == @items.has(id) }
-
-    var trial = copy self
-    trial.refile_in_order(order, Map.of(ids, id => (id, joint_id)))
-    missed = ids.filter(id => not trial.items[id].is_on(joint_id))
-    if missed.is_empty() {
-      // What turned an item away in an earlier trial may since have gone elsewhere.
-      passing = @passing_by(trial, order, source_id, joint_id)
-      if passing.is_empty() {
-        self = trial
-        return
-      }
-
-      // An item's return can itself send another to take its time. So the second time, it goes
-      // ahead of every other newcomer, and can't miss again.
-      order = passing.filter(id => retried.has(id)) + order
-      retried.extend(passing)
-      ids += passing
-      continue
-    }
-
-    // One that only lacks a prerequisite tries again, once that's free to go to an earlier meeting.
-    hopeless = missed.filter(id => {
-      trial.obstacle(Needs { ..copy @items[id].needs, prerequisites: [] }, joint_id) is not none
-    })
-
-    ids.retain(id => not if hopeless.is_empty() { missed.has(id) } else { hopeless.has(id) })
+    // An item's return can itself send another to take its time. So the second time, it goes ahead
+    // of every other newcomer. It can't miss again, since `passing_by` has found time for it beside
+    // the meeting's own items and all those that were promised before.
+    promised = passing.filter(id => recalled.has(id)) + promised
+    recalled.extend(passing)
+    joining += passing
   }
 }
+
+// The order, with these items brought to the front.
+fn Plan.with_first(self, ids: [ItemId], order: [ItemId]) -> List<ItemId> {
+  proved require every id in ids { @items.get(id)?.last_start is not none }
+  proved require rules.new_business_comes_last(self, order)
+  claim rules.new_business_comes_last(self, result)
+  claim every id in order { result.has(id) }
+
+  var reordered = copy ids
+  for at, id in order {
+    invariant rules.new_business_comes_last(self, reordered)
+    invariant every other in ids { reordered.has(other) }
+    invariant every other in order[..at] { reordered.has(other) }
+
+    if not ids.has(id) { reordered.push(id) }
+  }
+
+  reordered
+}
+
+// ## Turning items away
+
+// Takes items out of `joining` until all that are left get into the joint meeting, and returns the
+// plan in which they do. Every trial but the last takes out at least one, so this ends.
+fn Plan.refiled_with(
+  self,
+  edit joining: List<ItemId>,
+  order: [ItemId],
+  joint_id: MeetingId,
+) -> Plan {
+  proved require every id in joining {
+    @items.get(id)?.slot is some(slot) and not @meetings.has(slot.meeting_id)
+  }
+
+  proved require every id, _ in @items { order.has(id) }
+  proved require rules.new_business_comes_last(self, order)
+  claim every id in joining { (old joining).has(id) }
+  claim rules.only_moves_items(self, result), rules.is_sound(result)
+  claim rules.keeps_what_fits(self, result)
+  claim every id: ItemId {
+    if joining.has(id) {
+      rules.is_on(result.items[id], joint_id)
+    } else {
+      rules.went_to_first_fit(self, result, id)
+    }
+  }
+
+  loop {
+    invariant every id in joining { (old joining).has(id) }
+
+    var trial = copy self
+    trial.refile_in_order(order, Map.of(joining, id => (id, joint_id)))
+    missed = joining.filter(id => not trial.items[id].is_on(joint_id))
+    if missed.is_empty() { return trial }
+
+    turned_away = trial.to_turn_away(missed, joint_id)
+    joining.retain(id => not turned_away.has(id))
+  }
+}
+
+// Chooses at least one of the items that missed the joint meeting. One that only lacks a
+// prerequisite is spared if there are others, since that may then be free to go to an earlier
+// meeting.
+fn Plan.to_turn_away(self, missed: [ItemId], joint_id: MeetingId) -> List<ItemId> {
+  hopeless = missed.filter(id => {
+    @obstacle(Needs { ..copy @items[id].needs, prerequisites: [] }, joint_id) is not none
+  })
+
+  if hopeless.is_empty() { copy missed } else { hopeless }
+}
+
+// ## Calling items back
 
 // The combined items that `trial` has left out of the joint meeting, and that would all fit there
 // beside the whole of its own agenda. An item that has or is a prerequisite isn't one of them,
@@ -64,10 +128,7 @@ fn Plan.passing_by(
 ) -> List<ItemId> {
   proved require rules.only_moves_items(self, trial), rules.new_business_comes_last(self, order)
   proved require every id: ItemId { order.has(id) == @items.has(id) }
-  claim every id in result {
-    @items.get(id) is some(item) and rules.is_on(item, source_id)
-  }
-
+  claim progress.are_combined(self, result, source_id)
   claim if result.is_empty() { rules.fills_joint(self, trial, source_id, joint_id) }
 
   if not @is_upcoming(joint_id) { return [] }

@@ -129,6 +129,13 @@ pub spec fn can_refile_around(plan: Plan, reserved: Plan) -> Bool {
     }
 }
 
+// Whether each of these is an item of the meeting that's being combined.
+pub spec fn are_combined(plan: Plan, ids: [ItemId], source_id: MeetingId) -> Bool {
+  every id in ids {
+    plan.items.get(id) is some(item) and rules.is_on(item, source_id)
+  }
+}
+
 pub spec fn minutes_of(plan: Plan, ids: Set<ItemId>) -> Int {
   plan.items.keys().sum(id => if ids.has(id) { Int(plan.items[id].needs.minutes) } else { 0 })
 }
