@@ -25,8 +25,8 @@ pub fn Plan.combine(edit self, source_id: MeetingId, joint_id: MeetingId) {
   // Every round but the last calls an item back, and none is called back more than twice. So this
   // ends.
   loop {
-    invariant progress.are_combined(self, joining, source_id)
-    invariant progress.are_combined(self, promised, source_id)
+    invariant combining_progress.are_combined(self, joining, source_id)
+    invariant combining_progress.are_combined(self, promised, source_id)
 
     trial = @refiled_with(edit joining, @with_first(promised, urgency), joint_id)
     passing = @passing_by(trial, urgency, source_id, joint_id)
@@ -128,7 +128,7 @@ fn Plan.passing_by(
 ) -> List<ItemId> {
   proved require rules.only_moves_items(self, trial), rules.new_business_comes_last(self, order)
   proved require every id: ItemId { order.has(id) == @items.has(id) }
-  claim progress.are_combined(self, result, source_id)
+  claim combining_progress.are_combined(self, result, source_id)
   claim if result.is_empty() { rules.fills_joint(self, trial, source_id, joint_id) }
 
   if not @is_upcoming(joint_id) { return [] }
@@ -144,11 +144,11 @@ fn Plan.passing_by(
   var passing = List<ItemId>()
   for at, id in order {
     invariant not passing.is_empty()
-      or progress.are_ahead(self, trial, joint_id, ahead, order[..at])
+      or combining_progress.are_ahead(self, trial, joint_id, ahead, order[..at])
     invariant not passing.is_empty()
       or every done in order[..at] { rules.had_its_chance(self, trial, done, source_id, joint_id) }
 
-    proof progress.ahead_is_booked(self, trial, joint_id, ahead, order[..at], id)
+    proof combining_progress.ahead_is_booked(self, trial, joint_id, ahead, order[..at], id)
     needs = @items[id].needs
     if trial.items[id].is_on(joint_id) {
       ahead.add(id)
@@ -167,7 +167,7 @@ fn Plan.passing_by(
 }
 
 fn Plan.minutes_of(self, ids: Set<ItemId>) -> Int {
-  claim result == progress.minutes_of(self, ids)
+  claim result == combining_progress.minutes_of(self, ids)
 
   @items.keys().sum(id => if ids.has(id) { Int(@items[id].needs.minutes) } else { 0 })
 }

@@ -31,7 +31,7 @@ pub fn Plan.make_room(edit self, asked: Set<ItemId>, keep: Set<ItemId>) {
       if rules.is_firm(old self, keep, id, links) { firm.has(id) }
     }
   } by {
-    progress.has_firm_item(old self, keep, firm, links)
+    making_room_progress.has_firm_item(old self, keep, firm, links)
   }
 
   reserved = @reserve_places(asked, keep, firm) else return
@@ -40,8 +40,8 @@ pub fn Plan.make_room(edit self, asked: Set<ItemId>, keep: Set<ItemId>) {
 
 // Returns a plan whose agendas have only the firm items, or none if no item gains a place by that.
 fn Plan.reserve_places(self, asked: Set<ItemId>, keep: Set<ItemId>, firm: Set<ItemId>) -> Plan? {
-  proved require rules.is_sound(self), progress.has_prerequisites(self, firm)
-  claim if result is some(reserved) { progress.can_refile_around(self, reserved) }
+  proved require rules.is_sound(self), refiling_progress.has_prerequisites(self, firm)
+  claim if result is some(reserved) { making_room_progress.can_refile_around(self, reserved) }
   claim if result is some(reserved) {
     every id: ItemId {
       if firm.has(id) {
@@ -63,7 +63,8 @@ fn Plan.reserve_places(self, asked: Set<ItemId>, keep: Set<ItemId>, firm: Set<It
   spec cleared = reserved
   var gained: ItemId? = none
   for id in order {
-    invariant rules.is_sound(reserved) and progress.brings_forward(cleared, reserved, keep)
+    invariant rules.is_sound(reserved)
+      and making_room_progress.brings_forward(cleared, reserved, keep)
     invariant if gained is some(other) {
       asked.has(other) and rules.gains_a_place(self, reserved, other)
     }
@@ -79,7 +80,7 @@ fn Plan.reserve_places(self, asked: Set<ItemId>, keep: Set<ItemId>, firm: Set<It
 // Refiles as if the items that `reserved` has placed were there, and had the first call on the
 // time.
 fn Plan.refile_around(edit self, take reserved: Plan) {
-  proved require progress.can_refile_around(self, reserved)
+  proved require making_room_progress.can_refile_around(self, reserved)
   claim rules.is_at_rest(self), rules.keeps_places(old reserved, self)
 
   overfull = @with_places_from(reserved)
@@ -89,7 +90,7 @@ fn Plan.refile_around(edit self, take reserved: Plan) {
 
 // The items that never give way.
 fn Plan.firm_items(self, keep: Set<ItemId>) -> Set<ItemId> {
-  claim progress.has_prerequisites(self, result)
+  claim refiling_progress.has_prerequisites(self, result)
   claim every id, item in @items {
     if item.needs.deadline is not none or keep.has(id) { result.has(id) }
   }
@@ -128,7 +129,7 @@ fn Plan.find_room(
   openings: Openings,
 ) -> Bool {
   proved require rules.is_sound(self), order.has(id)
-  claim rules.is_sound(self), progress.brings_forward(old self, self, keep)
+  claim rules.is_sound(self), making_room_progress.brings_forward(old self, self, keep)
   claim if result { @items.get(id)?.slot is not none }
 
   needed = @needed_by([id])
@@ -139,7 +140,9 @@ fn Plan.find_room(
     if not @is_worth_trying(group, meeting_id, openings) { continue }
 
     prove every other in chain {
-      if keep.has(other) { not progress.is_behind(self, @items[other], meeting_id) }
+      if keep.has(other) {
+        not making_room_progress.is_behind(self, @items[other], meeting_id)
+      }
     }
 
     var trial = copy self
@@ -170,7 +173,7 @@ fn Plan.is_placed_by(self, id: ItemId, meeting_id: MeetingId) -> Bool {
 fn Plan.bring_forward(edit self, ids: [ItemId], meeting_id: MeetingId) {
   proved require rules.is_sound(self), rules.is_future(self, meeting_id)
   claim if succeeds {
-    rules.is_sound(self) and progress.brings_to(old self, self, ids, meeting_id)
+    rules.is_sound(self) and making_room_progress.brings_to(old self, self, ids, meeting_id)
   }
 
   claim if succeeds {
@@ -178,13 +181,14 @@ fn Plan.bring_forward(edit self, ids: [ItemId], meeting_id: MeetingId) {
   }
 
   for at, id in ids {
-    invariant rules.is_sound(self) and progress.brings_to(old self, self, ids, meeting_id)
+    invariant rules.is_sound(self)
+      and making_room_progress.brings_to(old self, self, ids, meeting_id)
     invariant every done in ids[..at] { @items.get(done)?.slot is not none }
 
     if not @is_placed_by(id, meeting_id) {
       spec earlier = self
       @move_item(id, meeting_id)
-      proof progress.stays_sound(earlier, self, id, meeting_id)
+      proof making_room_progress.stays_sound(earlier, self, id, meeting_id)
     }
   }
 }

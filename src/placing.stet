@@ -26,7 +26,7 @@ pub fn Plan.move_item(edit self, id: ItemId, meeting_id: MeetingId) {
 // A meeting that has begun keeps all of its items.
 fn Plan.clear_agendas(edit self, except: Set<ItemId> = Set()) {
   proved require except.is_empty()
-    or (rules.is_sound(self) and progress.has_prerequisites(self, except))
+    or (rules.is_sound(self) and refiling_progress.has_prerequisites(self, except))
   claim every id, was in (old self).items {
     @items.get(id)
       == if rules.has_begun(self, was) or except.has(id) { was } else { Item { ..was, slot: none } }
@@ -50,7 +50,7 @@ fn Plan.clear_agendas(edit self, except: Set<ItemId> = Set()) {
   }
 
   prove every meeting_id, _ in @meetings { rules.has_enough_time(self, meeting_id) } by {
-    progress.booked_time_shrinks(old self, self, meeting_id)
+    refiling_progress.booked_time_shrinks(old self, self, meeting_id)
   }
 }
 

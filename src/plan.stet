@@ -3,8 +3,10 @@
 part combining, gathering, making_room, placing, ranking, refiling
 
 import json { Json }
+import ./combining_progress
 import ./fields { ItemId, MeetingId, MemberId, Minutes }
-import ./progress
+import ./making_room_progress
+import ./refiling_progress
 import ./rules
 
 pub data Meeting { starts_at: Moment, minutes: Minutes }

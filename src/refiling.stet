@@ -19,7 +19,7 @@ pub fn Plan.refile(edit self) {
 }
 
 fn Plan.refile_in_order(edit self, order: [ItemId], joining: Joining) {
-  proved require progress.are_free(self, joining), every id, _ in @items { order.has(id) }
+  proved require refiling_progress.are_free(self, joining), every id, _ in @items { order.has(id) }
   proved require rules.new_business_comes_last(self, order)
   claim rules.is_sound(self)
   claim rules.keeps_what_fits(old self, self)
@@ -39,7 +39,8 @@ fn Plan.refile_in_order(edit self, order: [ItemId], joining: Joining) {
 
 // `before` has the places that items were taken from. One that still has its place keeps it.
 fn Plan.fill_agendas(edit self, before: Plan, order: [ItemId], joining: Joining) {
-  proved require progress.is_under_way(before, self, joining), rules.keeps_places(self, before)
+  proved require refiling_progress.is_under_way(before, self, joining),
+    rules.keeps_places(self, before)
   proved require every id, _ in before.items { order.has(id) }
   proved require rules.new_business_comes_last(before, order)
   claim rules.is_sound(self), rules.keeps_places(old self, self)
@@ -48,63 +49,72 @@ fn Plan.fill_agendas(edit self, before: Plan, order: [ItemId], joining: Joining)
   claim every id: ItemId { joining.has(id) or rules.went_to_first_fit(before, self, id) }
   claim if joining.is_empty() { rules.nothing_waits_needlessly(self) }
   claim if joining.is_empty() { rules.nothing_goes_back(before, self) }
-  claim if joining.is_empty() and progress.is_idle(before, old self) { identical(self, old self) }
+  claim if joining.is_empty() and refiling_progress.is_idle(before, old self) {
+    identical(self, old self)
+  }
 
   calendar = @calendar()
   for at, meeting_id in calendar {
     // The plan is sound throughout, and nothing new is on a meeting that's still to be settled.
-    invariant progress.is_under_way(before, self, joining)
+    invariant refiling_progress.is_under_way(before, self, joining)
     invariant at == calendar.size
-      or progress.is_new_only_before(before, self, @meetings[calendar[at]].starts_at)
+      or refiling_progress.is_new_only_before(before, self, @meetings[calendar[at]].starts_at)
 
     // The meetings that have been settled need no second look.
-    invariant every i in 0..at { progress.is_final(before, self, joining, calendar[i]) }
+    invariant every i in 0..at {
+      refiling_progress.is_final(before, self, joining, calendar[i])
+    }
 
     spec earlier = self
     @settle(before, order, joining, meeting_id)
-    prove every i in 0..at { progress.is_final(before, self, joining, calendar[i]) } by {
-      progress.stays_final(before, earlier, self, joining, calendar[i], meeting_id)
+    prove every i in 0..at {
+      refiling_progress.is_final(before, self, joining, calendar[i])
+    } by {
+      refiling_progress.stays_final(before, earlier, self, joining, calendar[i], meeting_id)
     }
   }
 
-  proof progress.concludes(before, self, joining)
+  proof refiling_progress.concludes(before, self, joining)
 }
 
 fn Plan.settle(edit self, before: Plan, order: [ItemId], joining: Joining, meeting_id: MeetingId) {
-  proved require progress.is_under_way(before, self, joining), rules.is_future(self, meeting_id)
-  proved require progress.is_new_only_before(before, self, @meetings[meeting_id].starts_at)
+  proved require refiling_progress.is_under_way(before, self, joining),
+    rules.is_future(self, meeting_id)
+  proved require refiling_progress.is_new_only_before(before, self, @meetings[meeting_id].starts_at)
   proved require every id, _ in before.items { order.has(id) }
-  claim progress.is_under_way(before, self, joining)
-  claim progress.adds_to(old self, self, meeting_id)
-  claim progress.is_final(before, self, joining, meeting_id)
-  claim if joining.is_empty() and progress.is_idle(before, old self) { identical(self, old self) }
+  claim refiling_progress.is_under_way(before, self, joining)
+  claim refiling_progress.adds_to(old self, self, meeting_id)
+  claim refiling_progress.is_final(before, self, joining, meeting_id)
+  claim if joining.is_empty() and refiling_progress.is_idle(before, old self) {
+    identical(self, old self)
+  }
 
   // One round of each is enough for items in this order. The last finds nothing, which shows that
   // it was.
   while @give_places_back(before, order, meeting_id) {
-    invariant progress.is_under_way(before, self, joining)
-    invariant progress.adds_to(old self, self, meeting_id)
-    invariant progress.is_new_only_before(before, self, @meetings[meeting_id].starts_at)
+    invariant refiling_progress.is_under_way(before, self, joining)
+    invariant refiling_progress.adds_to(old self, self, meeting_id)
+    invariant refiling_progress.is_new_only_before(before, self, @meetings[meeting_id].starts_at)
   }
 
-  proof progress.all_booked_is_kept(before, self, meeting_id)
-  prove progress.has_kept_what_fits(before, self, meeting_id)
+  proof refiling_progress.all_booked_is_kept(before, self, meeting_id)
+  prove refiling_progress.has_kept_what_fits(before, self, meeting_id)
 
   // An item that only stood ahead of its prerequisite gets a later position before any newcomer
   // does.
   own = order.filter(id => before.items[id].is_on(meeting_id))
   while @place_waiting(before, own, joining, meeting_id)
       or @place_waiting(before, order, joining, meeting_id) {
-    invariant progress.is_under_way(before, self, joining)
-    invariant progress.adds_to(old self, self, meeting_id)
-    invariant progress.has_kept_what_fits(before, self, meeting_id)
+    invariant refiling_progress.is_under_way(before, self, joining)
+    invariant refiling_progress.adds_to(old self, self, meeting_id)
+    invariant refiling_progress.has_kept_what_fits(before, self, meeting_id)
   }
 
   prove every id in order {
-    joining.has(id) or not progress.could_go_to(self, id, meeting_id)
+    joining.has(id) or not refiling_progress.could_go_to(self, id, meeting_id)
   }
 
-  prove progress.is_full(before, self, joining, meeting_id)
+  prove refiling_progress.is_full(before, self, joining, meeting_id)
 }
 
 // Gives each of the meeting's own items one try at its old place. Returns whether any got it.
@@ -112,19 +122,20 @@ fn Plan.give_places_back(edit self, before: Plan, order: [ItemId], meeting_id: M
   proved require rules.only_moves_items(before, self), rules.is_future(self, meeting_id)
   proved require rules.is_sound(self)
   claim rules.is_sound(self)
-  claim progress.gives_back(before, old self, self, meeting_id)
-  claim if progress.is_idle(before, old self) { not result }
+  claim refiling_progress.gives_back(before, old self, self, meeting_id)
+  claim if refiling_progress.is_idle(before, old self) { not result }
   claim result
-    or (identical(self, old self)
-      and every id in order { not progress.could_go_back(before, self, id, meeting_id) })
+    or (identical(self, old self) and every id in order {
+      not refiling_progress.could_go_back(before, self, id, meeting_id)
+    })
 
   var has_placed = false
   for at, id in order {
     invariant rules.only_moves_items(before, self)
-    invariant progress.gives_back(before, old self, self, meeting_id)
+    invariant refiling_progress.gives_back(before, old self, self, meeting_id)
     invariant has_placed
       or (identical(self, old self) and every tried in order[..at] {
-        not progress.could_go_back(before, self, tried, meeting_id)
+        not refiling_progress.could_go_back(before, self, tried, meeting_id)
       })
 
     was = before.items[id]
@@ -149,15 +160,16 @@ fn Plan.place_waiting(
   joining: Joining,
   meeting_id: MeetingId,
 ) -> Bool {
-  proved require progress.is_under_way(before, self, joining), rules.is_future(self, meeting_id)
-  proved require progress.has_kept_what_fits(before, self, meeting_id)
-  claim progress.is_under_way(before, self, joining)
-  claim progress.adds_to(old self, self, meeting_id)
-  claim progress.has_kept_what_fits(before, self, meeting_id)
-  claim if joining.is_empty() and progress.is_idle(before, old self) { not result }
+  proved require refiling_progress.is_under_way(before, self, joining),
+    rules.is_future(self, meeting_id)
+  proved require refiling_progress.has_kept_what_fits(before, self, meeting_id)
+  claim refiling_progress.is_under_way(before, self, joining)
+  claim refiling_progress.adds_to(old self, self, meeting_id)
+  claim refiling_progress.has_kept_what_fits(before, self, meeting_id)
+  claim if joining.is_empty() and refiling_progress.is_idle(before, old self) { not result }
   claim result
     or (identical(self, old self) and every id in order {
-      joining.has(id) or not progress.could_go_to(self, id, meeting_id)
+      joining.has(id) or not refiling_progress.could_go_to(self, id, meeting_id)
     })
 
   // Adding up the agenda for every item that waits would take most of a refiling's time.
@@ -166,12 +178,12 @@ fn Plan.place_waiting(
   for at, id in order {
     invariant has_placed
       or left == @meetings[meeting_id].minutes - rules.booked_minutes(self, meeting_id)
-    invariant progress.is_under_way(before, self, joining)
-    invariant progress.adds_to(old self, self, meeting_id)
-    invariant progress.has_kept_what_fits(before, self, meeting_id)
+    invariant refiling_progress.is_under_way(before, self, joining)
+    invariant refiling_progress.adds_to(old self, self, meeting_id)
+    invariant refiling_progress.has_kept_what_fits(before, self, meeting_id)
     invariant has_placed
       or (identical(self, old self) and every tried in order[..at] {
-        joining.has(tried) or not progress.could_go_to(self, tried, meeting_id)
+        joining.has(tried) or not refiling_progress.could_go_to(self, tried, meeting_id)
       })
 
     item = @items[id]
@@ -183,7 +195,7 @@ fn Plan.place_waiting(
 
       // No old position is used again, so an item that's at its old one has never left it.
       @place(id, meeting_id, before.next_position(meeting_id))
-      proof progress.kept_time_grows(before, earlier, self, meeting_id)
+      proof refiling_progress.kept_time_grows(before, earlier, self, meeting_id)
       left -= item.needs.minutes
       has_placed = true
     }

@@ -4,6 +4,8 @@ import ./fields { ItemId, MeetingId, MemberId }
 import ./plan { Item, Meeting, Needs, Plan, Slot }
 import ./plan_store { Move }
 
+// ## Where an item is
+
 pub spec fn is_on(item: Item, meeting_id: MeetingId) -> Bool {
   item.slot is some(slot) and slot.meeting_id == meeting_id
 }
@@ -16,9 +18,27 @@ pub spec fn is_on_future_agenda(plan: Plan, item: Item) -> Bool {
   item.slot is some(slot) and is_future(plan, slot.meeting_id)
 }
 
+pub spec fn has_begun(plan: Plan, item: Item) -> Bool {
+  item.slot is some(slot)
+    and plan.meetings.get(slot.meeting_id) is some(meeting)
+    and meeting.starts_at <= plan.now
+}
+
+pub spec fn is_at_earlier_meeting(plan: Plan, item: Item, later: Meeting) -> Bool {
+  item.slot is some(slot)
+    and plan.meetings.get(slot.meeting_id) is some(meeting)
+    and meeting.starts_at < later.starts_at
+}
+
+spec fn comes_before(first: Item, slot: Slot) -> Bool {
+  first.slot is some(own) and own.meeting_id == slot.meeting_id and own.position < slot.position
+}
+
 pub spec fn booked_minutes(plan: Plan, meeting_id: MeetingId) -> Int {
   plan.items.values().sum(item => if is_on(item, meeting_id) { Int(item.needs.minutes) } else { 0 })
 }
+
+// ## Whether an item fits
 
 spec fn end_of(meeting: Meeting) -> Moment { meeting.starts_at + 1m * meeting.minutes }
 
@@ -32,12 +52,6 @@ spec fn is_available(plan: Plan, member_id: MemberId, meeting: Meeting) -> Bool 
 
 spec fn is_by_deadline(meeting: Meeting, needs: Needs) -> Bool {
   if needs.deadline is some(deadline) { meeting.starts_at <= deadline } else { true }
-}
-
-pub spec fn is_at_earlier_meeting(plan: Plan, item: Item, later: Meeting) -> Bool {
-  item.slot is some(slot)
-    and plan.meetings.get(slot.meeting_id) is some(meeting)
-    and meeting.starts_at < later.starts_at
 }
 
 // Whether an item with these needs may be added to the end of the meeting's agenda.
@@ -54,10 +68,6 @@ pub spec fn can_take(plan: Plan, meeting_id: MeetingId, needs: Needs) -> Bool {
         plan.finished.has(id)
       }
     }
-}
-
-spec fn comes_before(first: Item, slot: Slot) -> Bool {
-  first.slot is some(own) and own.meeting_id == slot.meeting_id and own.position < slot.position
 }
 
 // Whether the meeting is still on, and suits the item in everything but its length. An agenda is
@@ -88,6 +98,8 @@ pub spec fn is_sound(plan: Plan) -> Bool {
     and every id, _ in plan.meetings { has_enough_time(plan, id) }
 }
 
+// ## What every plan keeps
+
 pub spec fn starts_differ(meetings: Map<MeetingId, Meeting>) -> Bool {
   every id, meeting in meetings {
     every other_id, other in meetings { other_id == id or other.starts_at != meeting.starts_at }
@@ -106,6 +118,64 @@ pub spec fn places_are_recorded(
   }
 }
 
+// No item is added, dropped or altered, and any that has a new place is on a future agenda. The
+// agenda of a meeting that has begun stays as it was.
+pub spec fn only_moves_items(before: Plan, after: Plan) -> Bool {
+  after.now == before.now
+    and identical(after.meetings, before.meetings)
+    and identical(after.absences, before.absences)
+    and identical(after.finished, before.finished)
+    and after.items.keys() == before.items.keys()
+    and every id: ItemId {
+      if before.items.get(id) is some(was) {
+        after.items.get(id) is some(item) and is_same_or_moved(before, was, item)
+      } else {
+        not after.items.has(id)
+      }
+    }
+}
+
+spec fn is_same_or_moved(plan: Plan, was: Item, item: Item) -> Bool {
+  item.needs == was.needs
+    and (item.slot == was.slot
+      or (not has_begun(plan, was) and (item.slot is none or is_on_future_agenda(plan, item))))
+}
+
+// ## What a change leaves alone
+
+pub spec fn moves_nothing(before: Plan, after: Plan) -> Bool {
+  every id, was in before.items { after.items.get(id) == was }
+}
+
+pub spec fn changes_only(before: Plan, after: Plan, id: ItemId) -> Bool {
+  every other: ItemId {
+    other == id or after.items.get(other) == before.items.get(other)
+  }
+}
+
+pub spec fn keeps_places(before: Plan, after: Plan) -> Bool {
+  every id, was in before.items { was.slot is none or after.items.get(id) == was }
+}
+
+pub spec fn keeps_place(before: Plan, after: Plan, id: ItemId) -> Bool {
+  before.items.get(id)?.slot is none or after.items.get(id) == before.items.get(id)
+}
+
+pub spec fn unplaces_nothing(before: Plan, after: Plan) -> Bool {
+  every id, was in before.items {
+    was.slot is none or (after.items.get(id) is some(item) and item.slot is not none)
+  }
+}
+
+// No item's last meeting is earlier than it was.
+pub spec fn nothing_goes_back(before: Plan, after: Plan) -> Bool {
+  every id, was in before.items {
+    if was.last_start is some(start) {
+      after.items.get(id)?.last_start is some(new_start) and start <= new_start
+    }
+  }
+}
+
 // Whether the slot comes after the position of each item whose last meeting started when its own
 // does, even one that has since left the agenda.
 pub spec fn overtakes_nothing(plan: Plan, slot: Slot) -> Bool {
@@ -116,6 +186,8 @@ pub spec fn overtakes_nothing(plan: Plan, slot: Slot) -> Bool {
     }
   }
 }
+
+// ## Refiling: nothing waits needlessly
 
 spec fn is_no_earlier(item: Item, meeting: Meeting) -> Bool {
   if item.last_start is some(start) { start <= meeting.starts_at } else { true }
@@ -140,9 +212,7 @@ pub spec fn nothing_waits_needlessly(plan: Plan) -> Bool {
 // This is how every request leaves the plan.
 pub spec fn is_at_rest(plan: Plan) -> Bool { is_sound(plan) and nothing_waits_needlessly(plan) }
 
-pub spec fn keeps_places(before: Plan, after: Plan) -> Bool {
-  every id, was in before.items { was.slot is none or after.items.get(id) == was }
-}
+// ## Refiling: what fits stays, and the rest goes to the first fit
 
 // The time that's taken by those of a meeting's items that haven't moved.
 pub spec fn kept_minutes(before: Plan, after: Plan, meeting_id: MeetingId) -> Int {
@@ -196,14 +266,7 @@ pub spec fn went_to_first_fit(before: Plan, after: Plan, id: ItemId) -> Bool {
     and every meeting_id, _ in after.meetings { not passed_by(after, was, item, meeting_id) }
 }
 
-// No item's last meeting is earlier than it was.
-pub spec fn nothing_goes_back(before: Plan, after: Plan) -> Bool {
-  every id, was in before.items {
-    if was.last_start is some(start) {
-      after.items.get(id)?.last_start is some(new_start) and start <= new_start
-    }
-  }
-}
+// ## Ranking
 
 // It has never been on an agenda, so it remembers no meeting and no position.
 spec fn is_new(item: Item) -> Bool { item.last_start is none and item.last_position is none }
@@ -236,6 +299,8 @@ pub spec fn new_business_comes_last(plan: Plan, order: [ItemId]) -> Bool {
     }
   }
 }
+
+// ## Combining
 
 // Whether each item that was on the meeting's agenda still is.
 pub spec fn keeps_agenda(before: Plan, after: Plan, meeting_id: MeetingId) -> Bool {
@@ -307,17 +372,7 @@ pub spec fn fills_joint(
   every id, _ in before.items { had_its_chance(before, after, id, source_id, joint_id) }
 }
 
-pub spec fn changes_only(before: Plan, after: Plan, id: ItemId) -> Bool {
-  every other: ItemId {
-    other == id or after.items.get(other) == before.items.get(other)
-  }
-}
-
-pub spec fn unplaces_nothing(before: Plan, after: Plan) -> Bool {
-  every id, was in before.items {
-    was.slot is none or (after.items.get(id) is some(item) and item.slot is not none)
-  }
-}
+// ## Making room
 
 // Whether the item has a deadline or is to be kept, or an unfinished item that's either waits for
 // it, through a chain of at most this many links.
@@ -339,46 +394,11 @@ pub spec fn is_no_worse_off(before: Plan, after: Plan, id: ItemId) -> Bool {
       and is_at_earlier_meeting(after, item, meeting))
 }
 
-pub spec fn keeps_place(before: Plan, after: Plan, id: ItemId) -> Bool {
-  before.items.get(id)?.slot is none or after.items.get(id) == before.items.get(id)
-}
-
 pub spec fn gains_a_place(before: Plan, after: Plan, id: ItemId) -> Bool {
   before.items.get(id)?.slot is none and after.items.get(id)?.slot is not none
 }
 
-pub spec fn moves_nothing(before: Plan, after: Plan) -> Bool {
-  every id, was in before.items { after.items.get(id) == was }
-}
-
-pub spec fn has_begun(plan: Plan, item: Item) -> Bool {
-  item.slot is some(slot)
-    and plan.meetings.get(slot.meeting_id) is some(meeting)
-    and meeting.starts_at <= plan.now
-}
-
-// No item is added, dropped or altered, and any that has a new place is on a future agenda. The
-// agenda of a meeting that has begun stays as it was.
-pub spec fn only_moves_items(before: Plan, after: Plan) -> Bool {
-  after.now == before.now
-    and identical(after.meetings, before.meetings)
-    and identical(after.absences, before.absences)
-    and identical(after.finished, before.finished)
-    and after.items.keys() == before.items.keys()
-    and every id: ItemId {
-      if before.items.get(id) is some(was) {
-        after.items.get(id) is some(item) and is_same_or_moved(before, was, item)
-      } else {
-        not after.items.has(id)
-      }
-    }
-}
-
-spec fn is_same_or_moved(plan: Plan, was: Item, item: Item) -> Bool {
-  item.needs == was.needs
-    and (item.slot == was.slot
-      or (not has_begun(plan, was) and (item.slot is none or is_on_future_agenda(plan, item))))
-}
+// ## A reply's moves
 
 // Whether the item really did change meetings in this way.
 pub spec fn is_move(before: Plan, after: Plan, move: Move) -> Bool {
