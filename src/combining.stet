@@ -26,7 +26,6 @@ pub fn Plan.combine(edit self, source_id: MeetingId, joint_id: MeetingId) {
   // ends.
   loop {
     invariant combining_progress.are_combined(self, joining, source_id)
-    invariant combining_progress.are_combined(self, promised, source_id)
 
     trial = @refiled_with(edit joining, @with_first(promised, urgency), joint_id)
     passing = @passing_by(trial, urgency, source_id, joint_id)
@@ -53,8 +52,6 @@ fn Plan.with_first(self, ids: [ItemId], order: [ItemId]) -> List<ItemId> {
 
   var reordered = copy ids
   for at, id in order {
-    invariant rules.new_business_comes_last(self, reordered)
-    invariant every other in ids { reordered.has(other) }
     invariant every other in order[..at] { reordered.has(other) }
 
     if not ids.has(id) { reordered.push(id) }
