@@ -2,10 +2,10 @@
 
 This is an HTTP service for a committee that keeps losing meetings. The secretary enters the
 meetings and the agenda items, with each item's length, presenter, deadline and prerequisites, which
-are the items that must be discussed first. When a meeting is canceled or combined with another, the
-service *refiles* its items, which means that it moves each to the first later meeting that can take
-it. Papers and open actions go along with their item. Whatever fits nowhere goes on the *unplaced
-list*, where the chair can see why.
+are the items that must be discussed first. When a meeting is canceled, the service *refiles* its
+items, which means that it moves each to the first later meeting that can take it. When two meetings
+are combined, the items try the joint one first. Papers and open actions go along with their item.
+Whatever fits nowhere goes on the *unplaced list*, where the chair can see why.
 
 The service also keeps the minutes, and each topic's history across all meetings. Its data is in
 Postgres, and one database holds one committee.
@@ -170,20 +170,21 @@ agenda. Loading and saving are only tested.** `stet prove` checks the proofs, an
   No item is added or dropped, and the agenda of a meeting that has begun is left alone.
 - **Every future agenda fits** its meeting's length. Each item has its presenter free and is by its
   deadline. Its prerequisites are finished or placed earlier, perhaps at a meeting that has begun.
-- **Nothing waits needlessly** while a meeting that's no earlier than its last could take it.
+- **No item is left without a meeting** while one could take it that's no earlier than its last.
 - **A reply's `moves`** are just the changes of meeting, and just those are handed to the history.
   That leaves out a preview, which writes nothing to the plan or the history.
 - **Refiling** follows every route's last write to a meeting, item, prerequisite or absence. An item
-  keeps its place if that still suits it, and has time for it beside the others that stayed. Any
-  other goes only forward, and passes by no meeting that suits it and still has room.
+  keeps its place if that still suits it, with its prerequisites where they end up, and there's time
+  for it beside the others that stayed. Any other goes to no meeting before its last, and passes by
+  none that suits it and still has room.
 - **New business** is ranked after items that have been on an agenda or were added before it, unless
   it's due sooner or an unfinished item needs it.
 - **Before they refile,** a move by hand touches only its item, and finds an obstacle only if the
-  meeting can't take it. Merging topics moves no item to an earlier meeting. Combining does as
-  refiling does, except that the combined meeting's items may go to the joint one.
+  meeting can't take it. Merging topics moves no item to an earlier meeting. Combining keeps places
+  and sends items forward as refiling does, except that combined items may go to the joint meeting.
 - **Making room,** in a plan as refiling leaves one, moves nothing unless an item that was asked for
   gains a place. An item in `keep` stays where it is. One that has a deadline is never unplaced or
-  put at a later meeting, and nor is an unfinished prerequisite of either kind.
+  put at a later meeting, and nor is an unfinished item that either of those needs first.
 - **Only an officer** changes an action's owner or date, and only an officer or its owner ticks it
   off or reopens it. That adds nothing to the history, and only the secretary's request runs the
   step that updates a draft.
